@@ -1,0 +1,107 @@
+// All that the worker knows. It changes only by events, so replaying them restores it.
+import json { Json }
+import ./returns { Feature, Id, Return }
+
+pub type Stage =
+  | waiting      // not sent yet
+  | unconfirmed  // put in a batch, which the agency may or may not have
+  | awaiting     // the agency has it, and has given no verdict
+  | accepted
+  | rejected
+
+pub data Entry { filing: Return, stage: Stage = :waiting }
+
+pub data Verdict { id: Text, accepted: Bool, reason: Text = "" }
+
+// A page of the agency's feed of verdicts. `next` is where the following page starts.
+pub data Page { verdicts: List<Verdict>, next: Size }
+
+pub Page is Json
+
+// A return that has had its verdict. Only these are evidence for or against a hold.
+pub data Outcome {
+  id: Text,
+  features: List<Feature>,
+  is_rejected: Bool,
+  reason: Text,
+  heard_at: Moment,
+}
+
+pub type Event =
+  | received(List<Return>)
+  | dispatched(List<Id>)
+  | confirmed(List<Id>)
+  | heard(page: Page, at: Moment)
+
+pub type Ledger {
+  pub readonly entries: Map<Text, Entry> = Map(),  // in order of arrival
+  pub readonly outcomes: List<Outcome> = [],       // in the order that they were heard
+  pub readonly feed_position: Size = 0,
+}
+  claim every id, entry in @entries { entry.filing.id == id }
+  // Only a return that has its verdict is evidence, and it's evidence of that verdict.
+  claim every outcome in @outcomes {
+    @entries.get(outcome.id) is some(entry)
+      and entry.stage == (if outcome.is_rejected { Stage.rejected } else { Stage.accepted })
+      and entry.filing.features == outcome.features
+  }
+  // No return is forgotten. One that has left is never changed, and never waits to leave again.
+  claim every method {
+    every id, was in old @entries {
+      @entries.get(id) is some(entry)
+        and (was.stage is :waiting or (entry.stage is not :waiting and entry.filing == was.filing))
+    }
+  }
+
+pub fn Ledger.new() -> Ledger { Ledger {} }
+
+pub fn Ledger.stage_of(self, id: Str) -> Stage? { @entries.get(id)?.stage }
+
+pub fn Ledger.count_at(self, stage: Stage) -> Int {
+  @entries.count((_, entry) => entry.stage == stage)
+}
+
+pub fn Ledger.apply(edit self, take event: Event) {
+  claim event is :heard(_, _) or @outcomes == old @outcomes
+
+  match take event {
+    :received(filings) => for filing in take filings { @receive(filing) }
+    :dispatched(ids) => for id in ids { @dispatch(id) }
+    :confirmed(ids) => for id in ids { @confirm(id) }
+    :heard(page, at) => {
+      for verdict in page.verdicts { @hear(verdict, at) }
+      @feed_position = page.next
+    }
+  }
+}
+
+// A new version of a return replaces one that's still waiting.
+fn Ledger.receive(edit self, take filing: Return) {
+  if @stage_of(filing.id) is none | some(:waiting) { @entries[copy filing.id] = Entry { filing } }
+}
+
+fn Ledger.dispatch(edit self, id: Str) {
+  edit entry = @entries.get(id) else panic("a batch has only known returns")
+  if entry.stage is :waiting { entry.stage = :unconfirmed }
+}
+
+// A verdict can overtake the confirmation, and then it stands.
+fn Ledger.confirm(edit self, id: Str) {
+  edit entry = @entries.get(id) else panic("a batch has only known returns")
+  if entry.stage is :unconfirmed { entry.stage = :awaiting }
+}
+
+// The feed may repeat a verdict, or have one for a return that someone else sent. Neither counts.
+fn Ledger.hear(edit self, verdict: Verdict, at: Moment) {
+  edit entry = @entries.get(verdict.id) else return
+  if entry.stage is not :unconfirmed | :awaiting { return }
+
+  entry.stage = if verdict.accepted { :accepted } else { :rejected }
+  @outcomes.push(Outcome {
+    id: verdict.id,
+    features: entry.filing.features,
+    is_rejected: not verdict.accepted,
+    reason: verdict.reason,
+    heard_at: at,
+  })
+}

@@ -1,0 +1,37 @@
+import ./samples { filing, hear, ledger_with }
+
+test "a return goes from waiting to its verdict" {
+  var books = ledger_with([filing("a")])
+  expect books.stage_of("a") == :waiting
+  books.apply(:dispatched(["a"]))
+  expect books.stage_of("a") == :unconfirmed
+  books.apply(:confirmed(["a"]))
+  expect books.stage_of("a") == :awaiting and books.outcomes.is_empty()
+  hear(edit books, "a", accepted: false)
+  expect books.stage_of("a") == :rejected and books.outcomes.size == 1
+}
+
+test "a verdict that overtakes the confirmation stands" {
+  var books = ledger_with([filing("a")])
+  books.apply(:dispatched(["a"]))
+  hear(edit books, "a", accepted: true)
+  books.apply(:confirmed(["a"]))
+  expect books.stage_of("a") == :accepted
+}
+
+test "a repeated verdict, or one for a return that wasn't sent, doesn't count" {
+  var books = ledger_with([filing("a"), filing("b")])
+  books.apply(:dispatched(["a"]))
+  hear(edit books, "a", accepted: true)
+  for id in ["a", "b", "stranger"] { hear(edit books, id, accepted: false) }
+  expect books.stage_of("a") == :accepted and books.stage_of("b") == :waiting
+  expect books.outcomes.size == 1 and books.feed_position == 4
+}
+
+test "a new version replaces a return only while it's waiting" {
+  var books = ledger_with([filing("a", "old"), filing("b", "old")])
+  books.apply(:dispatched(["a"]))
+  books.apply(:received([filing("a", "new"), filing("b", "new")]))
+  expect books.entries["a"].filing == filing("a", "old") and books.stage_of("a") == :unconfirmed
+  expect books.entries["b"].filing == filing("b", "new")
+}

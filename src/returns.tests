@@ -1,0 +1,15 @@
+test "a line is read as a return" {
+  filing = parse(`{"id":"a","deadline":"2027-04-15T23:00:00-01:00","features":["form:1040"]}`)
+  expect filing.id == "a" and filing.features == ["form:1040"]
+  expect "{filing.deadline}" == "2027-04-16T00:00:00.000Z"
+}
+
+test "a line with a missing, empty or unknown field is refused" {
+  line = each(
+    `{"id":"a","features":[]}`,
+    `{"id":"","deadline":"2027-04-15T00:00:00Z","features":[]}`,
+    `{"id":"a","deadline":"2027-04-15T00:00:00Z","features":[""]}`,
+    `{"id":"a","deadline":"2027-04-15T00:00:00Z","features":[],"documnet":"x"}`,
+  )
+  expect parse(line) fails json.Error { .. }
+}
