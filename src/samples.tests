@@ -1,4 +1,5 @@
 // Short ways to build returns and ledgers in tests.
+import random
 import ./ledger { Ledger, Page, Verdict }
 import ./returns { Return }
 
@@ -18,4 +19,10 @@ pub fn ledger_with(take filings: List<Return>) -> Ledger {
 pub fn hear(edit books: Ledger, id: Str, accepted: Bool, at: Moment = start) {
   page = Page { verdicts: [Verdict { id, accepted }], next: books.feed_position + 1 }
   books.apply(:heard(page, at))
+}
+
+// The features of a return in an ordinary season, separated by spaces.
+pub fn usual_features(edit rng: random.Rng) -> Text {
+  extra = if rng.below(4) == 0 { " form:C" } else { "" }
+  "form:1040 region:{rng.below(5)} edition:{rng.below(4)}{extra}"
 }

@@ -1,0 +1,145 @@
+// Finds the feature, or the pair, that best explains recent rejections.
+//
+// Each candidate splits the latest verdicts in two: the returns that have it, and the others. It's
+// scored by how unlikely the gap between their rejection rates is to be chance (a G-test). That's
+// done over the latest 64 verdicts, the latest 128, and so on, so that a new fault in a common
+// feature isn't hidden by its good past, and a fault in a rare one still adds up.
+import ./ledger { Outcome }
+import ./returns { Feature }
+import ./tallies { Counts, Pattern, Tally, count_outcomes }
+
+// The most verdicts that are worth passing to `best_explanation`.
+pub const longest_span = 8192
+
+const min_rejections = 5
+const min_gap = 0.25  // between the two rejection rates
+
+// Chance gives this score about once in a million tries. It has to be that strict, since hundreds
+// of candidates are tried whenever verdicts come.
+const min_score = 24.0
+
+// A pair has to do this much better than a single feature, or a fault in one feature would be
+// blamed on whatever happened to come with it.
+const pair_penalty = 6.0
+
+pub data Finding { pattern: Pattern, counts: Counts }
+
+// `evidence` has the newest verdict first. With `including`, only patterns that have that feature
+// are tried.
+pub fn best_explanation(evidence: [Outcome], including: Str? = none) -> Finding? {
+  claim if result is some(found) {
+    any span in 0..=evidence.size { found.counts.describe(found.pattern, evidence[..span]) }
+  }
+
+  // The search only proposes. The counts that people see are made by the plain, proved code.
+  best = try search(evidence, including)
+  span = min(best.span, evidence.size)
+  Finding { pattern: best.pattern, counts: count_outcomes(best.pattern, evidence[..span]) }
+}
+
+data Candidate { pattern: Pattern, span: Size, score: F64 }
+
+// A set of positions in the evidence, 64 to a word.
+type Rows = List<u64>
+
+data Column { feature: Feature, rows: Rows }
+
+fn search(evidence: [Outcome], including: Str?) -> Candidate? {
+  var rejected = no_rows(evidence.size)
+  for row, outcome in evidence {
+    if outcome.is_rejected { add_row(edit rejected, row) }
+  }
+
+  spans = spans_of(evidence)
+  suspects = suspect_columns(evidence, rejected)
+  var best: Candidate? = none
+  for i, first in suspects {
+    for second in suspects[i..] {  // A feature that's paired with itself stands alone.
+      if including is some(needed) and needed != first.feature and needed != second.feature {
+        continue
+      }
+
+      is_pair = first.feature != second.feature
+      var matching = Tally {}, word = 0
+      for whole in spans {
+        while word * 64 < whole.size() {
+          rows = first.rows[word] & second.rows[word]
+          matching.rejected += (rows & rejected[word]).count_ones()
+          matching.accepted += (rows & ~rejected[word]).count_ones()
+          word += 1
+        }
+
+        score = strength(matching, whole) - if is_pair { pair_penalty } else { 0.0 }
+        if score >= min_score and score > (best?.score else 0.0) {
+          pattern: Pattern = if is_pair { [first.feature, second.feature] } else { [first.feature] }
+          best = Candidate { pattern, span: whole.size(), score }
+        }
+      }
+    }
+  }
+
+  best
+}
+
+// Tallies the latest 64 verdicts, the latest 128, and so on, and lastly all of them.
+fn spans_of(evidence: [Outcome]) -> List<Tally> {
+  var spans = List<Tally>(), size = 64
+  loop {
+    latest = evidence.first_items(size)
+    rejected = latest.count(outcome => outcome.is_rejected)
+    spans.push(Tally { rejected, accepted: latest.size - rejected })
+    if size >= evidence.size { return spans }
+    size *= 2
+  }
+}
+
+// The features that enough rejected returns have, in order of name.
+fn suspect_columns(evidence: [Outcome], rejected: [u64]) -> List<Column> {
+  var by_feature = Map<Text, Rows>()
+  for outcome in evidence {
+    if not outcome.is_rejected { continue }
+    for feature in outcome.features {
+      _ = by_feature.get_or_insert_by(feature, () => no_rows(evidence.size))
+    }
+  }
+
+  for row, outcome in evidence {
+    for feature in outcome.features {
+      if edit by_feature.get(feature) is some(rows) { add_row(edit rows, row) }
+    }
+  }
+
+  by_feature
+    .map((feature, rows) => Column { feature, rows })
+    .filter(column => count_common(column.rows, rejected) >= min_rejections)
+    .sorted_by(column => column.feature[..])
+}
+
+fn no_rows(size: Size) -> Rows { List.filled(size.ceil_div(64), u64(0)) }
+
+fn add_row(edit rows: [u64], row: Size) { rows[row / 64] |= u64(1) << (row % 64) }
+
+fn count_common(a: [u64], b: [u64]) -> Int {
+  var count = 0
+  for word, rows in a { count += (rows & b[word]).count_ones() }
+  count
+}
+
+// The G statistic of the split, or 0 if the split is too slight to act on.
+fn strength(matching: Tally, whole: Tally) -> F64 {
+  others = Tally {
+    rejected: whole.rejected - matching.rejected,
+    accepted: whole.accepted - matching.accepted,
+  }
+
+  if matching.rejected < min_rejections or others.size() == 0 { return 0.0 }
+  if matching.rejection_rate() - others.rejection_rate() < min_gap { return 0.0 }
+
+  2.0 * (log_likelihood(matching) + log_likelihood(others) - log_likelihood(whole))
+}
+
+fn log_likelihood(tally: Tally) -> F64 {
+  if tally.rejected == 0 or tally.accepted == 0 { return 0.0 }
+  rate = tally.rejection_rate()
+  F64(tally.rejected) * rate.ln() + F64(tally.accepted) * (1.0 - rate).ln()
+}

@@ -1,0 +1,81 @@
+import random
+import ./samples { filing, start, usual_features }
+
+fn outcomes(count: Int, features: Str, is_rejected: Bool) -> List<Outcome> {
+  listed = filing("any", features).features
+  List.filled(count, Outcome {
+    id: "any",
+    features: listed,
+    is_rejected,
+    reason: "",
+    heard_at: start,
+  })
+}
+
+// Verdicts that reject all the returns that match `fault`, and `noise` percent of the others.
+fn season(seed: Int, count: Int, fault: Str, noise: Int) -> List<Outcome> {
+  var rng = random.new(seed), heard = List<Outcome>()
+  for _ in 0..count {
+    features = usual_features(edit rng)
+    is_faulty = fault.words().all(word => features.words().has(word))
+    heard.append(outcomes(1, features, is_faulty or rng.below(100) < noise))
+  }
+
+  heard
+}
+
+fn blamed(evidence: [Outcome]) -> Text? {
+  best_explanation(evidence).map(found => found.pattern.join(" "))
+}
+
+test "the faulty feature or pair is found among ordinary rejections" {
+  fault = each("edition:2", "form:C", "edition:1 region:3", "form:C region:0")
+  expect blamed(season(each(0..10), 600, fault, noise: 4)) == fault
+}
+
+test "rejections that have nothing to do with features explain nothing" {
+  expect blamed(season(each(0..10), each(50, 700), "nothing", noise: each(3, 20, 60, 100))) is none
+}
+
+test "a new fault isn't hidden by the feature's good past" {
+  expect blamed(season(1, 60, "edition:2", noise: 2) + season(2, 5000, "nothing", noise: 2))
+    == "edition:2"
+}
+
+test "a fault in a rare feature adds up over many verdicts" {
+  var evidence = List<Outcome>()
+  for seed in 0..5 {
+    evidence += outcomes(1, "form:rare", true) + season(seed, 800, "nothing", noise: 2)
+  }
+
+  expect blamed(evidence) == "form:rare"
+}
+
+test "it takes five rejections, and a feature that's listed twice counts once" {
+  others = outcomes(200, "b", false)
+  expect blamed(outcomes(4, "a a", true) + others) is none
+  found = best_explanation(outcomes(5, "a a", true) + others) else panic("nothing was found")
+  expect found.pattern == ["a"]
+  expect found.counts == Counts { matching: Tally { rejected: 5 }, others: Tally { accepted: 200 } }
+}
+
+test "a feature whose returns are mostly accepted isn't blamed, however sure the gap" {
+  var evidence = List<Outcome>()
+  for _ in 0..200 {
+    evidence += outcomes(1, "a", true) + outcomes(7, "a", false) + outcomes(8, "b", false)
+  }
+
+  expect blamed(evidence) is none
+}
+
+test "a feature that every return has isn't named" {
+  expect blamed(outcomes(20, "all a", true) + outcomes(20, "all b", false)) == "a"
+  expect blamed(outcomes(100, "all", true)) is none
+  expect blamed([]) is none
+}
+
+test "the search can be kept to the patterns that have one feature" {
+  evidence = outcomes(20, "a", true) + outcomes(30, "b", true) + outcomes(200, "c", false)
+  expect blamed(evidence) == "b"
+  expect best_explanation(evidence, including: "a")?.pattern == ["a"]
+}
