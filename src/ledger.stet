@@ -1,6 +1,8 @@
 // All that the worker knows. It changes only by events, so replaying them restores it.
 import json { Json }
-import ./returns { Feature, Id, Return }
+import ./holds { Grounds, Hold }
+import ./returns { Id, Return }
+import ./tallies { Outcome }
 
 pub type Stage =
   | waiting      // not sent yet
@@ -18,24 +20,17 @@ pub data Page { verdicts: List<Verdict>, next: Size }
 
 pub Page is Json
 
-// A return that has had its verdict. Only these are evidence for or against a hold.
-pub data Outcome {
-  id: Text,
-  features: List<Feature>,
-  is_rejected: Bool,
-  reason: Text,
-  heard_at: Moment,
-}
-
 pub type Event =
   | received(List<Return>)
   | dispatched(List<Id>)
   | confirmed(List<Id>)
   | heard(page: Page, at: Moment)
+  | hold_started(Grounds, at: Moment)
 
 pub type Ledger {
   pub readonly entries: Map<Text, Entry> = Map(),  // in order of arrival
   pub readonly outcomes: List<Outcome> = [],       // in the order that they were heard
+  pub readonly holds: List<Hold> = [],
   pub readonly feed_position: Size = 0,
 }
   claim every id, entry in @entries { entry.filing.id == id }
@@ -61,6 +56,16 @@ pub fn Ledger.count_at(self, stage: Stage) -> Int {
   @entries.count((_, entry) => entry.stage == stage)
 }
 
+// Being held isn't stored, so it can't outlast a hold or miss a return that arrives during one.
+pub fn Ledger.is_held(self, entry: Entry) -> Bool {
+  claim result
+    == (entry.stage is :waiting and any hold in @holds {
+      every named in hold.grounds.pattern { entry.filing.features.has(named) }
+    })
+
+  entry.stage is :waiting and @holds.any(hold => hold.stops(entry.filing.features))
+}
+
 pub fn Ledger.apply(edit self, take event: Event) {
   claim event is :heard(_, _) or @outcomes == old @outcomes
 
@@ -72,6 +77,7 @@ pub fn Ledger.apply(edit self, take event: Event) {
       for verdict in page.verdicts { @hear(verdict, at) }
       @feed_position = page.next
     }
+    :hold_started(grounds, at) => @holds.push(Hold { grounds, started_at: at })
   }
 }
 

@@ -4,9 +4,8 @@
 // scored by how unlikely the gap between their rejection rates is to be chance (a G-test). That's
 // done over the latest 64 verdicts, the latest 128, and so on, so that a new fault in a common
 // feature isn't hidden by its good past, and a fault in a rare one still adds up.
-import ./ledger { Outcome }
 import ./returns { Feature }
-import ./tallies { Counts, Pattern, Tally, count_outcomes }
+import ./tallies { Counts, Outcome, Pattern, Tally, count_outcomes }
 
 // The most verdicts that are worth passing to `best_explanation`.
 pub const longest_span = 8192

@@ -1,7 +1,9 @@
 // Short ways to build returns and ledgers in tests.
 import random
 import ./ledger { Ledger, Page, Verdict }
-import ./returns { Return }
+import ./holds { Grounds }
+import ./returns { Id, Return }
+import ./tallies { Counts, Tally }
 
 pub const start = Moment.from_seconds(1_800_000_000)
 
@@ -25,4 +27,25 @@ pub fn hear(edit books: Ledger, id: Str, accepted: Bool, at: Moment = start) {
 pub fn usual_features(edit rng: random.Rng) -> Text {
   extra = if rng.below(4) == 0 { " form:C" } else { "" }
   "form:1040 region:{rng.below(5)} edition:{rng.below(4)}{extra}"
+}
+
+// Sends new returns, and returns their ids.
+pub fn send(edit books: Ledger, count: Int, features: Str) -> List<Id> {
+  filings = List.filled_by(count, i => filing("sent-{books.entries.size + i}", features))
+  ids = filings.map(one => one.id)
+  books.apply(:received(filings))
+  books.apply(:dispatched(ids))
+  books.apply(:confirmed(ids))
+  ids
+}
+
+pub fn send_and_hear(edit books: Ledger, count: Int, features: Str, accepted: Bool) {
+  for id in send(edit books, count, features) { hear(edit books, id, accepted) }
+}
+
+// Starts a hold as if ten out of ten matching returns had been rejected.
+pub fn start_hold(edit books: Ledger, features: Str) {
+  counts = Counts { matching: Tally { rejected: 10 }, others: Tally { accepted: 90 } }
+  pattern = filing("any", features).features
+  books.apply(:hold_started(Grounds { pattern, counts, reason: "" }, start))
 }

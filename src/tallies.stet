@@ -1,6 +1,14 @@
 // Patterns of features, and the counts of verdicts for and against them.
 import ./returns { Feature }
-import ./ledger { Outcome }
+
+// A return that has had its verdict. Only these are evidence for or against a hold.
+pub data Outcome {
+  id: Text,
+  features: List<Feature>,
+  is_rejected: Bool,
+  reason: Text,
+  heard_at: Moment,
+}
 
 pub type Pattern = List<Feature> where 1 <= it.size <= 2
 

@@ -1,0 +1,39 @@
+// Chooses what goes in the next batch.
+import ./ledger { Entry, Ledger }
+import ./returns { Id }
+
+pub fn is_ready(books: Ledger, entry: Entry) -> Bool {
+  entry.stage is :waiting and not books.is_held(entry)
+}
+
+pub data Queued { id: Id, deadline: Moment }
+
+// The returns that are free to go, earliest deadline first, and then in order of arrival.
+pub fn most_urgent(books: Ledger, room: Size) -> List<Queued> {
+  claim result.size <= room
+  claim every queued in result {
+    books.entries.get(queued.id) is some(entry)
+      and is_ready(books, entry)
+      and entry.filing.deadline == queued.deadline
+  }
+
+  claim every i in 1..result.size { result[i - 1].deadline <= result[i].deadline }
+
+  // A free return is left out only if the batch is full of returns that are due no later.
+  claim every id, entry in books.entries {
+    if is_ready(books, entry) and not result.any(queued => queued.id == id) {
+      result.size == room and every queued in result { queued.deadline <= entry.filing.deadline }
+    }
+  }
+
+  var queue = List<Queued>()
+  for _, entry in books.entries {
+    if is_ready(books, entry) {
+      queue.push(Queued { id: entry.filing.id, deadline: entry.filing.deadline })
+    }
+  }
+
+  queue.sort_by(queued => queued.deadline)
+  queue.truncate(room)
+  queue
+}

@@ -1,0 +1,43 @@
+// Decides how the holds should change in the light of the verdicts.
+import ./holds { Grounds }
+import ./ledger { Event, Ledger }
+import ./patterns { best_explanation, longest_span }
+import ./tallies { Outcome, matches }
+
+// Returns one change at a time, since each alters the evidence for the next. Verdicts that were
+// heard more than `window` ago start no hold.
+pub fn next_change(books: Ledger, now: Moment, window: Duration) -> Event? {
+  :hold_started(try find_grounds(unexplained(books, now - window)), now)
+}
+
+// The verdicts that no hold accounts for, newest first.
+pub fn unexplained(books: Ledger, since: Moment) -> List<Outcome> {
+  claim every outcome in result { books.outcomes.has(outcome) }
+
+  books.outcomes.last_items(longest_span)
+    .filter(
+      outcome => outcome.heard_at >= since
+        and not books.holds.any(hold => hold.stops(outcome.features))
+    )
+    .reversed()
+}
+
+fn find_grounds(evidence: [Outcome]) -> Grounds? {
+  claim if result is some(grounds) {
+    any span in 0..=evidence.size { grounds.counts.describe(grounds.pattern, evidence[..span]) }
+  }
+
+  found = try best_explanation(evidence)
+  rejections = evidence
+    .filter(outcome => outcome.is_rejected and matches(found.pattern, outcome.features))
+    .first_items(found.counts.matching.rejected)
+  Grounds { pattern: found.pattern, counts: found.counts, reason: commonest_reason(rejections) }
+}
+
+fn commonest_reason(rejections: [Outcome]) -> Text {
+  var counts = Map<Text, Int>()
+  for outcome in rejections { counts.increment(outcome.reason) }
+  commonest =
+    counts.entry_list().max_by(entry => entry.value) else panic("a finding has rejections")
+  commonest.key
+}
