@@ -1,6 +1,21 @@
 // Chooses what goes in the next batch.
-import ./ledger { Entry, Ledger }
+import ./ledger { Batch, Entry, Ledger }
 import ./returns { Id }
+import ./trials { is_fair, pick_trials }
+
+pub fn next_batch(books: Ledger, now: Moment, size: Size, trial_interval: Duration) -> Batch {
+  claim result.trials.size + result.regular.size <= size
+  claim every pick in result.trials { is_fair(books, pick, now, trial_interval) }
+
+  // Apart from the trials, nothing that a hold names is sent, and nothing is sent twice.
+  claim every id in result.regular {
+    books.entries.get(id) is some(entry) and entry.stage is :waiting and not books.is_held(entry)
+  }
+
+  trials = pick_trials(books, now, trial_interval, size)
+  regular = most_urgent(books, size - trials.size).map(queued => queued.id)
+  Batch { trials, regular }
+}
 
 pub fn is_ready(books: Ledger, entry: Entry) -> Bool {
   entry.stage is :waiting and not books.is_held(entry)

@@ -1,10 +1,35 @@
 // A hold on the returns that match a pattern.
-import ./returns { Feature }
-import ./tallies { Counts, Pattern, matches }
+import ./returns { Feature, Id }
+import ./tallies { Counts, Pattern, Tally, matches }
 
-// Why a hold was started. `reason` is the one that the agency gave most often.
-pub data Grounds { pattern: Pattern, counts: Counts, reason: Text }
+// Why a hold was started.
+pub data Grounds {
+  pattern: Pattern,
+  counts: Counts,
+  reason: Text,            // the one that the agency gave most often
+  typical: List<Feature>,  // the features that most of the rejected returns had
+  passes_needed: Passes,
+}
 
-pub data Hold { grounds: Grounds, started_at: Moment }
+pub type Passes = Int where it >= 3
+
+pub data Trial { id: Id, sent_at: Moment }
+
+pub data Hold { grounds: Grounds, started_at: Moment, trials: List<Trial> = [] }
 
 pub fn Hold.stops(self, features: [Feature]) -> Bool { matches(@grounds.pattern, features) }
+
+// A fault that rejects only some returns can let a few trials through by luck. So this asks for
+// enough passes in a row that luck would give them at most once in a hundred tries.
+pub fn passes_needed(matching: Tally) -> Passes {
+  require matching.rejected > 0
+
+  pass_rate = 1.0 - matching.rejection_rate()
+  var passes = 3
+  while pass_rate.powi(passes) > 0.01 { passes += 1 }
+  passes
+}
+
+expect passes_needed(Tally { rejected: 10 }) == 3
+expect passes_needed(Tally { rejected: 10, accepted: 10 }) == 7
+expect passes_needed(Tally { rejected: 10, accepted: 30 }) == 17

@@ -1,6 +1,6 @@
 // All that the worker knows. It changes only by events, so replaying them restores it.
 import json { Json }
-import ./holds { Grounds, Hold }
+import ./holds { Grounds, Hold, Trial }
 import ./returns { Id, Return }
 import ./tallies { Outcome }
 
@@ -13,6 +13,10 @@ pub type Stage =
 
 pub data Entry { filing: Return, stage: Stage = :waiting }
 
+pub fn Entry.is_stopped_by(self, hold: Hold) -> Bool {
+  @stage is :waiting and hold.stops(@filing.features)
+}
+
 pub data Verdict { id: Text, accepted: Bool, reason: Text = "" }
 
 // A page of the agency's feed of verdicts. `next` is where the following page starts.
@@ -20,9 +24,16 @@ pub data Page { verdicts: List<Verdict>, next: Size }
 
 pub Page is Json
 
+// `hold` is a position in the ledger's holds.
+pub data TrialPick { id: Id, hold: Size }
+
+pub data Batch { trials: List<TrialPick> = [], regular: List<Id> = [] }
+
+pub fn Batch.ids(self) -> List<Id> { @trials.map(pick => pick.id) + @regular }
+
 pub type Event =
   | received(List<Return>)
-  | dispatched(List<Id>)
+  | dispatched(Batch, at: Moment)
   | confirmed(List<Id>)
   | heard(page: Page, at: Moment)
   | hold_started(Grounds, at: Moment)
@@ -63,7 +74,7 @@ pub fn Ledger.is_held(self, entry: Entry) -> Bool {
       every named in hold.grounds.pattern { entry.filing.features.has(named) }
     })
 
-  entry.stage is :waiting and @holds.any(hold => hold.stops(entry.filing.features))
+  @holds.any(hold => entry.is_stopped_by(hold))
 }
 
 pub fn Ledger.apply(edit self, take event: Event) {
@@ -71,7 +82,12 @@ pub fn Ledger.apply(edit self, take event: Event) {
 
   match take event {
     :received(filings) => for filing in take filings { @receive(filing) }
-    :dispatched(ids) => for id in ids { @dispatch(id) }
+    :dispatched(batch, at) => {
+      for id in batch.ids() { @dispatch(id) }
+      for pick in batch.trials {
+        @holds[pick.hold].trials.push(Trial { id: pick.id, sent_at: at })
+      }
+    }
     :confirmed(ids) => for id in ids { @confirm(id) }
     :heard(page, at) => {
       for verdict in page.verdicts { @hear(verdict, at) }

@@ -1,9 +1,9 @@
-import ./samples { filing, hear, ledger_with }
+import ./samples { dispatch, filing, hear, ledger_with }
 
 test "a return goes from waiting to its verdict" {
   var books = ledger_with([filing("a")])
   expect books.stage_of("a") == :waiting
-  books.apply(:dispatched(["a"]))
+  dispatch(edit books, ["a"])
   expect books.stage_of("a") == :unconfirmed
   books.apply(:confirmed(["a"]))
   expect books.stage_of("a") == :awaiting and books.outcomes.is_empty()
@@ -13,7 +13,7 @@ test "a return goes from waiting to its verdict" {
 
 test "a verdict that overtakes the confirmation stands" {
   var books = ledger_with([filing("a")])
-  books.apply(:dispatched(["a"]))
+  dispatch(edit books, ["a"])
   hear(edit books, "a", accepted: true)
   books.apply(:confirmed(["a"]))
   expect books.stage_of("a") == :accepted
@@ -21,7 +21,7 @@ test "a verdict that overtakes the confirmation stands" {
 
 test "a repeated verdict, or one for a return that wasn't sent, doesn't count" {
   var books = ledger_with([filing("a"), filing("b")])
-  books.apply(:dispatched(["a"]))
+  dispatch(edit books, ["a"])
   hear(edit books, "a", accepted: true)
   for id in ["a", "b", "stranger"] { hear(edit books, id, accepted: false) }
   expect books.stage_of("a") == :accepted and books.stage_of("b") == :waiting
@@ -30,7 +30,7 @@ test "a repeated verdict, or one for a return that wasn't sent, doesn't count" {
 
 test "a new version replaces a return only while it's waiting" {
   var books = ledger_with([filing("a", "old"), filing("b", "old")])
-  books.apply(:dispatched(["a"]))
+  dispatch(edit books, ["a"])
   books.apply(:received([filing("a", "new"), filing("b", "new")]))
   expect books.entries["a"].filing == filing("a", "old") and books.stage_of("a") == :unconfirmed
   expect books.entries["b"].filing == filing("b", "new")

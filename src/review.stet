@@ -1,7 +1,8 @@
 // Decides how the holds should change in the light of the verdicts.
-import ./holds { Grounds }
+import ./holds { Grounds, passes_needed }
 import ./ledger { Event, Ledger }
 import ./patterns { best_explanation, longest_span }
+import ./returns { Feature }
 import ./tallies { Outcome, matches }
 
 // Returns one change at a time, since each alters the evidence for the next. Verdicts that were
@@ -31,7 +32,27 @@ fn find_grounds(evidence: [Outcome]) -> Grounds? {
   rejections = evidence
     .filter(outcome => outcome.is_rejected and matches(found.pattern, outcome.features))
     .first_items(found.counts.matching.rejected)
-  Grounds { pattern: found.pattern, counts: found.counts, reason: commonest_reason(rejections) }
+  Grounds {
+    pattern: found.pattern,
+    counts: found.counts,
+    reason: commonest_reason(rejections),
+    typical: typical_features(rejections),
+    passes_needed: passes_needed(found.counts.matching),
+  }
+}
+
+// The features that at least three quarters of these returns have.
+fn typical_features(rejections: [Outcome]) -> List<Feature> {
+  var counts = Map<Feature, Int>()
+  for outcome in rejections {
+    for feature in Set.of(outcome.features) { counts.increment(feature) }
+  }
+
+  counts.filter_map((feature, count) => if count * 4 >= rejections.size * 3 {
+    feature
+  } else {
+    none
+  })
 }
 
 fn commonest_reason(rejections: [Outcome]) -> Text {

@@ -1,6 +1,7 @@
 // Short ways to build returns and ledgers in tests.
 import random
-import ./ledger { Ledger, Page, Verdict }
+import ./ledger { Batch, Ledger, Page, Verdict }
+import ./batches { next_batch }
 import ./holds { Grounds }
 import ./returns { Id, Return }
 import ./tallies { Counts, Tally }
@@ -16,6 +17,10 @@ pub fn ledger_with(take filings: List<Return>) -> Ledger {
   var books = Ledger.new()
   books.apply(:received(filings))
   books
+}
+
+pub fn dispatch(edit books: Ledger, take ids: List<Id>) {
+  books.apply(:dispatched(Batch { regular: ids }, start))
 }
 
 pub fn hear(edit books: Ledger, id: Str, accepted: Bool, at: Moment = start) {
@@ -34,7 +39,7 @@ pub fn send(edit books: Ledger, count: Int, features: Str) -> List<Id> {
   filings = List.filled_by(count, i => filing("sent-{books.entries.size + i}", features))
   ids = filings.map(one => one.id)
   books.apply(:received(filings))
-  books.apply(:dispatched(ids))
+  dispatch(edit books, ids)
   books.apply(:confirmed(ids))
   ids
 }
@@ -44,8 +49,24 @@ pub fn send_and_hear(edit books: Ledger, count: Int, features: Str, accepted: Bo
 }
 
 // Starts a hold as if ten out of ten matching returns had been rejected.
-pub fn start_hold(edit books: Ledger, features: Str) {
+pub fn start_hold(edit books: Ledger, features: Str, typical: Str = "") {
   counts = Counts { matching: Tally { rejected: 10 }, others: Tally { accepted: 90 } }
-  pattern = filing("any", features).features
-  books.apply(:hold_started(Grounds { pattern, counts, reason: "" }, start))
+  grounds = Grounds {
+    pattern: filing("any", features).features,
+    counts,
+    reason: "",
+    typical: filing("any", typical).features,
+    passes_needed: 3,
+  }
+
+  books.apply(:hold_started(grounds, start))
+}
+
+// Sends the next batch, with trials 15 minutes apart, and returns its ids.
+pub fn send_batch(edit books: Ledger, elapsed: Duration, size: Size = 10) -> Text {
+  batch = next_batch(books, start + elapsed, size, 15m)
+  ids = batch.ids()
+  books.apply(:dispatched(batch, start + elapsed))
+  books.apply(:confirmed(ids))
+  ids.join(" ")
 }

@@ -1,0 +1,82 @@
+// Chooses the held returns that test whether a fault is still there.
+import ./holds { Hold }
+import ./ledger { Entry, Ledger, TrialPick }
+import ./returns { Id }
+
+// A trial that has had no verdict for this long stops blocking new ones, so that a verdict that
+// never comes can't keep a hold forever.
+const patience = 24h
+
+// Picks at most one return for each hold that's due a trial.
+pub fn pick_trials(books: Ledger, now: Moment, interval: Duration, room: Size) -> List<TrialPick> {
+  claim result.size <= room
+  claim every pick in result { is_fair(books, pick, now, interval) }
+  claim every i in 0..result.size {
+    every j in 0..i {
+      result[j].hold != result[i].hold and result[j].id != result[i].id
+    }
+  }
+
+  var picks = List<TrialPick>()
+  for index, hold in books.holds {
+    invariant every pick in picks { pick.hold < index }
+
+    if picks.size == room { break }
+    if not is_due(books, hold, now, interval) { continue }
+    if best_candidate(books, hold, picks) is some(id) { picks.push(TrialPick { id, hold: index }) }
+  }
+
+  picks
+}
+
+// The return is one that this hold stops, and the hold has had no trial within the interval.
+pub spec fn is_fair(books: Ledger, pick: TrialPick, now: Moment, interval: Duration) -> Bool {
+  books.holds.get(pick.hold) is some(hold)
+    and books.entries.get(pick.id) is some(entry)
+    and entry.is_stopped_by(hold)
+    and not (now - interval < (hold.trials.last()?.sent_at else hold.started_at) <= now)
+}
+
+fn is_due(books: Ledger, hold: Hold, now: Moment, interval: Duration) -> Bool {
+  // If the last trial seems to be in the future, the clock was set back, and waiting could be long.
+  last = hold.trials.last()?.sent_at else hold.started_at
+  if now - interval < last <= now { return false }
+
+  unanswered = hold.trials.count(trial => {
+    books.stage_of(trial.id) is some(:unconfirmed | :awaiting)
+      and now - patience < trial.sent_at <= now
+  })
+
+  unanswered < hold.grounds.passes_needed
+}
+
+fn best_candidate(books: Ledger, hold: Hold, taken: [TrialPick]) -> Id? {
+  claim if result is some(id) {
+    books.entries.get(id) is some(entry)
+      and entry.is_stopped_by(hold)
+      and every pick in taken { pick.id != id }
+  }
+
+  var best: (Id, Rank)? = none
+  for _, entry in books.entries {
+    if not entry.is_stopped_by(hold) or taken.any(pick => pick.id == entry.filing.id) { continue }
+    rank = rank_of(books, hold, entry)
+    if best is some((_, best_rank)) and rank <= best_rank { continue }
+    best = (entry.filing.id, rank)
+  }
+
+  best.map(((id, _)) => id)
+}
+
+type Rank = (Int, Int, Moment)
+
+// The best trial is one that no other hold stops, since it could fail for that other reason. Next
+// it's like the rejected returns, or passing would show little. And then it has the most time left
+// to be mended, since it may well be rejected.
+fn rank_of(books: Ledger, hold: Hold, entry: Entry) -> Rank {
+  (
+    -books.holds.count(other => entry.is_stopped_by(other)),
+    hold.grounds.typical.count(feature => entry.filing.features.has(feature)),
+    entry.filing.deadline,
+  )
+}

@@ -1,0 +1,49 @@
+import ./samples { filing, hear, ledger_with, send_batch, start_hold }
+
+fn held_backlog() -> Ledger {
+  var books = ledger_with(List.filled_by(9, i => filing("r{i}", "bad", due_in: 100h + 1h * i)))
+  start_hold(edit books, "bad")
+  books
+}
+
+test "one trial goes in each interval, and it's the return with the most time left" {
+  var books = held_backlog()
+  expect send_batch(edit books, 14m) == ""
+  expect send_batch(edit books, 15m) == "r8"
+  expect send_batch(edit books, 29m) == ""
+  expect send_batch(edit books, 30m) == "r7"
+}
+
+test "trials pause while three await a verdict, but not forever" {
+  var books = held_backlog()
+  for hour in 1..=3 { expect send_batch(edit books, 1h * hour) != "" }
+  expect send_batch(edit books, 4h) == ""
+  hear(edit books, "r7", accepted: false)
+  expect send_batch(edit books, 5h) == "r5"
+  expect send_batch(edit books, 24h) == ""
+  expect send_batch(edit books, 25h) == "r4"
+}
+
+test "trials go on after the clock is set back" {
+  var books = held_backlog()
+  expect send_batch(edit books, 9000h) == "r8"
+  expect send_batch(edit books, 1h) == "r7"
+  expect send_batch(edit books, 61m) == ""
+}
+
+test "a trial takes a place in the batch, however long the queue" {
+  var books = held_backlog()
+  books.apply(:received([filing("x", due_in: 1h), filing("y", due_in: 2h)]))
+  expect send_batch(edit books, 1h, size: 2) == "r8 x"
+}
+
+test "a trial is like the rejected returns, and free of other holds if it can be" {
+  var books = ledger_with([
+    filing("both", "a b usual", due_in: 9h),
+    filing("unlike", "a", due_in: 8h),
+    filing("alike", "a usual", due_in: 7h),
+  ])
+  start_hold(edit books, "a", typical: "a usual")
+  start_hold(edit books, "b")
+  expect send_batch(edit books, 1h) == "alike both"
+}
