@@ -1,6 +1,6 @@
 // A hold on the returns that match a pattern.
 import ./returns { Feature, Id }
-import ./tallies { Counts, Pattern, Tally, matches }
+import ./tallies { Counts, Outcome, Pattern, Tally, matches }
 
 // Why a hold was started.
 pub data Grounds {
@@ -15,9 +15,28 @@ pub type Passes = Int where it >= 3
 
 pub data Trial { id: Id, sent_at: Moment }
 
-pub data Hold { grounds: Grounds, started_at: Moment, trials: List<Trial> = [] }
+// `last_batch` is the number of the last batch that left while the hold was active.
+pub type Status = active | lifted(at: Moment, last_batch: Size)
 
-pub fn Hold.stops(self, features: [Feature]) -> Bool { matches(@grounds.pattern, features) }
+pub data Hold {
+  grounds: Grounds,
+  started_at: Moment,
+  trials: List<Trial> = [],
+  status: Status = :active,
+}
+
+pub fn Hold.stops(self, features: [Feature]) -> Bool {
+  @status is :active and matches(@grounds.pattern, features)
+}
+
+// Verdicts come late, so rejections from before a repair keep arriving after the hold is lifted.
+// They're old news, and mustn't start it again.
+pub fn Hold.accounts_for(self, outcome: Outcome) -> Bool {
+  matches(@grounds.pattern, outcome.features) and match @status {
+    :active => true
+    :lifted(_, last_batch) => outcome.batch <= last_batch
+  }
+}
 
 // A fault that rejects only some returns can let a few trials through by luck. So this asks for
 // enough passes in a row that luck would give them at most once in a hundred tries.

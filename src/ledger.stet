@@ -11,7 +11,8 @@ pub type Stage =
   | accepted
   | rejected
 
-pub data Entry { filing: Return, stage: Stage = :waiting }
+// `batch` is the number of the batch that it left in, counting from 1.
+pub data Entry { filing: Return, stage: Stage = :waiting, batch: Size = 0 }
 
 pub fn Entry.is_stopped_by(self, hold: Hold) -> Bool {
   @stage is :waiting and hold.stops(@filing.features)
@@ -37,11 +38,13 @@ pub type Event =
   | confirmed(List<Id>)
   | heard(page: Page, at: Moment)
   | hold_started(Grounds, at: Moment)
+  | hold_lifted(hold: Size, at: Moment)
 
 pub type Ledger {
   pub readonly entries: Map<Text, Entry> = Map(),  // in order of arrival
   pub readonly outcomes: List<Outcome> = [],       // in the order that they were heard
   pub readonly holds: List<Hold> = [],
+  pub readonly batch_count: Size = 0,
   pub readonly feed_position: Size = 0,
 }
   claim every id, entry in @entries { entry.filing.id == id }
@@ -71,7 +74,8 @@ pub fn Ledger.count_at(self, stage: Stage) -> Int {
 pub fn Ledger.is_held(self, entry: Entry) -> Bool {
   claim result
     == (entry.stage is :waiting and any hold in @holds {
-      every named in hold.grounds.pattern { entry.filing.features.has(named) }
+      hold.status is :active
+        and every named in hold.grounds.pattern { entry.filing.features.has(named) }
     })
 
   @holds.any(hold => entry.is_stopped_by(hold))
@@ -83,6 +87,7 @@ pub fn Ledger.apply(edit self, take event: Event) {
   match take event {
     :received(filings) => for filing in take filings { @receive(filing) }
     :dispatched(batch, at) => {
+      @batch_count += 1
       for id in batch.ids() { @dispatch(id) }
       for pick in batch.trials {
         @holds[pick.hold].trials.push(Trial { id: pick.id, sent_at: at })
@@ -94,6 +99,7 @@ pub fn Ledger.apply(edit self, take event: Event) {
       @feed_position = page.next
     }
     :hold_started(grounds, at) => @holds.push(Hold { grounds, started_at: at })
+    :hold_lifted(hold, at) => @holds[hold].status = :lifted(at, @batch_count)
   }
 }
 
@@ -104,7 +110,7 @@ fn Ledger.receive(edit self, take filing: Return) {
 
 fn Ledger.dispatch(edit self, id: Str) {
   edit entry = @entries.get(id) else panic("a batch has only known returns")
-  if entry.stage is :waiting { entry.stage = :unconfirmed }
+  if entry.stage is :waiting { (entry.stage, entry.batch) = (:unconfirmed, @batch_count) }
 }
 
 // A verdict can overtake the confirmation, and then it stands.
@@ -124,6 +130,7 @@ fn Ledger.hear(edit self, verdict: Verdict, at: Moment) {
     features: entry.filing.features,
     is_rejected: not verdict.accepted,
     reason: verdict.reason,
+    batch: entry.batch,
     heard_at: at,
   })
 }

@@ -8,6 +8,7 @@ fn outcomes(count: Int, features: Str, is_rejected: Bool) -> List<Outcome> {
     features: listed,
     is_rejected,
     reason: "",
+    batch: 1,
     heard_at: start,
   })
 }

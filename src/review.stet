@@ -4,10 +4,22 @@ import ./ledger { Event, Ledger }
 import ./patterns { best_explanation, longest_span }
 import ./returns { Feature }
 import ./tallies { Outcome, matches }
+import ./trials { have_passed }
 
 // Returns one change at a time, since each alters the evidence for the next. Verdicts that were
 // heard more than `window` ago start no hold.
 pub fn next_change(books: Ledger, now: Moment, window: Duration) -> Event? {
+  claim if result is some(:hold_lifted(index, _)) {
+    books.holds.get(index) is some(hold) and have_passed(books, hold)
+  }
+
+  claim if (any hold in books.holds { hold.status is :active and have_passed(books, hold) }) {
+    result is some(:hold_lifted(_, _))
+  }
+
+  passed = books.holds.find_where(hold => hold.status is :active and have_passed(books, hold))
+  if passed is some(index) { return :hold_lifted(index, now) }
+
   :hold_started(try find_grounds(unexplained(books, now - window)), now)
 }
 
@@ -18,7 +30,7 @@ pub fn unexplained(books: Ledger, since: Moment) -> List<Outcome> {
   books.outcomes.last_items(longest_span)
     .filter(
       outcome => outcome.heard_at >= since
-        and not books.holds.any(hold => hold.stops(outcome.features))
+        and not books.holds.any(hold => hold.accounts_for(outcome))
     )
     .reversed()
 }

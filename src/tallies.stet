@@ -7,6 +7,7 @@ pub data Outcome {
   features: List<Feature>,
   is_rejected: Bool,
   reason: Text,
+  batch: Size,
   heard_at: Moment,
 }
 

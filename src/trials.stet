@@ -1,4 +1,4 @@
-// Chooses the held returns that test whether a fault is still there.
+// Chooses the held returns that test whether a fault is still there, and judges the results.
 import ./holds { Hold }
 import ./ledger { Entry, Ledger, TrialPick }
 import ./returns { Id }
@@ -38,6 +38,8 @@ pub spec fn is_fair(books: Ledger, pick: TrialPick, now: Moment, interval: Durat
 }
 
 fn is_due(books: Ledger, hold: Hold, now: Moment, interval: Duration) -> Bool {
+  if hold.status is not :active { return false }
+
   // If the last trial seems to be in the future, the clock was set back, and waiting could be long.
   last = hold.trials.last()?.sent_at else hold.started_at
   if now - interval < last <= now { return false }
@@ -79,4 +81,46 @@ fn rank_of(books: Ledger, hold: Hold, entry: Entry) -> Rank {
     hold.grounds.typical.count(feature => entry.filing.features.has(feature)),
     entry.filing.deadline,
   )
+}
+
+// Whether enough trials in a row were accepted, and none that was sent after them was rejected. A
+// trial that awaits its verdict is neither a pass nor a failure: the trials around it wait for it.
+pub fn have_passed(books: Ledger, hold: Hold) -> Bool {
+  claim if result {
+    any from in 0..hold.trials.size { pass_from(books, hold, from) }
+  }
+
+  claim every from in 0..hold.trials.size {
+    if pass_from(books, hold, from) { result }
+  }
+
+  var run = 0
+  for at, trial in reverse hold.trials {
+    invariant 0 <= run < hold.grounds.passes_needed and at + run <= hold.trials.size
+    invariant every i in at..at + run { books.stage_of(hold.trials[i].id) == :accepted }
+    invariant at + run == hold.trials.size or books.stage_of(hold.trials[at + run].id) != :accepted
+    invariant every i in at..hold.trials.size { books.stage_of(hold.trials[i].id) != :rejected }
+    invariant every from in at..hold.trials.size { not pass_from(books, hold, from) }
+
+    match books.stage_of(trial.id) {
+      some(:rejected) => return false
+      some(:accepted) => run += 1
+      else => run = 0
+    }
+
+    if run == hold.grounds.passes_needed {
+      prove pass_from(books, hold, at)
+      return true
+    }
+  }
+
+  false
+}
+
+pub spec fn pass_from(books: Ledger, hold: Hold, from: Int) -> Bool {
+  end = from + hold.grounds.passes_needed
+  0 <= from
+    and end <= hold.trials.size
+    and (every i in from..end { books.stage_of(hold.trials[i].id) == :accepted })
+    and (every i in from..hold.trials.size { books.stage_of(hold.trials[i].id) != :rejected })
 }
