@@ -15,8 +15,10 @@ pub type Passes = Int where it >= 3
 
 pub data Trial { id: Id, sent_at: Moment }
 
-// `last_batch` is the number of the last batch that left while the hold was active.
-pub type Status = active | lifted(at: Moment, last_batch: Size)
+pub type Status =
+  | active
+  | lifted(at: Moment, last_batch: Size)   // the last batch that left while it was active
+  | narrowed(at: Moment, successor: Size)  // the position of the hold that took its place
 
 pub data Hold {
   grounds: Grounds,
@@ -35,6 +37,7 @@ pub fn Hold.accounts_for(self, outcome: Outcome) -> Bool {
   matches(@grounds.pattern, outcome.features) and match @status {
     :active => true
     :lifted(_, last_batch) => outcome.batch <= last_batch
+    :narrowed(_, _) => false
   }
 }
 

@@ -38,6 +38,7 @@ pub type Event =
   | confirmed(List<Id>)
   | heard(page: Page, at: Moment)
   | hold_started(Grounds, at: Moment)
+  | hold_narrowed(hold: Size, Grounds, at: Moment)
   | hold_lifted(hold: Size, at: Moment)
 
 pub type Ledger {
@@ -99,6 +100,10 @@ pub fn Ledger.apply(edit self, take event: Event) {
       @feed_position = page.next
     }
     :hold_started(grounds, at) => @holds.push(Hold { grounds, started_at: at })
+    :hold_narrowed(hold, grounds, at) => {
+      @holds[hold].status = :narrowed(at, @holds.size)
+      @holds.push(Hold { grounds, started_at: at })
+    }
     :hold_lifted(hold, at) => @holds[hold].status = :lifted(at, @batch_count)
   }
 }

@@ -20,27 +20,56 @@ pub fn next_change(books: Ledger, now: Moment, window: Duration) -> Event? {
   passed = books.holds.find_where(hold => hold.status is :active and have_passed(books, hold))
   if passed is some(index) { return :hold_lifted(index, now) }
 
+  for index in 0..books.holds.size {
+    if narrower_grounds(books, index, now - window) is some(grounds) {
+      return :hold_narrowed(index, grounds, now)
+    }
+  }
+
   :hold_started(try find_grounds(unexplained(books, now - window)), now)
 }
 
-// The verdicts that no hold accounts for, newest first.
-pub fn unexplained(books: Ledger, since: Moment) -> List<Outcome> {
+// The verdicts that no hold accounts for, newest first. `ignoring` is a hold to leave aside.
+pub fn unexplained(books: Ledger, since: Moment, ignoring: Int? = none) -> List<Outcome> {
   claim every outcome in result { books.outcomes.has(outcome) }
 
   books.outcomes.last_items(longest_span)
-    .filter(
-      outcome => outcome.heard_at >= since
-        and not books.holds.any(hold => hold.accounts_for(outcome))
-    )
+    .filter(outcome => outcome.heard_at >= since and not is_explained(books, outcome, ignoring))
     .reversed()
 }
 
-fn find_grounds(evidence: [Outcome]) -> Grounds? {
+fn is_explained(books: Ledger, outcome: Outcome, ignoring: Int?) -> Bool {
+  for index, hold in books.holds {
+    if ignoring != index and hold.accounts_for(outcome) { return true }
+  }
+
+  false
+}
+
+// The first few rejections may point to one feature, and later verdicts show that it takes a pair.
+fn narrower_grounds(books: Ledger, index: Size, since: Moment) -> Grounds? {
+  hold = books.holds[index]
+  [feature] = hold.grounds.pattern else return none
+  if hold.status is not :active { return none }
+
+  evidence = unexplained(books, since, ignoring: index)
+  grounds = try find_grounds(evidence, including: feature)
+
+  // The returns that this would free have to do as well as trials would.
+  freed =
+    evidence.filter(one => one.features.has(feature) and not matches(grounds.pattern, one.features))
+  needed = hold.grounds.passes_needed
+  if freed.size < needed or freed[..needed].any(one => one.is_rejected) { return none }
+
+  grounds
+}
+
+fn find_grounds(evidence: [Outcome], including: Str? = none) -> Grounds? {
   claim if result is some(grounds) {
     any span in 0..=evidence.size { grounds.counts.describe(grounds.pattern, evidence[..span]) }
   }
 
-  found = try best_explanation(evidence)
+  found = try best_explanation(evidence, including)
   rejections = evidence
     .filter(outcome => outcome.is_rejected and matches(found.pattern, outcome.features))
     .first_items(found.counts.matching.rejected)

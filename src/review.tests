@@ -85,3 +85,41 @@ test "late rejections from before a lift don't start the hold again, but new one
   send_and_hear(edit books, 5, "bad", accepted: false)
   expect reviewed(edit books) == ["bad"] and books.holds.size == 2
 }
+
+test "a hold is narrowed to a pair when later verdicts clear the rest" {
+  var books = Ledger.new()
+  send_and_hear(edit books, 40, "b", accepted: true)
+  send_and_hear(edit books, 10, "a b", accepted: false)
+  expect reviewed(edit books) == ["a"]
+
+  books.apply(:received([filing("both", "a b"), filing("one", "a")]))
+  expect send_batch(edit books, 0s) == ""
+  send_and_hear(edit books, 2, "a", accepted: true)
+  expect reviewed(edit books) == ["a"]
+
+  send_and_hear(edit books, 6, "a", accepted: true)
+  expect reviewed(edit books) == ["a b"]
+  expect send_batch(edit books, 0s) == "one"
+}
+
+test "a hold isn't narrowed while the returns that it would free are being rejected" {
+  var books = Ledger.new()
+  send_and_hear(edit books, 40, "b", accepted: true)
+  send_and_hear(edit books, 10, "a b", accepted: false)
+  expect reviewed(edit books) == ["a"]
+
+  send_and_hear(edit books, 12, "a", accepted: true)
+  send_and_hear(edit books, 1, "a", accepted: false)
+  expect reviewed(edit books) == ["a"]
+}
+
+test "a hold on a pair is joined by a wider one when the fault turns out to be wider" {
+  var books = Ledger.new()
+  for features in ["a", "b", "c"] { send_and_hear(edit books, 18, features, accepted: true) }
+  send_and_hear(edit books, 10, "a b", accepted: false)
+  expect reviewed(edit books) == ["a b"]
+
+  send_and_hear(edit books, 40, "c", accepted: true)
+  send_and_hear(edit books, 10, "a", accepted: false)
+  expect reviewed(edit books) == ["a b", "a"]
+}
