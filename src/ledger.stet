@@ -41,6 +41,8 @@ pub type Event =
   | hold_narrowed(hold: Size, Grounds, at: Moment)
   | hold_lifted(hold: Size, at: Moment)
 
+pub Event is Json { is_saved = true }
+
 pub type Ledger {
   pub readonly entries: Map<Text, Entry> = Map(),  // in order of arrival
   pub readonly outcomes: List<Outcome> = [],       // in the order that they were heard

@@ -1,0 +1,66 @@
+// The ledger on disk: a line for each event, as a checksum and then JSON.
+import crc
+import io
+import json
+import ./ledger { Event, Ledger }
+
+pub data Damaged { line_number: Int }
+
+Damaged is Shown {
+  fn text(self) -> LogLine { "line {@line_number} of the journal is damaged" }
+}
+
+// An open journal holds the file's lock, which keeps a second worker out.
+pub type Journal { log: io.Appender }
+
+// Returns the journal with the ledger that it describes. Fails with `busy` if it's already open.
+pub fn open(folder: Path) -> (Journal, Ledger) {
+  var log = io.open_appender(path_in(folder), wait: 0s)
+  Replay { books, size } = replay(log.file)
+  if size < log.size {
+    Log.line("dropped {log.size - size} bytes of an unfinished record from the journal")
+    log.cut_to(size)
+  }
+
+  // The last run may have been killed before it synced a record that this one will act on.
+  log.file.sync()
+  (Journal { log }, books)
+}
+
+// Reads the ledger without disturbing a worker that's running.
+pub fn read_ledger(folder: Path) -> Ledger { replay(io.open(path_in(folder))).books }
+
+// The event survives a power cut once this returns.
+pub fn Journal.add(edit self, event: Event) {
+  body = json.encode(event)
+  @log.add("{checksum(body)} {body}\n")
+  @log.sync()
+}
+
+fn path_in(folder: Path) -> Path { "{folder}/journal" }
+
+fn checksum(body: [u8]) -> Text { Int(crc.crc32(0, body)).hex(8) }
+
+// `size` is where the last whole record ends.
+data Replay { books: Ledger, size: Size }
+
+// Each record is synced before the next is written, so a crash can only spoil the end of the file.
+// Damage that has a whole record after it is something else, and isn't passed over.
+fn replay(file: io.File) -> Replay {
+  var reader = file.reader(), books = Ledger.new(), size = 0
+  var line_number = 0, first_damaged: Int? = none
+  while reader.read_until('\n') is some(line) {
+    line_number += 1
+    has_newline = reader.position() > size + line.size
+    (stated, rest) = line.cut(' ')
+    if has_newline and rest is some(body) and stated == checksum(body).bytes {
+      if first_damaged is some(earlier) { fail Damaged { line_number: earlier } }
+      books.apply(json.decode<Event>(body) catch _ { fail Damaged { line_number } })
+      size = reader.position()
+    } else if first_damaged is none {
+      first_damaged = line_number
+    }
+  }
+
+  Replay { books, size }
+}
