@@ -1,0 +1,26 @@
+import ./samples { filing, hear, ledger_with, send_batch, start, start_hold }
+
+test "the report has each hold with its counts" {
+  var books = ledger_with(List.filled_by(5, i => filing("r{i}", "a b")))
+  start_hold(edit books, "a b")
+  start_hold(edit books, "c")
+  books.apply(:hold_lifted(1, start + 1h))
+  hear(edit books, send_batch(edit books, 1h), accepted: false)
+  _ = send_batch(edit books, 2h)
+  books.apply(:received([filing("free", "a c")]))
+
+  expect lines(books).join("\n") == """
+    6 returns: 1 queued, 3 held, 0 being sent, 1 awaiting a verdict, 0 accepted, 1 rejected
+
+    hold 1 on a + b: active since 2027-01-15T08:00:00Z
+      matching returns: 10 of 10 rejected (100%)
+      other returns: 0 of 90 rejected (0%)
+      trials: 0 accepted, 1 rejected, 1 awaiting a verdict (it takes 3 accepted in a row)
+      held now: 3
+
+    hold 2 on c: lifted at 2027-01-15T09:00:00Z
+      matching returns: 10 of 10 rejected (100%)
+      other returns: 0 of 90 rejected (0%)
+      trials: 0 accepted, 0 rejected, 0 awaiting a verdict (it takes 3 accepted in a row)
+    """
+}

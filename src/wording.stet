@@ -1,0 +1,64 @@
+// What the worker tells people, in its log and in the report.
+import printf
+import time
+import ./holds { Hold }
+import ./ledger { Ledger, Stage }
+import ./tallies { Tally }
+
+pub fn summary(books: Ledger) -> Text {
+  held = books.entries.count((_, entry) => books.is_held(entry))
+  parts = [
+    "{books.count_at(:waiting) - held} queued",
+    "{held} held",
+    "{books.count_at(:unconfirmed)} being sent",
+    "{books.count_at(:awaiting)} awaiting a verdict",
+    "{books.count_at(:accepted)} accepted",
+    "{books.count_at(:rejected)} rejected",
+  ]
+  "{books.entries.size.with_noun("return", "returns")}: {parts.join(", ")}"
+}
+
+// A headline, and then indented lines with the counts behind the hold.
+pub fn describe_hold(books: Ledger, index: Size) -> List<Text> {
+  hold = books.holds[index]
+  grounds = hold.grounds
+  status = match hold.status {
+    :active => "active since {clock_time(hold.started_at)}"
+    :lifted(at, _) => "lifted at {clock_time(at)}"
+    :narrowed(at, successor) => "narrowed to hold {successor + 1} at {clock_time(at)}"
+  }
+
+  var lines: List<Text> = [
+    "hold {index + 1} on {grounds.pattern.join(" + ")}: {status}",
+    "  matching returns: {share_rejected(grounds.counts.matching)}",
+    "  other returns: {share_rejected(grounds.counts.others)}",
+  ]
+  if not grounds.reason.is_empty() { lines.push("  commonest reason: {grounds.reason}") }
+  lines.push("  trials: {describe_trials(books, hold)}")
+  if hold.status is :active {
+    lines.push("  held now: {books.entries.count((_, entry) => entry.is_stopped_by(hold))}")
+  }
+
+  lines
+}
+
+fn share_rejected(tally: Tally) -> Text {
+  percent = (tally.rejection_rate() * 100.0).to_fixed(0)
+  "{tally.rejected} of {tally.size()} rejected ({percent}%)"
+}
+
+fn describe_trials(books: Ledger, hold: Hold) -> Text {
+  accepted = hold.trials.count(trial => books.stage_of(trial.id) == Stage.accepted)
+  rejected = hold.trials.count(trial => books.stage_of(trial.id) == Stage.rejected)
+  awaiting = hold.trials.size - accepted - rejected
+  "{accepted} accepted, {rejected} rejected, {awaiting} awaiting a verdict"
+    + " (it takes {hold.grounds.passes_needed} accepted in a row)"
+}
+
+// RFC 3339, to the second.
+pub fn clock_time(moment: Moment) -> Text { "{time.format(moment)[..19]}Z" }
+
+// Ids, features and reasons come from outside, so they mustn't start a line or steer a terminal.
+pub fn printable(lines: [Text]) -> Text {
+  lines.map(line => "{printf.replace_control_chars(line)}\n").join("")
+}
