@@ -10,12 +10,21 @@ Damaged is Shown {
   fn text(self) -> LogLine { "line {@line_number} of the journal is damaged" }
 }
 
+pub data InUse {}
+
+InUse is Shown {
+  fn text(self) -> LogLine { "another worker is using this folder" }
+}
+
 // An open journal holds the file's lock, which keeps a second worker out.
 pub type Journal { log: io.Appender }
 
-// Returns the journal with the ledger that it describes. Fails with `busy` if it's already open.
+// Returns the journal with the ledger that it describes.
 pub fn open(folder: Path) -> (Journal, Ledger) {
-  var log = io.open_appender(path_in(folder), wait: 0s)
+  var log = io.open_appender(path_in(folder), wait: 0s) catch io.Error { reason: :busy, .. } {
+    fail InUse {}
+  }
+
   Replay { books, size } = replay(log.file)
   if size < log.size {
     Log.line("dropped {log.size - size} bytes of an unfinished record from the journal")

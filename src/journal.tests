@@ -37,5 +37,5 @@ test "damage before the end is reported, and nothing is cut" {
 
 test "only one worker can have the journal open" {
   _first = open(".")
-  expect record([]) fails io.Error { reason: :busy, .. }
+  expect record([]) fails InUse {}
 }

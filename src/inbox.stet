@@ -1,0 +1,66 @@
+// The folders that a submitted file moves through: inbox/, reading/, and then done/ or refused/.
+// A file stays in reading/ until its returns are in the journal, so a crash can't lose them.
+import io
+
+// `seen` is how the inbox's files looked at the last scan.
+pub type Inbox { top: Path, seen: Map<Text, io.Stat> = Map() }
+
+pub fn Inbox.open(top: Path) -> Inbox {
+  io.make_folders("{top}/inbox")
+  Inbox { top }
+}
+
+// Returns the names of the files to read now. A file that's still changing is left for later.
+pub fn Inbox.scan(edit self) -> List<Text> {
+  for name in ["inbox", "reading"] { io.make_folders("{@top}/{name}") }
+  unfinished = io.list_names("{@top}/reading")
+  present = io.list("{@top}/inbox").filter(entry => not is_temporary(entry.name))
+  before = replace(edit @seen, Map.of(present, entry => (entry.name, entry.stat)))
+  if not unfinished.is_empty() { return unfinished }
+
+  var claimed = List<Text>()
+  for entry in present {
+    if before.get(entry.name) != entry.stat { continue }
+    io.rename(
+      "{@top}/inbox/{entry.name}",
+      "{@top}/reading/{entry.name}",
+    ) catch io.Error { reason: :missing, .. } {
+      continue
+    }  // Its owner has taken it back.
+
+    claimed.push(entry.name)
+  }
+
+  claimed
+}
+
+fn is_temporary(name: Str) -> Bool {
+  name.starts_with(".") or name.ends_with("~") or name.ends_with(".tmp")
+}
+
+// Returns none if it isn't a regular file that the worker may read.
+pub fn Inbox.read(self, name: Str) -> List<u8>? {
+  path: Path = "{@top}/reading/{name}"
+  if io.stat_no_follow(path)?.kind != :file { return none }
+  io.read(path) catch io.Error { reason: :denied, .. } { none }
+}
+
+pub type Shelf = done | refused
+
+// Moves a file that has been read. If its name is taken there, it's numbered.
+pub fn Inbox.put_away(self, name: Str, shelf: Shelf) {
+  io.make_folders("{@top}/{shelf.name}")
+  var free_name = copy name, number = 1
+  loop {
+    io.rename_new(
+      "{@top}/reading/{name}",
+      "{@top}/{shelf.name}/{free_name}",
+    ) catch io.Error { reason: :exists, .. } {
+      number += 1
+      free_name = "{name.first_bytes(200)}.{number}"  // A name can't be much longer.
+      continue
+    }
+
+    return
+  }
+}

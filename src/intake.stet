@@ -1,0 +1,46 @@
+// Sorts the lines of a submitted file into returns to take and lines to refuse.
+import ./ledger { Ledger }
+import ./returns { Id, Return }
+
+pub data Refusal { line_number: Int, reason: Text }
+
+pub data Intake {
+  taken: List<Return> = [],
+  replaced: List<Id> = [],  // those of `taken` that replace a waiting return
+  refused: List<Refusal> = [],
+}
+
+// A return that's already known, and unchanged, is skipped. So a file can safely be submitted
+// again.
+pub fn sort_lines(books: Ledger, contents: [u8]) -> Intake {
+  var intake = Intake {}, seen = Set<Text>(), line_number = 0
+  for line in (contents.strip_prefix("\u{feff}") else contents).split('\n') {
+    line_number += 1
+    if line.trim().is_empty() { continue }
+
+    filing = returns.parse(line) catch e {
+      intake.refused.push(Refusal { line_number, reason: "{e}" })
+      continue
+    }
+
+    if not seen.add(filing.id) {
+      intake.refused.push(Refusal { line_number, reason: "{filing.id} is on an earlier line too" })
+      continue
+    }
+
+    if books.entries.get(filing.id) is some(known) {
+      if known.filing == filing { continue }
+      if known.stage is not :waiting {
+        reason = "{filing.id} has already been sent, so a new version needs a new id"
+        intake.refused.push(Refusal { line_number, reason })
+        continue
+      }
+
+      intake.replaced.push(filing.id)
+    }
+
+    intake.taken.push(filing)
+  }
+
+  intake
+}
