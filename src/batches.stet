@@ -1,6 +1,6 @@
 // Chooses what goes in the next batch.
 import ./ledger { Batch, Entry, Ledger }
-import ./returns { Id }
+import ./returns { Id, Return }
 import ./trials { is_fair, pick_trials }
 
 pub fn next_batch(books: Ledger, now: Moment, size: Size, trial_interval: Duration) -> Batch {
@@ -15,6 +15,21 @@ pub fn next_batch(books: Ledger, now: Moment, size: Size, trial_interval: Durati
   trials = pick_trials(books, now, trial_interval, size)
   regular = most_urgent(books, size - trials.size).map(queued => queued.id)
   Batch { trials, regular }
+}
+
+// The returns that have left in a batch, but that the agency hasn't confirmed.
+pub fn unconfirmed(books: Ledger, size: Size) -> List<Return> {
+  claim result.size <= size
+  claim every filing in result { books.stage_of(filing.id) == :unconfirmed }
+
+  var filings = List<Return>()
+  for _, entry in books.entries {
+    if entry.stage is :unconfirmed { filings.push(entry.filing) }
+  }
+
+  filings.sort_by(filing => filing.deadline)
+  filings.truncate(size)
+  filings
 }
 
 pub fn is_ready(books: Ledger, entry: Entry) -> Bool {

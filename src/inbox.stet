@@ -10,6 +10,8 @@ pub fn Inbox.open(top: Path) -> Inbox {
   Inbox { top }
 }
 
+pub fn Inbox.is_empty(self) -> Bool { @seen.is_empty() }
+
 // Returns the names of the files to read now. A file that's still changing is left for later.
 pub fn Inbox.scan(edit self) -> List<Text> {
   for name in ["inbox", "reading"] { io.make_folders("{@top}/{name}") }

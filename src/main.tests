@@ -1,6 +1,10 @@
 // These tests run the real main on a simulated machine.
 import json
-import server/scenarios { CommandResult, read_file, run_command, start_command, wait, write_file }
+import server/scenarios {
+  CommandResult, FakeResponse, PeerRequest, Peers, becomes_true, peer_address, set_peer,
+  set_peer_deadline, power_loss, read_file, run_command, start_command, wait, write_file,
+}
+import ./ledger { Page, Verdict }
 
 with scenarios
 
@@ -18,8 +22,61 @@ fn line(id: Str, features: Str = "good", deadline: Str = "2027-04-15T00:00:00Z")
   `{"id":` + json.quote(id) + `,"deadline":"` + deadline + `","features":` + listed + "}\n"
 }
 
+// The agency rejects the returns that have the `faulty` feature, and takes `delay` over a verdict.
+shared type FakeAgency {
+  faulty: Text = "",
+  delay: Duration = 10s,
+  filed: List<Text> = [],  // each id once, in order of arrival
+  feed: List<(Moment, Verdict)> = [],
+  repeats: Int = 0,
+}
+
+FakeAgency is Peers {
+  fn respond(edit self, request: PeerRequest) -> FakeResponse {
+    expect request.header("authorization") == "Bearer placeholder"
+    match request.route {
+      ["POST", "returns"] => {
+        for i in 0..request.int_at("returns.size") {
+          id = request.text_at("returns.{i}.id")
+          if @filed.has(id) {
+            @repeats += 1
+            continue
+          }
+
+          @filed.push(id)
+          accepted = request.text_at("returns.{i}.features.0") != @faulty
+          @feed.push(
+            (
+              request.at + @delay,
+              Verdict { id, accepted, reason: if accepted { "" } else { "E42" } },
+            )
+          )
+        }
+
+        FakeResponse { status: 202 }
+      }
+      ["GET", "verdicts"] => {
+        after = request.query["after"].to_int() else panic("the position is a number")
+        due = @feed[after..].first_items(7).filter(((at, _)) => at <= request.at)
+        page = Page { verdicts: due.map(((_, verdict)) => verdict), next: after + due.size }
+        FakeResponse { body: json.encode(page) }
+      }
+      else => FakeResponse { status: 404 }
+    }
+  }
+}
+
+with Peers = FakeAgency {}
+
 fn with_machine(scene: fn()) {
-  scenarios.run(main, autostart: false, files: [("work/inbox/.keep", "")], scene)
+  settings: [Str] = ["AGENCY_URL={peer_address("agency")}", "AGENCY_TOKEN=placeholder"]
+  scenarios.run(
+    main,
+    autostart: false,
+    settings: settings,
+    files: [("work/inbox/.keep", "")],
+    scene,
+  )
 }
 
 fn report_text() -> Text { run_command("report work").stdout }
@@ -75,5 +132,83 @@ test "a second worker refuses to start" {
     wait(1s)
     second = run_command("run work")
     expect second.exit_code == 1 and second.stderr.contains("another worker is using this folder")
+  })
+}
+
+const brisk = "--batch-size 10 --batch-every 5s --poll-every 2s --trial-every 20s"
+
+// Every fifth return is "bad", and each is due a minute earlier than the one before.
+fn submit_season(count: Int) {
+  april = Moment.from_seconds(1_807_747_200)
+  lines = List.filled_by(
+    count,
+    i => line("r{i}", if i % 5 == 0 { "bad" } else { "good" }, "{april - 1m * i}"),
+  )
+  write_file("work/inbox/season", lines.join(""))
+}
+
+fn bad_ones_filed() -> List<Int> {
+  Peers.filed.filter_map(id => id[1..].to_int()).filter(number => number % 5 == 0)
+}
+
+test "a fault is held while the rest go on, and its backlog follows the repair" {
+  set_time_limit(120s)
+  with_machine(() => {
+    Peers.faulty = "bad"
+    submit_season(150)
+    worker = start_command("run work {brisk} --until-done")
+    wait(100s)
+    expect Peers.filed.size - bad_ones_filed().size == 120 and bad_ones_filed().size <= 15
+    expect worker.stdout().contains("hold 1 on bad: active")
+    expect report_text().contains("commonest reason: E42")
+
+    Peers.faulty = ""
+    expect worker.wait_for_exit(5m) == 0
+    expect worker.stdout().contains("hold 1 on bad: lifted")
+    expect Peers.filed.size == 150 and Peers.repeats == 0
+    expect bad_ones_filed().last_items(10).reversed().is_sorted()
+  })
+}
+
+test "a restarted worker hears what it missed before it sends more" {
+  with_machine(() => {
+    Peers.faulty = "bad"
+    submit_season(100)
+    first = start_command("run work --batch-size 50")
+    wait(5s)
+    first.signal(:kill)
+    wait(1m)
+    _ = start_command("run work --batch-size 50")
+    wait(5s)
+    expect Peers.filed.size == 90 and bad_ones_filed().size == 10
+  })
+}
+
+test "an agency that's down is reported once, and gets the returns when it's back" {
+  with_machine(() => {
+    set_peer("agency", each(:down, :status(401), :status(500)))
+    submit_season(3)
+    worker = start_command("run work {brisk} --until-done")
+    wait(30s)
+    set_peer("agency", :ok)
+    expect worker.wait_for_exit(2m) == 0 and Peers.filed.size == 3
+    for job in ["send returns", "get verdicts"] {
+      expect worker.stdout().count("ATTENTION can't {job}") == 1
+      expect worker.stdout().count("can {job} again") == 1
+    }
+  })
+}
+
+test "whatever fails, every return is filed and gets its verdict" {
+  set_time_limit(120s)
+  with_machine(() => {
+    Peers.delay = 0s
+    set_peer_deadline("agency", 5s)
+    submit_season(3)
+    command = "run work --batch-size 2 --batch-every 1s --poll-every 1s --until-done"
+    _ = simulate(() => run_command(command))
+    expect run_command(command).exit_code == 0
+    expect Peers.filed.sorted() == ["r0", "r1", "r2"]
+    expect report_text().contains("3 accepted")
   })
 }

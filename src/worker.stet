@@ -1,26 +1,83 @@
-// The worker. One task owns the ledger and makes every decision.
+// The worker. One task owns the ledger and makes every decision, while two others wait on the
+// agency. So a slow agency can't delay the inbox, and the decisions can't race with each other.
+import client
 import io
+import queue
 import tasks
+import ./agency { Agency }
+import ./batches { next_batch }
+import ./couriers { BatchQueue, News, NewsQueue }
 import ./inbox { Inbox }
 import ./intake { sort_lines }
 import ./journal { Journal }
-import ./ledger { Event, Ledger }
-import ./wording { clock_time, printable, summary }
+import ./ledger { Event, Ledger, Page }
+import ./options { Options }
+import ./returns { Return }
+import ./review { next_change }
+import ./wording { clock_time, describe_hold, printable, summary }
 
 const scan_interval = 1s
 
-type Worker { books: Ledger, journal: Journal, inbox: Inbox }
+type Worker {
+  options: Options,
+  books: Ledger,
+  journal: Journal,
+  inbox: Inbox,
+  is_delivering: Bool = false,
+  // Verdicts may have piled up while the worker was stopped, so it asks before it sends anything.
+  has_asked_for_verdicts: Bool = false,
+  delivery: Health = Health { job: "send returns" },
+  feed: Health = Health { job: "get verdicts" },
+}
 
-pub fn run(folder: Path) {
+pub fn run(folder: Path, service: Agency, chosen: Options) {
   io.make_private_folders(folder)
   (opened, books) = journal.open(folder)
-  var worker = Worker { books, journal: opened, inbox: Inbox.open(folder) }
-  say([summary(worker.books)])
-  loop {
-    for name in worker.inbox.scan() { worker.take_file(name) }
-    if tasks.sleep(scan_interval) is not :woke { return }
+  position = books.feed_position
+  var worker = Worker { options: chosen, books, journal: opened, inbox: Inbox.open(folder) }
+  with NewsQueue = queue.Queue<News>.new(4),
+      BatchQueue = queue.Queue<List<Return>>.new(1),
+      Http = client.new_pool(quiet: true) {
+    tasks.cancel_when(
+      () => worker.work(),
+      () => {
+        _ = tasks.all(
+          () => couriers.deliver_batches(service),
+          () => couriers.collect_verdicts(service, position, chosen.poll_every),
+        )
+      },
+    )
   }
 }
+
+fn Worker.work(edit self) {
+  say([summary(@books)])
+  @review_holds()  // The last run may have stopped between hearing verdicts and acting on them.
+
+  var scan_at = Clock.monotonic(), send_at = scan_at
+  while not tasks.is_canceled() {
+    if Clock.monotonic() >= scan_at {
+      for name in @inbox.scan() { @take_file(name) }
+      if @options.until_done and @is_done() { return say([summary(@books)]) }
+      scan_at = Clock.monotonic() + scan_interval
+    }
+
+    if @may_send() and Clock.monotonic() >= send_at {
+      was_sent = @send_batch()
+      send_at = Clock.monotonic()
+        + if was_sent { @options.batch_every } else { min(@options.batch_every, scan_interval) }
+    }
+
+    wake_at = if @may_send() { min(scan_at, send_at) } else { scan_at }
+    if couriers.next_news(max(wake_at - Clock.monotonic(), 1ms)) is some(news) { @handle(news) }
+  }
+}
+
+fn Worker.is_done(self) -> Bool {
+  @inbox.is_empty() and @books.outcomes.size == @books.entries.size
+}
+
+fn Worker.may_send(self) -> Bool { @has_asked_for_verdicts and not @is_delivering }
 
 // The journal comes first, so the worker never acts on what a crash could make it forget.
 fn Worker.record(edit self, take event: Event) {
@@ -44,6 +101,83 @@ fn Worker.take_file(edit self, name: Str) {
       )
   )
   @inbox.put_away(name, if sorted.refused.is_empty() { :done } else { :refused })
+}
+
+// Returns false if there's nothing to send.
+fn Worker.send_batch(edit self) -> Bool {
+  // Returns that the agency may already have are settled before any others leave.
+  if @books.count_at(:unconfirmed) == 0 {
+    now = Clock.now()
+    batch = next_batch(@books, now, @options.batch_size, @options.trial_every)
+    if batch.ids().is_empty() { return false }
+
+    @record(:dispatched(batch, now))
+    say(batch.trials.map(pick => "{pick.id} goes as a trial for hold {pick.hold + 1}"))
+  }
+
+  couriers.deliver(batches.unconfirmed(@books, @options.batch_size))
+  @is_delivering = true
+  true
+}
+
+fn Worker.handle(edit self, take news: News) {
+  match take news {
+    :delivered(ids) => {
+      @is_delivering = false
+      @record(:confirmed(ids))
+      say(@delivery.succeed() + ["sent {ids.size.with_noun("return", "returns")}"])
+    }
+    :not_delivered(problem) => {
+      @is_delivering = false
+      say(@delivery.fail_with(problem))
+    }
+    :verdicts(page) => @hear(page)
+    :caught_up => {
+      @has_asked_for_verdicts = true
+      say(@feed.succeed())
+    }
+    // Deadlines don't wait for the feed to be repaired, so sending goes on without it.
+    :feed_failed(problem) => {
+      @has_asked_for_verdicts = true
+      say(@feed.fail_with(problem))
+    }
+  }
+}
+
+fn Worker.hear(edit self, take page: Page) {
+  known = @books.outcomes.size
+  @record(:heard(page, Clock.now()))
+  rejections = @books.outcomes[known..].filter(outcome => outcome.is_rejected)
+  say(rejections.map(outcome => "{outcome.id} is rejected: {outcome.reason}"))
+  @review_holds()
+}
+
+fn Worker.review_holds(edit self) {
+  while next_change(@books, Clock.now(), @options.window) is some(change) {
+    changed: List<Int> = match change {
+      :hold_lifted(index, _) => [index]
+      :hold_narrowed(index, _, _) => [index, @books.holds.size]
+      else => [@books.holds.size]
+    }
+
+    @record(change)
+    say(changed.flat_map(index => describe_hold(@books, index)))
+  }
+}
+
+// Whether a kind of call to the agency is working. Its methods return what to tell a person.
+type Health { job: Text, is_failing: Bool = false }
+
+fn Health.fail_with(edit self, problem: Str) -> List<Text> {
+  if replace(edit @is_failing, true) {
+    []
+  } else {
+    ["ATTENTION can't {@job}, and will keep trying: {problem}"]
+  }
+}
+
+fn Health.succeed(edit self) -> List<Text> {
+  if replace(edit @is_failing, false) { ["can {@job} again"] } else { [] }
 }
 
 fn say(lines: [Text]) {

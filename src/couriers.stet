@@ -1,0 +1,59 @@
+// The two tasks that wait on the agency, so that the worker never has to. They decide nothing, and
+// only bring it news.
+import queue
+import tasks
+import ./agency { Agency }
+import ./ledger { Page }
+import ./returns { Id, Return }
+
+pub type News =
+  | delivered(List<Id>)
+  | not_delivered(problem: Text)
+  | verdicts(Page)
+  | caught_up
+  | feed_failed(problem: Text)
+
+pub shared port NewsQueue = queue.Queue<News> { handle }
+pub shared port BatchQueue = queue.Queue<List<Return>> { handle }
+
+fn news(take request: queue.Request<News>) -> queue.Response<News> { NewsQueue.handle(request) }
+
+fn batches(take request: queue.Request<List<Return>>) -> queue.Response<List<Return>> {
+  BatchQueue.handle(request)
+}
+
+// Each batch is answered by one `delivered` or `not_delivered`. Wait for that before the next.
+pub fn deliver(take filings: List<Return>) {
+  if not queue.try_put(batches, filings) { panic("one batch is sent at a time") }
+}
+
+pub fn next_news(timeout: Duration) -> News? {
+  if tasks.limit_waits(timeout, () => queue.pop(news)) is :ok(item) { item } else { none }
+}
+
+pub fn deliver_batches(agency: Agency) {
+  while queue.pop(batches) is :ok(filings) {
+    if not queue.put(news, try_delivery(agency, filings)) { return }
+  }
+}
+
+fn try_delivery(agency: Agency, filings: [Return]) -> News {
+  agency.submit(filings) catch e { return :not_delivered(e.operator_message()) }
+  :delivered(filings.map(filing => filing.id))
+}
+
+pub fn collect_verdicts(agency: Agency, start: Size, interval: Duration) {
+  var position = start
+  loop {
+    item = try_collection(agency, position)
+    has_more = item is :verdicts(_)
+    if item is :verdicts(page) { position = page.next }
+    if not queue.put(news, item) { return }
+    if not has_more and tasks.sleep(interval) is not :woke { return }
+  }
+}
+
+fn try_collection(agency: Agency, position: Size) -> News {
+  page = agency.verdicts_after(position) catch e { return :feed_failed(e.operator_message()) }
+  :verdicts(page else return :caught_up)
+}
