@@ -1,18 +1,18 @@
 // brake run FOLDER [OPTIONS]
-// brake report FOLDER
+// brake report FOLDER [OPTIONS]
 import cli
 import io
 import ./agency
 import ./journal
-import ./options { Options }
+import ./options { Options, ReportOptions }
 import ./report
 import ./wording { printable }
 import ./worker
 
 // Files tax returns, and holds back the ones that share what the rejected ones have in common.
 type Command =
-  | run(folder: cli.File, Options)  // file the returns that arrive in FOLDER/inbox
-  | report(folder: cli.File)        // show the returns and the holds
+  | run(folder: cli.File, Options)           // file the returns that arrive in FOLDER/inbox
+  | report(folder: cli.File, ReportOptions)  // show the returns and the holds
 
 Command is cli.Cli
 
@@ -22,16 +22,18 @@ fn run_worker(folder: Path, chosen: Options) -> u8 {
   0
 }
 
-fn print_report(folder: Path) -> u8 {
-  io.write_stdout(printable(report.lines(journal.read_ledger(folder))))
-  0
+// Exits with 3 if a held return is near its deadline, so that a monitor can page someone.
+fn print_report(folder: Path, chosen: ReportOptions) -> u8 {
+  state = report.of(journal.read_ledger(folder), Clock.now(), chosen.warn_before)
+  io.write_stdout(printable(state.lines))
+  if state.needs_attention { 3 } else { 0 }
 }
 
 fn main() -> u8 {
   command = cli.read<Command>("brake") catch e { return cli.report(e) }
   match command {
     :run(folder, chosen) => run_worker(folder.path(), chosen)
-    :report(folder) => print_report(folder.path())
+    :report(folder, chosen) => print_report(folder.path(), chosen)
   } catch e {
     io.report(1, "brake: {e}")
   }

@@ -1,7 +1,7 @@
 // These tests run the real main on a simulated machine.
 import json
 import server/scenarios {
-  CommandResult, FakeResponse, PeerRequest, Peers, becomes_true, peer_address, set_peer,
+  CommandResult, FakeResponse, HostProcess, PeerRequest, Peers, move_clock, peer_address, set_peer,
   set_peer_deadline, power_loss, read_file, run_command, start_command, wait, write_file,
 }
 import ./ledger { Page, Verdict }
@@ -210,5 +210,46 @@ test "whatever fails, every return is filed and gets its verdict" {
     expect run_command(command).exit_code == 0
     expect Peers.filed.sorted() == ["r0", "r1", "r2"]
     expect report_text().contains("3 accepted")
+  })
+}
+
+// Leaves a worker running with a hold on "bad", and no trial due for a long time.
+fn start_holding() -> HostProcess {
+  Peers.faulty = "bad"
+  submit_season(50)
+  worker = start_command("run work --poll-every 2s --batch-every 5s --trial-every 9000h")
+  wait(20s)
+  expect worker.stdout().contains("hold 1 on bad: active")
+  worker
+}
+
+test "a held return near its deadline is announced, even while the agency hangs" {
+  with_machine(() => {
+    worker = start_holding()
+    set_peer("agency", :stall)
+    write_file("work/inbox/more", line("soon", "bad", "2027-03-05T00:00:00Z") + line("other"))
+    wait(10s)
+    expect not worker.stdout().contains("ATTENTION") and run_command("report work").exit_code == 0
+
+    move_clock(48h)
+    wait(2s)
+    warning = "ATTENTION soon is held by hold 1, and is due at 2027-03-05T00:00:00Z\n"
+    expect worker.stdout().count(warning) == 1
+    shown = run_command("report work")
+    expect shown.exit_code == 3 and shown.stdout.ends_with(warning)
+  })
+}
+
+test "a hold and its warnings outlast a power cut" {
+  with_machine(() => {
+    _ = start_holding()
+    write_file("work/inbox/more", line("late\u{1b}", "bad", "2027-01-01T00:00:00Z"))
+    wait(5s)
+    power_loss()
+    worker = start_command("run work")
+    wait(5s)
+    expect worker.stdout()
+      .contains("ATTENTION late\u{fffd} is held by hold 1, and was due at 2027-01-01")
+    expect Peers.filed.size == 50
   })
 }

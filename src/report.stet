@@ -1,9 +1,15 @@
 // The state of the work, for a person to read.
+import ./deadlines { at_risk }
 import ./ledger { Ledger }
-import ./wording { describe_hold, summary }
+import ./wording { deadline_warning, describe_hold, summary }
 
-pub fn lines(books: Ledger) -> List<Text> {
+pub data Report { lines: List<Text>, needs_attention: Bool }
+
+pub fn of(books: Ledger, now: Moment, margin: Duration) -> Report {
   var lines: List<Text> = [summary(books)]
   for index in 0..books.holds.size { lines += [""] + describe_hold(books, index) }
-  lines
+
+  warnings = at_risk(books, now, margin).map(id => deadline_warning(books, id, now))
+  if not warnings.is_empty() { lines += [""] + warnings }
+  Report { lines, needs_attention: not warnings.is_empty() }
 }

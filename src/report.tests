@@ -9,7 +9,7 @@ test "the report has each hold with its counts" {
   _ = send_batch(edit books, 2h)
   books.apply(:received([filing("free", "a c")]))
 
-  expect lines(books).join("\n") == """
+  expect of(books, start, 48h).lines.join("\n") == """
     6 returns: 1 queued, 3 held, 0 being sent, 1 awaiting a verdict, 0 accepted, 1 rejected
 
     hold 1 on a + b: active since 2027-01-15T08:00:00Z

@@ -42,6 +42,17 @@ pub fn describe_hold(books: Ledger, index: Size) -> List<Text> {
   lines
 }
 
+pub fn deadline_warning(books: Ledger, id: Str, now: Moment) -> Text {
+  entry = books.entries[id]
+  var holds = List<Text>()
+  for index, hold in books.holds {
+    if entry.is_stopped_by(hold) { holds.push("hold {index + 1}") }
+  }
+
+  tense = if entry.filing.deadline < now { "was" } else { "is" }
+  "ATTENTION {id} is held by {holds.join(" and ")}, and {tense} due at {clock_time(entry.filing.deadline)}"
+}
+
 fn share_rejected(tally: Tally) -> Text {
   percent = (tally.rejection_rate() * 100.0).to_fixed(0)
   "{tally.rejected} of {tally.size()} rejected ({percent}%)"

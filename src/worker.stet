@@ -1,5 +1,5 @@
 // The worker. One task owns the ledger and makes every decision, while two others wait on the
-// agency. So a slow agency can't delay the inbox, and the decisions can't race with each other.
+// agency. So a slow agency can't delay a warning, and the decisions can't race with each other.
 import client
 import io
 import queue
@@ -7,6 +7,7 @@ import tasks
 import ./agency { Agency }
 import ./batches { next_batch }
 import ./couriers { BatchQueue, News, NewsQueue }
+import ./deadlines { Warnings }
 import ./inbox { Inbox }
 import ./intake { sort_lines }
 import ./journal { Journal }
@@ -14,7 +15,7 @@ import ./ledger { Event, Ledger, Page }
 import ./options { Options }
 import ./returns { Return }
 import ./review { next_change }
-import ./wording { clock_time, describe_hold, printable, summary }
+import ./wording { clock_time, deadline_warning, describe_hold, printable, summary }
 
 const scan_interval = 1s
 
@@ -23,6 +24,7 @@ type Worker {
   books: Ledger,
   journal: Journal,
   inbox: Inbox,
+  warnings: Warnings = Warnings.new(),
   is_delivering: Bool = false,
   // Verdicts may have piled up while the worker was stopped, so it asks before it sends anything.
   has_asked_for_verdicts: Bool = false,
@@ -58,6 +60,7 @@ fn Worker.work(edit self) {
   while not tasks.is_canceled() {
     if Clock.monotonic() >= scan_at {
       for name in @inbox.scan() { @take_file(name) }
+      @warn_of_deadlines()
       if @options.until_done and @is_done() { return say([summary(@books)]) }
       scan_at = Clock.monotonic() + scan_interval
     }
@@ -101,6 +104,12 @@ fn Worker.take_file(edit self, name: Str) {
       )
   )
   @inbox.put_away(name, if sorted.refused.is_empty() { :done } else { :refused })
+}
+
+fn Worker.warn_of_deadlines(edit self) {
+  now = Clock.now()
+  due = @warnings.take_due(@books, now, @options.warn_before)
+  say(due.map(id => deadline_warning(@books, id, now)))
 }
 
 // Returns false if there's nothing to send.
