@@ -15,7 +15,7 @@ pub type Stage =
 pub data Entry { filing: Return, stage: Stage = :waiting, batch: Size = 0 }
 
 pub fn Entry.is_stopped_by(self, hold: Hold) -> Bool {
-  @stage is :waiting and hold.stops(@filing.features)
+  @stage is :waiting and not @filing.send_anyway and hold.stops(@filing.features)
 }
 
 pub data Verdict { id: Text, accepted: Bool, reason: Text = "" }
@@ -76,7 +76,7 @@ pub fn Ledger.count_at(self, stage: Stage) -> Int {
 // Being held isn't stored, so it can't outlast a hold or miss a return that arrives during one.
 pub fn Ledger.is_held(self, entry: Entry) -> Bool {
   claim result
-    == (entry.stage is :waiting and any hold in @holds {
+    == (entry.stage is :waiting and not entry.filing.send_anyway and any hold in @holds {
       hold.status is :active
         and every named in hold.grounds.pattern { entry.filing.features.has(named) }
     })

@@ -253,3 +253,20 @@ test "a hold and its warnings outlast a power cut" {
     expect Peers.filed.size == 50
   })
 }
+
+test "a person can free a held return, by mending it or by sending it anyway" {
+  with_machine(() => {
+    _ = start_holding()
+    write_file(
+      "work/inbox/more",
+      line("mended", "bad") + line("forced", "bad") + line("left", "bad"),
+    )
+    wait(10s)
+    expect Peers.filed.size == 50
+
+    forced = line("forced", "bad").replace("}", `,"send_anyway":true}`)
+    write_file("work/inbox/more", line("mended", "good") + forced)
+    wait(10s)
+    expect Peers.filed[50..] == ["mended", "forced"]
+  })
+}

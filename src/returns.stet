@@ -10,7 +10,8 @@ pub data Return {
   id: Id,
   deadline: Moment,
   features: List<Feature>,
-  document: Text = "",  // This goes to the agency as it is.
+  document: Text = "",        // This goes to the agency as it is.
+  send_anyway: Bool = false,  // A person has decided that no hold should stop it.
 }
 
 pub Return is Json
