@@ -84,6 +84,16 @@ pub fn Ledger.is_held(self, entry: Entry) -> Bool {
   @holds.any(hold => entry.is_stopped_by(hold))
 }
 
+// The positions of the holds that stop this return.
+pub fn Ledger.holds_on(self, entry: Entry) -> List<Int> {
+  var found = List<Int>()
+  for index, hold in @holds {
+    if entry.is_stopped_by(hold) { found.push(index) }
+  }
+
+  found
+}
+
 pub fn Ledger.apply(edit self, take event: Event) {
   claim event is :heard(_, _) or @outcomes == old @outcomes
 

@@ -1,9 +1,11 @@
 // brake run FOLDER [OPTIONS]
 // brake report FOLDER [OPTIONS]
+// brake list FOLDER
 import cli
 import io
 import ./agency
 import ./journal
+import ./listing
 import ./options { Options, ReportOptions }
 import ./report
 import ./wording { printable }
@@ -13,6 +15,7 @@ import ./worker
 type Command =
   | run(folder: cli.File, Options)           // file the returns that arrive in FOLDER/inbox
   | report(folder: cli.File, ReportOptions)  // show the returns and the holds
+  | list(folder: cli.File)                   // print each return's state, as a line of JSON
 
 Command is cli.Cli
 
@@ -29,11 +32,17 @@ fn print_report(folder: Path, chosen: ReportOptions) -> u8 {
   if state.needs_attention { 3 } else { 0 }
 }
 
+fn print_listing(folder: Path) -> u8 {
+  io.write_stdout(listing.of(journal.read_ledger(folder)))
+  0
+}
+
 fn main() -> u8 {
   command = cli.read<Command>("brake") catch e { return cli.report(e) }
   match command {
     :run(folder, chosen) => run_worker(folder.path(), chosen)
     :report(folder, chosen) => print_report(folder.path(), chosen)
+    :list(folder) => print_listing(folder.path())
   } catch e {
     io.report(1, "brake: {e}")
   }

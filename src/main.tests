@@ -270,3 +270,17 @@ test "a person can free a held return, by mending it or by sending it anyway" {
     expect Peers.filed[50..] == ["mended", "forced"]
   })
 }
+
+test "the listing says where each return stands" {
+  with_machine(() => {
+    _ = start_holding()
+    write_file("work/inbox/more", line("stopped", "bad"))
+    wait(5s)
+    rows = run_command("list work").stdout.lines().map(row => copy row)
+    due = `"deadline":"2027-04-15T00:00:00.000Z"`
+    expect rows.size == 51
+    expect rows[0] == `{"id":"r0","state":"rejected",` + due + `,"holds":[],"reason":"E42"}`
+    expect rows[1].starts_with(`{"id":"r1","state":"accepted"`)
+    expect rows[50] == `{"id":"stopped","state":"held",` + due + `,"holds":[1]}`
+  })
+}

@@ -44,11 +44,7 @@ pub fn describe_hold(books: Ledger, index: Size) -> List<Text> {
 
 pub fn deadline_warning(books: Ledger, id: Str, now: Moment) -> Text {
   entry = books.entries[id]
-  var holds = List<Text>()
-  for index, hold in books.holds {
-    if entry.is_stopped_by(hold) { holds.push("hold {index + 1}") }
-  }
-
+  holds = books.holds_on(entry).map(index => "hold {index + 1}")
   tense = if entry.filing.deadline < now { "was" } else { "is" }
   "ATTENTION {id} is held by {holds.join(" and ")}, and {tense} due at {clock_time(entry.filing.deadline)}"
 }
