@@ -5,11 +5,24 @@ import ./trials { is_fair, pick_trials }
 
 pub fn next_batch(books: Ledger, now: Moment, size: Size, trial_interval: Duration) -> Batch {
   claim result.trials.size + result.regular.size <= size
+  claim every i in 0..result.trials.size {
+    every j in 0..i { result.trials[j].hold != result.trials[i].hold }
+  }
+
   claim every pick in result.trials { is_fair(books, pick, now, trial_interval) }
 
   // Apart from the trials, nothing that a hold names is sent, and nothing is sent twice.
   claim every id in result.regular {
     books.entries.get(id) is some(entry) and entry.stage is :waiting and not books.is_held(entry)
+  }
+
+  // A free return is left behind only if the batch is full, of trials and returns due no later.
+  claim every id, entry in books.entries {
+    if is_ready(books, entry) and not result.regular.has(id) {
+      result.trials.size + result.regular.size == size and every sent in result.regular {
+        books.entries[sent].filing.deadline <= entry.filing.deadline
+      }
+    }
   }
 
   trials = pick_trials(books, now, trial_interval, size)

@@ -57,6 +57,11 @@ pub type Ledger {
       and entry.stage == (if outcome.is_rejected { Stage.rejected } else { Stage.accepted })
       and entry.filing.features == outcome.features
   }
+  // Each return that has a verdict is evidence exactly once.
+  claim @outcomes.size == @entries.values().count(entry => entry.stage is :accepted | :rejected)
+  claim every i in 0..@outcomes.size {
+    every j in 0..i { @outcomes[j].id != @outcomes[i].id }
+  }
   // No return is forgotten. One that has left is never changed, and never waits to leave again.
   claim every method {
     every id, was in old @entries {

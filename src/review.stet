@@ -17,6 +17,16 @@ pub fn next_change(books: Ledger, now: Moment, window: Duration) -> Event? {
     result is some(:hold_lifted(_, _))
   }
 
+  claim if result is some(:hold_started(grounds, _)) {
+    evidence = unexplained(books, now - window)
+    any span in 0..=evidence.size { grounds.counts.describe(grounds.pattern, evidence[..span]) }
+  }
+
+  claim if result is some(:hold_narrowed(index, grounds, _)) {
+    evidence = unexplained(books, now - window, ignoring: index)
+    any span in 0..=evidence.size { grounds.counts.describe(grounds.pattern, evidence[..span]) }
+  }
+
   passed = books.holds.find_where(hold => hold.status is :active and have_passed(books, hold))
   if passed is some(index) { return :hold_lifted(index, now) }
 
