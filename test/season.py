@@ -1,0 +1,81 @@
+#!/usr/bin/env python3
+# Takes the built worker through a season of 50,000 returns over real sockets, with a fault at the
+# agency, a kill, and a repair.
+import json
+import os
+import pathlib
+import subprocess
+import sys
+import time
+
+sys.dont_write_bytecode = True
+sys.path.insert(0, str(pathlib.Path(__file__).resolve().parent.parent / "demo"))
+from agency import Agency
+from returns import invent
+
+program = os.environ["PROGRAM"]
+fault = {"edition:27.2", "region:north"}
+agency = Agency(int(os.environ["PORT"]), fault, delay=0.2)
+filings = {filing["id"]: filing for filing in invent(50_000)}
+faulty = {id for id, filing in filings.items() if fault <= set(filing["features"])}
+workers = []
+
+
+def start_worker():
+    settings = {"AGENCY_URL": os.environ["URL"], "AGENCY_TOKEN": "placeholder"}
+    options = "--batch-size 400 --batch-every 50ms --poll-every 100ms --trial-every 200ms"
+    with open("log", "a") as log:
+        workers.append(subprocess.Popen(
+            [program, "run", "work", "--until-done", "--warn-before", "240h", *options.split()],
+            env={**os.environ, **settings}, stdout=log))
+    return workers[-1]
+
+
+def wait_until(condition):
+    deadline = time.monotonic() + 120
+    while not condition():
+        assert time.monotonic() < deadline and workers[-1].poll() is None
+        time.sleep(0.2)
+
+
+def ids_in(state):
+    rows = map(json.loads, subprocess.check_output([program, "list", "work"]).splitlines())
+    return {row["id"] for row in rows if row["state"] == state}
+
+
+os.makedirs("work/inbox", mode=0o700)
+os.chmod("work", 0o700)
+with open("work/inbox/season.jsonl", "w") as file:
+    file.writelines(json.dumps(filing) + "\n" for filing in filings.values())
+
+try:
+    worker = start_worker()
+    wait_until(lambda: len(agency.filed) > 20_000)
+    worker.kill()
+    worker.wait()
+
+    # While the fault lasts, every sound return is filed, and most of the faulty ones are spared.
+    worker = start_worker()
+    wait_until(lambda: filings.keys() - faulty <= agency.filed.copy().keys())
+    held = ids_in("held")
+    assert held <= faulty and len(held) > 0.8 * len(faulty), (len(held), len(faulty))
+    report = subprocess.run([program, "report", "work", "--warn-before", "240h"],
+                            capture_output=True, text=True)
+    assert report.returncode == 3 and "on edition:27.2 + region:north: active" in report.stdout
+    with open("log") as log:
+        warned = {line.split()[2] for line in log if " is held by " in line}
+    assert held <= warned
+
+    agency.repair()
+    assert worker.wait(timeout=120) == 0
+finally:
+    for worker in workers:
+        worker.kill()
+
+assert agency.filed.keys() == filings.keys()
+assert all(agency.filed[id]["document"] == filing["document"] for id, filing in filings.items())
+assert ids_in("rejected") == {one["id"] for _, one in agency.feed if not one["accepted"]}
+assert ids_in("accepted") == {one["id"] for _, one in agency.feed if one["accepted"]}
+
+backlog = [filings[id]["deadline"] for id in list(agency.filed)[-len(held) // 2:]]
+assert backlog == sorted(backlog)
