@@ -2,7 +2,7 @@
 import cli
 import ./deadlines { usual_margin }
 
-pub type BatchSize = Size where it >= 1
+pub type BatchSize = u32 where it >= 1
 pub type Period = Duration where it > 0s, "has to be more than 0"
 
 pub data Options {
