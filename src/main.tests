@@ -284,3 +284,18 @@ test "the listing says where each return stands" {
     expect rows[50] == `{"id":"stopped","state":"held",` + due + `,"holds":[1]}`
   })
 }
+
+test "when everything is rejected, nothing is held and a person is told" {
+  with_machine(() => {
+    Peers.faulty = "all"
+    write_file(
+      "work/inbox/season",
+      List.filled_by(40, i => line("r{i}", "all region:{i % 3}")).join(""),
+    )
+    run = run_command("run work {brisk} --until-done")
+    expect run.exit_code == 0 and not run.stdout.contains("hold 1")
+    expect run.stdout.count("ATTENTION no feature or pair explains the latest verdicts: 20 of 20")
+      == 1
+    expect run.stdout.count("ATTENTION") == 1
+  })
+}

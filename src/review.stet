@@ -3,8 +3,11 @@ import ./holds { Grounds, passes_needed }
 import ./ledger { Event, Ledger }
 import ./patterns { best_explanation, longest_span }
 import ./returns { Feature }
-import ./tallies { Outcome, matches }
+import ./tallies { Outcome, Tally, matches }
 import ./trials { have_passed }
+
+const surge_span = 200  // verdicts
+const min_surge = 20    // rejections
 
 // Returns one change at a time, since each alters the evidence for the next. Verdicts that were
 // heard more than `window` ago start no hold.
@@ -46,6 +49,16 @@ pub fn unexplained(books: Ledger, since: Moment, ignoring: Int? = none) -> List<
   books.outcomes.last_items(longest_span)
     .filter(outcome => outcome.heard_at >= since and not is_explained(books, outcome, ignoring))
     .reversed()
+}
+
+// The latest verdicts that no hold accounts for, if a quarter or more of them are rejections. No
+// hold can help then, so it's a matter for a person.
+pub fn unexplained_surge(books: Ledger, since: Moment) -> Tally? {
+  evidence = unexplained(books, since)
+  latest = evidence.first_items(surge_span)
+  rejected = latest.count(outcome => outcome.is_rejected)
+  if rejected < min_surge or rejected * 4 < latest.size { return none }
+  Tally { rejected, accepted: latest.size - rejected }
 }
 
 fn is_explained(books: Ledger, outcome: Outcome, ignoring: Int?) -> Bool {

@@ -49,6 +49,10 @@ pub fn deadline_warning(books: Ledger, id: Str, now: Moment) -> Text {
   "ATTENTION {id} is held by {holds.join(" and ")}, and {tense} due at {clock_time(entry.filing.deadline)}"
 }
 
+pub fn surge_warning(latest: Tally) -> Text {
+  "ATTENTION no feature or pair explains the latest verdicts: {share_rejected(latest)}"
+}
+
 fn share_rejected(tally: Tally) -> Text {
   percent = (tally.rejection_rate() * 100.0).to_fixed(0)
   "{tally.rejected} of {tally.size()} rejected ({percent}%)"

@@ -14,8 +14,8 @@ import ./journal { Journal }
 import ./ledger { Event, Ledger, Page }
 import ./options { Options }
 import ./returns { Return }
-import ./review { next_change }
-import ./wording { clock_time, deadline_warning, describe_hold, printable, summary }
+import ./review { next_change, unexplained_surge }
+import ./wording { clock_time, deadline_warning, describe_hold, printable, summary, surge_warning }
 
 const scan_interval = 1s
 
@@ -25,6 +25,7 @@ type Worker {
   journal: Journal,
   inbox: Inbox,
   warnings: Warnings = Warnings.new(),
+  surge_told_at: MonotonicTime? = none,
   is_delivering: Bool = false,
   // Verdicts may have piled up while the worker was stopped, so it asks before it sends anything.
   has_asked_for_verdicts: Bool = false,
@@ -172,6 +173,15 @@ fn Worker.review_holds(edit self) {
     @record(change)
     say(changed.flat_map(index => describe_hold(@books, index)))
   }
+
+  @warn_of_surge()
+}
+
+fn Worker.warn_of_surge(edit self) {
+  if @surge_told_at is some(at) and Clock.monotonic() - at < 1h { return }
+  latest = unexplained_surge(@books, Clock.now() - @options.window) else return
+  say([surge_warning(latest)])
+  @surge_told_at = Clock.monotonic()
 }
 
 // Whether a kind of call to the agency is working. Its methods return what to tell a person.
