@@ -5,6 +5,8 @@
   returns apart from the others, nothing is held. A person is told, and sending goes on.
 - **Should a held return go anyway at its deadline?** SPEC.md only asks that a person is told, so it
   stays held until they act.
+- **Can a person withdraw a held return,** say after filing it on paper? Not today: it's still sent
+  when its hold is lifted.
 - **What is the agency's interface?** SPEC.md gives none, so README.md invents one. It takes each
   return's id once, which is what makes it safe to repeat a call whose reply was lost.
 
@@ -16,3 +18,32 @@
 5. A hold is lifted only once its trials pass, and then the earliest deadlines go first.
 6. No return is lost, and none is sent again once the agency has confirmed it, whatever crashes.
 7. The counts that are reported with a hold are the true counts.
+
+## Other rules
+- A feature or pair is held when at least 5 matching returns were rejected, their rejection rate is
+  at least 25 points above the others', and chance is a very unlikely cause. A single feature is
+  preferred, unless a pair is clearly better.
+- The evidence is the latest 8,192 verdicts that were heard within `--window`. Those that match an
+  active hold are set aside, and so are those that match a lifted one and were sent before the lift.
+- A hold's counts are those from when it started, over the stretch of verdicts that showed it best.
+- A hold on one feature is narrowed to a pair when that explains more, and the latest verdicts on
+  the returns that it would free are as many acceptances as a lift needs. A hold is never widened:
+  a wider one starts beside it.
+- A lift takes 3 accepted trials in a row, or more if the fault lets some returns through, such as
+  7 if it rejects half. A trial that awaits its verdict leaves a gap in the row until it's decided.
+- Trials pause while as many await a verdict as a lift needs, not counting any that are over a day old.
+- A trial is preferably a return that no other hold stops, then one that's most like the rejected
+  returns, and then the one with the latest deadline. A hold with nothing to try stays active.
+- If at least 20 of the latest 200 unexplained verdicts are rejections, and that's a quarter or more
+  of them, the worker says so, at most once an hour.
+- Returns with the same deadline go in order of arrival. An overdue return is still sent.
+- A batch whose delivery is in doubt is repeated until the agency confirms it, before any other, and
+  even if a hold has started since. Its returns count as being sent, and not as held.
+- On starting, the worker asks for verdicts before it sends. If it can't get them, then or later, it
+  says so and goes on sending.
+- The first verdict on a return stands. One for a return that this worker didn't send is ignored.
+- An inbox file is read once it has stayed the same for a second. Names that begin with a dot, or
+  end in `~` or `.tmp`, are left alone. A file's good lines are taken even if others are refused.
+- Submitting the same return again does nothing. A new version replaces an unsent one, and is
+  refused once that has been sent, so a corrected return needs a new id after a rejection.
+- A spoiled end of the journal is dropped, with a message. Damage before that stops every command.
