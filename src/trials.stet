@@ -108,10 +108,7 @@ pub fn have_passed(books: Ledger, hold: Hold) -> Bool {
       else => run = 0
     }
 
-    if run == hold.grounds.passes_needed {
-      prove pass_from(books, hold, at)
-      return true
-    }
+    if run == hold.grounds.passes_needed { return true }
   }
 
   false
