@@ -18,7 +18,7 @@ pub fn next_batch(books: Ledger, now: Moment, size: Size, trial_interval: Durati
 
   // A free return is left behind only if the batch is full, of trials and returns due no later.
   claim every id, entry in books.entries {
-    if is_ready(books, entry) and not result.regular.has(id) {
+    if entry.stage is :waiting and not books.is_held(entry) and not result.regular.has(id) {
       result.trials.size + result.regular.size == size and every sent in result.regular {
         books.entries[sent].filing.deadline <= entry.filing.deadline
       }
@@ -45,7 +45,7 @@ pub fn unconfirmed(books: Ledger, size: Size) -> List<Return> {
   filings
 }
 
-pub fn is_ready(books: Ledger, entry: Entry) -> Bool {
+fn is_ready(books: Ledger, entry: Entry) -> Bool {
   entry.stage is :waiting and not books.is_held(entry)
 }
 

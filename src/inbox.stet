@@ -27,8 +27,8 @@ pub fn Inbox.scan(edit self) -> List<Text> {
       "{@top}/inbox/{entry.name}",
       "{@top}/reading/{entry.name}",
     ) catch io.Error { reason: :missing, .. } {
-      continue
-    }  // Its owner has taken it back.
+      continue  // Its owner has taken it back.
+    }
 
     claimed.push(entry.name)
   }
