@@ -1,4 +1,5 @@
-// The ledger on disk: a line for each event, as a checksum and then JSON.
+// The ledger on disk: a line for each event, as a checksum, the line's number and then JSON. The
+// number shows if a whole line has been removed, repeated or moved.
 import crc
 import io
 import json
@@ -17,7 +18,7 @@ InUse is Shown {
 }
 
 // An open journal holds the file's lock, which keeps a second worker out.
-pub type Journal { log: io.Appender }
+pub type Journal { log: io.Appender, count: Int }
 
 // Returns the journal with the ledger that it describes.
 pub fn open(folder: Path) -> (Journal, Ledger) {
@@ -25,7 +26,7 @@ pub fn open(folder: Path) -> (Journal, Ledger) {
     fail InUse {}
   }
 
-  Replay { books, size } = replay(log.file)
+  Replay { books, size, count } = replay(log.file)
   if size < log.size {
     Log.line("dropped {log.size - size} bytes of an unfinished record from the journal")
     log.cut_to(size)
@@ -33,7 +34,7 @@ pub fn open(folder: Path) -> (Journal, Ledger) {
 
   // The last run may have been killed before it synced a record that this one will act on.
   log.file.sync()
-  (Journal { log }, books)
+  (Journal { log, count }, books)
 }
 
 // Reads the ledger without disturbing a worker that's running.
@@ -41,22 +42,23 @@ pub fn read_ledger(folder: Path) -> Ledger { replay(io.open(path_in(folder))).bo
 
 // The event survives a power cut once this returns.
 pub fn Journal.add(edit self, event: Event) {
-  body = json.encode(event)
+  body = "{@count + 1} {json.encode(event)}"
   @log.add("{checksum(body)} {body}\n")
   @log.sync()
+  @count += 1
 }
 
 fn path_in(folder: Path) -> Path { "{folder}/journal" }
 
 fn checksum(body: [u8]) -> Text { Int(crc.crc32(0, body)).hex(8) }
 
-// `size` is where the last whole record ends.
-data Replay { books: Ledger, size: Size }
+// `count` is the number of whole records, and `size` is where the last one ends.
+data Replay { books: Ledger, size: Size, count: Int }
 
 // Each record is synced before the next is written, so a crash can only spoil the end of the file.
 // Damage that has a whole record after it is something else, and isn't passed over.
 fn replay(file: io.File) -> Replay {
-  var reader = file.reader(), books = Ledger.new(), size = 0
+  var reader = file.reader(), books = Ledger.new(), size = 0, count = 0
   var line_number = 0, first_damaged: Int? = none
   while reader.read_until('\n') is some(line) {
     line_number += 1
@@ -64,12 +66,13 @@ fn replay(file: io.File) -> Replay {
     (stated, rest) = line.cut(' ')
     if has_newline and rest is some(body) and stated == checksum(body).bytes {
       if first_damaged is some(earlier) { fail Damaged { line_number: earlier } }
-      books.apply(json.decode<Event>(body) catch _ { fail Damaged { line_number } })
-      size = reader.position()
+      encoded = body.strip_prefix("{line_number} ") else fail Damaged { line_number }
+      books.apply(json.decode<Event>(encoded) catch _ { fail Damaged { line_number } })
+      (size, count) = (reader.position(), line_number)
     } else if first_damaged is none {
       first_damaged = line_number
     }
   }
 
-  Replay { books, size }
+  Replay { books, size, count }
 }

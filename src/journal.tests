@@ -39,3 +39,12 @@ test "only one worker can have the journal open" {
   _first = open(".")
   expect record([]) fails InUse {}
 }
+
+test "a line that has been removed is reported" {
+  var (journal, _) = open(".")
+  journal.add(:received([filing("a")]))
+  journal.add(:confirmed(["a"]))
+  (_, some(rest)) = Fs.files["journal"].cut('\n') else panic("there are two lines")
+  Fs.files["journal"] = copy rest
+  expect ids_on_disk() fails Damaged { line_number: 1 }
+}
