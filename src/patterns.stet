@@ -11,7 +11,7 @@ import ./tallies { Counts, Outcome, Pattern, Tally, count_outcomes }
 pub const longest_span = 8192
 
 const min_rejections = 5
-const min_gap = 0.25  // between the two rejection rates
+const min_gap = 25  // percentage points between the two rejection rates
 
 // Chance gives this score about once in a million tries. It has to be that strict, since hundreds
 // of candidates are tried whenever verdicts come.
@@ -131,10 +131,16 @@ fn strength(matching: Tally, whole: Tally) -> F64 {
     accepted: whole.accepted - matching.accepted,
   }
 
-  if matching.rejected < min_rejections or others.size() == 0 { return 0.0 }
-  if matching.rejection_rate() - others.rejection_rate() < min_gap { return 0.0 }
+  if not stands_out(matching, others) { return 0.0 }
 
   2.0 * (log_likelihood(matching) + log_likelihood(others) - log_likelihood(whole))
+}
+
+// The rates are compared in whole numbers, since floats would round some exact gaps down.
+fn stands_out(matching: Tally, others: Tally) -> Bool {
+  if matching.rejected < min_rejections or others.size() == 0 { return false }
+  gap = matching.rejected * others.size() - others.rejected * matching.size()
+  gap * 100 >= min_gap * matching.size() * others.size()
 }
 
 fn log_likelihood(tally: Tally) -> F64 {

@@ -69,6 +69,13 @@ test "a feature whose returns are mostly accepted isn't blamed, however sure the
   expect blamed(evidence) is none
 }
 
+// In floating point, 0.35 - 0.1 is just under 0.25.
+test "a gap of exactly 25 points is enough, and one rejection fewer isn't" {
+  others = outcomes(180, "b", false) + outcomes(20, "b", true)
+  expect blamed(outcomes(130, "a", false) + others + outcomes(70, "a", true)) == "a"
+  expect blamed(outcomes(131, "a", false) + others + outcomes(69, "a", true)) is none
+}
+
 test "a feature that every return has isn't named" {
   expect blamed(outcomes(20, "all a", true) + outcomes(20, "all b", false)) == "a"
   expect blamed(outcomes(100, "all", true)) is none
