@@ -11,6 +11,11 @@ pub data Grounds {
   passes_needed: Passes,
 }
 
+// The counts that people are shown are true of this evidence, and are enough for a hold.
+pub spec fn Grounds.rest_on(self, evidence: [Outcome]) -> Bool {
+  @counts.are_latest(@pattern, evidence) and @counts.meet_thresholds()
+}
+
 pub type Passes = Int where it >= 3
 
 pub data Trial { id: Id, sent_at: Moment }

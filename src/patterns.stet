@@ -27,13 +27,16 @@ pub data Finding { pattern: Pattern, counts: Counts }
 // are tried.
 pub fn best_explanation(evidence: [Outcome], including: Str? = none) -> Finding? {
   claim if result is some(found) {
-    any span in 0..=evidence.size { found.counts.describe(found.pattern, evidence[..span]) }
+    found.counts.are_latest(found.pattern, evidence) and found.counts.meet_thresholds()
   }
+
+  claim if result is some(found) and including is some(needed) { found.pattern.has(needed) }
 
   // The search only proposes. The counts that people see are made by the plain, proved code.
   best = try search(evidence, including)
-  span = min(best.span, evidence.size)
-  Finding { pattern: best.pattern, counts: count_outcomes(best.pattern, evidence[..span]) }
+  counts = count_outcomes(best.pattern, evidence[..best.span])
+  if not stands_out(counts.matching, counts.others) { panic("the search counts truly") }
+  Finding { pattern: best.pattern, counts }
 }
 
 data Candidate { pattern: Pattern, span: Size, score: F64 }
@@ -44,6 +47,9 @@ type Rows = List<u64>
 data Column { feature: Feature, rows: Rows }
 
 fn search(evidence: [Outcome], including: Str?) -> Candidate? {
+  claim if result is some(best) { best.span >= min(64, evidence.size) }
+  claim if result is some(best) and including is some(needed) { best.pattern.has(needed) }
+
   var rejected = no_rows(evidence.size)
   for row, outcome in evidence {
     if outcome.is_rejected { add_row(edit rejected, row) }
@@ -82,6 +88,8 @@ fn search(evidence: [Outcome], including: Str?) -> Candidate? {
 
 // Tallies the latest 64 verdicts, the latest 128, and so on, and lastly all of them.
 fn spans_of(evidence: [Outcome]) -> List<Tally> {
+  claim every span in result { span.rejected + span.accepted >= min(64, evidence.size) }
+
   var spans = List<Tally>(), size = 64
   loop {
     latest = evidence.first_items(size)
@@ -138,6 +146,8 @@ fn strength(matching: Tally, whole: Tally) -> F64 {
 
 // The rates are compared in whole numbers, since floats would round some exact gaps down.
 fn stands_out(matching: Tally, others: Tally) -> Bool {
+  claim result == Counts { matching, others }.meet_thresholds()
+
   if matching.rejected < min_rejections or others.size() == 0 { return false }
   gap = matching.rejected * others.size() - others.rejected * matching.size()
   gap * 100 >= min_gap * matching.size() * others.size()

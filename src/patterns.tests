@@ -87,3 +87,74 @@ test "the search can be kept to the patterns that have one feature" {
   expect blamed(evidence) == "b"
   expect best_explanation(evidence, including: "a")?.pattern == ["a"]
 }
+
+// A plain model of the score, by the textbook's formula. It's 0 if NOTES.md rules the hold out.
+fn plain_score(pattern: [Text], stretch: [Outcome]) -> F64 {
+  var cells = [0; 4]  // matching and rejected, matching and accepted, and the same of the others
+  for one in stretch {
+    is_other = pattern.any(named => not one.features.any(feature => feature == named))
+    cells[2 * Int(is_other) + Int(not one.is_rejected)] += 1
+  }
+
+  sides = [cells[0] + cells[1], cells[2] + cells[3]]
+  verdicts = [cells[0] + cells[2], cells[1] + cells[3]]
+  if cells[0] < 5 or sides[1] == 0 { return 0.0 }
+  if 4 * (cells[0] * sides[1] - cells[2] * sides[0]) < sides[0] * sides[1] { return 0.0 }
+
+  var score = if pattern.size == 2 { -6.0 } else { 0.0 }
+  for at, seen in cells {
+    expected = F64(sides[at / 2] * verdicts[at % 2]) / F64(stretch.size)
+    if seen > 0 { score += 2.0 * F64(seen) * (F64(seen) / expected).ln() }
+  }
+
+  score
+}
+
+const letters: List<Text> = ["a", "b", "c", "d"]
+
+// Tries every feature and pair on every stretch.
+fn plain_best_score(evidence: [Outcome]) -> F64 {
+  var best = 0.0
+  for span in [64, 128, 256, 512] {
+    stretch = evidence.first_items(span)
+    for i, first in letters {
+      best = max(best, plain_score([first], stretch))
+      for second in letters[i + 1..] { best = max(best, plain_score([first, second], stretch)) }
+    }
+  }
+
+  best
+}
+
+// The newest verdicts have a fault, which may be in a pair and may let some returns through.
+fn random_evidence(edit rng: random.Rng) -> List<Outcome> {
+  fault = [letters[rng.below(4)], letters[rng.below(4)]]
+  (size, faulty_size) = (rng.below(300), rng.below(300))
+  (severity, noise) = (30 + rng.below(71), rng.below(20))
+  var evidence = List<Outcome>()
+  for row in 0..size {
+    features = letters.filter(_ => rng.below(2) == 0)
+    percent = if row < faulty_size and fault.all(one => features.has(one)) {
+      severity
+    } else {
+      noise
+    }
+
+    evidence += outcomes(1, features.join(" "), rng.below(100) < percent)
+  }
+
+  evidence
+}
+
+test "the search finds what trying every feature and pair would" (seed: Int) {
+  var rng = random.new(seed)
+  evidence = random_evidence(edit rng)
+  best = plain_best_score(evidence)
+  if best_explanation(evidence) is some(found) {
+    stretch = evidence[..found.counts.matching.size() + found.counts.others.size()]
+    expect best >= 24.0
+    expect (plain_score(found.pattern.map(named => copy named), stretch) - best).abs() < 1e-6
+  } else {
+    expect best < 24.0
+  }
+}

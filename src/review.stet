@@ -21,13 +21,11 @@ pub fn next_change(books: Ledger, now: Moment, window: Duration) -> Event? {
   }
 
   claim if result is some(:hold_started(grounds, _)) {
-    evidence = unexplained(books, now - window)
-    any span in 0..=evidence.size { grounds.counts.describe(grounds.pattern, evidence[..span]) }
+    grounds.rest_on(unexplained(books, now - window))
   }
 
   claim if result is some(:hold_narrowed(index, grounds, _)) {
-    evidence = unexplained(books, now - window, ignoring: index)
-    any span in 0..=evidence.size { grounds.counts.describe(grounds.pattern, evidence[..span]) }
+    grounds.rest_on(unexplained(books, now - window, ignoring: index))
   }
 
   passed = books.holds.find_where(hold => hold.status is :active and have_passed(books, hold))
@@ -88,9 +86,7 @@ fn narrower_grounds(books: Ledger, index: Size, since: Moment) -> Grounds? {
 }
 
 fn find_grounds(evidence: [Outcome], including: Str? = none) -> Grounds? {
-  claim if result is some(grounds) {
-    any span in 0..=evidence.size { grounds.counts.describe(grounds.pattern, evidence[..span]) }
-  }
+  claim if result is some(grounds) { grounds.rest_on(evidence) }
 
   found = try best_explanation(evidence, including)
   rejections = evidence

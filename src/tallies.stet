@@ -42,8 +42,30 @@ pub spec fn Counts.describe(self, pattern: [Feature], outcomes: [Outcome]) -> Bo
       == outcomes.count(one => not matches(pattern, one.features) and not one.is_rejected)
 }
 
+// These are the exact counts of a stretch of the newest evidence, which has at least 64 verdicts if
+// there are that many.
+pub spec fn Counts.are_latest(self, pattern: [Feature], evidence: [Outcome]) -> Bool {
+  span = @matching.rejected + @matching.accepted + @others.rejected + @others.accepted
+  min(64, evidence.size) <= span <= evidence.size and @describe(pattern, evidence[..span])
+}
+
+// The thresholds in NOTES.md: at least 5 matching rejections, at a rate that's at least a quarter
+// above the others'. The rates are multiplied out, so that nothing is rounded.
+pub spec fn Counts.meet_thresholds(self) -> Bool {
+  matched = @matching.rejected + @matching.accepted
+  unmatched = @others.rejected + @others.accepted
+  @matching.rejected >= 5
+    and unmatched > 0
+    and 4 * @matching.rejected * unmatched >= 4 * @others.rejected * matched + matched * unmatched
+}
+
 pub fn count_outcomes(pattern: [Feature], outcomes: [Outcome]) -> Counts {
   claim result.describe(pattern, outcomes)
+  claim result.matching.rejected
+      + result.matching.accepted
+      + result.others.rejected
+      + result.others.accepted
+    == outcomes.size
 
   var matching = Tally {}, others = Tally {}
   for outcome in outcomes {
