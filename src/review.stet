@@ -1,6 +1,6 @@
 // Decides how the holds should change in the light of the verdicts.
 import ./holds { Grounds, passes_needed }
-import ./ledger { Event, Ledger }
+import ./ledger { Event, Ledger, Stage }
 import ./patterns { best_explanation, longest_span }
 import ./returns { Feature }
 import ./tallies { Outcome, Tally, matches }
@@ -42,16 +42,46 @@ pub fn next_change(books: Ledger, now: Moment, window: Duration) -> Event? {
 
 // The verdicts that no hold accounts for, newest first. `ignoring` is a hold to leave aside.
 pub fn unexplained(books: Ledger, since: Moment, ignoring: Int? = none) -> List<Outcome> {
-  claim every outcome in result { books.outcomes.has(outcome) }
+  claim result
+    == books.outcomes.last_items(8192)
+      .filter(outcome => outcome.heard_at >= since and not is_set_aside(books, outcome, ignoring))
+      .reversed()
+
+  // No return is counted twice, or as anything but what the agency said of it.
+  claim every i in 0..result.size {
+    every j in 0..i { result[j].id != result[i].id }
+  }
+
+  claim every outcome in result {
+    books.entries.get(outcome.id) is some(entry)
+      and entry.stage == (if outcome.is_rejected { Stage.rejected } else { Stage.accepted })
+      and entry.filing.features == outcome.features
+  }
 
   books.outcomes.last_items(longest_span)
     .filter(outcome => outcome.heard_at >= since and not is_explained(books, outcome, ignoring))
     .reversed()
 }
 
+// The return matches an active hold, or it matches a lifted one and left before the lift.
+pub spec fn is_set_aside(books: Ledger, outcome: Outcome, ignoring: Int?) -> Bool {
+  any index, hold in books.holds {
+    ignoring != index
+      and (every named in hold.grounds.pattern { outcome.features.has(named) })
+      and (hold.status is :active or (hold.status is :lifted(_, last) and outcome.batch <= last))
+  }
+}
+
 // The latest verdicts that no hold accounts for, if a quarter or more of them are rejections. No
 // hold can help then, so it's a matter for a person.
 pub fn unexplained_surge(books: Ledger, since: Moment) -> Tally? {
+  spec judged = unexplained(books, since).first_items(200)
+  spec rejections = judged.count(outcome => outcome.is_rejected)
+  claim (result is not none) == (rejections >= 20 and 4 * rejections >= judged.size)
+  claim if result is some(told) {
+    told.rejected == rejections and told.accepted == judged.size - rejections
+  }
+
   evidence = unexplained(books, since)
   latest = evidence.first_items(surge_span)
   rejected = latest.count(outcome => outcome.is_rejected)
@@ -60,6 +90,8 @@ pub fn unexplained_surge(books: Ledger, since: Moment) -> Tally? {
 }
 
 fn is_explained(books: Ledger, outcome: Outcome, ignoring: Int?) -> Bool {
+  claim result == is_set_aside(books, outcome, ignoring)
+
   for index, hold in books.holds {
     if ignoring != index and hold.accounts_for(outcome) { return true }
   }

@@ -1,4 +1,5 @@
-import ./samples { filing, hear, send, send_and_hear, send_batch, start }
+import ./ledger { Page, Verdict }
+import ./samples { filing, hear, send, send_and_hear, send_batch, start, start_hold }
 import ./tallies { Counts, Tally }
 
 // Makes every change that's due, and returns the patterns that are then held.
@@ -122,4 +123,57 @@ test "a hold on a pair is joined by a wider one when the fault turns out to be w
   send_and_hear(edit books, 40, "c", accepted: true)
   send_and_hear(edit books, 10, "a", accepted: false)
   expect reviewed(edit books) == ["a b", "a"]
+}
+
+// Hears these verdicts in one page, on returns that all have the same features.
+fn hear_page(edit books: Ledger, count: Int, features: Str, accepted: Bool) {
+  verdicts = send(edit books, count, features).map(id => Verdict { id, accepted })
+  books.apply(:heard(Page { verdicts, next: books.feed_position + count }, start))
+}
+
+test "a rejection is evidence while it's among the latest 8,192 verdicts" {
+  var books = Ledger.new()
+  hear_page(edit books, 5, "rare", accepted: false)
+  hear_page(edit books, 8187, "good", accepted: true)
+  some(:hold_started(grounds, _)) = next_change(books, start, 24h) else panic("nothing was held")
+  expect grounds.counts
+    == Counts { matching: Tally { rejected: 5 }, others: Tally { accepted: 8187 } }
+
+  hear_page(edit books, 1, "good", accepted: true)
+  expect next_change(books, start, 24h) is none
+}
+
+test "verdicts that a hold accounts for still take their place among the 8,192" {
+  var books = Ledger.new()
+  hear_page(edit books, 10, "good", accepted: true)
+  hear_page(edit books, 8190, "bad", accepted: false)
+  start_hold(edit books, "bad")
+  expect unexplained(books, start).map(outcome => outcome.id) == ["sent-9", "sent-8"]
+}
+
+// The rejections come first, and nothing sets them apart.
+fn surge_after(rejected: Int, accepted: Int) -> Tally? {
+  var books = Ledger.new()
+  hear_page(edit books, rejected, "all", accepted: false)
+  hear_page(edit books, accepted, "all", accepted: true)
+  unexplained_surge(books, start)
+}
+
+test "a surge takes 20 rejections, which are a quarter or more of the latest 200 verdicts" {
+  expect surge_after(19, 0) is none
+  expect surge_after(20, 0) == Tally { rejected: 20 }
+  expect surge_after(20, 60) == Tally { rejected: 20, accepted: 60 }
+  expect surge_after(20, 61) is none
+  expect surge_after(300, 150) == Tally { rejected: 50, accepted: 150 }
+  expect surge_after(300, 151) is none
+}
+
+test "rejections that are old, or that a hold accounts for, are no surge" {
+  var books = Ledger.new()
+  hear_page(edit books, 30, "bad", accepted: false)
+  expect unexplained_surge(books, start) is not none
+  expect unexplained_surge(books, start + 1ms) is none
+
+  start_hold(edit books, "bad")
+  expect unexplained_surge(books, start) is none
 }
