@@ -20,6 +20,21 @@ pub fn Entry.is_stopped_by(self, hold: Hold) -> Bool {
 
 pub data Verdict { id: Text, accepted: Bool, reason: Text = "" }
 
+// What these verdicts make of a return. If it's out, the first one that names it decides.
+pub spec fn Entry.after_verdicts(self, verdicts: [Verdict]) -> Entry {
+  if @stage is not :unconfirmed | :awaiting { return self }
+  first = verdicts.find_where(verdict => verdict.id == @filing.id) else return self
+  Entry { ..self, stage: if verdicts[first].accepted { :accepted } else { :rejected } }
+}
+
+pub spec fn is_from(outcome: Outcome, verdicts: [Verdict], at: Moment) -> Bool {
+  outcome.heard_at == at and any verdict in verdicts {
+    verdict.id == outcome.id
+      and verdict.accepted != outcome.is_rejected
+      and verdict.reason == outcome.reason
+  }
+}
+
 // A page of the agency's feed of verdicts. `next` is where the following page starts.
 pub data Page { verdicts: List<Verdict>, next: Size }
 
@@ -56,6 +71,7 @@ pub type Ledger {
     @entries.get(outcome.id) is some(entry)
       and entry.stage == (if outcome.is_rejected { Stage.rejected } else { Stage.accepted })
       and entry.filing.features == outcome.features
+      and entry.batch == outcome.batch
   }
   // Each return that has a verdict is evidence exactly once.
   claim @outcomes.size == @entries.values().count(entry => entry.stage is :accepted | :rejected)
@@ -67,6 +83,12 @@ pub type Ledger {
     every id, was in old @entries {
       @entries.get(id) is some(entry)
         and (was.stage is :waiting or (entry.stage is not :waiting and entry.filing == was.filing))
+    }
+  }
+  // The first verdict on a return stands, and so does the evidence that it gave.
+  claim every method {
+    (old @outcomes).is_prefix_of(@outcomes) and every id, was in old @entries {
+      if was.stage is :accepted | :rejected { @entries.get(id) == was }
     }
   }
 
@@ -100,7 +122,19 @@ pub fn Ledger.holds_on(self, entry: Entry) -> List<Int> {
 }
 
 pub fn Ledger.apply(edit self, take event: Event) {
-  claim event is :heard(_, _) or @outcomes == old @outcomes
+  claim event is :heard(_, _)
+    or (@outcomes == old @outcomes and @feed_position == old @feed_position)
+
+  claim if event is :heard(page, at) {
+    @feed_position == page.next
+      and (every id, was in old @entries { @entries.get(id) == was.after_verdicts(page.verdicts) })
+      and every outcome in @outcomes[(old @outcomes).size..] { is_from(outcome, page.verdicts, at) }
+  }
+
+  // Nothing but the agency's word makes a return accepted or rejected.
+  claim event is :heard(_, _) or every id, entry in @entries {
+    if entry.stage is :accepted | :rejected { (old @entries).get(id) == entry }
+  }
 
   match take event {
     :received(filings) => for filing in take filings { @receive(filing) }
@@ -113,7 +147,14 @@ pub fn Ledger.apply(edit self, take event: Event) {
     }
     :confirmed(ids) => for id in ids { @confirm(id) }
     :heard(page, at) => {
-      for verdict in page.verdicts { @hear(verdict, at) }
+      for done, verdict in page.verdicts {
+        invariant every id, was in old @entries {
+          @entries.get(id) == was.after_verdicts(page.verdicts[..done])
+        }
+
+        @hear(verdict, at)
+      }
+
       @feed_position = page.next
     }
     :hold_started(grounds, at) => @holds.push(Hold { grounds, started_at: at })

@@ -1,4 +1,4 @@
-import ./samples { dispatch, filing, hear, ledger_with }
+import ./samples { dispatch, filing, hear, ledger_with, start }
 
 test "a return goes from waiting to its verdict" {
   var books = ledger_with([filing("a")])
@@ -26,6 +26,19 @@ test "a repeated verdict, or one for a return that wasn't sent, doesn't count" {
   for id in ["a", "b", "stranger"] { hear(edit books, id, accepted: false) }
   expect books.stage_of("a") == :accepted and books.stage_of("b") == :waiting
   expect books.outcomes.size == 1 and books.feed_position == 4
+}
+
+test "when one page has two verdicts on a return, the first stands" {
+  var books = ledger_with([filing("a")])
+  dispatch(edit books, ["a"])
+  accepted = each(true, false)
+  verdicts: List<Verdict> = [
+    Verdict { id: "a", accepted },
+    Verdict { id: "a", accepted: not accepted },
+  ]
+  books.apply(:heard(Page { verdicts, next: 2 }, start))
+  expect books.stage_of("a") == if accepted { Stage.accepted } else { Stage.rejected }
+  expect books.outcomes.map(outcome => outcome.is_rejected) == [not accepted]
 }
 
 test "a new version replaces a return only while it's waiting" {
