@@ -20,21 +20,6 @@ pub fn Entry.is_stopped_by(self, hold: Hold) -> Bool {
 
 pub data Verdict { id: Text, accepted: Bool, reason: Text = "" }
 
-// What these verdicts make of a return. If it's out, the first one that names it decides.
-pub spec fn Entry.after_verdicts(self, verdicts: [Verdict]) -> Entry {
-  if @stage is not :unconfirmed | :awaiting { return self }
-  first = verdicts.find_where(verdict => verdict.id == @filing.id) else return self
-  Entry { ..self, stage: if verdicts[first].accepted { :accepted } else { :rejected } }
-}
-
-pub spec fn is_from(outcome: Outcome, verdicts: [Verdict], at: Moment) -> Bool {
-  outcome.heard_at == at and any verdict in verdicts {
-    verdict.id == outcome.id
-      and verdict.accepted != outcome.is_rejected
-      and verdict.reason == outcome.reason
-  }
-}
-
 // A page of the agency's feed of verdicts. `next` is where the following page starts.
 pub data Page { verdicts: List<Verdict>, next: Size }
 
@@ -46,6 +31,10 @@ pub data TrialPick { id: Id, hold: Size }
 pub data Batch { trials: List<TrialPick> = [], regular: List<Id> = [] }
 
 pub fn Batch.ids(self) -> List<Id> { @trials.map(pick => pick.id) + @regular }
+
+pub spec fn Batch.carries(self, id: Str) -> Bool {
+  @trials.any(pick => pick.id == id) or @regular.any(one => one == id)
+}
 
 pub type Event =
   | received(List<Return>)
@@ -122,30 +111,82 @@ pub fn Ledger.holds_on(self, entry: Entry) -> List<Int> {
 }
 
 pub fn Ledger.apply(edit self, take event: Event) {
-  claim event is :heard(_, _)
-    or (@outcomes == old @outcomes and @feed_position == old @feed_position)
-
-  claim if event is :heard(page, at) {
-    @feed_position == page.next
-      and (every id, was in old @entries { @entries.get(id) == was.after_verdicts(page.verdicts) })
-      and every outcome in @outcomes[(old @outcomes).size..] { is_from(outcome, page.verdicts, at) }
+  claim match event {
+    :received(filings) => has_received(old @entries, @entries, filings)
+    :dispatched(batch, _) => every id, was in old @entries {
+      @entries.get(id) == was.after_leaving(batch.carries(id), @batch_count)
+    }
+    :confirmed(ids) => every id, was in old @entries {
+      @entries.get(id) == was.after_confirmation(ids)
+    }
+    :heard(page, _) => every id, was in old @entries {
+      @entries.get(id) == was.after_verdicts(page.verdicts)
+    }
+    else => identical(@entries, old @entries)
   }
+
+  claim event is :received(_) or every id, _ in @entries { (old @entries).has(id) }
+  claim @batch_count == old @batch_count + Int(event is :dispatched(_, _))
 
   // Nothing but the agency's word makes a return accepted or rejected.
   claim event is :heard(_, _) or every id, entry in @entries {
     if entry.stage is :accepted | :rejected { (old @entries).get(id) == entry }
   }
 
+  claim if event is :heard(page, at) {
+    @feed_position == page.next
+      and every outcome in @outcomes[(old @outcomes).size..] { is_from(outcome, page.verdicts, at) }
+  } else {
+    @outcomes == old @outcomes and @feed_position == old @feed_position
+  }
+
+  claim every index, was in old @holds {
+    @holds.get(index) is some(hold)
+      and hold.grounds == was.grounds
+      and hold.started_at == was.started_at
+      and hold.trials == was.trials + new_trials(event, index)
+      and match event {
+        :hold_lifted(named, at) if named == index => hold.status == :lifted(at, @batch_count)
+        :hold_narrowed(named, _, at) if named == index =>
+          hold.status == :narrowed(at, (old @holds).size)
+        else => hold.status == was.status
+      }
+  }
+
+  claim if event is :hold_started(grounds, at) | :hold_narrowed(_, grounds, at) {
+    @holds.size == (old @holds).size + 1 and @holds.last() == Hold { grounds, started_at: at }
+  } else {
+    @holds.size == (old @holds).size
+  }
+
   match take event {
     :received(filings) => for filing in take filings { @receive(filing) }
     :dispatched(batch, at) => {
       @batch_count += 1
-      for id in batch.ids() { @dispatch(id) }
-      for pick in batch.trials {
+      ids = batch.ids()
+      for done, leaving in ids {
+        invariant every id, was in old @entries {
+          @entries.get(id) == was.after_leaving(ids[..done].has(id), @batch_count)
+        }
+
+        @dispatch(leaving)
+      }
+
+      for done, pick in batch.trials {
+        invariant every index, was in old @holds {
+          @holds[index].trials == was.trials + trials_for(index, batch.trials[..done], at)
+        }
+
         @holds[pick.hold].trials.push(Trial { id: pick.id, sent_at: at })
       }
     }
-    :confirmed(ids) => for id in ids { @confirm(id) }
+    :confirmed(ids) => for done, named in ids {
+      invariant every id, was in old @entries {
+        @entries.get(id) == was.after_confirmation(ids[..done])
+      }
+
+      @confirm(named)
+    }
     :heard(page, at) => {
       for done, verdict in page.verdicts {
         invariant every id, was in old @entries {
@@ -196,4 +237,62 @@ fn Ledger.hear(edit self, verdict: Verdict, at: Moment) {
     batch: entry.batch,
     heard_at: at,
   })
+}
+
+// The rest of this file defines the terms in the claims of `apply`.
+
+// Each return is kept, and waits its turn, unless its id has already left. The others are
+// untouched.
+pub spec fn has_received(
+  earlier: Map<Text, Entry>,
+  later: Map<Text, Entry>,
+  filings: [Return],
+) -> Bool {
+  (every filing in filings { later.has(filing.id) }) and every id, entry in later {
+    if earlier.get(id) is some(was)
+        and (was.stage is not :waiting or not filings.any(one => one.id == id)) {
+      entry == was
+    } else {
+      entry.stage is :waiting and filings.has(entry.filing)
+    }
+  }
+}
+
+pub spec fn Entry.after_leaving(self, is_in_batch: Bool, batch: Size) -> Entry {
+  if is_in_batch and @stage is :waiting {
+    Entry { ..self, stage: :unconfirmed, batch }
+  } else {
+    self
+  }
+}
+
+pub spec fn Entry.after_confirmation(self, ids: [Id]) -> Entry {
+  if @stage is :unconfirmed and ids.has(@filing.id) {
+    Entry { ..self, stage: :awaiting }
+  } else {
+    self
+  }
+}
+
+// If the return is out, the first verdict that names it decides.
+pub spec fn Entry.after_verdicts(self, verdicts: [Verdict]) -> Entry {
+  if @stage is not :unconfirmed | :awaiting { return self }
+  first = verdicts.find_where(verdict => verdict.id == @filing.id) else return self
+  Entry { ..self, stage: if verdicts[first].accepted { :accepted } else { :rejected } }
+}
+
+pub spec fn is_from(outcome: Outcome, verdicts: [Verdict], at: Moment) -> Bool {
+  outcome.heard_at == at and any verdict in verdicts {
+    verdict.id == outcome.id
+      and verdict.accepted != outcome.is_rejected
+      and verdict.reason == outcome.reason
+  }
+}
+
+pub spec fn new_trials(event: Event, hold: Int) -> [Trial] {
+  if event is :dispatched(batch, at) { trials_for(hold, batch.trials, at) } else { [] }
+}
+
+pub spec fn trials_for(hold: Int, picks: [TrialPick], at: Moment) -> [Trial] {
+  picks.filter(pick => pick.hold == hold).map(pick => Trial { id: pick.id, sent_at: at })
 }

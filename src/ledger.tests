@@ -1,4 +1,4 @@
-import ./samples { dispatch, filing, hear, ledger_with, start }
+import ./samples { dispatch, filing, hear, ledger_with, start, start_hold }
 
 test "a return goes from waiting to its verdict" {
   var books = ledger_with([filing("a")])
@@ -47,4 +47,16 @@ test "a new version replaces a return only while it's waiting" {
   books.apply(:received([filing("a", "new"), filing("b", "new")]))
   expect books.entries["a"].filing == filing("a", "old") and books.stage_of("a") == :unconfirmed
   expect books.entries["b"].filing == filing("b", "new")
+}
+
+test "a batch marks just its own returns as sent, and gives each hold its own trial" {
+  var books = ledger_with([filing("a", "x"), filing("b", "y"), filing("c"), filing("left")])
+  for feature in ["x", "y", "z"] { start_hold(edit books, feature) }
+  trials: List<TrialPick> = [TrialPick { id: "b", hold: 1 }, TrialPick { id: "a", hold: 0 }]
+  books.apply(:dispatched(Batch { trials, regular: ["c"] }, start + 1h))
+  expect books.entries.map((_, entry) => entry.batch) == [1, 1, 1, 0]
+  expect books.count_at(:unconfirmed) == 3 and books.stage_of("left") == :waiting
+  expect books.holds[0].trials == [Trial { id: "a", sent_at: start + 1h }]
+  expect books.holds[1].trials == [Trial { id: "b", sent_at: start + 1h }]
+  expect books.holds[2].trials.is_empty()
 }
