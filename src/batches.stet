@@ -9,6 +9,10 @@ pub fn next_batch(books: Ledger, now: Moment, size: Size, trial_interval: Durati
     every j in 0..i { result.trials[j].hold != result.trials[i].hold }
   }
 
+  claim every i in 0..result.ids().size {
+    every j in 0..i { result.ids()[j] != result.ids()[i] }
+  }
+
   claim every pick in result.trials { is_fair(books, pick, now, trial_interval) }
 
   // Apart from the trials, nothing that a hold names is sent, and nothing is sent twice.
@@ -30,13 +34,36 @@ pub fn next_batch(books: Ledger, now: Moment, size: Size, trial_interval: Durati
   Batch { trials, regular }
 }
 
-// The returns that have left in a batch, but that the agency hasn't confirmed.
+// The returns that have left in a batch, but that the agency hasn't confirmed, earliest deadline
+// first. They may outnumber `size` if the worker was restarted with smaller batches.
 pub fn unconfirmed(books: Ledger, size: Size) -> List<Return> {
-  claim result.size <= size
-  claim every filing in result { books.stage_of(filing.id) == :unconfirmed }
+  claim result.size == min(size, books.count_at(:unconfirmed))
+  claim every filing in result {
+    books.entries.get(filing.id) is some(entry)
+      and entry.stage is :unconfirmed
+      and entry.filing == filing
+  }
+
+  claim every i in 0..result.size {
+    every j in 0..i { result[j].id != result[i].id }
+  }
+
+  claim every i in 1..result.size { result[i - 1].deadline <= result[i].deadline }
+
+  // One is left out only if the list is full of returns that are due no later.
+  claim every _, entry in books.entries {
+    if entry.stage is :unconfirmed and not result.has(entry.filing) {
+      result.size == size and every filing in result { filing.deadline <= entry.filing.deadline }
+    }
+  }
 
   var filings = List<Return>()
   for _, entry in books.entries {
+    invariant every filing in filings { not _rest.has(filing.id) }
+    invariant every i in 0..filings.size {
+      every j in 0..i { filings[j].id != filings[i].id }
+    }
+
     if entry.stage is :unconfirmed { filings.push(entry.filing) }
   }
 
@@ -60,6 +87,10 @@ pub fn most_urgent(books: Ledger, room: Size) -> List<Queued> {
       and entry.filing.deadline == queued.deadline
   }
 
+  claim every i in 0..result.size {
+    every j in 0..i { result[j].id != result[i].id }
+  }
+
   claim every i in 1..result.size { result[i - 1].deadline <= result[i].deadline }
 
   // A free return is left out only if the batch is full of returns that are due no later.
@@ -71,6 +102,11 @@ pub fn most_urgent(books: Ledger, room: Size) -> List<Queued> {
 
   var queue = List<Queued>()
   for _, entry in books.entries {
+    invariant every queued in queue { not _rest.has(queued.id) }
+    invariant every i in 0..queue.size {
+      every j in 0..i { queue[j].id != queue[i].id }
+    }
+
     if is_ready(books, entry) {
       queue.push(Queued { id: entry.filing.id, deadline: entry.filing.deadline })
     }
