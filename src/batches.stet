@@ -50,10 +50,11 @@ pub fn unconfirmed(books: Ledger, size: Size) -> List<Return> {
 
   claim every i in 1..result.size { result[i - 1].deadline <= result[i].deadline }
 
-  // One is left out only if the list is full of returns that are due no later.
+  // One is left out only if there are too many, and those that go are due no later.
   claim every _, entry in books.entries {
     if entry.stage is :unconfirmed and not result.has(entry.filing) {
-      result.size == size and every filing in result { filing.deadline <= entry.filing.deadline }
+      books.count_at(:unconfirmed) > size
+        and every filing in result { filing.deadline <= entry.filing.deadline }
     }
   }
 
@@ -70,6 +71,21 @@ pub fn unconfirmed(books: Ledger, size: Size) -> List<Return> {
   filings.sort_by(filing => filing.deadline)
   filings.truncate(size)
   filings
+}
+
+// A batch that has just left has no more unconfirmed returns than places, so all of them go.
+pub proof fn batch_goes_whole(books: Ledger, batch: Batch) {
+  require every id, entry in books.entries {
+    if entry.stage is :unconfirmed { batch.carries(id) }
+  }
+
+  claim books.count_at(:unconfirmed) <= batch.trials.size + batch.regular.size
+
+  pigeonhole(
+    books.entries.entry_list().filter(one => one.value.stage is :unconfirmed),
+    one => one.key,
+    batch.trials.map(pick => pick.id) + batch.regular,
+  )
 }
 
 fn is_ready(books: Ledger, entry: Entry) -> Bool {

@@ -38,6 +38,12 @@ pub fn deliver_batches(agency: Agency) {
 }
 
 fn try_delivery(agency: Agency, filings: [Return]) -> News {
+  // Returns count as delivered only if the agency took them.
+  claim before Agency.submit(_, sent) { sent == filings }
+  claim if result is :delivered(ids) {
+    Agency.submit returned _ and ids == filings.map(filing => filing.id)
+  }
+
   agency.submit(filings) catch e { return :not_delivered(e.operator_message()) }
   :delivered(filings.map(filing => filing.id))
 }

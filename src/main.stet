@@ -4,12 +4,18 @@
 import cli
 import io
 import ./agency
+import ./couriers
 import ./journal
 import ./listing
 import ./options { Options, ReportOptions }
 import ./report
 import ./wording { printable }
 import ./worker
+
+// Returns have one way to the agency, so the claims along it cover all that's sent.
+claim never uses couriers.deliver except [worker.Worker.send_batch]
+claim never uses network except [couriers.try_delivery, agency.Agency.verdicts_after]
+claim never uses couriers.try_delivery except [couriers.deliver_batches]
 
 // Files tax returns, and holds back the ones that share what the rejected ones have in common.
 type Command =

@@ -15,6 +15,7 @@ import ./ledger { Event, Ledger, Page }
 import ./options { Options }
 import ./returns { Return }
 import ./review { next_change, unexplained_surge }
+import ./trials { is_fair }
 import ./wording { clock_time, deadline_warning, describe_hold, printable, summary, surge_warning }
 
 const scan_interval = 1s
@@ -115,6 +116,51 @@ fn Worker.warn_of_deadlines(edit self) {
 
 // Returns false if there's nothing to send.
 fn Worker.send_batch(edit self) -> Bool {
+  // What's handed over is the batch that was chosen and journaled, or else one that's in doubt.
+  claim before couriers.deliver(filings) {
+    if (old @books).count_at(:unconfirmed) == 0 {
+      last next_batch returned batch
+        and (any Journal.add(_, event) returned _ {
+          event is :dispatched(saved, _) and saved == batch
+        })
+        and every id, entry in (old @books).entries {
+          filings.has(entry.filing) == batch.carries(id)
+        }
+    } else {
+      every filing in filings { (old @books).stage_of(filing.id) == :unconfirmed }
+    }
+  }
+
+  // No return goes again once it's confirmed, none is altered, and a held one goes only as a trial.
+  claim before couriers.deliver(filings) {
+    every filing in filings {
+      (old @books).entries.get(filing.id) is some(entry)
+        and entry.filing == filing
+        and entry.stage is :waiting | :unconfirmed
+        and if (old @books).is_held(entry) {
+          any Journal.add(_, event) returned _ {
+            event is :dispatched(batch, at) and any pick in batch.trials {
+              pick.id == filing.id and is_fair(old @books, pick, at, old @options.trial_every)
+            }
+          }
+        }
+    }
+  }
+
+  claim before couriers.deliver(filings) {
+    1 <= filings.size <= old @options.batch_size
+      and every i in 1..filings.size { filings[i - 1].deadline <= filings[i].deadline }
+  }
+
+  claim if succeeds { result == couriers.deliver called }
+
+  // Something is sent whenever a return is free to go, or in doubt.
+  claim if succeeds and not result {
+    every _, entry in @books.entries {
+      entry.stage is not :unconfirmed and (entry.stage is not :waiting or @books.is_held(entry))
+    }
+  }
+
   // Returns that the agency may already have are settled before any others leave.
   if @books.count_at(:unconfirmed) == 0 {
     now = Clock.now()
@@ -122,6 +168,8 @@ fn Worker.send_batch(edit self) -> Bool {
     if batch.ids().is_empty() { return false }
 
     @record(:dispatched(batch, now))
+    proof batches.batch_goes_whole(@books, batch)
+    prove @books.stage_of(batch.ids()[0]) == :unconfirmed
     say(batch.trials.map(pick => "{pick.id} goes as a trial for hold {pick.hold + 1}"))
   }
 
