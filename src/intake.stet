@@ -13,8 +13,16 @@ pub data Intake {
 // A return that's already known, and unchanged, is skipped. So a file can safely be submitted
 // again.
 pub fn sort_lines(books: Ledger, contents: [u8]) -> Intake {
+  // The ledger will keep each return that's called taken, since it's neither sent nor repeated.
+  claim every filing in result.taken { books.stage_of(filing.id) is none | some(:waiting) }
+  claim every i in 0..result.taken.size {
+    every j in 0..i { result.taken[j].id != result.taken[i].id }
+  }
+
   var intake = Intake {}, seen = Set<Text>(), line_number = 0
   for line in (contents.strip_prefix("\u{feff}") else contents).split('\n') {
+    invariant every filing in intake.taken { seen.has(filing.id) }
+
     line_number += 1
     if line.trim().is_empty() { continue }
 

@@ -20,3 +20,37 @@ test "no line goes unnoticed, whatever it holds" (contents: List<u8>) {
   lines = contents.split('\n').filter(line => not line.trim().is_empty())
   expect sorted.taken.size + sorted.refused.size == lines.size
 }
+
+type Name = sent | waiting | new
+type Line = blank | nonsense | unchanged(Name) | changed(Name)
+
+test "each line is taken, refused by its number, or known already" (lines: List<Line>) {
+  var books = ledger_with([filing("sent"), filing("waiting")])
+  dispatch(edit books, ["sent"])
+  var contents = "", named = List<Name>(), taken = List<Return>(), refused = List<Int>()
+  for index, line in lines {
+    match line {
+      :blank => {}
+      :nonsense => {
+        contents += "nonsense"
+        refused.push(index + 1)
+      }
+      :unchanged(name) | :changed(name) => {
+        version = filing(name.name, if line is :changed(_) { "other" } else { "" })
+        contents += json.encode(version)
+        if named.has(name) or line is :changed(:sent) {
+          refused.push(index + 1)
+        } else if name is :new or line is :changed(_) {
+          taken.push(version)
+        }
+
+        named.push(name)
+      }
+    }
+
+    contents += "\r\n"
+  }
+
+  sorted = sort_lines(books, contents)
+  expect sorted.taken == taken and sorted.refused.map(one => one.line_number) == refused
+}

@@ -42,6 +42,11 @@ pub fn read_ledger(folder: Path) -> Ledger { replay(io.open(path_in(folder))).bo
 
 // The event survives a power cut once this returns.
 pub fn Journal.add(edit self, event: Event) {
+  claim if succeeds { io.Appender.add returned _ }
+  claim if succeeds {
+    after io.Appender.add(_, _) returned _ { io.Appender.sync returned _ }
+  }
+
   body = "{@count + 1} {json.encode(event)}"
   @log.add("{checksum(body)} {body}\n")
   @log.sync()

@@ -6,6 +6,7 @@ import io
 import ./agency
 import ./couriers
 import ./journal
+import ./ledger
 import ./listing
 import ./options { Options, ReportOptions }
 import ./report
@@ -16,6 +17,10 @@ import ./worker
 claim never uses couriers.deliver except [worker.Worker.send_batch]
 claim never uses network except [couriers.try_delivery, agency.Agency.verdicts_after]
 claim never uses couriers.try_delivery except [couriers.deliver_batches]
+
+// The ledger changes only by an event that's in the journal.
+claim never uses ledger.Ledger.apply except [worker.Worker.record, journal.replay]
+claim never uses journal.Journal.add except [worker.Worker.record]
 
 // Files tax returns, and holds back the ones that share what the rejected ones have in common.
 type Command =

@@ -86,11 +86,28 @@ fn Worker.may_send(self) -> Bool { @has_asked_for_verdicts and not @is_deliverin
 
 // The journal comes first, so the worker never acts on what a crash could make it forget.
 fn Worker.record(edit self, take event: Event) {
+  claim before Ledger.apply(_, applied) {
+    any Journal.add(_, saved) returned _ { saved == applied }
+  }
+
   @journal.add(event)
   @books.apply(event)
 }
 
 fn Worker.take_file(edit self, name: Str) {
+  // A file is shelved as done only if every line was good, and not before its returns are saved.
+  claim before Inbox.put_away(_, _, shelf) {
+    if last sort_lines returned sorted {
+      (shelf is :done) == sorted.refused.is_empty()
+        and (sorted.taken.is_empty()
+          or any Journal.add(_, event) returned _ {
+            event is :received(saved) and saved == sorted.taken
+          })
+    } else {
+      shelf is :refused
+    }
+  }
+
   contents = @inbox.read(name) else {
     say(["ATTENTION {name} is refused: it isn't a file that can be read"])
     return @inbox.put_away(name, :refused)
