@@ -1,7 +1,7 @@
 // Chooses what goes in the next batch.
 import ./ledger { Batch, Entry, Ledger }
 import ./returns { Id, Return }
-import ./trials { is_fair, pick_trials }
+import ./trials { is_fair, none_passed_over, pick_trials }
 
 pub fn next_batch(books: Ledger, now: Moment, size: Size, trial_interval: Duration) -> Batch {
   claim result.trials.size + result.regular.size <= size
@@ -14,6 +14,7 @@ pub fn next_batch(books: Ledger, now: Moment, size: Size, trial_interval: Durati
   }
 
   claim every pick in result.trials { is_fair(books, pick, now, trial_interval) }
+  claim result.trials.size == size or none_passed_over(books, result.trials, now, trial_interval)
 
   // Apart from the trials, nothing that a hold names is sent, and nothing is sent twice.
   claim every id in result.regular {

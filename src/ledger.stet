@@ -15,6 +15,12 @@ pub type Stage =
 pub data Entry { filing: Return, stage: Stage = :waiting, batch: Size = 0 }
 
 pub fn Entry.is_stopped_by(self, hold: Hold) -> Bool {
+  claim result
+    == (@stage is :waiting
+      and not @filing.send_anyway
+      and hold.status is :active
+      and every named in hold.grounds.pattern { @filing.features.has(named) })
+
   @stage is :waiting and not @filing.send_anyway and hold.stops(@filing.features)
 }
 

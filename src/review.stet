@@ -1,5 +1,5 @@
 // Decides how the holds should change in the light of the verdicts.
-import ./holds { Grounds, passes_needed }
+import ./holds { Grounds, Hold, passes_needed }
 import ./ledger { Event, Ledger, Stage }
 import ./patterns { best_explanation, longest_span }
 import ./returns { Feature }
@@ -12,8 +12,9 @@ const min_surge = 20    // rejections
 // Returns one change at a time, since each alters the evidence for the next. Verdicts that were
 // heard more than `window` ago start no hold.
 pub fn next_change(books: Ledger, now: Moment, window: Duration) -> Event? {
+  claim result is none | some(:hold_started(_, _) | :hold_narrowed(_, _, _) | :hold_lifted(_, _))
   claim if result is some(:hold_lifted(index, _)) {
-    books.holds.get(index) is some(hold) and have_passed(books, hold)
+    books.holds.get(index) is some(hold) and hold.status is :active and have_passed(books, hold)
   }
 
   claim if (any hold in books.holds { hold.status is :active and have_passed(books, hold) }) {
@@ -25,7 +26,10 @@ pub fn next_change(books: Ledger, now: Moment, window: Duration) -> Event? {
   }
 
   claim if result is some(:hold_narrowed(index, grounds, _)) {
-    grounds.rest_on(unexplained(books, now - window, ignoring: index))
+    evidence = unexplained(books, now - window, ignoring: index)
+    grounds.rest_on(evidence)
+      and books.holds.get(index) is some(hold)
+      and may_narrow(hold, grounds.pattern, evidence)
   }
 
   passed = books.holds.find_where(hold => hold.status is :active and have_passed(books, hold))
@@ -97,6 +101,18 @@ fn is_explained(books: Ledger, outcome: Outcome, ignoring: Int?) -> Bool {
   }
 
   false
+}
+
+// The hold is on one feature of this pair, and the latest verdicts on the returns that would be
+// freed are as many acceptances as a lift needs.
+pub spec fn may_narrow(hold: Hold, pair: [Feature], evidence: [Outcome]) -> Bool {
+  [feature] = hold.grounds.pattern else return false
+  freed = evidence.filter(one => one.features.has(feature) and not matches(pair, one.features))
+  hold.status is :active
+    and pair.size == 2
+    and pair.has(feature)
+    and freed.size >= hold.grounds.passes_needed
+    and every i in 0..hold.grounds.passes_needed { not freed[i].is_rejected }
 }
 
 // The first few rejections may point to one feature, and later verdicts show that it takes a pair.

@@ -11,6 +11,7 @@ const patience = 24h
 pub fn pick_trials(books: Ledger, now: Moment, interval: Duration, room: Size) -> List<TrialPick> {
   claim result.size <= room
   claim every pick in result { is_fair(books, pick, now, interval) }
+  claim result.size == room or none_passed_over(books, result, now, interval)
   claim every i in 0..result.size {
     every j in 0..i {
       result[j].hold != result[i].hold and result[j].id != result[i].id
@@ -20,6 +21,11 @@ pub fn pick_trials(books: Ledger, now: Moment, interval: Duration, room: Size) -
   var picks = List<TrialPick>()
   for index, hold in books.holds {
     invariant every pick in picks { pick.hold < index }
+    invariant every earlier in 0..index {
+      if is_owed_trial(books, books.holds[earlier], now, interval) {
+        is_served(books, earlier, books.holds[earlier], picks)
+      }
+    }
 
     if picks.size == room { break }
     if not is_due(books, hold, now, interval) { continue }
@@ -29,15 +35,46 @@ pub fn pick_trials(books: Ledger, now: Moment, interval: Duration, room: Size) -
   picks
 }
 
-// The return is one that this hold stops, and the hold has had no trial within the interval.
+// The return is one that this hold stops, and the hold is owed a trial.
 pub spec fn is_fair(books: Ledger, pick: TrialPick, now: Moment, interval: Duration) -> Bool {
   books.holds.get(pick.hold) is some(hold)
     and books.entries.get(pick.id) is some(entry)
     and entry.is_stopped_by(hold)
+    and is_owed_trial(books, hold, now, interval)
+}
+
+// The hold has had no trial within the interval, and fewer of the last day's trials await their
+// verdicts than a lift needs.
+pub spec fn is_owed_trial(books: Ledger, hold: Hold, now: Moment, interval: Duration) -> Bool {
+  hold.status is :active
     and not (now - interval < (hold.trials.last()?.sent_at else hold.started_at) <= now)
+    and hold.grounds.passes_needed > hold.trials.count(trial => {
+      books.stage_of(trial.id) is some(:unconfirmed | :awaiting)
+        and now - 24h < trial.sent_at <= now
+    })
+}
+
+// Each hold that's owed a trial has one, unless all that it stops are other holds' trials.
+pub spec fn none_passed_over(
+  books: Ledger,
+  picks: [TrialPick],
+  now: Moment,
+  interval: Duration,
+) -> Bool {
+  every index, hold in books.holds {
+    if is_owed_trial(books, hold, now, interval) { is_served(books, index, hold, picks) }
+  }
+}
+
+pub spec fn is_served(books: Ledger, index: Int, hold: Hold, picks: [TrialPick]) -> Bool {
+  picks.any(pick => pick.hold == index) or every id, entry in books.entries {
+    if entry.is_stopped_by(hold) { picks.any(pick => pick.id == id) }
+  }
 }
 
 fn is_due(books: Ledger, hold: Hold, now: Moment, interval: Duration) -> Bool {
+  claim result == is_owed_trial(books, hold, now, interval)
+
   if hold.status is not :active { return false }
 
   // If the last trial seems to be in the future, the clock was set back, and waiting could be long.
@@ -57,6 +94,12 @@ fn best_candidate(books: Ledger, hold: Hold, taken: [TrialPick]) -> Id? {
     books.entries.get(id) is some(entry)
       and entry.is_stopped_by(hold)
       and every pick in taken { pick.id != id }
+  }
+
+  claim if result is none {
+    every id, entry in books.entries {
+      if entry.is_stopped_by(hold) { taken.any(pick => pick.id == id) }
+    }
   }
 
   var best: (Id, Rank)? = none

@@ -47,3 +47,10 @@ test "a trial is like the rejected returns, and free of other holds if it can be
   start_hold(edit books, "b")
   expect send_batch(edit books, 1h) == "alike both"
 }
+
+test "when holds outnumber a batch's places, they take turns" {
+  var books = ledger_with([filing("a1", "a"), filing("a2", "a"), filing("b1", "b")])
+  for feature in ["a", "b"] { start_hold(edit books, feature) }
+  expect send_batch(edit books, 15m, size: 1) == "a1"
+  expect send_batch(edit books, 16m, size: 1) == "b1"
+}
