@@ -6,6 +6,16 @@ import ./wording { deadline_warning, describe_hold, summary }
 pub data Report { lines: List<Text>, needs_attention: Bool }
 
 pub fn of(books: Ledger, now: Moment, margin: Duration) -> Report {
+  claim result.needs_attention == any _, entry in books.entries {
+    books.is_held(entry) and entry.filing.deadline <= now + margin
+  }
+
+  claim every id, entry in books.entries {
+    if books.is_held(entry) and entry.filing.deadline <= now + margin {
+      result.lines.has(deadline_warning(books, id, now))
+    }
+  }
+
   var lines: List<Text> = [summary(books)]
   for index in 0..books.holds.size { lines += [""] + describe_hold(books, index) }
 

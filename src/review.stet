@@ -12,24 +12,14 @@ const min_surge = 20    // rejections
 // Returns one change at a time, since each alters the evidence for the next. Verdicts that were
 // heard more than `window` ago start no hold.
 pub fn next_change(books: Ledger, now: Moment, window: Duration) -> Event? {
-  claim result is none | some(:hold_started(_, _) | :hold_narrowed(_, _, _) | :hold_lifted(_, _))
-  claim if result is some(:hold_lifted(index, _)) {
-    books.holds.get(index) is some(hold) and hold.status is :active and have_passed(books, hold)
+  claim if result is some(change) {
+    is_warranted(books, change, window)
+      and change is :hold_started(_, at) | :hold_narrowed(_, _, at) | :hold_lifted(_, at)
+      and at == now
   }
 
   claim if (any hold in books.holds { hold.status is :active and have_passed(books, hold) }) {
     result is some(:hold_lifted(_, _))
-  }
-
-  claim if result is some(:hold_started(grounds, _)) {
-    grounds.rest_on(unexplained(books, now - window))
-  }
-
-  claim if result is some(:hold_narrowed(index, grounds, _)) {
-    evidence = unexplained(books, now - window, ignoring: index)
-    grounds.rest_on(evidence)
-      and books.holds.get(index) is some(hold)
-      and may_narrow(hold, grounds.pattern, evidence)
   }
 
   passed = books.holds.find_where(hold => hold.status is :active and have_passed(books, hold))
@@ -42,6 +32,22 @@ pub fn next_change(books: Ledger, now: Moment, window: Duration) -> Event? {
   }
 
   :hold_started(try find_grounds(unexplained(books, now - window)), now)
+}
+
+// What it takes to change a hold.
+pub spec fn is_warranted(books: Ledger, event: Event, window: Duration) -> Bool {
+  match event {
+    :hold_started(grounds, at) => grounds.rest_on(unexplained(books, at - window))
+    :hold_narrowed(index, grounds, at) => {
+      evidence = unexplained(books, at - window, ignoring: index)
+      grounds.rest_on(evidence)
+        and books.holds.get(index) is some(hold)
+        and may_narrow(hold, grounds.pattern, evidence)
+    }
+    :hold_lifted(index, _) =>
+      books.holds.get(index) is some(hold) and hold.status is :active and have_passed(books, hold)
+    :received(_) | :dispatched(_, _) | :confirmed(_) | :heard(_, _) => true
+  }
 }
 
 // The verdicts that no hold accounts for, newest first. `ignoring` is a hold to leave aside.

@@ -14,8 +14,8 @@ import ./journal { Journal }
 import ./ledger { Event, Ledger, Page }
 import ./options { Options }
 import ./returns { Return }
-import ./review { next_change, unexplained_surge }
-import ./trials { is_fair }
+import ./review { is_warranted, next_change, unexplained_surge }
+import ./trials { have_passed, is_fair }
 import ./wording { clock_time, deadline_warning, describe_hold, printable, summary, surge_warning }
 
 const scan_interval = 1s
@@ -86,6 +86,7 @@ fn Worker.may_send(self) -> Bool { @has_asked_for_verdicts and not @is_deliverin
 
 // The journal comes first, so the worker never acts on what a crash could make it forget.
 fn Worker.record(edit self, take event: Event) {
+  proved require is_warranted(@books, event, @options.window)
   claim before Ledger.apply(_, applied) {
     any Journal.add(_, saved) returned _ { saved == applied }
   }
@@ -126,6 +127,16 @@ fn Worker.take_file(edit self, name: Str) {
 }
 
 fn Worker.warn_of_deadlines(edit self) {
+  claim if succeeds { say called }
+  claim before say(lines) {
+    last Clock.now returned now and every id, entry in (old @books).entries {
+      if (old @books).is_held(entry) and entry.filing.deadline <= now + old @options.warn_before {
+        lines.has(deadline_warning(old @books, id, now))
+          or ((old @warnings).given.get(id) is some(at) and now - 1h < at <= now)
+      }
+    }
+  }
+
   now = Clock.now()
   due = @warnings.take_due(@books, now, @options.warn_before)
   say(due.map(id => deadline_warning(@books, id, now)))
@@ -228,6 +239,10 @@ fn Worker.hear(edit self, take page: Page) {
 }
 
 fn Worker.review_holds(edit self) {
+  claim if succeeds {
+    every hold in @books.holds { hold.status is not :active or not have_passed(@books, hold) }
+  }
+
   while next_change(@books, Clock.now(), @options.window) is some(change) {
     changed: List<Int> = match change {
       :hold_lifted(index, _) => [index]
