@@ -29,6 +29,8 @@ shared type FakeAgency {
   filed: List<Text> = [],  // each id once, in order of arrival
   feed: List<(Moment, Verdict)> = [],
   repeats: Int = 0,
+  stuck_page: Page? = none,  // given in place of the feed
+  polls: Int = 0,
 }
 
 FakeAgency is Peers {
@@ -56,6 +58,9 @@ FakeAgency is Peers {
         FakeResponse { status: 202 }
       }
       ["GET", "verdicts"] => {
+        @polls += 1
+        if @stuck_page is some(stuck) { return FakeResponse { body: json.encode(stuck) } }
+
         after = request.query["after"].to_int() else panic("the position is a number")
         due = @feed[after..].first_items(7).filter(((at, _)) => at <= request.at)
         page = Page { verdicts: due.map(((_, verdict)) => verdict), next: after + due.size }
@@ -297,5 +302,93 @@ test "when everything is rejected, nothing is held and a person is told" {
     expect run.stdout.count("ATTENTION no feature or pair explains the latest verdicts: 20 of 20")
       == 1
     expect run.stdout.count("ATTENTION") == 1
+  })
+}
+
+// Submits new returns that all have these features, and waits for their verdicts.
+fn submit_and_hear(count: Int, features: Str) {
+  first = Peers.filed.size
+  write_file("work/inbox/more", List.filled_by(count, i => line("r{first + i}", features)).join(""))
+  wait(40s)
+}
+
+const steady = "--batch-every 5s --poll-every 10s"
+
+test "a rejection starts a hold only while it's within --window" {
+  (window, is_held) = each(("--window 2m", false), ("--window 10m", true), ("", true))
+  with_machine(() => {
+    Peers.faulty = "bad"
+    worker = start_command("run work {steady} {window}")
+    submit_and_hear(3, "bad")
+    wait(3m)
+    submit_and_hear(60, "good")
+    submit_and_hear(3, "bad")
+    expect report_text().contains("0 awaiting a verdict, 60 accepted, 6 rejected")
+    expect worker.stdout().contains("hold 1 on bad: active") == is_held
+  })
+}
+
+test "a rejection counts toward a surge only while it's within --window" {
+  (window, is_told) = each(("2m", false), ("10m", true))
+  with_machine(() => {
+    Peers.faulty = "all"
+    worker = start_command("run work {steady} --window {window}")
+    submit_and_hear(19, "all")
+    wait(3m)
+    submit_and_hear(1, "all")
+    expect worker.stdout().count(" is rejected: E42") == 20
+    expect worker.stdout().contains("ATTENTION no feature or pair") == is_told
+  })
+}
+
+test "a surge that goes on is told again after an hour, and no sooner" {
+  set_time_limit(120s)
+  with_machine(() => {
+    Peers.faulty = "all"
+    worker = start_command("run work {steady}")
+    submit_and_hear(20, "all")
+    wait(58m)
+    submit_and_hear(1, "all")
+    expect worker.stdout().count(" is rejected: E42") == 21
+    expect worker.stdout().count("ATTENTION no feature or pair") == 1
+
+    wait(1m)
+    submit_and_hear(1, "all")
+    expect worker.stdout().count("ATTENTION no feature or pair") == 2
+    expect worker.stdout().contains("the latest verdicts: 22 of 22 rejected")
+  })
+}
+
+test "a feed that doesn't move forward is reported and not believed, and sending goes on" {
+  false_verdict: List<Verdict> = [Verdict { id: "r2", accepted: false }]
+  stuck = each(
+    Page { verdicts: false_verdict, next: 2 },
+    Page { verdicts: false_verdict, next: 1 },
+    Page { verdicts: [], next: 0 },
+  )
+  with_machine(() => {
+    worker = start_command("run work {steady}")
+    submit_and_hear(2, "good")
+    (Peers.stuck_page, Peers.polls) = (stuck, 0)
+    submit_and_hear(1, "good")
+    expect Peers.filed.size == 3 and Peers.polls == 4
+    expect report_text().contains("1 awaiting a verdict, 2 accepted, 0 rejected")
+    expect worker.stdout().count("ATTENTION can't get verdicts") == 1
+    expect worker.stdout().contains("the agency's feed doesn't move forward")
+
+    Peers.stuck_page = none
+    wait(15s)
+    expect worker.stdout().count("can get verdicts again") == 1
+    expect report_text().contains("0 awaiting a verdict, 3 accepted, 0 rejected")
+  })
+}
+
+test "a wrong option or a missing setting exits with 2, before the folder is touched" {
+  scenarios.run(main, autostart: false, () => {
+    (options, named) =
+      each(("--window 0s", "--window"), ("--batch-size 0", "--batch-size"), ("", "AGENCY_URL"))
+    run = run_command("run work {options}")
+    expect run.exit_code == 2 and run.stderr.contains(named)
+    expect read_file("work/journal") is none
   })
 }
