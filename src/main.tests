@@ -1,8 +1,9 @@
 // These tests run the real main on a simulated machine.
 import json
 import server/scenarios {
-  CommandResult, FakeResponse, HostProcess, PeerRequest, Peers, move_clock, peer_address, set_peer,
-  set_peer_deadline, power_loss, read_file, run_command, start_command, wait, write_file,
+  Checkpoint, CommandResult, FakeResponse, HostProcess, PeerRequest, Peers, checkpoint, move_clock,
+  peer_address, set_peer, set_peer_deadline, power_loss, read_file, run_command, start_command,
+  wait, write_file,
 }
 import ./ledger { Page, Verdict }
 
@@ -204,6 +205,30 @@ test "an agency that's down is reported once, and gets the returns when it's bac
   })
 }
 
+data Row is json.Json { id: Text, state: Text }
+
+// The ids that `brake list` shows in any of these states.
+fn listed_as(states: [Str]) -> List<Text> {
+  run_command("list work").stdout
+    .lines()
+    .map(row => json.decode<Row>(row) catch e { panic("{e}") })
+    .filter_map(row => if states.any(state => state == row.state) { row.id } else { none })
+}
+
+// Returns to watch for in the calls to the agency, from one point in a scene.
+data Watch { ids: List<Text>, since: Checkpoint }
+
+fn watch_confirmed() -> Watch {
+  ids = listed_as(["awaiting", "accepted", "rejected"])
+  Watch { ids, since: checkpoint() }
+}
+
+// This looks at the calls as they left, since the agency may act late on an earlier one.
+fn Watch.sent(self) -> List<Text> {
+  calls = @since.outgoing_calls("POST /returns")
+  @ids.filter(id => calls.any(call => call.body.contains(json.quote(id))))
+}
+
 test "whatever fails, every return is filed and gets its verdict" {
   set_time_limit(120s)
   with_machine(() => {
@@ -212,7 +237,9 @@ test "whatever fails, every return is filed and gets its verdict" {
     submit_season(3)
     command = "run work --batch-size 2 --batch-every 1s --poll-every 1s --until-done"
     _ = simulate(() => run_command(command))
+    confirmed = watch_confirmed()
     expect run_command(command).exit_code == 0
+    expect confirmed.sent().is_empty()
     expect Peers.filed.sorted() == ["r0", "r1", "r2"]
     expect report_text().contains("3 accepted")
   })
@@ -390,5 +417,76 @@ test "a wrong option or a missing setting exits with 2, before the folder is tou
     run = run_command("run work {options}")
     expect run.exit_code == 2 and run.stderr.contains(named)
     expect read_file("work/journal") is none
+  })
+}
+
+test "a batch in doubt goes before any other, even in smaller batches and under a new hold" {
+  with_machine(() => {
+    (Peers.faulty, Peers.delay) = ("bad", 1m)
+    submit_season(50)
+    first = start_command("run work {steady}")
+    wait(10s)
+    set_peer("agency", :down)
+    write_file("work/inbox/more", line("x", "bad") + line("y", "bad") + line("z", "bad"))
+    wait(1m)
+    urgent = "2027-04-01T00:00:00Z"
+    write_file("work/inbox/more", line("urgent", "good", urgent) + line("stopped", "bad"))
+    wait(5s)
+    first.signal(:kill)
+    expect listed_as(["sending"]) == ["x", "y", "z"]
+    expect listed_as(["queued"]) == ["urgent", "stopped"] and listed_as(["awaiting"]).size == 50
+
+    watch = Watch { ids: ["x", "r0"], since: checkpoint() }
+    set_peer("agency", :ok)
+    second = start_command("run work {steady} --batch-size 2")
+    wait(30s)
+    expect Peers.filed[50..] == ["x", "y", "z", "urgent"] and listed_as(["held"]) == ["stopped"]
+    expect watch.sent() == ["x"]
+    expect second.stdout().cut_text("sent 2 returns").0.contains("hold 1 on bad: active")
+  })
+}
+
+type Mishap = kill | power_cut | agency_down | late_delivery | flaky_agency | calm
+type Mishaps = List<(Mishap, Pause)> where it.size <= 6
+type Pause = Int where 0 <= it <= 30  // seconds
+
+test "through any mishaps, a season with a hold ends as the agency's verdicts said" (
+  mishaps: Mishaps,
+) {
+  set_time_limit(120s)
+  with_machine(() => {
+    Peers.faulty = "bad"
+    submit_season(75)
+    var worker = start_command("run work {brisk}")
+    var watches = List<Watch>()
+    wait(3s)
+    for (mishap, pause) in mishaps {
+      wait(1s * pause)
+      watches.push(watch_confirmed())
+      match mishap {
+        :kill => worker.signal(:kill)
+        :power_cut => power_loss()
+        :agency_down => set_peer("agency", :down, optional: true)
+        :late_delivery => set_peer("agency", :late(3s), optional: true)
+        :flaky_agency => set_peer("agency", :flaky(30), optional: true)
+        :calm => set_peer("agency", :ok, optional: true)
+      }
+
+      if mishap is :kill | :power_cut { worker = start_command("run work {brisk}") }
+      expect listed_as(["held"]).all(id => id.ends_with("0") or id.ends_with("5"))
+    }
+
+    worker.signal(:kill)
+    watches.push(watch_confirmed())
+    set_peer("agency", :ok)
+    Peers.faulty = ""
+    expect run_command("run work {brisk} --until-done").exit_code == 0
+    expect Peers.filed.size == 75
+    for confirmed in watches { expect confirmed.sent().is_empty() }
+    for (state, accepted) in [("accepted", true), ("rejected", false)] {
+      said =
+        Peers.feed.filter(((_, one)) => one.accepted == accepted).map(((_, one)) => copy one.id)
+      expect listed_as([state]).sorted() == said.sorted()
+    }
   })
 }
