@@ -17,6 +17,20 @@ test "any return reads back as it was written" (one: Return) {
   expect read_ledger(".").entries[one.id].filing == one
 }
 
+test "any event decodes as it was encoded, and is one line" (event: Event) {
+  encoded = json.encode(event)
+  expect json.decode<Event>(encoded) == event and not encoded.has('\n')
+}
+
+test "a deadline that's far off, or finer than a millisecond, is kept exactly" {
+  deadline =
+    each("9999-12-31T23:59:59-05:00", "0000-01-01T00:00:00+05:00", "2027-04-15T00:00:00.1234567Z")
+  one = returns.parse(`{"id":"a","features":[],"deadline":"` + deadline + `"}`)
+  var (journal, _) = open(".")
+  journal.add(:received([one]))
+  expect read_ledger(".").entries["a"].filing == one
+}
+
 test "a record that was cut short is dropped, and the next one follows on" {
   record(["a", "b"])
   size = Fs.files["journal"].size
@@ -47,4 +61,11 @@ test "a line that has been removed is reported" {
   (_, some(rest)) = Fs.files["journal"].cut('\n') else panic("there are two lines")
   Fs.files["journal"] = copy rest
   expect ids_on_disk() fails Damaged { line_number: 1 }
+}
+
+test "a whole record that can't be understood is reported, even at the end" {
+  record(["a"])
+  body = `2 {"unknown":[]}`
+  Fs.files["journal"].extend("{checksum(body)} {body}\n")
+  expect record([]) fails Damaged { line_number: 2 }
 }

@@ -490,3 +490,39 @@ test "through any mishaps, a season with a hold ends as the agency's verdicts sa
     }
   })
 }
+
+test "the worker and the report show a narrowed hold, with the counts of each" {
+  with_machine(() => {
+    Peers.faulty = "a"  // The fake looks only at a return's first feature.
+    worker = start_command("run work {steady} --trial-every 9000h")
+    submit_and_hear(40, "b")
+    submit_and_hear(5, "a b")
+    forced = List.filled_by(7, i => line("forced{i}", "c a").replace("}", `,"send_anyway":true}`))
+    write_file("work/inbox/more", forced.join("") + line("both", "a b") + line("one", "c a"))
+    wait(1m)
+    expect listed_as(["held"]) == ["both"]
+    for shown in [worker.stdout(), report_text()] {
+      for expected in [
+        "hold 1 on a: narrowed to hold 2 at 2027-03-01T09:01",
+        "other returns: 0 of 40 rejected (0%)",
+        "hold 2 on a + b: active since 2027-03-01T09:01",
+        "other returns: 0 of 47 rejected (0%)",
+        "matching returns: 5 of 5 rejected (100%)",
+      ] {
+        expect shown.contains(expected)
+      }
+    }
+  })
+}
+
+test "damage before the journal's end stops every command" {
+  with_machine(() => {
+    submit_season(3)
+    expect run_command("run work {brisk} --until-done").exit_code == 0
+    saved = read_file("work/journal") else panic("the worker keeps a journal")
+    write_file("work/journal", saved.replace(`"bad"`, `"sad"`))
+    run = run_command("{each("run", "report", "list")} work")
+    expect run.exit_code == 1 and run.stdout.is_empty()
+    expect run.stderr.ends_with("brake: line 1 of the journal is damaged\n")
+  })
+}

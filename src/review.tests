@@ -126,8 +126,8 @@ test "a hold on a pair is joined by a wider one when the fault turns out to be w
 }
 
 // Hears these verdicts in one page, on returns that all have the same features.
-fn hear_page(edit books: Ledger, count: Int, features: Str, accepted: Bool) {
-  verdicts = send(edit books, count, features).map(id => Verdict { id, accepted })
+fn hear_page(edit books: Ledger, count: Int, features: Str, accepted: Bool, reason: Str = "") {
+  verdicts = send(edit books, count, features).map(id => Verdict { id, accepted, reason })
   books.apply(:heard(Page { verdicts, next: books.feed_position + count }, start))
 }
 
@@ -176,4 +176,21 @@ test "rejections that are old, or that a hold accounts for, are no surge" {
 
   start_hold(edit books, "bad")
   expect unexplained_surge(books, start) is none
+}
+
+test "a hold's reason and typical features come from the rejections that it counts" {
+  var books = Ledger.new()
+  hear_page(edit books, 9, "bad", accepted: false, reason: "old")
+  hear_page(edit books, 400, "bad x y", accepted: true)
+
+  // These are the latest 64 verdicts.
+  hear_page(edit books, 46, "good", accepted: true)
+  hear_page(edit books, 8, "good", accepted: false, reason: "other")
+  hear_page(edit books, 2, "bad x", accepted: false, reason: "rare")
+  hear_page(edit books, 6, "bad x y", accepted: false, reason: "usual")
+  hear_page(edit books, 2, "bad", accepted: false, reason: "rare")
+
+  some(:hold_started(grounds, _)) = next_change(books, start, 24h) else panic("nothing was held")
+  expect grounds.pattern == ["bad"] and grounds.counts.matching == Tally { rejected: 10 }
+  expect grounds.reason == "usual" and grounds.typical == ["bad", "x"]
 }
