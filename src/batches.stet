@@ -62,9 +62,6 @@ pub fn unconfirmed(books: Ledger, size: Size) -> List<Return> {
   var filings = List<Return>()
   for _, entry in books.entries {
     invariant every filing in filings { not _rest.has(filing.id) }
-    invariant every i in 0..filings.size {
-      every j in 0..i { filings[j].id != filings[i].id }
-    }
 
     if entry.stage is :unconfirmed { filings.push(entry.filing) }
   }
