@@ -116,6 +116,13 @@ pub fn most_urgent(books: Ledger, room: Size) -> List<Queued> {
 
   var queue = List<Queued>()
   for _, entry in books.entries {
+    // Without this, the first claim about each queued return takes a long search.
+    invariant every queued in queue {
+      books.entries.get(queued.id) is some(known)
+        and is_ready(books, known)
+        and known.filing.deadline == queued.deadline
+    }
+
     invariant every queued in queue { not _rest.has(queued.id) }
     invariant every i in 0..queue.size {
       every j in 0..i { queue[j].id != queue[i].id }

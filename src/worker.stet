@@ -144,6 +144,13 @@ fn Worker.warn_of_deadlines(edit self) {
 
 // Returns false if there's nothing to send.
 fn Worker.send_batch(edit self) -> Bool {
+  claim before next_batch(books, now, size, trial_interval) {
+    identical(books, old @books)
+      and any Clock.now() returned moment { moment == now }
+      and size == old @options.batch_size
+      and trial_interval == old @options.trial_every
+  }
+
   // What's handed over is the batch that was chosen and journaled, or else one that's in doubt.
   claim before couriers.deliver(filings) {
     if (old @books).count_at(:unconfirmed) == 0 {
