@@ -22,6 +22,10 @@ pub type Journal { log: io.Appender, count: Int }
 
 // Returns the journal with the ledger that it describes.
 pub fn open(folder: Path) -> (Journal, Ledger) {
+  claim if succeeds {
+    after replay(_) returned _ { io.File.sync returned _ }
+  }
+
   var log = io.open_appender(path_in(folder), wait: 0s) catch io.Error { reason: :busy, .. } {
     fail InUse {}
   }

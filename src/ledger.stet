@@ -108,6 +108,8 @@ pub fn Ledger.is_held(self, entry: Entry) -> Bool {
 
 // The positions of the holds that stop this return.
 pub fn Ledger.holds_on(self, entry: Entry) -> List<Int> {
+  claim result == range_list(0, @holds.size).filter(index => entry.is_stopped_by(@holds[index]))
+
   var found = List<Int>()
   for index, hold in @holds {
     if entry.is_stopped_by(hold) { found.push(index) }

@@ -526,3 +526,44 @@ test "damage before the journal's end stops every command" {
     expect run.stderr.ends_with("brake: line 1 of the journal is damaged\n")
   })
 }
+
+test "a return reaches the agency with its features and document as they were" {
+  with_machine(() => {
+    since = checkpoint()
+    fields = `"id":"a","features":["z","é","z"],"document":"<w2 name=\"Zoë\">\n"`
+    write_file("work/inbox/one", `{"deadline":"2027-04-15T00:00:00Z",` + fields + "}")
+    expect run_command("run work --until-done").exit_code == 0
+    expect since.outgoing_calls("POST /returns").map(call => call.body)
+      == [`{"returns":[{` + fields + "}]}"]
+  })
+}
+
+test "a restarted worker starts a hold that it hadn't saved, and asks only for new verdicts" {
+  with_machine(() => {
+    start_holding().signal(:kill)
+    saved = read_file("work/journal") else panic("the worker keeps a journal")
+    write_file("work/journal", saved.cut_text("hold_started").0)
+    expect report_text().ends_with("23 accepted, 5 rejected\n")
+
+    Peers.stuck_page = Page { verdicts: [], next: 28 }  // No new verdict prompts a review.
+    since = checkpoint()
+    _ = start_command("run work")
+    wait(5s)
+    expect report_text().contains("hold 1 on bad: active")
+    asked = since.outgoing_calls("GET")
+    expect asked.size == 1 and asked[0].contains("/verdicts?after=28")
+  })
+}
+
+test "--warn-before sets how near a deadline is, for the worker and the report" {
+  (margin, is_near) = each(("14h", false), ("16h", true))
+  with_machine(() => {
+    start_holding().signal(:kill)
+    worker = start_command("run work --warn-before {margin}")
+    write_file("work/inbox/more", line("soon", "bad", "2027-03-02T00:00:00Z"))  // in 15 hours
+    wait(5s)
+    expect worker.stdout().contains("ATTENTION soon is held") == is_near
+    expect run_command("report work --warn-before {margin}").exit_code
+      == if is_near { 3 } else { 0 }
+  })
+}

@@ -194,3 +194,16 @@ test "a hold's reason and typical features come from the rejections that it coun
   expect grounds.pattern == ["bad"] and grounds.counts.matching == Tally { rejected: 10 }
   expect grounds.reason == "usual" and grounds.typical == ["bad", "x"]
 }
+
+test "a fault that rejects half takes seven passes in a row" {
+  var books = Ledger.new()
+  hear_page(edit books, 40, "good", accepted: true)
+  for accepted in [true, false] { hear_page(edit books, 12, "bad", accepted) }
+  books.apply(:received(List.filled_by(8, i => filing("r{i}", "bad"))))
+  for hour in 1..=7 {
+    expect reviewed(edit books) == ["bad"]
+    try_one(edit books, hour, accepted: true)
+  }
+
+  expect reviewed(edit books).is_empty()
+}
