@@ -5,6 +5,7 @@ import cli
 import io
 import ./agency
 import ./couriers
+import ./inbox
 import ./journal
 import ./ledger
 import ./listing
@@ -21,6 +22,9 @@ claim never uses couriers.try_delivery except [couriers.deliver_batches]
 // The ledger changes only by an event that's in the journal.
 claim never uses ledger.Ledger.apply except [worker.Worker.record, journal.replay]
 claim never uses journal.Journal.add except [worker.Worker.record]
+
+// A submitted file is put away only by the code that saves its returns first.
+claim never uses inbox.Inbox.put_away except [worker.Worker.take_file]
 
 // Files tax returns, and holds back the ones that share what the rejected ones have in common.
 type Command =

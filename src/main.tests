@@ -368,7 +368,7 @@ test "a rejection counts toward a surge only while it's within --window" {
   })
 }
 
-test "a surge that goes on is told again after an hour, and no sooner" {
+test "a surge that goes on is told again after an hour or a restart, and no sooner" {
   set_time_limit(120s)
   with_machine(() => {
     Peers.faulty = "all"
@@ -383,6 +383,11 @@ test "a surge that goes on is told again after an hour, and no sooner" {
     submit_and_hear(1, "all")
     expect worker.stdout().count("ATTENTION no feature or pair") == 2
     expect worker.stdout().contains("the latest verdicts: 22 of 22 rejected")
+
+    worker.signal(:kill)
+    restarted = start_command("run work")
+    wait(5s)
+    expect restarted.stdout().count("ATTENTION no feature or pair") == 1
   })
 }
 
