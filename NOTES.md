@@ -7,6 +7,8 @@
   stays held until they act.
 - **Can a person withdraw a held return,** say after filing it on paper? Not today: it's still sent
   when its hold is lifted.
+- **Should the hourly limit on warnings outlast a restart?** It doesn't today. When a warning was last
+  given isn't saved, so a restart can repeat one early, but can't swallow one.
 - **What is the agency's interface?** SPEC.md gives none, so README.md invents one. It takes each
   return's id once, which is what makes it safe to repeat a call whose reply was lost.
 
@@ -26,6 +28,7 @@
 - The evidence is the latest 8,192 verdicts that were heard within `--window`. Those that match an
   active hold are set aside, and so are those that match a lifted one and were sent before the lift.
 - A hold's counts are those from when it started, over the stretch of verdicts that showed it best.
+  That's the latest 64 of the evidence, or 128, or 256 and so on, or all of it.
 - A hold on one feature is narrowed to a pair when that explains more, and the latest verdicts on
   the returns that it would free are as many acceptances as a lift needs. A hold is never widened:
   a wider one starts beside it.
@@ -35,13 +38,14 @@
 - A trial is preferably a return that no other hold stops, then one that's most like the rejected
   returns, and then the one with the latest deadline. A hold with nothing to try stays active.
 - If at least 20 of the latest 200 unexplained verdicts are rejections, and that's a quarter or more
-  of them, the worker says so, at most once an hour.
+  of them, the worker says so, at most once an hour. It looks on starting and whenever verdicts come.
 - Returns with the same deadline go in order of arrival. An overdue return is still sent.
 - A batch whose delivery is in doubt is repeated until the agency confirms it, before any other, and
   even if a hold has started since. Its returns count as being sent, and not as held.
 - On starting, the worker asks for verdicts before it sends. If it can't get them, then or later, it
   says so and goes on sending.
 - The first verdict on a return stands. One for a return that this worker didn't send is ignored.
+- A page of verdicts that doesn't move the feed forward is ignored, and reported as a failing feed.
 - An inbox file is read once it has stayed the same for a second. Names that begin with a dot, or
   end in `~` or `.tmp`, are left alone. A file's good lines are taken even if others are refused.
 - Submitting the same return again does nothing. A new version replaces an unsent one, and is

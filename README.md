@@ -54,25 +54,58 @@ Calls go to `AGENCY_URL`, with `AGENCY_TOKEN` as a bearer token.
   0, and the next page is after M. At its end there are no verdicts, and M is N.
 
 ## What's proved
+**Holds**
 - A return is held exactly when it's unsent, isn't marked `send_anyway`, and has every feature named
   in an active hold.
-- A new batch has no return that has been sent before, and no held return apart from its trials. A
-  hold gets at most one trial in it, and none within the interval after its last recorded one.
+- The evidence for a hold is exactly the verdicts that NOTES.md says it is. A return that awaits its
+  verdict is no evidence, and none is counted twice.
+- The counts that a hold starts with are exact counts of the newest evidence, over at least 64
+  verdicts if there are that many. They never change afterward.
+- A hold is narrowed only from one feature to a pair that has it, and only if the latest verdicts on
+  the returns that this frees are as many acceptances as a lift needs.
+- A hold is lifted only if as many of its trials in a row as it asks for were accepted, and no later
+  one was rejected. A review leaves no such hold active.
+
+**Sending**
+- What the worker hands over for sending is exactly the batch that it has just chosen and journaled,
+  or else returns whose delivery is in doubt, which go before any others. Either way it's within
+  `--batch-size`, by deadline, and unaltered.
+- No return is handed over again once the ledger has it as confirmed, and a held one goes only as a
+  trial.
 - A free return is left out of a new batch only if that is full, of trials and returns due no later.
-- Only a return that has its verdict is evidence, and it's counted once.
-- The counts that a hold starts with are exact counts of the latest evidence that it was given.
-- A hold is lifted only if enough of its trials in a row were accepted, and no later one was
-  rejected. A review lifts such a hold before it does anything else.
-- Each check of deadlines names every held return that's near or past its own, unless it was named
-  in the last hour.
+- A hold gets at most one trial in a new batch, and none within the interval after its last recorded
+  one or while too many await a verdict. Otherwise it gets one, if there's room and a return to try.
+- A batch marks exactly its own returns as sent, and each trial is recorded with its own hold.
+
+**Verdicts and the ledger**
+- A return that has been sent ends up accepted or rejected as the first verdict that's heard on it
+  said. Nothing else decides a return, and nothing changes it after that.
 - The ledger in memory never forgets a return, or puts a sent one back in the queue.
+- The worker changes the ledger only after it has written that event to the journal and synced it. It
+  puts an inbox file away only after it has done so for the returns that it took from it.
+
+**Warnings**
+- Each check of deadlines gives a warning for every held return that's near or past its own, unless
+  it had one in the last hour. The report has one for each of them.
+- Each look for unexplained rejections finds a surge exactly when NOTES.md says, with its true counts.
+
+## What's checked as it runs
+- A hold starts only if its counts have at least 5 rejections and a gap of 25 points. The fast search
+  isn't proved, so its answer is counted again on every call, and the worker stops if that falls short.
 
 ## What's only tested
-- That the right feature or pair is blamed, which verdicts are set aside as old or already
-  explained, when a hold is narrowed, and which return is picked as a trial and when.
-- That the worker runs those checks, sends the batches that were chosen, and prints what they found.
-- That no return is lost through kills, power cuts, a failing disk or a failing agency. Not being
-  filed twice also relies on the agency's ignoring a repeated id.
+- That a fault is found at all, and that the right feature or pair is blamed and isn't down to chance.
+  The search is compared with a plain one that tries everything.
+- A hold's commonest reason, how many passes it asks for beyond 3, which return is picked as a trial,
+  and that a hold is narrowed when it could be.
+- That returns with the same deadline go in order of arrival.
+- That the worker runs its checks and sends its batches on time, and tells of a surge at most hourly.
+- The wording and printing of the log, the report and the listing, and the exit codes.
+- Reading the inbox's lines and the agency's feed, and all that happens to a batch between being
+  handed over and being recorded as confirmed.
+- That the journal reads back as it was written, and no return is lost through kills, power cuts, a
+  failing disk or a failing agency. Not being filed twice also relies on the agency's ignoring a
+  repeated id.
 
 Every return stays in memory, with its document, so use a new folder for each season. A season of
 300,000 small returns took about 300 MB.
