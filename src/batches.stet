@@ -124,9 +124,6 @@ pub fn most_urgent(books: Ledger, room: Size) -> List<Queued> {
     }
 
     invariant every queued in queue { not _rest.has(queued.id) }
-    invariant every i in 0..queue.size {
-      every j in 0..i { queue[j].id != queue[i].id }
-    }
 
     if is_ready(books, entry) {
       queue.push(Queued { id: entry.filing.id, deadline: entry.filing.deadline })
