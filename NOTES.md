@@ -41,7 +41,9 @@
   of them, the worker says so, at most once an hour. It looks on starting and whenever verdicts come.
 - Returns with the same deadline go in order of arrival. An overdue return is still sent.
 - A batch whose delivery is in doubt is repeated until the agency confirms it, before any other, and
-  even if a hold has started since. Its returns count as being sent, and not as held.
+  even if a hold has started since. Its returns count as being sent, and not as held. One that
+  has had its verdict is left out of the repeat.
+- A batch gets three quick tries. Then a person is told, and it waits for the next batch's turn.
 - On starting, the worker asks for verdicts before it sends. If it can't get them, then or later, it
   says so and goes on sending.
 - The first verdict on a return stands. One for a return that this worker didn't send is ignored.

@@ -71,7 +71,7 @@ Calls go to `AGENCY_URL`, with `AGENCY_TOKEN` as a bearer token.
   or else returns whose delivery is in doubt, which go before any others. Either way it's within
   `--batch-size`, by deadline, and unaltered.
 - No return is handed over again once the ledger has it as confirmed, and a held one goes only as a
-  trial.
+  trial. Each try at sending is handed over anew, since the HTTP client is told never to repeat one.
 - A free return is left out of a new batch only if that is full, of trials and returns due no later.
 - A hold gets at most one trial in a new batch, and none within the interval after its last recorded
   one or while too many await a verdict. Otherwise it gets one, if there's room and a return to try.

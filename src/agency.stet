@@ -15,8 +15,12 @@ pub fn from_env() -> Agency {
 data Submission is Json { returns: List<Submitted> }
 data Submitted { id: Text, features: List<Feature>, document: Text }
 
-// The agency files each id once, so this is safe to repeat when its outcome is unknown.
+// The agency files each id once, so this is safe to repeat when its outcome is unknown. But that's
+// left to the worker, which knows if some of these returns have had their verdicts since.
 pub fn Agency.submit(self, filings: [Return]) {
+  claim web.Client.request.calls.size <= 1
+  claim before web.Client.request(_, _, request) { request.effect is :once }
+
   submission = Submission {
     returns: filings.map(one => Submitted {
       id: one.id,
@@ -26,11 +30,7 @@ pub fn Agency.submit(self, filings: [Return]) {
   }
 
   body = json.encode(submission)
-  _ = @api.request("/returns", web.Request {
-    method: "POST",
-    body: :json(body),
-    effect: :repeatable,
-  })
+  _ = @api.request("/returns", web.Request { method: "POST", body: :json(body), effect: :once })
 }
 
 // Returns none if there's nothing after this position yet.

@@ -6,6 +6,9 @@ import ./agency { Agency }
 import ./ledger { Page }
 import ./returns { Id, Return }
 
+// The worker may try again as soon as it hears of a failure.
+const pause_after_failure = 200ms
+
 pub type News =
   | delivered(List<Id>)
   | not_delivered(problem: Text)
@@ -33,7 +36,9 @@ pub fn next_news(timeout: Duration) -> News? {
 
 pub fn deliver_batches(agency: Agency) {
   while queue.pop(batches) is :ok(filings) {
-    if not queue.put(news, try_delivery(agency, filings)) { return }
+    item = try_delivery(agency, filings)
+    if item is :not_delivered(_) and tasks.sleep(pause_after_failure) is not :woke { return }
+    if not queue.put(news, item) { return }
   }
 }
 

@@ -32,12 +32,18 @@ shared type FakeAgency {
   repeats: Int = 0,
   stuck_page: Page? = none,  // given in place of the feed
   polls: Int = 0,
+  reply_delay: Duration = 0s,  // after it has filed a batch
+  refusals: Int = 0,           // how many more batches to turn away
 }
 
 FakeAgency is Peers {
   fn respond(edit self, request: PeerRequest) -> FakeResponse {
     expect request.header("authorization") == "Bearer placeholder"
     match request.route {
+      ["POST", "returns"] if @refusals > 0 => {
+        @refusals -= 1
+        FakeResponse { status: 503 }
+      }
       ["POST", "returns"] => {
         for i in 0..request.int_at("returns.size") {
           id = request.text_at("returns.{i}.id")
@@ -56,7 +62,7 @@ FakeAgency is Peers {
           )
         }
 
-        FakeResponse { status: 202 }
+        FakeResponse { status: 202, delay_ms: @reply_delay.ms() }
       }
       ["GET", "verdicts"] => {
         @polls += 1
@@ -570,5 +576,29 @@ test "--warn-before sets how near a deadline is, for the worker and the report" 
     expect worker.stdout().contains("ATTENTION soon is held") == is_near
     expect run_command("report work --warn-before {margin}").exit_code
       == if is_near { 3 } else { 0 }
+  })
+}
+
+test "a return whose verdict comes while its call hangs isn't sent again" {
+  with_machine(() => {
+    Peers.reply_delay = 10m
+    submit_season(1)
+    _ = start_command("run work {steady}")
+    wait(4m)
+    expect listed_as(["accepted"]) == ["r0"] and Peers.repeats == 0
+  })
+}
+
+test "a batch gets three quick tries, and then a person is told and it waits its turn" {
+  (refusals, is_told) = each((2, false), (3, true))
+  with_machine(() => {
+    Peers.refusals = refusals
+    submit_season(2)
+    worker = start_command("run work --batch-size 1")
+    wait(5s)
+    expect Peers.filed.size == if is_told { 0 } else { 1 }
+    expect worker.stdout().contains("ATTENTION can't send returns") == is_told
+    wait(1m)
+    expect Peers.filed.size == if is_told { 1 } else { 2 }
   })
 }

@@ -19,6 +19,7 @@ import ./trials { have_passed, is_fair }
 import ./wording { clock_time, deadline_warning, describe_hold, printable, summary, surge_warning }
 
 const scan_interval = 1s
+const tries_per_turn = 3  // at delivering a batch
 
 type Worker {
   options: Options,
@@ -28,6 +29,7 @@ type Worker {
   warnings: Warnings = Warnings.new(),
   surge_told_at: MonotonicTime? = none,
   is_delivering: Bool = false,
+  failed_tries: Int = 0,  // in this turn
   // Verdicts may have piled up while the worker was stopped, so it asks before it sends anything.
   has_asked_for_verdicts: Bool = false,
   delivery: Health = Health { job: "send returns" },
@@ -216,13 +218,19 @@ fn Worker.send_batch(edit self) -> Bool {
 fn Worker.handle(edit self, take news: News) {
   match take news {
     :delivered(ids) => {
-      @is_delivering = false
+      (@is_delivering, @failed_tries) = (false, 0)
       @record(:confirmed(ids))
       say(@delivery.succeed() + ["sent {ids.size.with_noun("return", "returns")}"])
     }
     :not_delivered(problem) => {
       @is_delivering = false
-      say(@delivery.fail_with(problem))
+      @failed_tries += 1
+      if @failed_tries < tries_per_turn and @books.count_at(:unconfirmed) > 0 {
+        _ = @send_batch()
+      } else {
+        @failed_tries = 0
+        say(@delivery.fail_with(problem))
+      }
     }
     :verdicts(page) => @hear(page)
     :caught_up => {
