@@ -602,3 +602,16 @@ test "a batch gets three quick tries, and then a person is told and it waits its
     expect Peers.filed.size == if is_told { 1 } else { 2 }
   })
 }
+
+test "a journal whose line ends were converted stops every command, and isn't emptied" {
+  with_machine(() => {
+    submit_season(3)
+    expect run_command("run work {brisk} --until-done").exit_code == 0
+    saved = read_file("work/journal") else panic("the worker keeps a journal")
+    converted = saved.replace("\n", "\r\n")
+    write_file("work/journal", converted)
+    run = run_command(each("run work --until-done", "report work", "list work"))
+    expect read_file("work/journal") == converted
+    expect run.exit_code == 1 and run.stderr.ends_with("line 1 of the journal is damaged\n")
+  })
+}
