@@ -69,3 +69,54 @@ test "a whole record that can't be understood is reported, even at the end" {
   Fs.files["journal"].extend("{checksum(body)} {body}\n")
   expect record([]) fails Damaged { line_number: 2 }
 }
+
+// Reading fails at this line, and leaves the file as it is.
+fn expect_damage_at(line_number: Int) {
+  before = copy Fs.files["journal"]
+  expect ids_on_disk() fails Damaged { line_number }
+  expect record([]) fails Damaged { line_number }
+  expect Fs.files["journal"] == before
+}
+
+type Harm = intact | changed_byte(at: u8, to: u8) | carriage_return | zeros
+
+fn harmed(line: [u8], harm: Harm) -> List<u8> {
+  var bytes = copy line
+  match harm {
+    :intact => {}
+    :changed_byte(at, to) => bytes[Int(at) % line.size] = to
+    :carriage_return => bytes.push('\r')
+    :zeros => bytes = List.filled(line.size, u8(0))
+  }
+
+  bytes
+}
+
+test "damage to a record before the last is reported, whatever became of the later ones" (
+  harms: [Harm; 4],
+) {
+  record(["a", "b", "c", "d"])
+  lines = Fs.files["journal"].split('\n').map(line => copy line)
+  after = List.filled_by(4, i => harmed(lines[i], harms[i]))
+  Fs.files["journal"] = after.flat_map(line => concat([line, "\n"]))
+  for i in 0..3 {
+    if after[i] != lines[i] { return expect_damage_at(i + 1) }
+  }
+}
+
+test "a change to any one byte before the last record is reported" {
+  record(["a", "b"])
+  size = Fs.files["journal"].size
+  at = each(0..size / 2)
+  Fs.files["journal"][at] ^= 1
+  expect_damage_at(1)
+}
+
+test "a power cut during a long record loses no other, and the journal opens again" (seed: Int) {
+  record(["a"])
+  Disk.power_loss_after = each(0..3)
+  record(["b".repeat(3000)]) catch _ {}
+  Disk.restart(seed)
+  record(["c"])
+  expect ids_on_disk() == "a c" or ids_on_disk() == "a {"b".repeat(3000)} c"
+}
