@@ -52,4 +52,5 @@
   end in `~` or `.tmp`, are left alone. A file's good lines are taken even if others are refused.
 - Submitting the same return again does nothing. A new version replaces an unsent one, and is
   refused once that has been sent, so a corrected return needs a new id after a rejection.
-- A spoiled end of the journal is dropped, with a message. Damage before that stops every command.
+- A spoiled last line of the journal is dropped, with a message, as a crash's unfinished record. Any
+  other damage stops every command, and the journal is left as it is.

@@ -64,22 +64,22 @@ fn checksum(body: [u8]) -> Text { Int(crc.crc32(0, body)).hex(8) }
 // `count` is the number of whole records, and `size` is where the last one ends.
 data Replay { books: Ledger, size: Size, count: Int }
 
-// Each record is synced before the next is written, so a crash can only spoil the end of the file.
-// Damage that has a whole record after it is something else, and isn't passed over.
+// Each record is synced before the next is written, so a crash can only spoil the last one. Damage
+// that has any of a later record after it is something else, and isn't passed over.
 fn replay(file: io.File) -> Replay {
   var reader = file.reader(), books = Ledger.new(), size = 0, count = 0
-  var line_number = 0, first_damaged: Int? = none
   while reader.read_until('\n') is some(line) {
-    line_number += 1
+    line_number = count + 1
     has_newline = reader.position() > size + line.size
     (stated, rest) = line.cut(' ')
     if has_newline and rest is some(body) and stated == checksum(body).bytes {
-      if first_damaged is some(earlier) { fail Damaged { line_number: earlier } }
       encoded = body.strip_prefix("{line_number} ") else fail Damaged { line_number }
       books.apply(json.decode<Event>(encoded) catch _ { fail Damaged { line_number } })
       (size, count) = (reader.position(), line_number)
-    } else if first_damaged is none {
-      first_damaged = line_number
+    } else {
+      // If the damage took a newline, the next record starts inside this line.
+      hides_next = line.contains(" {line_number + 1} \{\"")
+      if hides_next or reader.read_until('\n') is not none { fail Damaged { line_number } }
     }
   }
 
