@@ -114,6 +114,19 @@ test "a hold isn't narrowed while the returns that it would free are being rejec
   expect reviewed(edit books) == ["a"]
 }
 
+test "a hold isn't narrowed by acceptances from before its fault began" {
+  var books = Ledger.new()
+  send_and_hear(edit books, 20, "a", accepted: true)
+  send_and_hear(edit books, 60, "b", accepted: true)
+  send_and_hear(edit books, 6, "a b", accepted: false)
+  expect reviewed(edit books) == ["a"]
+
+  books.apply(:received([filing("untried", "a")]))
+  send_and_hear(edit books, 60, "b", accepted: true)
+  expect reviewed(edit books) == ["a"]
+  expect send_batch(edit books, 0s) == ""
+}
+
 test "a hold on a pair is joined by a wider one when the fault turns out to be wider" {
   var books = Ledger.new()
   for features in ["a", "b", "c"] { send_and_hear(edit books, 18, features, accepted: true) }
