@@ -28,6 +28,7 @@ pub type Status =
 pub data Hold {
   grounds: Grounds,
   started_at: Moment,
+  verdicts_known: Size,  // how many had been heard when it started
   trials: List<Trial> = [],
   status: Status = :active,
 }

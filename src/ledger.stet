@@ -152,6 +152,7 @@ pub fn Ledger.apply(edit self, take event: Event) {
     @holds.get(index) is some(hold)
       and hold.grounds == was.grounds
       and hold.started_at == was.started_at
+      and hold.verdicts_known == was.verdicts_known
       and hold.trials == was.trials + new_trials(event, index)
       and match event {
         :hold_lifted(named, at) if named == index => hold.status == :lifted(at, @batch_count)
@@ -162,7 +163,8 @@ pub fn Ledger.apply(edit self, take event: Event) {
   }
 
   claim if event is :hold_started(grounds, at) | :hold_narrowed(_, grounds, at) {
-    @holds.size == (old @holds).size + 1 and @holds.last() == Hold { grounds, started_at: at }
+    @holds.size == (old @holds).size + 1
+      and @holds.last() == Hold { grounds, started_at: at, verdicts_known: @outcomes.size }
   } else {
     @holds.size == (old @holds).size
   }
@@ -206,10 +208,10 @@ pub fn Ledger.apply(edit self, take event: Event) {
 
       @feed_position = page.next
     }
-    :hold_started(grounds, at) => @holds.push(Hold { grounds, started_at: at })
+    :hold_started(grounds, at) => @start_hold(grounds, at)
     :hold_narrowed(hold, grounds, at) => {
       @holds[hold].status = :narrowed(at, @holds.size)
-      @holds.push(Hold { grounds, started_at: at })
+      @start_hold(grounds, at)
     }
     :hold_lifted(hold, at) => @holds[hold].status = :lifted(at, @batch_count)
   }
@@ -245,6 +247,10 @@ fn Ledger.hear(edit self, verdict: Verdict, at: Moment) {
     batch: entry.batch,
     heard_at: at,
   })
+}
+
+fn Ledger.start_hold(edit self, take grounds: Grounds, at: Moment) {
+  @holds.push(Hold { grounds, started_at: at, verdicts_known: @outcomes.size })
 }
 
 // The rest of this file defines the terms in the claims of `apply`.

@@ -42,7 +42,7 @@ pub spec fn is_warranted(books: Ledger, event: Event, window: Duration) -> Bool 
       evidence = unexplained(books, at - window, ignoring: index)
       grounds.rest_on(evidence)
         and books.holds.get(index) is some(hold)
-        and may_narrow(hold, grounds.pattern, evidence)
+        and may_narrow(books, hold, grounds.pattern, evidence)
     }
     :hold_lifted(index, _) =>
       books.holds.get(index) is some(hold) and hold.status is :active and have_passed(books, hold)
@@ -109,11 +109,31 @@ fn is_explained(books: Ledger, outcome: Outcome, ignoring: Int?) -> Bool {
   false
 }
 
+// The latest batch with a matching rejection, as far as was known when the hold started. A return
+// that left before that may have been accepted just because the fault hadn't begun.
+pub fn faulty_batch(books: Ledger, hold: Hold) -> Size {
+  claim every one in books.outcomes.first_items(hold.verdicts_known) {
+    if one.is_rejected and matches(hold.grounds.pattern, one.features) { one.batch <= result }
+  }
+
+  var latest: Size = 0
+  for one in books.outcomes.first_items(hold.verdicts_known) {
+    if one.is_rejected and matches(hold.grounds.pattern, one.features) {
+      latest = max(latest, one.batch)
+    }
+  }
+
+  latest
+}
+
 // The hold is on one feature of this pair, and the latest verdicts on the returns that would be
-// freed are as many acceptances as a lift needs.
-pub spec fn may_narrow(hold: Hold, pair: [Feature], evidence: [Outcome]) -> Bool {
+// freed are as many acceptances as a lift needs. Those from before the fault don't count.
+pub spec fn may_narrow(books: Ledger, hold: Hold, pair: [Feature], evidence: [Outcome]) -> Bool {
   [feature] = hold.grounds.pattern else return false
-  freed = evidence.filter(one => one.features.has(feature) and not matches(pair, one.features))
+  earliest = faulty_batch(books, hold)
+  freed = evidence
+    .filter(one => one.features.has(feature) and not matches(pair, one.features))
+    .filter(one => one.is_rejected or one.batch >= earliest)
   hold.status is :active
     and pair.size == 2
     and pair.has(feature)
