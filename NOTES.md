@@ -32,6 +32,10 @@
 - A hold on one feature is narrowed to a pair when that explains more, and the latest verdicts on
   the returns that it would free are as many acceptances as a lift needs. A hold is never widened:
   a wider one starts beside it.
+- Those acceptances have to be of returns that left no earlier than the latest matching rejection
+  that was known when the hold started. If they're older, the pair gets a hold beside it, and the
+  wider hold stays until its own trials pass. In both cases the pair is judged with the verdicts
+  that the wider hold would set aside.
 - A lift takes 3 accepted trials in a row, or more if the fault lets some returns through, such as
   7 if it rejects half. A trial that awaits its verdict leaves a gap in the row until it's decided.
 - Trials pause while as many await a verdict as a lift needs, not counting any that are over a day old.

@@ -62,7 +62,8 @@ Calls go to `AGENCY_URL`, with `AGENCY_TOKEN` as a bearer token.
 - The counts that a hold starts with are exact counts of the newest evidence, over at least 64
   verdicts if there are that many. They never change afterward.
 - A hold is narrowed only from one feature to a pair that has it, and only if the latest verdicts on
-  the returns that this frees are as many acceptances as a lift needs.
+  the returns that this frees are as many acceptances as a lift needs. None of those left before a
+  matching rejection that was known when the hold started.
 - A hold is lifted only if as many of its trials in a row as it asks for were accepted, and no later
   one was rejected. A review leaves no such hold active.
 

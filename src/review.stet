@@ -1,5 +1,5 @@
 // Decides how the holds should change in the light of the verdicts.
-import ./holds { Grounds, Hold, passes_needed }
+import ./holds { Grounds, Hold, Passes, passes_needed }
 import ./ledger { Event, Ledger, Stage }
 import ./patterns { best_explanation, longest_span }
 import ./returns { Feature }
@@ -26,9 +26,7 @@ pub fn next_change(books: Ledger, now: Moment, window: Duration) -> Event? {
   if passed is some(index) { return :hold_lifted(index, now) }
 
   for index in 0..books.holds.size {
-    if narrower_grounds(books, index, now - window) is some(grounds) {
-      return :hold_narrowed(index, grounds, now)
-    }
+    if narrowing(books, index, now, window) is some(change) { return change }
   }
 
   :hold_started(try find_grounds(unexplained(books, now - window)), now)
@@ -38,6 +36,10 @@ pub fn next_change(books: Ledger, now: Moment, window: Duration) -> Event? {
 pub spec fn is_warranted(books: Ledger, event: Event, window: Duration) -> Bool {
   match event {
     :hold_started(grounds, at) => grounds.rest_on(unexplained(books, at - window))
+      or any index, hold in books.holds {
+        is_inside(grounds.pattern, hold)
+          and grounds.rest_on(unexplained(books, at - window, ignoring: index))
+      }
     :hold_narrowed(index, grounds, at) => {
       evidence = unexplained(books, at - window, ignoring: index)
       grounds.rest_on(evidence)
@@ -126,6 +128,12 @@ pub fn faulty_batch(books: Ledger, hold: Hold) -> Size {
   latest
 }
 
+// The hold is active, and is on one feature of this pair.
+pub spec fn is_inside(pair: [Feature], hold: Hold) -> Bool {
+  [feature] = hold.grounds.pattern else return false
+  hold.status is :active and pair.size == 2 and pair.has(feature)
+}
+
 // The hold is on one feature of this pair, and the latest verdicts on the returns that would be
 // freed are as many acceptances as a lift needs. Those from before the fault don't count.
 pub spec fn may_narrow(books: Ledger, hold: Hold, pair: [Feature], evidence: [Outcome]) -> Bool {
@@ -134,29 +142,44 @@ pub spec fn may_narrow(books: Ledger, hold: Hold, pair: [Feature], evidence: [Ou
   freed = evidence
     .filter(one => one.features.has(feature) and not matches(pair, one.features))
     .filter(one => one.is_rejected or one.batch >= earliest)
-  hold.status is :active
-    and pair.size == 2
-    and pair.has(feature)
+  is_inside(pair, hold)
     and freed.size >= hold.grounds.passes_needed
     and every i in 0..hold.grounds.passes_needed { not freed[i].is_rejected }
 }
 
 // The first few rejections may point to one feature, and later verdicts show that it takes a pair.
-fn narrower_grounds(books: Ledger, index: Size, since: Moment) -> Grounds? {
+fn narrowing(books: Ledger, index: Size, now: Moment, window: Duration) -> Event? {
+  claim if result is some(change) {
+    is_warranted(books, change, window)
+      and change is :hold_started(_, at) | :hold_narrowed(_, _, at)
+      and at == now
+  }
+
   hold = books.holds[index]
   [feature] = hold.grounds.pattern else return none
   if hold.status is not :active { return none }
 
-  evidence = unexplained(books, since, ignoring: index)
+  evidence = unexplained(books, now - window, ignoring: index)
   grounds = try find_grounds(evidence, including: feature)
 
   // The returns that this would free have to do as well as trials would.
   freed =
     evidence.filter(one => one.features.has(feature) and not matches(grounds.pattern, one.features))
-  needed = hold.grounds.passes_needed
-  if freed.size < needed or freed[..needed].any(one => one.is_rejected) { return none }
+  if not begin_with_passes(freed, hold.grounds.passes_needed) { return none }
 
-  grounds
+  earliest = faulty_batch(books, hold)
+  exposed = freed.filter(one => one.is_rejected or one.batch >= earliest)
+  if begin_with_passes(exposed, hold.grounds.passes_needed) {
+    return :hold_narrowed(index, grounds, now)
+  }
+
+  // They may have passed only because the fault hadn't begun. Once the pair has a hold of its own,
+  // the wider hold's trials are drawn from them, and decide whether it's lifted.
+  :hold_started(grounds, now)
+}
+
+fn begin_with_passes(verdicts: [Outcome], count: Passes) -> Bool {
+  verdicts.size >= count and not verdicts[..count].any(one => one.is_rejected)
 }
 
 fn find_grounds(evidence: [Outcome], including: Str? = none) -> Grounds? {

@@ -114,17 +114,31 @@ test "a hold isn't narrowed while the returns that it would free are being rejec
   expect reviewed(edit books) == ["a"]
 }
 
-test "a hold isn't narrowed by acceptances from before its fault began" {
+test "acceptances from before a fault free nothing, and trials decide if a pair is enough" {
   var books = Ledger.new()
   send_and_hear(edit books, 20, "a", accepted: true)
   send_and_hear(edit books, 60, "b", accepted: true)
   send_and_hear(edit books, 6, "a b", accepted: false)
   expect reviewed(edit books) == ["a"]
 
-  books.apply(:received([filing("untried", "a")]))
+  for i in 0..4 {
+    books.apply(:received([filing("one{i}", "a"), filing("both{i}", "a b")]))
+  }
+
   send_and_hear(edit books, 60, "b", accepted: true)
-  expect reviewed(edit books) == ["a"]
+  expect reviewed(edit books) == ["a", "a b"]
   expect send_batch(edit books, 0s) == ""
+
+  takes_pair = each(true, false)
+  for i in 0..3 {
+    expect reviewed(edit books) == ["a", "a b"]
+    expect send_batch(edit books, 1h * (i + 1)) == "one{i} both{i}"
+    hear(edit books, "one{i}", accepted: takes_pair)
+    hear(edit books, "both{i}", accepted: false)
+  }
+
+  expect reviewed(edit books).has("a") == not takes_pair
+  expect send_batch(edit books, 3h) == if takes_pair { "one3" } else { "" }
 }
 
 test "a hold on a pair is joined by a wider one when the fault turns out to be wider" {
