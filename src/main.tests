@@ -615,3 +615,14 @@ test "a journal whose line ends were converted stops every command, and isn't em
     expect run.exit_code == 1 and run.stderr.ends_with("line 1 of the journal is damaged\n")
   })
 }
+
+test "a correction that waits beside the original is the version that's filed" {
+  with_machine(() => {
+    write_file("work/inbox/peak", line("a", "wrong"))
+    wait(1m)
+    write_file("work/inbox/fix", line("a", "right"))
+    since = checkpoint()
+    expect run_command("run work --until-done").exit_code == 0
+    expect since.outgoing_calls("POST /returns").map(call => call.body.contains("right")) == [true]
+  })
+}
