@@ -626,3 +626,25 @@ test "a correction that waits beside the original is the version that's filed" {
     expect since.outgoing_calls("POST /returns").map(call => call.body.contains("right")) == [true]
   })
 }
+
+type FileNames = List<u8> where 1 <= it.size <= 4
+
+// Writes a version of return "a" to each file in turn, and returns the last one's feature.
+fn write_versions(folder: Str, names: FileNames) -> Text {
+  for number, name in names {
+    write_file("work/{folder}/{name}", line("a", "version:{number}"))
+    wait(1s)
+  }
+
+  "version:{names.size - 1}"
+}
+
+test "of the versions that wait together, the one written last is filed" (names: FileNames) {
+  folder = each("inbox", "reading")  // A crash leaves files in reading/.
+  with_machine(() => {
+    latest = write_versions(folder, names)
+    since = checkpoint()
+    expect run_command("run work --until-done").exit_code == 0
+    expect since.outgoing_calls("POST /returns").map(call => call.body.contains(latest)) == [true]
+  })
+}
