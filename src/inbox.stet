@@ -15,8 +15,8 @@ pub fn Inbox.is_empty(self) -> Bool { @seen.is_empty() }
 // Returns the names of the files to read now. A file that's still changing is left for later.
 pub fn Inbox.scan(edit self) -> List<Text> {
   for name in ["inbox", "reading"] { io.make_folders("{@top}/{name}") }
-  unfinished = io.list_names("{@top}/reading")
-  present = io.list("{@top}/inbox").filter(entry => not is_temporary(entry.name))
+  unfinished = oldest_first("{@top}/reading").map(entry => entry.name)
+  present = oldest_first("{@top}/inbox").filter(entry => not is_temporary(entry.name))
   before = replace(edit @seen, Map.of(present, entry => (entry.name, entry.stat)))
   if not unfinished.is_empty() { return unfinished }
 
@@ -34,6 +34,11 @@ pub fn Inbox.scan(edit self) -> List<Text> {
   }
 
   claimed
+}
+
+// A return's new version replaces its old one, so files are read in the order they were written.
+fn oldest_first(folder: Path) -> List<io.Entry> {
+  io.list(folder).sorted_by(entry => entry.stat.modified)
 }
 
 fn is_temporary(name: Str) -> Bool {
