@@ -648,3 +648,19 @@ test "of the versions that wait together, the one written last is filed" (names:
     expect since.outgoing_calls("POST /returns").map(call => call.body.contains(latest)) == [true]
   })
 }
+
+test "a correction that's submitted while the worker is stopped is read before it sends" {
+  with_machine(() => {
+    write_file("work/inbox/peak", line("first") + line("a", "wrong"))
+    worker = start_command("run work --batch-size 1")
+    wait(5s)
+    worker.signal(:kill)
+    expect listed_as(["queued"]) == ["a"]
+
+    write_file("work/inbox/fix", line("a", "right"))
+    wait(1m)
+    since = checkpoint()
+    expect run_command("run work --until-done").exit_code == 0
+    expect since.outgoing_calls("POST /returns").map(call => call.body.contains("right")) == [true]
+  })
+}
