@@ -664,3 +664,44 @@ test "a correction that's submitted while the worker is stopped is read before i
     expect since.outgoing_calls("POST /returns").map(call => call.body.contains("right")) == [true]
   })
 }
+
+type Name = a | b | c
+type Drafts = List<(Name, u8)> where it.size <= 3  // with the hour that each is due
+
+test "a worker's first batch is the most urgent of all that was submitted, as last written" (
+  submitted: [Drafts; 3],
+) {
+  with_machine(() => {
+    var latest = Map<Text, (u8, Text)>()
+    for at, place in ["inbox/taken", "reading/half-taken", "inbox/new"] {
+      var lines = Map<Text, Text>()
+      for (name, hour) in submitted[at] {
+        due = Moment.from_seconds(1_807_747_200) + 1h * Int(hour)
+        lines[name.name] = line(name.name, place, "{due}")
+        latest[name.name] = (hour, place)
+      }
+
+      write_file("work/{place}", lines.values().join(""))
+      if at == 0 { take_without_sending() }
+    }
+
+    since = checkpoint()
+    _ = start_command("run work --batch-size 1")
+    wait(5s)
+    expect Peers.filed.size == min(latest.size, 1)
+    for id in copy Peers.filed {
+      (hour, place) = latest[id]
+      expect latest.all((_, other) => hour <= other.0)
+      expect since.outgoing_calls("POST /returns")[0].body.contains(place)
+    }
+  })
+}
+
+// The worker is killed while it waits for its first verdicts.
+fn take_without_sending() {
+  set_peer("agency", :stall)
+  worker = start_command("run work")
+  wait(5s)
+  worker.signal(:kill)
+  set_peer("agency", :ok)
+}
