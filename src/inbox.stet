@@ -3,7 +3,7 @@
 import io
 
 // `seen` is how the inbox's files looked at the last scan.
-pub type Inbox { top: Path, seen: Map<Text, io.Stat> = Map() }
+pub type Inbox { top: Path, seen: Map<Text, io.Stat> = Map(), scans: Int = 0 }
 
 pub fn Inbox.open(top: Path) -> Inbox {
   io.make_folders("{top}/inbox")
@@ -12,8 +12,12 @@ pub fn Inbox.open(top: Path) -> Inbox {
 
 pub fn Inbox.is_empty(self) -> Bool { @seen.is_empty() }
 
+// The first scan only notes the files that were already waiting, and the second returns them.
+pub fn Inbox.has_caught_up(self) -> Bool { @scans >= 2 }
+
 // Returns the names of the files to read now. A file that's still changing is left for later.
 pub fn Inbox.scan(edit self) -> List<Text> {
+  @scans += 1
   for name in ["inbox", "reading"] { io.make_folders("{@top}/{name}") }
   unfinished = oldest_first("{@top}/reading").map(entry => entry.name)
   present = oldest_first("{@top}/inbox").filter(entry => not is_temporary(entry.name))

@@ -84,7 +84,10 @@ fn Worker.is_done(self) -> Bool {
   @inbox.is_empty() and @books.outcomes.size == @books.entries.size
 }
 
-fn Worker.may_send(self) -> Bool { @has_asked_for_verdicts and not @is_delivering }
+// A correction, or a more urgent return, may have been submitted while the worker was stopped.
+fn Worker.may_send(self) -> Bool {
+  @inbox.has_caught_up() and @has_asked_for_verdicts and not @is_delivering
+}
 
 // The journal comes first, so the worker never acts on what a crash could make it forget.
 fn Worker.record(edit self, take event: Event) {
