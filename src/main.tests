@@ -34,6 +34,8 @@ shared type FakeAgency {
   polls: Int = 0,
   reply_delay: Duration = 0s,  // after it has filed a batch
   refusals: Int = 0,           // how many more batches to turn away
+  page_delay: Duration = 0s,
+  busy_polls: Int = 0,  // how many more polls find a new verdict on someone else's return
 }
 
 FakeAgency is Peers {
@@ -68,10 +70,15 @@ FakeAgency is Peers {
         @polls += 1
         if @stuck_page is some(stuck) { return FakeResponse { body: json.encode(stuck) } }
 
+        if @busy_polls > 0 {
+          @busy_polls -= 1
+          @feed.push((request.at, Verdict { id: "other{@polls}", accepted: true }))
+        }
+
         after = request.query["after"].to_int() else panic("the position is a number")
         due = @feed[after..].first_items(7).filter(((at, _)) => at <= request.at)
         page = Page { verdicts: due.map(((_, verdict)) => verdict), next: after + due.size }
-        FakeResponse { body: json.encode(page) }
+        FakeResponse { body: json.encode(page), delay_ms: @page_delay.ms() }
       }
       else => FakeResponse { status: 404 }
     }
@@ -704,4 +711,14 @@ fn take_without_sending() {
   wait(5s)
   worker.signal(:kill)
   set_peer("agency", :ok)
+}
+
+test "a feed that always has another verdict doesn't keep returns from being sent" {
+  with_machine(() => {
+    (Peers.busy_polls, Peers.page_delay) = (1_000_000, 5s)
+    submit_season(3)
+    _ = start_command("run work")
+    wait(10m)
+    expect listed_as(["accepted"]).size == 3
+  })
 }
