@@ -722,3 +722,41 @@ test "a feed that always has another verdict doesn't keep returns from being sen
     expect listed_as(["accepted"]).size == 3
   })
 }
+
+type Polls = Int where 0 <= it <= 12
+type Seconds = Int where 0 <= it <= 100
+
+test "a starting worker waits for the feed's end, but sends within five minutes whatever it does" (
+  busy_polls: Polls,
+  page_seconds: Seconds,
+) {
+  set_time_limit(120s)
+  with_machine(() => {
+    (Peers.busy_polls, Peers.page_delay) = (busy_polls, 1s * page_seconds)
+    submit_season(1)
+    worker = start_command("run work")
+    times_out = page_seconds >= 60
+    reading_time = if times_out { 1h } else { Peers.page_delay * (busy_polls + 1) }
+    wait(min(reading_time, 5m) * 9 / 10)
+    if not times_out { expect Peers.filed.is_empty() }
+
+    wait(min(reading_time, 5m) / 10 + 5s)
+    expect Peers.filed == ["r0"]
+    if reading_time > 5m + 5s { expect worker.stdout().contains("ATTENTION") }
+    if reading_time < 5m - 5s { expect not worker.stdout().contains("ATTENTION") }
+  })
+}
+
+test "each failure of a feed is reported, even if it never ends between them" {
+  with_machine(() => {
+    (Peers.busy_polls, Peers.page_delay) = (1_000_000, 5s)
+    worker = start_command("run work {steady}")
+    for is_down in [true, false, true] {
+      set_peer("agency", if is_down { :down } else { :ok })
+      wait(30s)
+    }
+
+    expect worker.stdout().count("ATTENTION can't get verdicts") == 2
+    expect worker.stdout().count("can get verdicts again") == 1
+  })
+}
