@@ -49,7 +49,7 @@
   has had its verdict is left out of the repeat.
 - A batch gets three quick tries. Then a person is told, and it waits for the next batch's turn.
 - On starting, the worker reads its inbox and asks for verdicts before it sends. If it can't get
-  verdicts, then or later, it says so and goes on sending.
+  verdicts, then or later, or hasn't reached the feed's end in 5 minutes, it says so and sends anyway.
 - The first verdict on a return stands. One for a return that this worker didn't send is ignored.
 - A page of verdicts that doesn't move the feed forward is ignored, and reported as a failing feed.
 - An inbox file is read once it has stayed the same for a second. Names that begin with a dot, or

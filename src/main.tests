@@ -76,7 +76,8 @@ FakeAgency is Peers {
         }
 
         after = request.query["after"].to_int() else panic("the position is a number")
-        due = @feed[after..].first_items(7).filter(((at, _)) => at <= request.at)
+        coming = @feed[after..].first_items(7)
+        due = coming.first_items(coming.find_where(((at, _)) => at > request.at) else coming.size)
         page = Page { verdicts: due.map(((_, verdict)) => verdict), next: after + due.size }
         FakeResponse { body: json.encode(page), delay_ms: @page_delay.ms() }
       }

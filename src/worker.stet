@@ -20,6 +20,7 @@ import ./wording { clock_time, deadline_warning, describe_hold, printable, summa
 
 const scan_interval = 1s
 const tries_per_turn = 3  // at delivering a batch
+const catch_up_time = 5m  // the longest that sending waits for the feed's end, on starting
 
 type Worker {
   options: Options,
@@ -61,12 +62,19 @@ fn Worker.work(edit self) {
   @review_holds()  // The last run may have stopped between hearing verdicts and acting on them.
 
   var scan_at = Clock.monotonic(), send_at = scan_at
+  catch_up_by = Clock.monotonic() + catch_up_time
   while not tasks.is_canceled() {
     if Clock.monotonic() >= scan_at {
       for name in @inbox.scan() { @take_file(name) }
       @warn_of_deadlines()
       if @options.until_done and @is_done() { return say([summary(@books)]) }
       scan_at = Clock.monotonic() + scan_interval
+    }
+
+    // A busy feed may never end.
+    if not @has_asked_for_verdicts and Clock.monotonic() >= catch_up_by {
+      @has_asked_for_verdicts = true
+      say(["ATTENTION verdicts are still coming after {catch_up_time}, so sending starts anyway"])
     }
 
     if @may_send() and Clock.monotonic() >= send_at {
@@ -235,7 +243,10 @@ fn Worker.handle(edit self, take news: News) {
         say(@delivery.fail_with(problem))
       }
     }
-    :verdicts(page) => @hear(page)
+    :verdicts(page) => {
+      say(@feed.succeed())
+      @hear(page)
+    }
     :caught_up => {
       @has_asked_for_verdicts = true
       say(@feed.succeed())
