@@ -761,3 +761,14 @@ test "each failure of a feed is reported, even if it never ends between them" {
     expect worker.stdout().count("can get verdicts again") == 1
   })
 }
+
+test "a new version that's still held is announced at once" {
+  with_machine(() => {
+    worker = start_holding()
+    write_file("work/inbox/more", line("soon", "bad", "2027-03-02T00:00:00Z"))
+    wait(5s)
+    write_file("work/inbox/more", line("soon", "bad mended", "2027-03-01T09:30:00Z"))
+    wait(5s)
+    expect worker.stdout().contains("soon is held by hold 1, and is due at 2027-03-01T09:30:00Z")
+  })
+}
