@@ -1,3 +1,4 @@
+import ./returns { Return }
 import ./samples { filing, ledger_with, start, start_hold }
 
 fn backlog() -> Ledger {
@@ -21,4 +22,32 @@ test "a warning is repeated each hour, and at once if the clock is set back" {
   expect warnings.take_due(backlog(), start + 59m, 48h).is_empty()
   expect warnings.take_due(backlog(), start + 2h, 48h) == ["overdue", "edge", "far"]
   expect warnings.take_due(backlog(), start, 48h) == ["overdue", "edge"]
+}
+
+type Step = wait(minutes: u8) | resubmit(hours_left: u8, document: Text) | start_hold | lift_holds
+
+test "a return at risk has always had a warning this hour, as it is and as it's held" (
+  steps: List<Step>,
+) {
+  var books = backlog(), warnings = Warnings.new(), now = start
+  var told = Map<Text, (Moment, Return, List<Int>)>()
+  for step in [Step.wait(0)] + steps {
+    match step {
+      :wait(minutes) => now += 1m * Int(minutes)
+      :resubmit(hours_left, document) =>
+        books.apply(:received([Return { ..filing("edge", "bad", 1h * Int(hours_left)), document }]))
+      :start_hold => start_hold(edit books, "bad")
+      :lift_holds => for index in 0..books.holds.size { books.apply(:hold_lifted(index, now)) }
+    }
+
+    for id in warnings.take_due(books, now, 48h) {
+      told[id] = (now, books.entries[id].filing, books.holds_on(books.entries[id]))
+    }
+
+    for id in at_risk(books, now, 48h) {
+      (at, version, holds) = told[id]
+      expect now - at < 1h and version == books.entries[id].filing
+      expect holds == books.holds_on(books.entries[id])
+    }
+  }
 }
