@@ -42,8 +42,9 @@ and rename it when it's complete. It moves to done/, or to refused/ if any line 
 
     {"id":"R-1","deadline":"2027-04-15T23:59:59Z","features":["form:1040","region:north"],"document":"…"}
 
-A held return that's due within 48 hours (`--warn-before`) is announced, and again every hour. To free
-it, submit it again with different features, or with `"send_anyway":true`.
+A held return that's due within 48 hours (`--warn-before`) is announced, and again every hour, or at
+once if it's replaced or its holds change. To free it, submit it again with different features, or
+with `"send_anyway":true`.
 
 ## The agency
 Calls go to `AGENCY_URL`, with `AGENCY_TOKEN` as a bearer token.
@@ -87,7 +88,7 @@ Calls go to `AGENCY_URL`, with `AGENCY_TOKEN` as a bearer token.
 
 **Warnings**
 - Each check of deadlines gives a warning for every held return that's near or past its own, unless
-  it had one in the last hour. The report has one for each of them.
+  it had one in the last hour, with the same holds and version number. The report has one for each.
 - Each look for unexplained rejections finds a surge exactly when NOTES.md says, with its true counts.
 
 ## What's checked as it runs
@@ -100,6 +101,8 @@ Calls go to `AGENCY_URL`, with `AGENCY_TOKEN` as a bearer token.
 - A hold's commonest reason, how many passes it asks for beyond 3, which return is picked as a trial,
   and that a hold is narrowed when it could be.
 - That returns with the same deadline go in order of arrival.
+- That a replaced return gets a new version number, and that a warning is remembered with the right
+  version and holds.
 - That the worker runs its checks and sends its batches on time, and tells of a surge at most hourly.
 - The wording and printing of the log, the report and the listing, and the exit codes.
 - Reading the inbox's lines and the agency's feed, and all that happens to a batch between being

@@ -1,5 +1,5 @@
 // Finds the held returns that a person has to know about.
-import ./ledger { Ledger }
+import ./ledger { Entry, Ledger }
 import ./returns { Id }
 
 pub const usual_margin = 48h
@@ -20,25 +20,46 @@ pub fn at_risk(books: Ledger, now: Moment, margin: Duration) -> List<Id> {
   found.sorted_by(id => books.entries[id].filing.deadline)
 }
 
-// When each return was last warned about. This isn't saved, so a crash can repeat a warning but
-// can't swallow one.
-pub type Warnings { pub readonly given: Map<Text, Moment> = Map() }
+// When a warning was given, and which version of the return and which holds it was about.
+pub data Warning { at: Moment, version: Int, holds: List<Int> }
+
+fn warning_for(books: Ledger, entry: Entry, now: Moment) -> Warning {
+  Warning { at: now, version: entry.version, holds: books.holds_on(entry) }
+}
+
+// Each return's last warning. This isn't saved, so a crash can repeat a warning but can't swallow
+// one.
+pub type Warnings { pub readonly given: Map<Text, Warning> = Map() }
 
 pub fn Warnings.new() -> Warnings { Warnings {} }
 
-// Returns the returns to warn about now. Each is repeated hourly for as long as it's at risk.
+// Whether the return was warned about in the last hour, as it is now and as it's held now.
+pub fn Warnings.cover(self, books: Ledger, entry: Entry, now: Moment) -> Bool {
+  claim result
+    == (@given.get(entry.filing.id) is some(last)
+      and now - 1h < last.at <= now
+      and last.version == entry.version
+      and last.holds == books.holds_on(entry))
+
+  last = @given.get(entry.filing.id) else return false
+  now - 1h < last.at <= now and last == warning_for(books, entry, last.at)
+}
+
+// Returns the returns to warn about now. Each is repeated hourly for as long as it's at risk, and
+// at once if it's replaced or its holds change.
 pub fn Warnings.take_due(edit self, books: Ledger, now: Moment, margin: Duration) -> List<Id> {
   claim every id, entry in books.entries {
     if books.is_held(entry) and entry.filing.deadline <= now + margin {
-      result.has(id) or ((old @given).get(id) is some(at) and now - 1h < at <= now)
+      result.has(id) or (old self).cover(books, entry, now)
     }
   }
 
   // A return only counts as warned about if it really was.
-  claim every id, at in @given { (old @given).get(id) == at or (result.has(id) and at == now) }
+  claim every id, last in @given {
+    (old @given).get(id) == last or (result.has(id) and last.at == now)
+  }
 
-  due = at_risk(books, now, margin)
-    .filter(id => not (@given.get(id) is some(at) and now - 1h < at <= now))
-  for id in due { @given[id] = now }
+  due = at_risk(books, now, margin).filter(id => not @cover(books, books.entries[id], now))
+  for id in due { @given[id] = warning_for(books, books.entries[id], now) }
   due
 }

@@ -11,8 +11,9 @@ pub type Stage =
   | accepted
   | rejected
 
-// `batch` is the number of the batch that it left in, counting from 1.
-pub data Entry { filing: Return, stage: Stage = :waiting, batch: Size = 0 }
+// `batch` is the number of the batch that it left in, counting from 1. `version` is how many times
+// it has been replaced.
+pub data Entry { filing: Return, stage: Stage = :waiting, batch: Size = 0, version: Int = 0 }
 
 pub fn Entry.is_stopped_by(self, hold: Hold) -> Bool {
   claim result
@@ -219,7 +220,9 @@ pub fn Ledger.apply(edit self, take event: Event) {
 
 // A new version of a return replaces one that's still waiting.
 fn Ledger.receive(edit self, take filing: Return) {
-  if @stage_of(filing.id) is none | some(:waiting) { @entries[copy filing.id] = Entry { filing } }
+  if @stage_of(filing.id) is not none | some(:waiting) { return }
+  version = if @entries.get(filing.id) is some(known) { known.version + 1 } else { 0 }
+  @entries[copy filing.id] = Entry { filing, version }
 }
 
 fn Ledger.dispatch(edit self, id: Str) {

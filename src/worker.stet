@@ -145,7 +145,7 @@ fn Worker.warn_of_deadlines(edit self) {
     last Clock.now returned now and every id, entry in (old @books).entries {
       if (old @books).is_held(entry) and entry.filing.deadline <= now + old @options.warn_before {
         lines.has(deadline_warning(old @books, id, now))
-          or ((old @warnings).given.get(id) is some(at) and now - 1h < at <= now)
+          or (old @warnings).cover(old @books, entry, now)
       }
     }
   }
