@@ -1,4 +1,5 @@
 // These tests run the real main on a simulated machine.
+import file_details
 import json
 import server/scenarios {
   Checkpoint, CommandResult, FakeResponse, HostProcess, PeerRequest, Peers, checkpoint, move_clock,
@@ -770,5 +771,16 @@ test "a new version that's still held is announced at once" {
     write_file("work/inbox/more", line("soon", "bad mended", "2027-03-01T09:30:00Z"))
     wait(5s)
     expect worker.stdout().contains("soon is held by hold 1, and is due at 2027-03-01T09:30:00Z")
+  })
+}
+
+test "a read-only folder in the inbox is reported, and doesn't stop the worker" {
+  with_machine(() => {
+    write_file("work/inbox/album/photo", "")
+    file_details.chmod("work/inbox/album", 0o555)
+    submit_season(3)
+    run = run_command("run work {brisk} --until-done")
+    expect run.exit_code == 0 and Peers.filed.size == 3
+    expect run.stdout.count("ATTENTION album") == 1
   })
 }
