@@ -784,3 +784,16 @@ test "a read-only folder in the inbox is reported, and doesn't stop the worker" 
     expect run.stdout.count("ATTENTION album") == 1
   })
 }
+
+test "whatever its kind and mode, a stray in the inbox is reported once and the rest are filed" {
+  set_time_limit(120s)
+  (inside, mode) = (each("", "/photo"), each(0..8) * 0o100)
+  with_machine(() => {
+    write_file("work/inbox/stray{inside}", "nonsense")
+    file_details.chmod("work/inbox/stray", mode)
+    submit_season(3)
+    run = run_command("run work {brisk} --until-done")
+    expect run.exit_code == 0 and Peers.filed.size == 3
+    expect run.stdout.count("ATTENTION stray") == 1
+  })
+}
