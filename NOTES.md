@@ -54,6 +54,7 @@
 - A page of verdicts that doesn't move the feed forward is ignored, and reported as a failing feed.
 - An inbox file is read once it has stayed the same for a second. Names that begin with a dot, or
   end in `~` or `.tmp`, are left alone. A file's good lines are taken even if others are refused.
+- A folder in the inbox is refused. If it's read-only, it's reported and left where it is.
 - Files that are ready together are read in the order they were last written, and then by name.
 - Submitting the same return again does nothing. A new version replaces an unsent one, and is
   refused once that has been sent, so a corrected return needs a new id after a rejection.

@@ -2,42 +2,54 @@
 // A file stays in reading/ until its returns are in the journal, so a crash can't lose them.
 import io
 
-// `seen` is how the inbox's files looked at the last scan.
-pub type Inbox { top: Path, seen: Map<Text, io.Stat> = Map(), scans: Int = 0 }
+pub type Inbox {
+  top: Path,
+  seen: Map<Text, io.Stat> = Map(),  // how the inbox's files looked at the last scan
+  stuck: Set<Text> = Set(),          // read-only folders among them, which can't be moved
+  scans: Int = 0,
+}
+
+pub data Scan { to_read: List<Text> = [], newly_stuck: List<Text> = [] }
 
 pub fn Inbox.open(top: Path) -> Inbox {
   io.make_folders("{top}/inbox")
   Inbox { top }
 }
 
-pub fn Inbox.is_empty(self) -> Bool { @seen.is_empty() }
+pub fn Inbox.is_empty(self) -> Bool { @seen.all((name, _) => @stuck.has(name)) }
 
 // The first scan only notes the files that were already waiting, and the second returns them.
 pub fn Inbox.has_caught_up(self) -> Bool { @scans >= 2 }
 
-// Returns the names of the files to read now. A file that's still changing is left for later.
-pub fn Inbox.scan(edit self) -> List<Text> {
+// Finds the files to read now. A file that's still changing is left for later.
+pub fn Inbox.scan(edit self) -> Scan {
   @scans += 1
   for name in ["inbox", "reading"] { io.make_folders("{@top}/{name}") }
   unfinished = oldest_first("{@top}/reading").map(entry => entry.name)
   present = oldest_first("{@top}/inbox").filter(entry => not is_temporary(entry.name))
   before = replace(edit @seen, Map.of(present, entry => (entry.name, entry.stat)))
-  if not unfinished.is_empty() { return unfinished }
+  @stuck.retain(name => before.get(name) == @seen.get(name))
+  if not unfinished.is_empty() { return Scan { to_read: unfinished } }
 
-  var claimed = List<Text>()
+  var found = Scan {}
   for entry in present {
     if before.get(entry.name) != entry.stat { continue }
-    io.rename(
-      "{@top}/inbox/{entry.name}",
-      "{@top}/reading/{entry.name}",
-    ) catch io.Error { reason: :missing, .. } {
-      continue  // Its owner has taken it back.
+    io.rename("{@top}/inbox/{entry.name}", "{@top}/reading/{entry.name}") catch e {
+      match e.reason {
+        :missing => {}  // Its owner has taken it back.
+        :denied if entry.stat.kind is :folder => if @stuck.add(entry.name) {
+          found.newly_stuck.push(entry.name)
+        }
+        else => fail e
+      }
+
+      continue
     }
 
-    claimed.push(entry.name)
+    found.to_read.push(entry.name)
   }
 
-  claimed
+  found
 }
 
 // A return's new version replaces its old one, so files are read in the order they were written.

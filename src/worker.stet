@@ -65,7 +65,9 @@ fn Worker.work(edit self) {
   catch_up_by = Clock.monotonic() + catch_up_time
   while not tasks.is_canceled() {
     if Clock.monotonic() >= scan_at {
-      for name in @inbox.scan() { @take_file(name) }
+      found = @inbox.scan()
+      for name in found.to_read { @take_file(name) }
+      say(found.newly_stuck.map(name => "ATTENTION {name} is a folder that can't be moved away"))
       @warn_of_deadlines()
       if @options.until_done and @is_done() { return say([summary(@books)]) }
       scan_at = Clock.monotonic() + scan_interval
