@@ -797,3 +797,13 @@ test "whatever its kind and mode, a stray in the inbox is reported once and the 
     expect run.stdout.count("ATTENTION stray") == 1
   })
 }
+
+test "a batch whose verdicts all come while its call hangs raises no alarm" {
+  with_machine(() => {
+    Peers.reply_delay = 10m
+    submit_season(1)
+    worker = start_command("run work {steady}")
+    wait(4m)
+    expect listed_as(["accepted"]) == ["r0"] and not worker.stdout().contains("ATTENTION")
+  })
+}
