@@ -229,6 +229,11 @@ fn Worker.send_batch(edit self) -> Bool {
 }
 
 fn Worker.handle(edit self, take news: News) {
+  // A person is told that sending fails only while there's a return that may not have arrived.
+  claim if news is :not_delivered(_) and (old @books).count_at(:unconfirmed) == 0 {
+    Health.fail_with never called
+  }
+
   match take news {
     :delivered(ids) => {
       (@is_delivering, @failed_tries) = (false, 0)
