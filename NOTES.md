@@ -47,7 +47,8 @@
 - A batch whose delivery is in doubt is repeated until the agency confirms it, before any other, and
   even if a hold has started since. Its returns count as being sent, and not as held. One that
   has had its verdict is left out of the repeat.
-- A batch gets three quick tries. Then a person is told, and it waits for the next batch's turn.
+- A batch gets three quick tries. Then, if any of it is still in doubt, a person is told, and it
+  waits for the next batch's turn.
 - On starting, the worker reads its inbox and asks for verdicts before it sends. If it can't get
   verdicts, then or later, or hasn't reached the feed's end in 5 minutes, it says so and sends anyway.
 - The first verdict on a return stands. One for a return that this worker didn't send is ignored.

@@ -243,7 +243,9 @@ fn Worker.handle(edit self, take news: News) {
     :not_delivered(problem) => {
       @is_delivering = false
       @failed_tries += 1
-      if @failed_tries < tries_per_turn and @books.count_at(:unconfirmed) > 0 {
+      if @books.count_at(:unconfirmed) == 0 {
+        @failed_tries = 0  // Their verdicts show that they arrived.
+      } else if @failed_tries < tries_per_turn {
         _ = @send_batch()
       } else {
         @failed_tries = 0
