@@ -10,7 +10,24 @@
 - **Should the hourly limit on warnings outlast a restart?** It doesn't today. When a warning was last
   given isn't saved, so a restart can repeat one early, but can't swallow one.
 - **What is the agency's interface?** SPEC.md gives none, so README.md invents one. It takes each
-  return's id once, which is what makes it safe to repeat a call whose reply was lost.
+  return's id once, which is what makes it safe to repeat a call whose reply was lost. It has no
+  Retry-After, so a batch that's answered with one still gets its three quick tries.
+- **Should a batch that the agency keeps refusing be split, or set aside?** Today it blocks all the
+  others, even if one return is the cause. A person is told once, and can't replace that return.
+- **Should a batch that surely never arrived obey a hold that has started since?** Today any failed
+  call leaves it in doubt, even a refused connection, so it's repeated whole.
+- **Should a person hear of a return near its deadline that isn't held?** Today nothing is said of one
+  that's queued behind an outage or a released backlog, or whose verdict never comes, and `report`
+  exits with 0.
+- **Should the inbox take only files with an agreed name?** Today, if a file is written in place and
+  its writer pauses for over a second, it's read as it stands, and what's added later is never read.
+  If the pause falls between lines, or before the first, nothing is flagged.
+- **Should a spoiled last line of the journal stop the worker?** Today it's dropped, so that a crash
+  needs nobody's help. If a disk spoils that line later, its event is lost. If it took returns in,
+  their file has to be submitted again from done/.
+- **Should some trials test whether a hold is too wide?** Today they resemble the rejected returns. So
+  if the first rejections of a fault in a pair point to one feature, and later verdicts don't favor
+  the pair, all returns with that feature wait for the repair.
 
 ## Rules that must always hold
 1. My return is held only if it has every feature named in an active hold.
@@ -32,10 +49,9 @@
 - A hold on one feature is narrowed to a pair when that explains more, and the latest verdicts on
   the returns that it would free are as many acceptances as a lift needs. A hold is never widened:
   a wider one starts beside it.
-- Those acceptances have to be of returns that left no earlier than the latest matching rejection
-  that was known when the hold started. If they're older, the pair gets a hold beside it, and the
-  wider hold stays until its own trials pass. In both cases the pair is judged with the verdicts
-  that the wider hold would set aside.
+- An acceptance doesn't count for that if its return left before a matching rejection that was known
+  when the hold started. If that leaves too few, the pair gets a hold beside the wider one, which
+  stays until its own trials pass. Either way, the wider hold sets aside none of the pair's evidence.
 - A lift takes 3 accepted trials in a row, or more if the fault lets some returns through, such as
   7 if it rejects half. A trial that awaits its verdict leaves a gap in the row until it's decided.
 - Trials pause while as many await a verdict as a lift needs, not counting any that are over a day old.

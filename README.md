@@ -52,7 +52,8 @@ Calls go to `AGENCY_URL`, with `AGENCY_TOKEN` as a bearer token.
 - `POST /returns` takes `{"returns":[{"id","features","document"}]}`, and answers any well-formed
   batch with a 2xx. It files each id once, and ignores repeats.
 - `GET /verdicts?after=N` gives `{"verdicts":[{"id","accepted","reason"}],"next":M}`. The feed starts at
-  0, and the next page is after M. At its end there are no verdicts, and M is N.
+  0, and the next page is after M. At its end there are no verdicts, and M is N. A `reason` is
+  a string or is left out, and a page is at most 16 MB. Any other page is a failure of the feed.
 
 ## What's proved
 **Holds**
@@ -63,8 +64,8 @@ Calls go to `AGENCY_URL`, with `AGENCY_TOKEN` as a bearer token.
 - The counts that a hold starts with are exact counts of the newest evidence, over at least 64
   verdicts if there are that many. They never change afterward.
 - A hold is narrowed only from one feature to a pair that has it, and only if the latest verdicts on
-  the returns that this frees are as many acceptances as a lift needs. None of those left before a
-  matching rejection that was known when the hold started.
+  the returns that this frees are as many acceptances as a lift needs. That leaves out the acceptance
+  of any return that left before a matching rejection that was known when the hold started.
 - A hold is lifted only if as many of its trials in a row as it asks for were accepted, and no later
   one was rejected. A review leaves no such hold active.
 
@@ -99,14 +100,14 @@ Calls go to `AGENCY_URL`, with `AGENCY_TOKEN` as a bearer token.
 - That a fault is found at all, and that the right feature or pair is blamed and isn't down to chance.
   The search is compared with a plain one that tries everything.
 - A hold's commonest reason, how many passes it asks for beyond 3, which return is picked as a trial,
-  and that a hold is narrowed when it could be.
+  and that a hold is narrowed, or a pair is held beside it, when it could be.
 - That returns with the same deadline go in order of arrival.
 - That a replaced return gets a new version number, and that a warning is remembered with the right
   version and holds.
 - That the worker runs its checks and sends its batches on time, and tells of a surge at most hourly.
 - The wording and printing of the log, the report and the listing, and the exit codes.
-- Reading the inbox's lines and the agency's feed, and all that happens to a batch between being
-  handed over and being recorded as confirmed.
+- Reading the inbox's files, in order, and the agency's feed, and doing both before the first batch.
+- All that happens to a batch between being handed over and being recorded as confirmed.
 - That the journal reads back as it was written, and no return is lost through kills, power cuts, a
   failing disk or a failing agency. Not being filed twice also relies on the agency's ignoring a
   repeated id.
