@@ -1,33 +1,14 @@
 # Notes
 
 ## Open questions
-- **Should everything stop when everything is rejected?** If no feature or pair sets the rejected
-  returns apart from the others, nothing is held. A person is told, and sending goes on.
-- **Should a held return go anyway at its deadline?** SPEC.md only asks that a person is told, so it
-  stays held until they act.
-- **Can a person withdraw a held return,** say after filing it on paper? Not today: it's still sent
-  when its hold is lifted.
-- **Should the hourly limit on warnings outlast a restart?** It doesn't today. When a warning was last
-  given isn't saved, so a restart can repeat one early, but can't swallow one.
-- **What is the agency's interface?** SPEC.md gives none, so README.md invents one. It takes each
-  return's id once, which is what makes it safe to repeat a call whose reply was lost. It has no
-  Retry-After, so a batch that's answered with one still gets its three quick tries.
 - **Should a batch that the agency keeps refusing be split, or set aside?** Today it blocks all the
   others, even if one return is the cause. A person is told once, and can't replace that return.
-- **Should a batch that surely never arrived obey a hold that has started since?** Today any failed
-  call leaves it in doubt, even a refused connection, so it's repeated whole.
 - **Should a person hear of a return near its deadline that isn't held?** Today nothing is said of one
   that's queued behind an outage or a released backlog, or whose verdict never comes, and `report`
   exits with 0.
 - **Should the inbox take only files with an agreed name?** Today, if a file is written in place and
   its writer pauses for over a second, it's read as it stands, and what's added later is never read.
   If the pause falls between lines, or before the first, nothing is flagged.
-- **Should a spoiled last line of the journal stop the worker?** Today it's dropped, so that a crash
-  needs nobody's help. If a disk spoils that line later, its event is lost. If it took returns in,
-  their file has to be submitted again from done/.
-- **Should some trials test whether a hold is too wide?** Today they resemble the rejected returns. So
-  if the first rejections of a fault in a pair point to one feature, and later verdicts don't favor
-  the pair, all returns with that feature wait for the repair.
 
 ## Rules that must always hold
 1. My return is held only if it has every feature named in an active hold.
@@ -57,9 +38,19 @@
 - Trials pause while as many await a verdict as a lift needs, not counting any that are over a day old.
 - A trial is preferably a return that no other hold stops, then one that's most like the rejected
   returns, and then the one with the latest deadline. A hold with nothing to try stays active.
+- No trial tests whether a hold is too wide. So if the first rejections of a fault in a pair point to
+  one feature, and later verdicts don't favor the pair, all returns with that feature wait for the repair.
+- A held return stays held at its deadline, until a person acts or the hold is lifted. It can't be
+  withdrawn, so it's sent after the lift even if it has been filed on paper.
+- If no feature or pair sets the rejected returns apart, nothing is held and sending goes on, even
+  when everything is rejected.
 - If at least 20 of the latest 200 unexplained verdicts are rejections, and that's a quarter or more
   of them, the worker says so, at most once an hour. It looks on starting and whenever verdicts come.
+- When a warning was last given isn't saved, so a restart can repeat one early, but can't swallow one.
+- The agency's interface is the one in README.md. It takes each return's id once, which is what makes
+  it safe to repeat a call whose reply was lost.
 - Returns with the same deadline go in order of arrival. An overdue return is still sent.
+- Any failed call leaves its batch in doubt, even a refused connection.
 - A batch whose delivery is in doubt is repeated until the agency confirms it, before any other, and
   even if a hold has started since. Its returns count as being sent, and not as held. One that
   has had its verdict is left out of the repeat.
@@ -77,3 +68,5 @@
   refused once that has been sent, so a corrected return needs a new id after a rejection.
 - A spoiled last line of the journal is dropped, with a message, as a crash's unfinished record. Any
   other damage stops every command, and the journal is left as it is.
+- So if a disk spoils the last line later, its event is lost. If it took returns in, their file has to
+  be submitted again from done/.

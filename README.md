@@ -5,6 +5,9 @@ come. When rejections rise, it looks for the feature or pair of features that ex
 holds only the returns that match. It sends an occasional one as a trial, and releases the backlog
 by deadline once trials pass.
 
+Returns that await a verdict aren't counted. So rejections that come much sooner than acceptances can
+start a needless hold, which lasts until its trials pass.
+
 ## Try it
 This takes about half a minute. The demo's agency rejects one edition in one region for its first 20
 seconds, and stops by itself after a minute.
