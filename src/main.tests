@@ -37,6 +37,7 @@ shared type FakeAgency {
   refusals: Int = 0,           // how many more batches to turn away
   page_delay: Duration = 0s,
   busy_polls: Int = 0,  // how many more polls find a new verdict on someone else's return
+  unwanted: Map<Text, Int> = Map(),  // the status that it answers to any batch with this id
 }
 
 FakeAgency is Peers {
@@ -48,8 +49,12 @@ FakeAgency is Peers {
         FakeResponse { status: 503 }
       }
       ["POST", "returns"] => {
-        for i in 0..request.int_at("returns.size") {
-          id = request.text_at("returns.{i}.id")
+        ids = List.filled_by(request.int_at("returns.size"), i => request.text_at("returns.{i}.id"))
+        for id in ids {
+          if @unwanted.get(id) is some(status) { return FakeResponse { status } }
+        }
+
+        for i, id in ids {
           if @filed.has(id) {
             @repeats += 1
             continue
@@ -805,5 +810,29 @@ test "a batch whose verdicts all come while its call hangs raises no alarm" {
     worker = start_command("run work {steady}")
     wait(4m)
     expect listed_as(["accepted"]) == ["r0"] and not worker.stdout().contains("ATTENTION")
+  })
+}
+
+const in_an_hour = "2027-03-01T10:00:00Z"
+
+test "a return that the agency won't take is set aside, and the other 200 are filed" {
+  set_time_limit(120s)
+  with_machine(() => {
+    Peers.unwanted["BIG"] = 413
+    others = List.filled_by(200, i => line("r{i}"))
+    write_file("work/inbox/peak", line("BIG", "good", in_an_hour) + others.join(""))
+    worker = start_command("run work --until-done")
+    wait(3s)
+    expect Peers.filed.size == 49
+    expect worker.wait_for_exit(6m) == 0 and Peers.filed.size == 200
+
+    warning = "ATTENTION BIG is undeliverable: the agency answered 413\n"
+    expect worker.stdout().count(warning) == 1 and not worker.stdout().contains("can't send")
+    shown = run_command("report work")
+    expect shown.exit_code == 3
+    expect shown.stdout.contains("200 accepted, 0 rejected, 1 undeliverable\n\n{warning}")
+    expect run_command("list work").stdout.lines()[0]
+      == `{"id":"BIG","state":"undeliverable","deadline":"2027-03-01T10:00:00.000Z","holds":[],`
+        + `"reason":"the agency answered 413"}`
   })
 }
