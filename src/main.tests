@@ -38,6 +38,7 @@ shared type FakeAgency {
   page_delay: Duration = 0s,
   busy_polls: Int = 0,  // how many more polls find a new verdict on someone else's return
   unwanted: Map<Text, Int> = Map(),  // the status that it answers to any batch with this id
+  capacity: Int = 1000,  // it answers 413 to a batch with more returns
 }
 
 FakeAgency is Peers {
@@ -50,6 +51,7 @@ FakeAgency is Peers {
       }
       ["POST", "returns"] => {
         ids = List.filled_by(request.int_at("returns.size"), i => request.text_at("returns.{i}.id"))
+        if ids.size > @capacity { return FakeResponse { status: 413 } }
         for id in ids {
           if @unwanted.get(id) is some(status) { return FakeResponse { status } }
         }
@@ -835,4 +837,52 @@ test "a return that the agency won't take is set aside, and the other 200 are fi
       == `{"id":"BIG","state":"undeliverable","deadline":"2027-03-01T10:00:00.000Z","holds":[],`
         + `"reason":"the agency answered 413"}`
   })
+}
+
+table Objection | status: Int {
+  malformed     | 400
+  too_large     | 413
+  unprocessable | 422
+}
+
+type Submissions = List<(u8, Objection?)> where it.size <= 8  // with the hour that each is due
+type Few = Int where 1 <= it <= 8
+
+test "whichever returns the agency won't take, a person hears of each and the rest go by deadline" (
+  submissions: Submissions,
+  batch_size: Few,
+  capacity: Few,
+) {
+  set_time_limit(120s)
+  with_machine(() => {
+    Peers.capacity = capacity
+    var lines = "", taken = List<Text>(), warnings = List<Text>()
+    for i, (hour, _) in submissions {
+      lines += line("r{i}", "good", "{Moment.from_seconds(1_807_747_200) + 1h * Int(hour)}")
+    }
+
+    for i in List.filled_by(submissions.size, i => i).sorted_by(i => submissions[i].0) {
+      if submissions[i].1 is some(objection) {
+        Peers.unwanted["r{i}"] = objection.status
+        warnings.push("ATTENTION r{i} is undeliverable: the agency answered {objection.status}")
+      } else {
+        taken.push("r{i}")
+      }
+    }
+
+    write_file("work/inbox/peak", lines)
+    worker = start_command("run work {steady} --batch-size {batch_size} --until-done")
+    wait(2s + 5s * (submissions.size / batch_size))  // Each batch is settled in its own turn.
+    expect Peers.filed == taken and Peers.repeats == 0
+    expect worker.wait_for_exit(1m) == 0 and listed_as(["accepted"]).size == taken.size
+    expect alarms_in(worker.stdout()) == warnings
+    shown = run_command("report work")
+    expect alarms_in(shown.stdout) == warnings
+    expect shown.exit_code == if warnings.is_empty() { 0 } else { 3 }
+  })
+}
+
+// The lines that are marked for a person, without their times.
+fn alarms_in(output: Str) -> List<Text> {
+  output.lines().filter_map(row => row.cut_text("ATTENTION").1.map(rest => "ATTENTION{rest}"))
 }
