@@ -1,8 +1,30 @@
-// Finds the held returns that a person has to know about.
+// Finds the returns that a person has to know about.
 import ./ledger { Entry, Ledger }
 import ./returns { Id }
 
 pub const usual_margin = 48h
+
+pub data Undeliverable { id: Id, deadline: Moment, status: u16 }
+
+// The returns that the agency won't take, earliest deadline first.
+pub fn undeliverable(books: Ledger) -> List<Undeliverable> {
+  claim every _, entry in books.entries {
+    if entry.stage is :undeliverable(status) {
+      result.has(Undeliverable { id: entry.filing.id, deadline: entry.filing.deadline, status })
+    }
+  }
+
+  claim every one in result { books.stage_of(one.id) == :undeliverable(one.status) }
+
+  var found = List<Undeliverable>()
+  for _, entry in books.entries {
+    if entry.stage is :undeliverable(status) {
+      found.push(Undeliverable { id: entry.filing.id, deadline: entry.filing.deadline, status })
+    }
+  }
+
+  found.sorted_by(one => one.deadline)
+}
 
 // The held returns that are due within `margin`, or overdue, earliest deadline first.
 pub fn at_risk(books: Ledger, now: Moment, margin: Duration) -> List<Id> {

@@ -6,15 +6,18 @@ pub data Refusal { line_number: Int, reason: Text }
 
 pub data Intake {
   taken: List<Return> = [],
-  replaced: List<Id> = [],  // those of `taken` that replace a waiting return
+  replaced: List<Id> = [],  // those of `taken` that are new versions
   refused: List<Refusal> = [],
 }
 
-// A return that's already known, and unchanged, is skipped. So a file can safely be submitted
-// again.
+// A return that's already known, and unchanged, is skipped, unless it's undeliverable. So a file
+// can safely be submitted again.
 pub fn sort_lines(books: Ledger, contents: [u8]) -> Intake {
   // The ledger will keep each return that's called taken, since it's neither sent nor repeated.
-  claim every filing in result.taken { books.stage_of(filing.id) is none | some(:waiting) }
+  claim every filing in result.taken {
+    books.stage_of(filing.id) is none | some(:waiting | :undeliverable(_))
+  }
+
   claim every i in 0..result.taken.size {
     every j in 0..i { result.taken[j].id != result.taken[i].id }
   }
@@ -37,14 +40,15 @@ pub fn sort_lines(books: Ledger, contents: [u8]) -> Intake {
     }
 
     if books.entries.get(filing.id) is some(known) {
-      if known.filing == filing { continue }
-      if known.stage is not :waiting {
+      is_changed = known.filing != filing
+      if not is_changed and known.stage is not :undeliverable(_) { continue }
+      if not known.stage.is_replaceable() {
         reason = "{filing.id} has already been sent, so a new version needs a new id"
         intake.refused.push(Refusal { line_number, reason })
         continue
       }
 
-      intake.replaced.push(filing.id)
+      if is_changed { intake.replaced.push(filing.id) }
     }
 
     intake.taken.push(filing)

@@ -15,6 +15,15 @@ test "a new version replaces a waiting return, and is refused once that has been
   expect sort_lines(books, json.encode(filing("sent"))) == Intake {}
 }
 
+test "an undeliverable return is taken again, changed or not" {
+  var books = ledger_with([filing("same"), filing("mended")])
+  dispatch(edit books, ["same", "mended"])
+  for id in ["same", "mended"] { books.apply(:set_aside(id, 413)) }
+  taken: List<Return> = [filing("same"), filing("mended", "new")]
+  expect sort_lines(books, taken.map(one => json.encode(one)).join("\n"))
+    == Intake { taken, replaced: ["mended"] }
+}
+
 test "no line goes unnoticed, whatever it holds" (contents: List<u8>) {
   sorted = sort_lines(Ledger.new(), concat(["\n", contents]))
   lines = contents.split('\n').filter(line => not line.trim().is_empty())

@@ -10,6 +10,10 @@ pub type Stage =
   | awaiting     // the agency has it, and has given no verdict
   | accepted
   | rejected
+  | undeliverable(status: u16)  // the agency won't take it, even alone, so it has never been filed
+
+// Whether the agency surely hasn't got the return, so that a new submission can take its place.
+pub fn Stage.is_replaceable(self) -> Bool { self is :waiting | :undeliverable(_) }
 
 // `batch` is the number of the batch that it left in, counting from 1. `version` is how many times
 // it has been replaced.
@@ -47,6 +51,7 @@ pub type Event =
   | received(List<Return>)
   | dispatched(Batch, at: Moment)
   | confirmed(List<Id>)
+  | set_aside(id: Id, status: u16)  // as undeliverable
   | heard(page: Page, at: Moment)
   | hold_started(Grounds, at: Moment)
   | hold_narrowed(hold: Size, Grounds, at: Moment)
@@ -74,11 +79,13 @@ pub type Ledger {
   claim every i in 0..@outcomes.size {
     every j in 0..i { @outcomes[j].id != @outcomes[i].id }
   }
-  // No return is forgotten. One that has left is never changed, and never waits to leave again.
+  // No return is forgotten. One that the agency may have is never changed, and never waits to
+  // leave again.
   claim every method {
     every id, was in old @entries {
       @entries.get(id) is some(entry)
-        and (was.stage is :waiting or (entry.stage is not :waiting and entry.filing == was.filing))
+        and (was.stage is :waiting | :undeliverable(_)
+          or (entry.stage is not :waiting and entry.filing == was.filing))
     }
   }
   // The first verdict on a return stands, and so does the evidence that it gave.
@@ -94,6 +101,10 @@ pub fn Ledger.stage_of(self, id: Str) -> Stage? { @entries.get(id)?.stage }
 
 pub fn Ledger.count_at(self, stage: Stage) -> Int {
   @entries.count((_, entry) => entry.stage == stage)
+}
+
+pub fn Ledger.count_undeliverable(self) -> Int {
+  @entries.count((_, entry) => entry.stage is :undeliverable(_))
 }
 
 // Being held isn't stored, so it can't outlast a hold or miss a return that arrives during one.
@@ -128,6 +139,14 @@ pub fn Ledger.apply(edit self, take event: Event) {
     :confirmed(ids) => every id, was in old @entries {
       @entries.get(id) == was.after_confirmation(ids)
     }
+    :set_aside(named, status) => every id, was in old @entries {
+      @entries.get(id)
+        == if id == named and was.stage is :unconfirmed {
+          Entry { ..was, stage: :undeliverable(status) }
+        } else {
+          was
+        }
+    }
     :heard(page, _) => every id, was in old @entries {
       @entries.get(id) == was.after_verdicts(page.verdicts)
     }
@@ -154,7 +173,11 @@ pub fn Ledger.apply(edit self, take event: Event) {
       and hold.grounds == was.grounds
       and hold.started_at == was.started_at
       and hold.verdicts_known == was.verdicts_known
-      and hold.trials == was.trials + new_trials(event, index)
+      and (if event is :set_aside(id, _) and (old self).stage_of(id) == :unconfirmed {
+        hold.trials == was.trials.filter(trial => trial.id != id)
+      } else {
+        hold.trials == was.trials + new_trials(event, index)
+      })
       and match event {
         :hold_lifted(named, at) if named == index => hold.status == :lifted(at, @batch_count)
         :hold_narrowed(named, _, at) if named == index =>
@@ -198,6 +221,7 @@ pub fn Ledger.apply(edit self, take event: Event) {
 
       @confirm(named)
     }
+    :set_aside(id, status) => @set_aside(id, status)
     :heard(page, at) => {
       for done, verdict in page.verdicts {
         invariant every id, was in old @entries {
@@ -218,9 +242,9 @@ pub fn Ledger.apply(edit self, take event: Event) {
   }
 }
 
-// A new version of a return replaces one that's still waiting.
+// A new version of a return replaces one that's still waiting, or is undeliverable.
 fn Ledger.receive(edit self, take filing: Return) {
-  if @stage_of(filing.id) is not none | some(:waiting) { return }
+  if @stage_of(filing.id) is some(stage) and not stage.is_replaceable() { return }
   version = if @entries.get(filing.id) is some(known) { known.version + 1 } else { 0 }
   @entries[copy filing.id] = Entry { filing, version }
 }
@@ -234,6 +258,15 @@ fn Ledger.dispatch(edit self, id: Str) {
 fn Ledger.confirm(edit self, id: Str) {
   edit entry = @entries.get(id) else panic("a batch has only known returns")
   if entry.stage is :unconfirmed { entry.stage = :awaiting }
+}
+
+// A trial that was never filed shows nothing about a fault, so it's struck from its hold.
+fn Ledger.set_aside(edit self, id: Str, status: u16) {
+  edit entry = @entries.get(id) else panic("a batch has only known returns")
+  if entry.stage is not :unconfirmed { return }
+
+  entry.stage = :undeliverable(status)
+  for edit hold in @holds { hold.trials.retain(trial => trial.id != id) }
 }
 
 // The feed may repeat a verdict, or have one for a return that someone else sent. Neither counts.
@@ -258,7 +291,7 @@ fn Ledger.start_hold(edit self, take grounds: Grounds, at: Moment) {
 
 // The rest of this file defines the terms in the claims of `apply`.
 
-// Each return is kept, and waits its turn, unless its id has already left. The others are
+// Each return is kept, and waits its turn, unless the agency may have its id. The others are
 // untouched.
 pub spec fn has_received(
   earlier: Map<Text, Entry>,
@@ -267,7 +300,8 @@ pub spec fn has_received(
 ) -> Bool {
   (every filing in filings { later.has(filing.id) }) and every id, entry in later {
     if earlier.get(id) is some(was)
-        and (was.stage is not :waiting or not filings.any(one => one.id == id)) {
+        and (was.stage is not :waiting | :undeliverable(_)
+          or not filings.any(one => one.id == id)) {
       entry == was
     } else {
       entry.stage is :waiting and filings.has(entry.filing)

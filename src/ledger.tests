@@ -60,3 +60,26 @@ test "a batch marks just its own returns as sent, and gives each hold its own tr
   expect books.holds[1].trials == [Trial { id: "b", sent_at: start + 1h }]
   expect books.holds[2].trials.is_empty()
 }
+
+test "an undeliverable return takes no verdict, until it's submitted and sent again" {
+  var books = ledger_with([filing("a", "old")])
+  dispatch(edit books, ["a"])
+  books.apply(:set_aside("a", 413))
+  hear(edit books, "a", each(true, false))
+  expect books.stage_of("a") == :undeliverable(413) and books.outcomes.is_empty()
+
+  again = filing("a", each("old", "new"))
+  books.apply(:received([again]))
+  expect books.stage_of("a") == :waiting and books.entries["a"].filing == again
+  dispatch(edit books, ["a"])
+  hear(edit books, "a", accepted: true)
+  expect books.stage_of("a") == :accepted
+}
+
+test "a verdict that overtakes the agency's refusal stands" {
+  var books = ledger_with([filing("a")])
+  dispatch(edit books, ["a"])
+  hear(edit books, "a", accepted: true)
+  books.apply(:set_aside("a", 400))
+  expect books.stage_of("a") == :accepted
+}

@@ -40,7 +40,7 @@ fn run_worker(folder: Path, chosen: Options) -> u8 {
   0
 }
 
-// Exits with 3 if a held return is near its deadline, so that a monitor can page someone.
+// Exits with 3 if a return needs a person, so that a monitor can page someone.
 fn print_report(folder: Path, chosen: ReportOptions) -> u8 {
   state = report.of(journal.read_ledger(folder), Clock.now(), chosen.warn_before)
   io.write_stdout(printable(state.lines))

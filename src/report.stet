@@ -1,13 +1,18 @@
 // The state of the work, for a person to read.
-import ./deadlines { at_risk }
+import ./deadlines { at_risk, undeliverable }
 import ./ledger { Ledger }
-import ./wording { deadline_warning, describe_hold, summary }
+import ./wording { deadline_warning, describe_hold, summary, undeliverable_warning }
 
 pub data Report { lines: List<Text>, needs_attention: Bool }
 
 pub fn of(books: Ledger, now: Moment, margin: Duration) -> Report {
   claim result.needs_attention == any _, entry in books.entries {
-    books.is_held(entry) and entry.filing.deadline <= now + margin
+    entry.stage is :undeliverable(_)
+      or (books.is_held(entry) and entry.filing.deadline <= now + margin)
+  }
+
+  claim every id, entry in books.entries {
+    if entry.stage is :undeliverable(status) { result.lines.has(undeliverable_warning(id, status)) }
   }
 
   claim every id, entry in books.entries {
@@ -19,7 +24,8 @@ pub fn of(books: Ledger, now: Moment, margin: Duration) -> Report {
   var lines: List<Text> = [summary(books)]
   for index in 0..books.holds.size { lines += [""] + describe_hold(books, index) }
 
-  warnings = at_risk(books, now, margin).map(id => deadline_warning(books, id, now))
+  warnings = undeliverable(books).map(one => undeliverable_warning(one.id, one.status))
+    + at_risk(books, now, margin).map(id => deadline_warning(books, id, now))
   if not warnings.is_empty() { lines += [""] + warnings }
   Report { lines, needs_attention: not warnings.is_empty() }
 }

@@ -41,3 +41,25 @@ test "the report counts each kind of return and trial apart, and names the holds
   expect lines.last()
     == "ATTENTION urgent is held by hold 2 and hold 3, and is due at 2027-01-15T09:00:00Z"
 }
+
+test "undeliverable returns are named by deadline, before the held ones" {
+  var books = ledger_with([
+    filing("held", "bad", due_in: 3h),
+    filing("later", due_in: 900h),
+    filing("sooner", due_in: 800h),
+  ])
+  dispatch(edit books, ["later", "sooner"])
+  books.apply(:set_aside("later", 400))
+  books.apply(:set_aside("sooner", 422))
+  expect of(books, start, 48h).needs_attention
+
+  start_hold(edit books, "bad")
+  lines = of(books, start, 48h).lines
+  expect lines[0].ends_with("0 accepted, 0 rejected, 2 undeliverable")
+  expect lines.last_items(4).join("\n") == """
+
+    ATTENTION sooner is undeliverable: the agency answered 422
+    ATTENTION later is undeliverable: the agency answered 400
+    ATTENTION held is held by hold 1, and is due at 2027-01-15T11:00:00Z
+    """
+}

@@ -48,7 +48,7 @@ pub spec fn is_warranted(books: Ledger, event: Event, window: Duration) -> Bool 
     }
     :hold_lifted(index, _) =>
       books.holds.get(index) is some(hold) and hold.status is :active and have_passed(books, hold)
-    :received(_) | :dispatched(_, _) | :confirmed(_) | :heard(_, _) => true
+    :received(_) | :dispatched(_, _) | :confirmed(_) | :set_aside(_, _) | :heard(_, _) => true
   }
 }
 

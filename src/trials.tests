@@ -1,4 +1,5 @@
-import ./samples { filing, hear, ledger_with, send_batch, start_hold }
+import ./ledger { Batch }
+import ./samples { filing, hear, ledger_with, send_batch, start, start_hold }
 
 fn held_backlog() -> Ledger {
   var books = ledger_with(List.filled_by(9, i => filing("r{i}", "bad", due_in: 100h + 1h * i)))
@@ -53,4 +54,18 @@ test "when holds outnumber a batch's places, they take turns" {
   for feature in ["a", "b"] { start_hold(edit books, feature) }
   expect send_batch(edit books, 15m, size: 1) == "a1"
   expect send_batch(edit books, 16m, size: 1) == "b1"
+}
+
+test "an undeliverable trial uses no interval, and leaves no gap in the row of passes" {
+  var books = held_backlog()
+  hear(edit books, send_batch(edit books, 1h), accepted: true)
+  batch = Batch { trials: [TrialPick { id: "r7", hold: 0 }] }
+  books.apply(:dispatched(batch, start + 2h))
+  books.apply(:set_aside("r7", 422))
+  expect send_batch(edit books, 2h + 1m) == "r6" and send_batch(edit books, 3h) == "r5"
+
+  hear(edit books, "r6", accepted: true)
+  expect not have_passed(books, books.holds[0])
+  hear(edit books, "r5", accepted: true)
+  expect have_passed(books, books.holds[0])
 }

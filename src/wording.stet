@@ -7,7 +7,7 @@ import ./tallies { Tally }
 
 pub fn summary(books: Ledger) -> Text {
   held = books.entries.count((_, entry) => books.is_held(entry))
-  parts = [
+  var parts: List<Text> = [
     "{books.count_at(:waiting) - held} queued",
     "{held} held",
     "{books.count_at(:unconfirmed)} being sent",
@@ -15,6 +15,8 @@ pub fn summary(books: Ledger) -> Text {
     "{books.count_at(:accepted)} accepted",
     "{books.count_at(:rejected)} rejected",
   ]
+  undeliverable = books.count_undeliverable()
+  if undeliverable > 0 { parts.push("{undeliverable} undeliverable") }
   "{books.entries.size.with_noun("return", "returns")}: {parts.join(", ")}"
 }
 
@@ -48,6 +50,12 @@ pub fn deadline_warning(books: Ledger, id: Str, now: Moment) -> Text {
   tense = if entry.filing.deadline < now { "was" } else { "is" }
   "ATTENTION {id} is held by {holds.join(" and ")}, and {tense} due at {clock_time(entry.filing.deadline)}"
 }
+
+pub fn undeliverable_warning(id: Str, status: u16) -> Text {
+  "ATTENTION {id} is undeliverable: {agency_answer(status)}"
+}
+
+pub fn agency_answer(status: u16) -> Text { "the agency answered {status}" }
 
 pub fn surge_warning(latest: Tally) -> Text {
   "ATTENTION no feature or pair explains the latest verdicts: {share_rejected(latest)}"
