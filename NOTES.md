@@ -1,8 +1,6 @@
 # Notes
 
 ## Open questions
-- **Should a batch that the agency keeps refusing be split, or set aside?** Today it blocks all the
-  others, even if one return is the cause. A person is told once, and can't replace that return.
 - **Should a person hear of a return near its deadline that isn't held?** Today nothing is said of one
   that's queued behind an outage or a released backlog, or whose verdict never comes, and `report`
   exits with 0.
@@ -18,6 +16,8 @@
 5. A hold is lifted only once its trials pass, and then the earliest deadlines go first.
 6. No return is lost, and none is sent again once the agency has confirmed it, whatever crashes.
 7. The counts that are reported with a hold are the true counts.
+8. A return that the agency won't take never keeps another from being filed, and is never dropped
+   without a person being told.
 
 ## Other rules
 - A feature or pair is held when at least 5 matching returns were rejected, their rejection rate is
@@ -50,7 +50,13 @@
 - The agency's interface is the one in README.md. It takes each return's id once, which is what makes
   it safe to repeat a call whose reply was lost.
 - Returns with the same deadline go in order of arrival. An overdue return is still sent.
-- Any failed call leaves its batch in doubt, even a refused connection.
+- A batch that's answered with 400, 413 or 422 is halved, and each half goes at once, the earlier
+  deadlines first, and is halved again if need be. Its returns count as being sent meanwhile, so a new
+  hold doesn't stop them. A restart begins again with all that are left.
+- An undeliverable return is neither accepted nor rejected, and a verdict on it is ignored. If it went
+  as a trial, it counts as none, so the next batch may have another. The worker names it again at
+  each start. Once it's submitted again, it has its old place in the order of arrival.
+- Any other failed call leaves its batch in doubt, even a refused connection.
 - A batch whose delivery is in doubt is repeated until the agency confirms it, before any other, and
   even if a hold has started since. Its returns count as being sent, and not as held. One that
   has had its verdict is left out of the repeat.
@@ -64,8 +70,9 @@
   end in `~` or `.tmp`, are left alone. A file's good lines are taken even if others are refused.
 - A folder in the inbox is refused. If it's read-only, it's reported and left where it is.
 - Files that are ready together are read in the order they were last written, and then by name.
-- Submitting the same return again does nothing. A new version replaces an unsent one, and is
-  refused once that has been sent, so a corrected return needs a new id after a rejection.
+- Submitting the same return again does nothing, unless it's undeliverable. A new version replaces an
+  unsent or undeliverable one, and is refused for any other, so a corrected return needs a new id
+  after a rejection.
 - A spoiled last line of the journal is dropped, with a message, as a crash's unfinished record. Any
   other damage stops every command, and the journal is left as it is.
 - So if a disk spoils the last line later, its event is lost. If it took returns in, their file has to

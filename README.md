@@ -33,8 +33,8 @@ Among its output is something like this:
 | Command | What it does |
 |-|-|
 | `brake run FOLDER` | The worker. It prints what it does, and marks what needs a person with `ATTENTION`. Stop it at any time, and it carries on from there when it's run again. `--help` lists its options |
-| `brake report FOLDER` | Prints the totals, each hold with its counts, and the held returns that are near their deadline. It exits with 3 if there are any of those |
-| `brake list FOLDER` | Prints each return's state, and any reason for its rejection, as a line of JSON |
+| `brake report FOLDER` | Prints the totals, each hold with its counts, and then warnings: of each undeliverable return, and each held one that's near its deadline. It exits with 3 if there are any warnings |
+| `brake list FOLDER` | Prints each return's state, and why it was rejected or is undeliverable, as a line of JSON |
 
 The last two work beside a running worker. Any command exits with 2 for a wrong option or setting,
 and with 1 if it can't use its folder or its output.
@@ -49,11 +49,16 @@ A held return that's due within 48 hours (`--warn-before`) is announced, and aga
 once if it's replaced or its holds change. To free it, submit it again with different features, or
 with `"send_anyway":true`.
 
+If the agency won't take a batch, its returns go again at once in smaller ones. A return that it won't
+take alone is announced as *undeliverable*, and the rest go on. `--until-done` doesn't wait for it.
+Submit its id again, changed or not, to make it an ordinary unsent return.
+
 ## The agency
 Calls go to `AGENCY_URL`, with `AGENCY_TOKEN` as a bearer token.
 
-- `POST /returns` takes `{"returns":[{"id","features","document"}]}`, and answers any well-formed
-  batch with a 2xx. It files each id once, and ignores repeats.
+- `POST /returns` takes `{"returns":[{"id","features","document"}]}`, and answers with a 2xx once it
+  has them. It files each id once, and ignores repeats. An answer of 400, 413 or 422 means that the
+  call filed nothing, and a return that gets one alone has never been filed.
 - `GET /verdicts?after=N` gives `{"verdicts":[{"id","accepted","reason"}],"next":M}`. The feed starts at
   0, and the next page is after M. At its end there are no verdicts, and M is N. A `reason` is
   a string or is left out, and a page is at most 16 MB. Any other page is a failure of the feed.

@@ -15,11 +15,17 @@ pub fn from_env() -> Agency {
 data Submission is Json { returns: List<Submitted> }
 data Submitted { id: Text, features: List<Feature>, document: Text }
 
+// A batch that's turned away filed nothing. After any other failure, it may have been filed.
+pub type Answer = taken | turned_away(status: u16)
+
 // The agency files each id once, so this is safe to repeat when its outcome is unknown. But that's
 // left to the worker, which knows if some of these returns have had their verdicts since.
-pub fn Agency.submit(self, filings: [Return]) {
-  claim web.Client.request.calls.size <= 1
-  claim before web.Client.request(_, _, request) { request.effect is :once }
+pub fn Agency.submit(self, filings: [Return]) -> Answer {
+  claim web.Client.send.calls.size <= 1
+  claim before web.Client.send(_, _, request) { request.effect is :once }
+  claim if succeeds and result is :turned_away(status) {
+    status is 400 | 413 | 422 and last web.Client.send returned sent and sent.status() == status
+  }
 
   submission = Submission {
     returns: filings.map(one => Submitted {
@@ -30,7 +36,11 @@ pub fn Agency.submit(self, filings: [Return]) {
   }
 
   body = json.encode(submission)
-  _ = @api.request("/returns", web.Request { method: "POST", body: :json(body), effect: :once })
+  request = web.Request { method: "POST", body: :json(body), effect: :once }
+  sent = @api.send("/returns", request)
+  if sent.status() is some(status) and status is 400 | 413 | 422 { return :turned_away(status) }
+  _ = sent.require_success(request)
+  :taken
 }
 
 // Returns none if there's nothing after this position yet.

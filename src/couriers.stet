@@ -11,6 +11,7 @@ const pause_after_failure = 200ms
 
 pub type News =
   | delivered(List<Id>)
+  | turned_away(List<Id>, status: u16)
   | not_delivered(problem: Text)
   | verdicts(Page)
   | caught_up
@@ -25,7 +26,8 @@ fn batches(take request: queue.Request<List<Return>>) -> queue.Response<List<Ret
   BatchQueue.handle(request)
 }
 
-// Each batch is answered by one `delivered` or `not_delivered`. Wait for that before the next.
+// Each batch is answered by one `delivered`, `turned_away` or `not_delivered`. Wait for that before
+// the next.
 pub fn deliver(take filings: List<Return>) {
   if not queue.try_put(batches, filings) { panic("one batch is sent at a time") }
 }
@@ -46,11 +48,21 @@ fn try_delivery(agency: Agency, filings: [Return]) -> News {
   // Returns count as delivered only if the agency took them.
   claim before Agency.submit(_, sent) { sent == filings }
   claim if result is :delivered(ids) {
-    Agency.submit returned _ and ids == filings.map(filing => filing.id)
+    Agency.submit returned :taken and ids == filings.map(filing => filing.id)
   }
 
-  agency.submit(filings) catch e { return :not_delivered(e.operator_message()) }
-  :delivered(filings.map(filing => filing.id))
+  claim if result is :turned_away(ids, status) {
+    last Agency.submit returned answer
+      and answer == :turned_away(status)
+      and ids == filings.map(filing => filing.id)
+  }
+
+  answer = agency.submit(filings) catch e { return :not_delivered(e.operator_message()) }
+  ids = filings.map(filing => filing.id)
+  match answer {
+    :taken => :delivered(ids)
+    :turned_away(status) => :turned_away(ids, status)
+  }
 }
 
 pub fn collect_verdicts(agency: Agency, start: Size, interval: Duration) {

@@ -886,3 +886,65 @@ test "whichever returns the agency won't take, a person hears of each and the re
 fn alarms_in(output: Str) -> List<Text> {
   output.lines().filter_map(row => row.cut_text("ATTENTION").1.map(rest => "ATTENTION{rest}"))
 }
+
+test "an undeliverable return outlasts a restart, and goes once it's submitted again" {
+  again = line("BIG", each("good", "smaller"))
+  with_machine(() => {
+    Peers.unwanted["BIG"] = 413
+    write_file("work/inbox/peak", line("BIG"))
+    expect run_command("run work --until-done").exit_code == 0
+    power_loss()
+
+    Peers.unwanted = Map()
+    restarted = run_command("run work --until-done")
+    expect alarms_in(restarted.stdout)
+      == ["ATTENTION BIG is undeliverable: the agency answered 413"]
+    expect listed_as(["undeliverable"]) == ["BIG"] and Peers.filed.is_empty()
+
+    write_file("work/inbox/again", again)
+    expect run_command("run work --until-done").exit_code == 0
+    expect report_text().ends_with("1 accepted, 0 rejected\n")
+  })
+}
+
+test "any other answer leaves a batch in doubt, and whole" {
+  status = each(401, 404, 409, 414, 429, 500)
+  with_machine(() => {
+    Peers.unwanted["r0"] = status
+    submit_season(2)
+    since = checkpoint()
+    _ = start_command("run work")
+    wait(5s)
+    expect listed_as(["sending"]) == ["r0", "r1"]
+    expect since.outgoing_calls("POST /returns").map(call => call.body.count(`"id"`)) == [2, 2, 2]
+  })
+}
+
+test "a trial that's undeliverable is no trial, and another goes in its place" {
+  with_machine(() => {
+    start_holding().signal(:kill)
+    (Peers.unwanted["BIG"], Peers.delay) = (400, 1h)
+    write_file("work/inbox/more", line("BIG", "bad", "2027-05-01T00:00:00Z") + line("next", "bad"))
+    move_clock(15m)
+    worker = start_command("run work {steady}")
+    wait(10s)
+    expect worker.stdout().contains("BIG goes as a trial") and Peers.filed[50..] == ["next"]
+    expect report_text().contains("trials: 0 accepted, 0 rejected, 1 awaiting a verdict")
+  })
+}
+
+test "whatever fails while a batch is split, the rest are filed and a person is told" {
+  set_time_limit(120s)
+  with_machine(() => {
+    (Peers.unwanted["r1"], Peers.delay) = (413, 0s)
+    set_peer_deadline("agency", 5s)
+    submit_season(3)
+    command = "run work --batch-every 1s --poll-every 1s --until-done"
+    _ = simulate(() => run_command(command))
+    confirmed = watch_confirmed()
+    last = run_command(command)
+    expect last.exit_code == 0 and last.stdout.count("ATTENTION r1 is undeliverable") == 1
+    expect confirmed.sent().is_empty()
+    expect listed_as(["accepted"]) == ["r0", "r2"] and listed_as(["undeliverable"]) == ["r1"]
+  })
+}

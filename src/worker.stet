@@ -7,16 +7,19 @@ import tasks
 import ./agency { Agency }
 import ./batches { next_batch }
 import ./couriers { BatchQueue, News, NewsQueue }
-import ./deadlines { Warnings }
+import ./deadlines { Warnings, undeliverable }
 import ./inbox { Inbox }
 import ./intake { sort_lines }
 import ./journal { Journal }
 import ./ledger { Event, Ledger, Page }
-import ./options { Options }
-import ./returns { Return }
+import ./options { BatchSize, Options }
+import ./returns { Id, Return }
 import ./review { is_warranted, next_change, unexplained_surge }
 import ./trials { have_passed, is_fair }
-import ./wording { clock_time, deadline_warning, describe_hold, printable, summary, surge_warning }
+import ./wording {
+  clock_time, deadline_warning, describe_hold, printable, summary, surge_warning,
+  undeliverable_warning,
+}
 
 const scan_interval = 1s
 const tries_per_turn = 3  // at delivering a batch
@@ -31,6 +34,8 @@ type Worker {
   surge_told_at: MonotonicTime? = none,
   is_delivering: Bool = false,
   failed_tries: Int = 0,  // in this turn
+  // The sizes of the calls that are left of a batch that was turned away. The last is the next.
+  parts: List<BatchSize> = [],
   // Verdicts may have piled up while the worker was stopped, so it asks before it sends anything.
   has_asked_for_verdicts: Bool = false,
   delivery: Health = Health { job: "send returns" },
@@ -59,7 +64,10 @@ pub fn run(folder: Path, service: Agency, chosen: Options) {
 
 fn Worker.work(edit self) {
   say([summary(@books)])
-  @review_holds()  // The last run may have stopped between hearing verdicts and acting on them.
+
+  // The last run may have stopped between saving an event and acting on it.
+  say(undeliverable(@books).map(one => undeliverable_warning(one.id, one.status)))
+  @review_holds()
 
   var scan_at = Clock.monotonic(), send_at = scan_at
   catch_up_by = Clock.monotonic() + catch_up_time
@@ -91,7 +99,7 @@ fn Worker.work(edit self) {
 }
 
 fn Worker.is_done(self) -> Bool {
-  @inbox.is_empty() and @books.outcomes.size == @books.entries.size
+  @inbox.is_empty() and @books.outcomes.size + @books.count_undeliverable() == @books.entries.size
 }
 
 // A correction, or a more urgent return, may have been submitted while the worker was stopped.
@@ -218,12 +226,19 @@ fn Worker.send_batch(edit self) -> Bool {
     if batch.ids().is_empty() { return false }
 
     @record(:dispatched(batch, now))
+    @parts.clear()
     proof batches.batch_goes_whole(@books, batch)
     prove @books.stage_of(batch.ids()[0]) == :unconfirmed
     say(batch.trials.map(pick => "{pick.id} goes as a trial for hold {pick.hold + 1}"))
   }
 
-  couriers.deliver(batches.unconfirmed(@books, @options.batch_size))
+  room = if @parts.last() is some(part) {
+    min(part, @options.batch_size)
+  } else {
+    @options.batch_size
+  }
+
+  couriers.deliver(batches.unconfirmed(@books, room))
   @is_delivering = true
   true
 }
@@ -234,11 +249,26 @@ fn Worker.handle(edit self, take news: News) {
     Health.fail_with never called
   }
 
+  // A return is set aside only if the agency turned it away alone.
+  claim before Journal.add(_, event) {
+    if event is :set_aside(id, status) {
+      news is :turned_away([only], answer) and only == id and answer == status
+    }
+  }
+
   match take news {
     :delivered(ids) => {
-      (@is_delivering, @failed_tries) = (false, 0)
       @record(:confirmed(ids))
       say(@delivery.succeed() + ["sent {ids.size.with_noun("return", "returns")}"])
+      @go_on([])
+    }
+    :turned_away([id], status) => {
+      @set_aside(id, status)
+      @go_on([])
+    }
+    :turned_away(ids, status) => {
+      say(["the agency answered {status} to {ids.size} returns, so they go in smaller batches"])
+      @go_on([BatchSize(ids.size.ceil_div(2)), BatchSize(ids.size / 2)])
     }
     :not_delivered(problem) => {
       @is_delivering = false
@@ -266,6 +296,23 @@ fn Worker.handle(edit self, take news: News) {
       say(@feed.fail_with(problem))
     }
   }
+}
+
+// The agency has answered a call. The parts that it's split into go next, and then any earlier
+// ones.
+fn Worker.go_on(edit self, split_into: [BatchSize]) {
+  (@is_delivering, @failed_tries) = (false, 0)
+  _ = @parts.pop()
+  @parts.extend(split_into)
+  if not @parts.is_empty() and @books.count_at(:unconfirmed) > 0 { _ = @send_batch() }
+}
+
+fn Worker.set_aside(edit self, id: Id, status: u16) {
+  claim after Journal.add(_, _) returned _ { say called }
+
+  if @books.stage_of(id) != :unconfirmed { return }  // Its verdict has come meanwhile.
+  @record(:set_aside(id, status))
+  say(@delivery.succeed() + [undeliverable_warning(id, status)])
 }
 
 fn Worker.hear(edit self, take page: Page) {
