@@ -1,4 +1,5 @@
 // These tests run the real main on a simulated machine.
+import crc
 import file_details
 import json
 import server/scenarios {
@@ -946,5 +947,146 @@ test "whatever fails while a batch is split, the rest are filed and a person is 
     expect last.exit_code == 0 and last.stdout.count("ATTENTION r1 is undeliverable") == 1
     expect confirmed.sent().is_empty()
     expect listed_as(["accepted"]) == ["r0", "r2"] and listed_as(["undeliverable"]) == ["r1"]
+  })
+}
+
+// Runs `report` on a journal with these events, which are spelled as the first release saved them.
+fn report_on(events: [Text], options: Str = "") -> CommandResult {
+  var saved = ""
+  for index, event in events {
+    body = "{index + 1} {event}"
+    saved += "{Int(crc.crc32(0, body)).hex(8)} {body}\n"
+  }
+
+  write_file("work/journal", saved)
+  run_command("report work {options}")
+}
+
+fn due_in(year: Int, id: Str, feature: Str = "form:1040", send_anyway: Bool = false) -> Text {
+  `{"id":"`
+    + id
+    + `","deadline":"`
+    + "{year}"
+    + `-04-15T23:59:59.000Z","features":["`
+    + feature
+    + `"],"document":"<r/>","send_anyway":`
+    + "{send_anyway}}"
+}
+
+const long_ago = `"2019-04-01T09:00:00.000Z"`
+
+fn received(filings: [Text]) -> Text { `{"received":[` + filings.join(",") + "]}" }
+
+fn dispatched(ids: List<Text>) -> Text {
+  `{"dispatched":[{"trials":[],"regular":` + json.encode(ids) + "},{long_ago}]}"
+}
+
+fn confirmed_all(ids: List<Text>) -> Text { `{"confirmed":` + json.encode(ids) + "}" }
+
+// An empty reason is an acceptance.
+fn heard(reasons: [(Text, Text)]) -> Text {
+  verdicts = reasons.map(
+    ((id, reason)) => `{"id":"`
+      + id
+      + `","accepted":`
+      + "{reason.is_empty()}"
+      + `,"reason":"`
+      + reason
+      + `"}`
+  )
+  `{"heard":[{"verdicts":[` + verdicts.join(",") + `],"next":` + "{reasons.size}},{long_ago}]}"
+}
+
+const not_with_agency = "ATTENTION not with the agency yet, and overdue or due within 2 hours:"
+
+test "the report warns of overdue returns that are queued or being sent" {
+  with_machine(() => {
+    expect report_on([received([due_in(2020, "Q1"), due_in(2019, "Q2"), due_in(2090, "Q3")])])
+      == CommandResult {
+        exit_code: 3,
+        stdout: "3 returns: 3 queued, 0 held, 0 being sent, 0 awaiting a verdict, 0 accepted, 0 rejected\n"
+          + "\n{not_with_agency} 2 returns, first Q2 at 2019-04-15T23:59:59Z\n",
+      }
+
+    expect report_on([received([due_in(2020, "S1")]), dispatched(["S1"])]) == CommandResult {
+      exit_code: 3,
+      stdout: "1 return: 0 queued, 0 held, 1 being sent, 0 awaiting a verdict, 0 accepted, 0 rejected\n"
+        + "\n{not_with_agency} 1 return, first S1 at 2020-04-15T23:59:59Z\n",
+    }
+
+    expect report_on([received([due_in(2020, "Z"), due_in(2020, "A")]), dispatched(["Z"])])
+      == CommandResult {
+        exit_code: 3,
+        stdout: "2 returns: 1 queued, 0 held, 1 being sent, 0 awaiting a verdict, 0 accepted, 0 rejected\n"
+          + "\n{not_with_agency} 2 returns, first Z at 2020-04-15T23:59:59Z\n",
+      }
+  })
+}
+
+test "the report doesn't warn of a return that the agency has, or that's free and far off" {
+  with_machine(() => {
+    expect report_on([
+      received([due_in(2020, "W"), due_in(2020, "A"), due_in(2020, "N"), due_in(2090, "Q")]),
+      dispatched(["W", "A", "N"]),
+      confirmed_all(["W", "A", "N"]),
+      heard([("A", ""), ("N", "E07")]),
+    ])
+      == CommandResult {
+        stdout: "4 returns: 1 queued, 0 held, 0 being sent, 1 awaiting a verdict, 1 accepted, 1 rejected\n",
+      }
+
+    expect report_on([received([due_in(2090, "Q")])], "--warn-before 1000000h") == CommandResult {
+      stdout: "1 return: 1 queued, 0 held, 0 being sent, 0 awaiting a verdict, 0 accepted, 0 rejected\n",
+    }
+  })
+}
+
+test "the report counts the overdue returns that aren't held, after it names those that are" {
+  (bad, good) = (List.filled_by(5, i => "B{i + 1}"), List.filled_by(25, i => "G{i + 1}"))
+  with_machine(() => {
+    shown = report_on([
+      received(bad.map(id => due_in(2019, id, "form:X")) + good.map(id => due_in(2019, id))),
+      dispatched(bad + good),
+      confirmed_all(bad + good),
+      heard((bad + good).map(id => (copy id, if bad.has(id) { "E42" } else { "" }))),
+      `{"hold_started":[{"pattern":["form:X"],"counts":{"matching":{"rejected":5,"accepted":0},`
+        + `"others":{"rejected":0,"accepted":25}},"reason":"E42","typical":["form:X"],`
+        + `"passes_needed":3},`
+        + "{long_ago}]}",
+      received([due_in(2020, "H", "form:X"), due_in(2022, "Q"), due_in(2021, "Y", "form:X", true)]),
+    ])
+    expect shown.exit_code == 3
+    expect shown.stdout == """
+      33 returns: 2 queued, 1 held, 0 being sent, 0 awaiting a verdict, 25 accepted, 5 rejected
+
+      hold 1 on form:X: active since 2019-04-01T09:00:00Z
+        matching returns: 5 of 5 rejected (100%)
+        other returns: 0 of 25 rejected (0%)
+        commonest reason: E42
+        trials: 0 accepted, 0 rejected, 0 awaiting a verdict (it takes 3 accepted in a row)
+        held now: 1
+
+      ATTENTION H is held by hold 1, and was due at 2020-04-15T23:59:59Z
+      {not_with_agency} 2 returns, first Y at 2021-04-15T23:59:59Z
+
+      """
+  })
+}
+
+test "the worker warns of an urgent return that's stuck behind an outage, and again each hour" {
+  with_machine(() => {
+    set_peer("agency", :down)
+    write_file("work/inbox/peak", line("a", "good", "2027-03-01T11:01:00Z") + line("far"))
+    worker = start_command("run work --warn-before {each("1m", "9000h")}")
+    warning = "{not_with_agency} 1 return, first a at 2027-03-01T11:01:00Z\n"
+    wait(58s)
+    expect worker.stdout().count(not_with_agency) == 0
+    wait(4s)
+    expect worker.stdout().count(warning) == 1
+    move_clock(59m)
+    wait(55s)
+    expect worker.stdout().count(warning) == 1
+    wait(10s)
+    expect worker.stdout().count(warning) == 2
   })
 }
