@@ -8,7 +8,8 @@ pub data Report { lines: List<Text>, needs_attention: Bool }
 pub fn of(books: Ledger, now: Moment, margin: Duration) -> Report {
   claim result.needs_attention == any _, entry in books.entries {
     entry.stage is :undeliverable(_)
-      or (books.is_held(entry) and entry.filing.deadline <= now + margin)
+      or (entry.stage is not :awaiting | :accepted | :rejected
+        and entry.filing.deadline <= now + if books.is_held(entry) { margin } else { 2h })
   }
 
   claim every id, entry in books.entries {
