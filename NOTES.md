@@ -1,9 +1,8 @@
 # Notes
 
 ## Open questions
-- **Should a person hear of a return near its deadline that isn't held?** Today nothing is said of one
-  that's queued behind an outage or a released backlog, or whose verdict never comes, and `report`
-  exits with 0.
+- **Should `report` look in the inbox?** Today it knows only the returns that a worker has taken in. So
+  while no worker runs, it says nothing of an urgent return in a file that's still waiting there.
 - **Should the inbox take only files with an agreed name?** Today, if a file is written in place and
   its writer pauses for over a second, it's read as it stands, and what's added later is never read.
   If the pause falls between lines, or before the first, nothing is flagged.
@@ -18,6 +17,8 @@
 7. The counts that are reported with a hold are the true counts.
 8. A return that the agency won't take never keeps another from being filed, and is never dropped
    without a person being told.
+9. If my return is within two hours of its deadline and isn't with the agency, `report` says so and
+   exits with 3, unless it's held, when rule 4 applies.
 
 ## Other rules
 - A feature or pair is held when at least 5 matching returns were rejected, their rejection rate is
@@ -46,6 +47,8 @@
   when everything is rejected.
 - If at least 20 of the latest 200 unexplained verdicts are rejections, and that's a quarter or more
   of them, the worker says so, at most once an hour. It looks on starting and whenever verdicts come.
+- The count of returns that aren't with the agency names the earliest deadline, and a tie goes to the
+  first to arrive. A trial counts while it's being sent. Nobody is warned of a verdict that never comes.
 - When a warning was last given isn't saved, so a restart can repeat one early, but can't swallow one.
 - The agency's interface is the one in README.md. It takes each return's id once, which is what makes
   it safe to repeat a call whose reply was lost.

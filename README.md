@@ -33,7 +33,7 @@ Among its output is something like this:
 | Command | What it does |
 |-|-|
 | `brake run FOLDER` | The worker. It prints what it does, and marks what needs a person with `ATTENTION`. Stop it at any time, and it carries on from there when it's run again. `--help` lists its options |
-| `brake report FOLDER` | Prints the totals, each hold with its counts, and then warnings: of each undeliverable return, and each held one that's near its deadline. It exits with 3 if there are any warnings |
+| `brake report FOLDER` | Prints the totals, each hold with its counts, and then warnings: of each undeliverable return, each held one that's near its deadline, and the count of urgent ones. It exits with 3 if there are any warnings |
 | `brake list FOLDER` | Prints each return's state, and why it was rejected or is undeliverable, as a line of JSON |
 
 The last two work beside a running worker. Any command exits with 2 for a wrong option or setting,
@@ -52,6 +52,10 @@ with `"send_anyway":true`.
 If the agency won't take a batch, its returns go again at once in smaller ones. A return that it won't
 take alone is announced as *undeliverable*, and the rest go on. `--until-done` doesn't wait for it.
 Submit its id again, changed or not, to make it an ordinary unsent return.
+
+A return is *urgent* if it's queued, being sent or undeliverable, and is overdue or due within 2 hours,
+whatever `--warn-before` is. The worker says how many there are whenever that rises from zero, and then
+every hour while there are any. A file that's still in the inbox isn't counted.
 
 ## The agency
 Calls go to `AGENCY_URL`, with `AGENCY_TOKEN` as a bearer token.

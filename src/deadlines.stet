@@ -3,6 +3,7 @@ import ./ledger { Entry, Ledger }
 import ./returns { Id }
 
 pub const usual_margin = 48h
+const urgent_margin = 2h
 
 pub data Undeliverable { id: Id, deadline: Moment, status: u16 }
 
@@ -40,6 +41,74 @@ pub fn at_risk(books: Ledger, now: Moment, margin: Duration) -> List<Id> {
   }
 
   found.sorted_by(id => books.entries[id].filing.deadline)
+}
+
+// How many returns are urgent, and which of them is due first.
+pub data Urgent { count: Int, first: Id, deadline: Moment }
+
+// The return is overdue or due within two hours, isn't known to be with the agency, and isn't held.
+pub spec fn is_urgent(books: Ledger, entry: Entry, now: Moment) -> Bool {
+  entry.filing.deadline <= now + 2h
+    and entry.stage is not :awaiting | :accepted | :rejected
+    and not books.is_held(entry)
+}
+
+// Of those that are due at the same time, the first is the first to arrive.
+pub fn urgent(books: Ledger, now: Moment) -> Urgent? {
+  claim (result is not none) == any _, entry in books.entries { is_urgent(books, entry, now) }
+  claim if result is some(told) {
+    told.count == books.entries.values().count(entry => is_urgent(books, entry, now))
+      and books.entries.get(told.first) is some(first)
+      and is_urgent(books, first, now)
+      and first.filing.deadline == told.deadline
+      and every _, entry in books.entries {
+        if is_urgent(books, entry, now) { told.deadline <= entry.filing.deadline }
+      }
+  }
+
+  var found: Urgent? = none
+  for _, entry in books.entries {
+    if entry.filing.deadline > now + urgent_margin { continue }
+    if entry.stage is not :waiting | :unconfirmed | :undeliverable(_) or books.is_held(entry) {
+      continue
+    }
+
+    if edit found is some(so_far) {
+      so_far.count += 1
+      if entry.filing.deadline < so_far.deadline {
+        (so_far.first, so_far.deadline) = (entry.filing.id, entry.filing.deadline)
+      }
+    } else {
+      found = Urgent { count: 1, first: entry.filing.id, deadline: entry.filing.deadline }
+    }
+  }
+
+  found
+}
+
+// When a person was last told of urgent returns, if there have been some ever since.
+pub type Reminder { pub readonly told_at: Moment? = none }
+
+pub fn Reminder.new() -> Reminder { Reminder {} }
+
+// Returns what to tell a person now: at once when there come to be urgent returns, and then hourly.
+pub fn Reminder.take_due(edit self, books: Ledger, now: Moment) -> Urgent? {
+  claim if urgent(books, now) is none {
+    result is none and @told_at is none
+  } else if old @told_at is some(at) and now - 1h < at <= now {
+    result is none and @told_at == at
+  } else {
+    result == urgent(books, now) and @told_at == now
+  }
+
+  found = urgent(books, now) else {
+    @told_at = none
+    return none
+  }
+
+  if @told_at is some(at) and now - 1h < at <= now { return none }
+  @told_at = now
+  found
 }
 
 // When a warning was given, and which version of the return and which holds it was about.

@@ -1,5 +1,5 @@
 import ./returns { Return }
-import ./samples { filing, ledger_with, start, start_hold }
+import ./samples { dispatch, filing, ledger_with, start, start_hold }
 
 fn backlog() -> Ledger {
   var books = ledger_with([
@@ -50,4 +50,12 @@ test "a return at risk has always had a warning this hour, as it is and as it's 
       expect holds == books.holds_on(books.entries[id])
     }
   }
+}
+
+test "an undeliverable return is urgent too, from two hours before its deadline" {
+  var books = ledger_with([filing("a", due_in: 2h)])
+  dispatch(edit books, ["a"])
+  books.apply(:set_aside("a", 413))
+  expect urgent(books, start - 1ms) is none
+  expect urgent(books, start) == Urgent { count: 1, first: "a", deadline: start + 2h }
 }

@@ -1090,3 +1090,30 @@ test "the worker warns of an urgent return that's stuck behind an outage, and ag
     expect worker.stdout().count(warning) == 2
   })
 }
+
+test "the worker warns each time that the count of urgent returns rises from zero, however briefly" {
+  with_machine(() => {
+    worker = start_command("run work --batch-every 100ms")
+    wait(500ms)
+    for id in ["a", "b", "c"] {  // Each has gone before the next is read, a second later.
+      write_file("work/inbox/{id}", line(id, "good", in_an_hour))
+      wait(1s)
+    }
+
+    wait(5s)
+    expect alarms_in(worker.stdout())
+      == ["a", "b", "c"].map(id => "{not_with_agency} 1 return, first {id} at {in_an_hour}")
+  })
+}
+
+test "a held return counts as urgent once it leaves as a trial" {
+  with_machine(() => {
+    start_holding().signal(:kill)
+    write_file("work/inbox/more", line("soon", "bad", in_an_hour))
+    worker = start_command("run work --batch-every 300ms --trial-every 1m --warn-before 1m")
+    wait(20s)
+    expect alarms_in(worker.stdout()).is_empty()
+    wait(1m)
+    expect alarms_in(worker.stdout()) == ["{not_with_agency} 1 return, first soon at {in_an_hour}"]
+  })
+}

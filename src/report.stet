@@ -1,7 +1,7 @@
 // The state of the work, for a person to read.
-import ./deadlines { at_risk, undeliverable }
+import ./deadlines { at_risk, undeliverable, urgent }
 import ./ledger { Ledger }
-import ./wording { deadline_warning, describe_hold, summary, undeliverable_warning }
+import ./wording { deadline_warning, describe_hold, summary, undeliverable_warning, urgent_warning }
 
 pub data Report { lines: List<Text>, needs_attention: Bool }
 
@@ -22,11 +22,14 @@ pub fn of(books: Ledger, now: Moment, margin: Duration) -> Report {
     }
   }
 
+  claim if urgent(books, now) is some(found) { result.lines.last() == urgent_warning(found) }
+
   var lines: List<Text> = [summary(books)]
   for index in 0..books.holds.size { lines += [""] + describe_hold(books, index) }
 
-  warnings = undeliverable(books).map(one => undeliverable_warning(one.id, one.status))
+  var warnings = undeliverable(books).map(one => undeliverable_warning(one.id, one.status))
     + at_risk(books, now, margin).map(id => deadline_warning(books, id, now))
+  if urgent(books, now) is some(found) { warnings.push(urgent_warning(found)) }
   if not warnings.is_empty() { lines += [""] + warnings }
   Report { lines, needs_attention: not warnings.is_empty() }
 }

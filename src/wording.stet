@@ -1,6 +1,7 @@
 // What the worker tells people, in its log and in the report.
 import printf
 import time
+import ./deadlines { Urgent }
 import ./holds { Hold }
 import ./ledger { Ledger, Stage }
 import ./tallies { Tally }
@@ -49,6 +50,11 @@ pub fn deadline_warning(books: Ledger, id: Str, now: Moment) -> Text {
   holds = books.holds_on(entry).map(index => "hold {index + 1}")
   tense = if entry.filing.deadline < now { "was" } else { "is" }
   "ATTENTION {id} is held by {holds.join(" and ")}, and {tense} due at {clock_time(entry.filing.deadline)}"
+}
+
+pub fn urgent_warning(urgent: Urgent) -> Text {
+  "ATTENTION not with the agency yet, and overdue or due within 2 hours: "
+    + "{urgent.count.with_noun("return", "returns")}, first {urgent.first} at {clock_time(urgent.deadline)}"
 }
 
 pub fn undeliverable_warning(id: Str, status: u16) -> Text {

@@ -7,7 +7,7 @@ import tasks
 import ./agency { Agency }
 import ./batches { next_batch }
 import ./couriers { BatchQueue, News, NewsQueue }
-import ./deadlines { Warnings, undeliverable }
+import ./deadlines { Reminder, Warnings, undeliverable }
 import ./inbox { Inbox }
 import ./intake { sort_lines }
 import ./journal { Journal }
@@ -18,7 +18,7 @@ import ./review { is_warranted, next_change, unexplained_surge }
 import ./trials { have_passed, is_fair }
 import ./wording {
   clock_time, deadline_warning, describe_hold, printable, summary, surge_warning,
-  undeliverable_warning,
+  undeliverable_warning, urgent_warning,
 }
 
 const scan_interval = 1s
@@ -31,6 +31,7 @@ type Worker {
   journal: Journal,
   inbox: Inbox,
   warnings: Warnings = Warnings.new(),
+  reminder: Reminder = Reminder.new(),
   surge_told_at: MonotonicTime? = none,
   is_delivering: Bool = false,
   failed_tries: Int = 0,  // in this turn
@@ -77,6 +78,7 @@ fn Worker.work(edit self) {
       for name in found.to_read { @take_file(name) }
       say(found.newly_stuck.map(name => "ATTENTION {name} is a folder that can't be moved away"))
       @warn_of_deadlines()
+      @warn_of_urgent()
       if @options.until_done and @is_done() { return say([summary(@books)]) }
       scan_at = Clock.monotonic() + scan_interval
     }
@@ -89,12 +91,16 @@ fn Worker.work(edit self) {
 
     if @may_send() and Clock.monotonic() >= send_at {
       was_sent = @send_batch()
+      @warn_of_urgent()
       send_at = Clock.monotonic()
         + if was_sent { @options.batch_every } else { min(@options.batch_every, scan_interval) }
     }
 
     wake_at = if @may_send() { min(scan_at, send_at) } else { scan_at }
-    if couriers.next_news(max(wake_at - Clock.monotonic(), 1ms)) is some(news) { @handle(news) }
+    if couriers.next_news(max(wake_at - Clock.monotonic(), 1ms)) is some(news) {
+      @handle(news)
+      @warn_of_urgent()
+    }
   }
 }
 
@@ -163,6 +169,17 @@ fn Worker.warn_of_deadlines(edit self) {
   now = Clock.now()
   due = @warnings.take_due(@books, now, @options.warn_before)
   say(due.map(id => deadline_warning(@books, id, now)))
+}
+
+// This follows every step that changes the ledger, since the count may leave zero, or touch it,
+// only for a moment.
+fn Worker.warn_of_urgent(edit self) {
+  claim after Reminder.take_due(_, _, _) returned some(_) { say called }
+  claim before say(lines) {
+    last Reminder.take_due returned due and due is some(found) and lines.has(urgent_warning(found))
+  }
+
+  if @reminder.take_due(@books, Clock.now()) is some(found) { say([urgent_warning(found)]) }
 }
 
 // Returns false if there's nothing to send.
