@@ -1,6 +1,7 @@
 // These tests run the real main on a simulated machine.
 import crc
 import file_details
+import io
 import json
 import server/scenarios {
   Checkpoint, CommandResult, FakeResponse, HostProcess, PeerRequest, Peers, checkpoint, move_clock,
@@ -1115,5 +1116,28 @@ test "a held return counts as urgent once it leaves as a trial" {
     expect alarms_in(worker.stdout()).is_empty()
     wait(1m)
     expect alarms_in(worker.stdout()) == ["{not_with_agency} 1 return, first soon at {in_an_hour}"]
+  })
+}
+
+fn changed_warning(path: Str) -> Text {
+  "ATTENTION {path} changed after it was read, so submit it again"
+}
+
+test "lines that are added to a file after it was read aren't lost in silence" {
+  lines = List.filled_by(10, i => line("r{i}"))
+  with_machine(() => {
+    worker = start_command("run work {steady}")
+    var file = io.open_to_write("work/inbox/slow")
+    file.add(lines[..5].join(""))
+    wait(3s)
+    file.add(lines[5..].join(""))
+    wait(2s)
+    expect alarms_in(worker.stdout()) == [changed_warning("done/slow")]
+    wait(10s)
+    expect Peers.filed.size == 5
+
+    io.rename("work/done/slow", "work/inbox/slow")
+    wait(10s)
+    expect Peers.filed.size == 10 and alarms_in(worker.stdout()).size == 1
   })
 }
