@@ -3,6 +3,7 @@ import crc
 import file_details
 import io
 import json
+import sim
 import server/scenarios {
   Checkpoint, CommandResult, FakeResponse, HostProcess, PeerRequest, Peers, checkpoint, move_clock,
   peer_address, set_peer, set_peer_deadline, power_loss, read_file, run_command, start_command,
@@ -1139,5 +1140,63 @@ test "lines that are added to a file after it was read aren't lost in silence" {
     io.rename("work/done/slow", "work/inbox/slow")
     wait(10s)
     expect Peers.filed.size == 10 and alarms_in(worker.stdout()).size == 1
+  })
+}
+
+// Either all of the file's returns were taken, or a person was told once where to find it.
+fn expect_taken_or_told(worker: HostProcess, count: Int) {
+  warnings = alarms_in(worker.stdout()).filter(alarm => not alarm.contains(" is refused"))
+  shelf = if read_file("work/refused/slow") is none { "done" } else { "refused" }
+  if warnings.is_empty() {
+    expect report_text().starts_with("{count} returns")
+  } else {
+    expect warnings == [changed_warning("{shelf}/slow")]
+  }
+}
+
+type Pieces = List<(Length, Tenths)> where it.size <= 4  // each with the pause before it
+type Length = Int where 0 <= it <= 200
+type Tenths = Int where 0 <= it <= 40
+
+test "however a file's writer pauses, its returns are all taken or a person is told" (
+  pieces: Pieces,
+) {
+  with_machine(() => {
+    worker = start_command("run work")
+    var file = io.open_to_write("work/inbox/slow"), written = 0
+    contents = List.filled_by(12, i => line("r{i}")).join("")
+    for (length, pause) in pieces {
+      wait(100ms * pause)
+      file.add(contents[written..written + length])
+      written += length
+    }
+
+    file.add(contents[written..])
+    wait(3s)
+    expect_taken_or_told(worker, 12)
+  })
+}
+
+test "a line that's added at any point in a file's handling is taken, or a person is told" {
+  set_time_limit(120s)
+  operation = each(1..=70)
+  with_machine(() => {
+    write_file("work/inbox/slow", line("a"))
+    file = io.open_to_write("work/inbox/slow")
+    worker = start_command("run work")
+    wait(500ms)
+    (_, was_shelved) = sim.pause_at_file_operation(
+      operation,
+      1m,
+      () => wait(10s),
+      _ => {
+        file.write_at(line("a").size, line("b"))
+        read_file("work/done/slow") is not none
+      },
+    )
+
+    if operation == 70 { expect was_shelved == true }  // So no operation was left out.
+    wait(3s)
+    expect_taken_or_told(worker, 2)
   })
 }
