@@ -3,9 +3,6 @@
 ## Open questions
 - **Should `report` look in the inbox?** Today it knows only the returns that a worker has taken in. So
   while no worker runs, it says nothing of an urgent return in a file that's still waiting there.
-- **Should the inbox take only files with an agreed name?** Today, if a file is written in place and
-  its writer pauses for over a second, it's read as it stands, and what's added later is never read.
-  If the pause falls between lines, or before the first, nothing is flagged.
 
 ## Rules that must always hold
 1. My return is held only if it has every feature named in an active hold.
@@ -71,6 +68,8 @@
 - A page of verdicts that doesn't move the feed forward is ignored, and reported as a failing feed.
 - An inbox file is read once it has stayed the same for a second. Names that begin with a dot, or
   end in `~` or `.tmp`, are left alone. A file's good lines are taken even if others are refused.
+- A file that changes after it was read isn't read again unasked. The warning has the name that it was
+  put away under, which is numbered if its own was taken. Moving or removing it is no change.
 - A folder in the inbox is refused. If it's read-only, it's reported and left where it is.
 - Files that are ready together are read in the order they were last written, and then by name.
 - Submitting the same return again does nothing, unless it's undeliverable. A new version replaces an

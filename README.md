@@ -45,6 +45,10 @@ and rename it when it's complete. It moves to done/, or to refused/ if any line 
 
     {"id":"R-1","deadline":"2027-04-15T23:59:59Z","features":["form:1040","region:north"],"document":"…"}
 
+A file that's written in place is read once its writer pauses for a second, and what's added later isn't
+taken. If its size or time changes after it was read, the worker tells you once to submit it again. It
+notices that only until an hour after it put the file away, and only if it hasn't stopped since.
+
 A held return that's due within 48 hours (`--warn-before`) is announced, and again every hour, or at
 once if it's replaced or its holds change. To free it, submit it again with different features, or
 with `"send_anyway":true`.

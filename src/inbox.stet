@@ -2,12 +2,17 @@
 // A file stays in reading/ until its returns are in the journal, so a crash can't lose them.
 import io
 
+const watch_time = 1h  // for which a file is watched for changes, once it has been put away
+
 pub type Inbox {
   top: Path,
   seen: Map<Text, io.Stat> = Map(),  // how the inbox's files looked at the last scan
   stuck: Set<Text> = Set(),          // read-only folders among them, which can't be moved
   scans: Int = 0,
+  watched: Map<(Shelf, Text), Watch> = Map(),  // by where each file was put away
 }
+
+data Watch { as_read: io.Stat, until: MonotonicTime }
 
 pub data Scan { to_read: List<Text> = [], newly_stuck: List<Text> = [] }
 
@@ -61,17 +66,22 @@ fn is_temporary(name: Str) -> Bool {
   name.starts_with(".") or name.ends_with("~") or name.ends_with(".tmp")
 }
 
+// `stat` is from just before the bytes were read, so that any later change shows.
+pub data Contents { bytes: List<u8>, stat: io.Stat }
+
 // Returns none if it isn't a regular file that the worker may read.
-pub fn Inbox.read(self, name: Str) -> List<u8>? {
+pub fn Inbox.read(self, name: Str) -> Contents? {
   path: Path = "{@top}/reading/{name}"
-  if io.stat_no_follow(path)?.kind != :file { return none }
-  io.read(path) catch io.Error { reason: :denied, .. } { none }
+  stat = try io.stat_no_follow(path)
+  if stat.kind != :file { return none }
+  bytes = io.read(path) catch io.Error { reason: :denied, .. } { return none }
+  Contents { bytes, stat }
 }
 
 pub type Shelf = done | refused
 
-// Moves a file that has been read. If its name is taken there, it's numbered.
-pub fn Inbox.put_away(self, name: Str, shelf: Shelf) {
+// Moves a file, and watches it if it was read. If its name is taken there, it's numbered.
+pub fn Inbox.put_away(edit self, name: Str, shelf: Shelf, as_read: io.Stat?) {
   io.make_folders("{@top}/{shelf.name}")
   var free_name = copy name, number = 1
   loop {
@@ -84,6 +94,26 @@ pub fn Inbox.put_away(self, name: Str, shelf: Shelf) {
       continue
     }
 
-    return
+    break
   }
+
+  if as_read is some(stat) {
+    @watched[(shelf, free_name)] = Watch { as_read: stat, until: Clock.monotonic() + watch_time }
+  }
+}
+
+// The files that have changed since they were read, such as done/peak. Each is returned only once.
+// A file that's gone hasn't changed: it may have been submitted again, or archived.
+pub fn Inbox.take_changed(edit self) -> List<Text> {
+  var changed = List<Text>()
+  now = Clock.monotonic()
+  for (shelf, name), watch in replace(edit @watched, Map()) {
+    if io.stat_no_follow("{@top}/{shelf.name}/{name}") is some(stat) and stat != watch.as_read {
+      changed.push("{shelf.name}/{name}")
+    } else if now < watch.until {
+      @watched[(shelf, name)] = watch
+    }
+  }
+
+  changed
 }

@@ -1200,3 +1200,27 @@ test "a line that's added at any point in a file's handling is taken, or a perso
     expect_taken_or_told(worker, 2)
   })
 }
+
+test "a changed file is named once, as it was put away, and only within an hour of that" {
+  set_time_limit(120s)
+  with_machine(() => {
+    write_file("work/refused/early", "")
+    write_file("work/inbox/early", "nonsense")
+    for name in ["last-moment", "late", "archived"] { write_file("work/inbox/{name}", line(name)) }
+    worker = start_command("run work --poll-every 1h")
+    wait(5s)
+    io.remove("work/done/archived")
+    for rewritten in ["NONSENSE", "more nonsense"] {
+      write_file("work/refused/early.2", rewritten)
+      wait(5s)
+    }
+
+    wait(59m + 45s + 900ms)  // They were put away a second after the start.
+    write_file("work/done/last-moment", "")
+    wait(5s)
+    write_file("work/done/late", "")
+    wait(5s)
+    expect alarms_in(worker.stdout())[1..]
+      == [changed_warning("refused/early.2"), changed_warning("done/last-moment")]
+  })
+}

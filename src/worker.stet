@@ -77,6 +77,8 @@ fn Worker.work(edit self) {
       found = @inbox.scan()
       for name in found.to_read { @take_file(name) }
       say(found.newly_stuck.map(name => "ATTENTION {name} is a folder that can't be moved away"))
+      changed = @inbox.take_changed()
+      say(changed.map(path => "ATTENTION {path} changed after it was read, so submit it again"))
       @warn_of_deadlines()
       @warn_of_urgent()
       if @options.until_done and @is_done() { return say([summary(@books)]) }
@@ -126,7 +128,7 @@ fn Worker.record(edit self, take event: Event) {
 
 fn Worker.take_file(edit self, name: Str) {
   // A file is shelved as done only if every line was good, and not before its returns are saved.
-  claim before Inbox.put_away(_, _, shelf) {
+  claim before Inbox.put_away(_, _, shelf, _) {
     if last sort_lines returned sorted {
       (shelf is :done) == sorted.refused.is_empty()
         and (sorted.taken.is_empty()
@@ -140,10 +142,10 @@ fn Worker.take_file(edit self, name: Str) {
 
   contents = @inbox.read(name) else {
     say(["ATTENTION {name} is refused: it isn't a file that can be read"])
-    return @inbox.put_away(name, :refused)
+    return @inbox.put_away(name, :refused, none)
   }
 
-  sorted = sort_lines(@books, contents)
+  sorted = sort_lines(@books, contents.bytes)
   if not sorted.taken.is_empty() { @record(:received(sorted.taken)) }
   say(
     ["took {sorted.taken.size.with_noun("return", "returns")} from {name}"]
@@ -152,7 +154,7 @@ fn Worker.take_file(edit self, name: Str) {
         line => "ATTENTION {name} line {line.line_number} is refused: {line.reason}"
       )
   )
-  @inbox.put_away(name, if sorted.refused.is_empty() { :done } else { :refused })
+  @inbox.put_away(name, if sorted.refused.is_empty() { :done } else { :refused }, contents.stat)
 }
 
 fn Worker.warn_of_deadlines(edit self) {
