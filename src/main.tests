@@ -42,12 +42,16 @@ shared type FakeAgency {
   busy_polls: Int = 0,  // how many more polls find a new verdict on someone else's return
   unwanted: Map<Text, Int> = Map(),  // the status that it answers to any batch with this id
   capacity: Int = 1000,  // it answers 413 to a batch with more returns
+  answers: List<FakeResponse> = [],  // for the next batches, which it doesn't file
+  posted_at: List<Moment> = [],
 }
 
 FakeAgency is Peers {
   fn respond(edit self, request: PeerRequest) -> FakeResponse {
     expect request.header("authorization") == "Bearer placeholder"
+    if request.route[0] == "POST" { @posted_at.push(request.at) }
     match request.route {
+      ["POST", "returns"] if not @answers.is_empty() => @answers.remove(0)
       ["POST", "returns"] if @refusals > 0 => {
         @refusals -= 1
         FakeResponse { status: 503 }
@@ -1222,5 +1226,18 @@ test "a changed file is named once, as it was put away, and only within an hour 
     wait(5s)
     expect alarms_in(worker.stdout())[1..]
       == [changed_warning("refused/early.2"), changed_warning("done/last-moment")]
+  })
+}
+
+fn retry_after(status: Int, value: Str) -> FakeResponse {
+  FakeResponse { status, headers: [("retry-after", value)] }
+}
+
+test "a batch that's answered with Retry-After is tried again once that time has passed" {
+  with_machine(() => {
+    Peers.answers = [retry_after(429, "4")]
+    submit_season(1)
+    expect run_command("run work --until-done").exit_code == 0
+    expect Peers.filed == ["r0"] and 4s <= Peers.posted_at[1] - Peers.posted_at[0] < 4500ms
   })
 }
