@@ -1241,3 +1241,27 @@ test "a batch that's answered with Retry-After is tried again once that time has
     expect Peers.filed == ["r0"] and 4s <= Peers.posted_at[1] - Peers.posted_at[0] < 4500ms
   })
 }
+
+table Setback | status: Int {
+  too_many    | 429
+  unavailable | 503
+  broken      | 500
+  too_large   | 413
+}
+
+type Setbacks = List<(Setback, Pause)> where it.size <= 5
+
+test "whatever came before, the call after a 429 or 503 waits as long as it asked, and no other does" (
+  setbacks: Setbacks,
+) {
+  set_time_limit(120s)
+  with_machine(() => {
+    Peers.answers = setbacks.map(((setback, seconds)) => retry_after(setback.status, "{seconds}"))
+    submit_season(8)
+    expect run_command("run work --batch-size 2 --batch-every 1s --until-done").exit_code == 0
+    for i, (setback, seconds) in setbacks {
+      asked = if setback is :too_many | :unavailable { 1s * seconds } else { 0s }
+      expect asked <= Peers.posted_at[i + 1] - Peers.posted_at[i] < max(asked, 1s) + 500ms
+    }
+  })
+}
