@@ -62,6 +62,9 @@
   has had its verdict is left out of the repeat.
 - A batch gets three quick tries. Then, if any of it is still in doubt, a person is told, and it
   waits for the next batch's turn.
+- A batch that's answered with a Retry-After has used one of those tries. The inbox, verdicts and
+  warnings go on during the wait, and a restart forgets it. A Retry-After that's a date, or that comes
+  from the feed, delays no return.
 - On starting, the worker reads its inbox and asks for verdicts before it sends. If it can't get
   verdicts, then or later, or hasn't reached the feed's end in 5 minutes, it says so and sends anyway.
 - The first verdict on a return stands. One for a return that this worker didn't send is ignored.

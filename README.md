@@ -66,7 +66,8 @@ Calls go to `AGENCY_URL`, with `AGENCY_TOKEN` as a bearer token.
 
 - `POST /returns` takes `{"returns":[{"id","features","document"}]}`, and answers with a 2xx once it
   has them. It files each id once, and ignores repeats. An answer of 400, 413 or 422 means that the
-  call filed nothing, and a return that gets one alone has never been filed.
+  call filed nothing, and a return that gets one alone has never been filed. After a 429 or 503
+  with a `Retry-After` in seconds, no returns go until that time has passed, or 15 minutes if that's less.
 - `GET /verdicts?after=N` gives `{"verdicts":[{"id","accepted","reason"}],"next":M}`. The feed starts at
   0, and the next page is after M. At its end there are no verdicts, and M is N. A `reason` is
   a string or is left out, and a page is at most 16 MB. Any other page is a failure of the feed.

@@ -5,6 +5,8 @@ import web
 import ./ledger { Page }
 import ./returns { Feature, Return }
 
+const longest_wait = 15m  // that a Retry-After can ask for
+
 pub type Agency { api: web.Client }
 
 pub fn from_env() -> Agency {
@@ -15,15 +17,17 @@ pub fn from_env() -> Agency {
 data Submission is Json { returns: List<Submitted> }
 data Submitted { id: Text, features: List<Feature>, document: Text }
 
-// A batch that's turned away filed nothing. After any other failure, it may have been filed.
-pub type Answer = taken | turned_away(status: u16)
+pub type Answer =
+  | taken
+  | turned_away(status: u16)                 // The call filed nothing.
+  | in_doubt(problem: Text, wait: Duration)  // No return may be sent until the wait is over.
 
 // The agency files each id once, so this is safe to repeat when its outcome is unknown. But that's
 // left to the worker, which knows if some of these returns have had their verdicts since.
 pub fn Agency.submit(self, filings: [Return]) -> Answer {
   claim web.Client.send.calls.size <= 1
   claim before web.Client.send(_, _, request) { request.effect is :once }
-  claim if succeeds and result is :turned_away(status) {
+  claim if result is :turned_away(status) {
     status is 400 | 413 | 422 and last web.Client.send returned sent and sent.status() == status
   }
 
@@ -36,11 +40,23 @@ pub fn Agency.submit(self, filings: [Return]) -> Answer {
   }
 
   body = json.encode(submission)
-  request = web.Request { method: "POST", body: :json(body), effect: :once }
+
+  // With `truncate_body`, an answer whose body breaks off still has its Retry-After.
+  request = web.Request { method: "POST", body: :json(body), effect: :once, truncate_body: true }
   sent = @api.send("/returns", request)
   if sent.status() is some(status) and status is 400 | 413 | 422 { return :turned_away(status) }
-  _ = sent.require_success(request)
+
+  wait = if sent is :response(response) { wait_asked_by(response) } else { 0s }
+  _ = sent.require_success(request) catch e { return :in_doubt(e.operator_message(), wait) }
   :taken
+}
+
+// Only a Retry-After in seconds counts. One that's a date begins with the name of its day.
+fn wait_asked_by(response: web.Response) -> Duration {
+  if response.status is not 429 | 503 { return 0s }
+  some([first, ..]) = response.headers.bytes("retry-after") else return 0s
+  if not first.is_digit() { return 0s }
+  response.retry_after(response.received_at, limit: longest_wait) else 0s
 }
 
 // Returns none if there's nothing after this position yet.

@@ -12,7 +12,7 @@ const pause_after_failure = 200ms
 pub type News =
   | delivered(List<Id>)
   | turned_away(List<Id>, status: u16)
-  | not_delivered(problem: Text)
+  | not_delivered(problem: Text, wait: Duration)
   | verdicts(Page)
   | caught_up
   | feed_failed(problem: Text)
@@ -39,7 +39,7 @@ pub fn next_news(timeout: Duration) -> News? {
 pub fn deliver_batches(agency: Agency) {
   while queue.pop(batches) is :ok(filings) {
     item = try_delivery(agency, filings)
-    if item is :not_delivered(_) and tasks.sleep(pause_after_failure) is not :woke { return }
+    if item is :not_delivered(_, _) and tasks.sleep(pause_after_failure) is not :woke { return }
     if not queue.put(news, item) { return }
   }
 }
@@ -57,11 +57,11 @@ fn try_delivery(agency: Agency, filings: [Return]) -> News {
       and ids == filings.map(filing => filing.id)
   }
 
-  answer = agency.submit(filings) catch e { return :not_delivered(e.operator_message()) }
   ids = filings.map(filing => filing.id)
-  match answer {
+  match agency.submit(filings) {
     :taken => :delivered(ids)
     :turned_away(status) => :turned_away(ids, status)
+    :in_doubt(problem, wait) => :not_delivered(problem, wait)
   }
 }
 

@@ -1265,3 +1265,49 @@ test "whatever came before, the call after a 429 or 503 waits as long as it aske
     }
   })
 }
+
+test "a Retry-After is waited for up to 15 minutes, and only if it's in seconds" {
+  set_time_limit(120s)
+  (value, expected) = each(
+    ("899", 899s),
+    ("901", 15m),
+    ("99999999999999999999999", 15m),
+    ("Mon, 01 Mar 2027 09:10:00 GMT", 0s),
+    ("-5", 0s),
+    ("", 0s),
+  )
+  with_machine(() => {
+    Peers.answers = [retry_after(503, value)]
+    submit_season(1)
+    expect start_command("run work --until-done").wait_for_exit(20m) == 0
+    expect expected <= Peers.posted_at[1] - Peers.posted_at[0] < expected + 500ms
+  })
+}
+
+test "the inbox, verdicts and warnings go on while the worker waits for the agency" {
+  with_machine(() => {
+    write_file("work/inbox/peak", line("first") + line("second"))
+    worker = start_command("run work {steady} --batch-size 1")
+    wait(3s)
+    Peers.answers = [retry_after(503, "0"), retry_after(503, "0"), retry_after(503, "600")]
+    wait(7s)
+    write_file("work/inbox/more", line("soon", "good", in_an_hour))
+    wait(20s)
+    expect Peers.posted_at.size == 4 and listed_as(["accepted"]) == ["first"]
+    expect worker.stdout().contains("ATTENTION can't send returns")
+    expect worker.stdout().contains("{not_with_agency} 1 return, first soon")
+  })
+}
+
+test "a return whose verdict comes during a wait isn't sent again, and the next waits its turn" {
+  with_machine(() => {
+    Peers.answers = [retry_after(503, "30")]
+    Peers.feed.push((Clock.now() + 10s, Verdict { id: "first", accepted: true }))
+    write_file("work/inbox/peak", line("first") + line("second"))
+    _ = start_command("run work --batch-size 1 --poll-every 5s")
+    wait(55s)
+    expect Peers.posted_at.size == 1 and listed_as(["accepted"]) == ["first"]
+    wait(10s)
+    expect Peers.filed == ["second"]
+  })
+}

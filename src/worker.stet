@@ -34,7 +34,9 @@ type Worker {
   reminder: Reminder = Reminder.new(),
   surge_told_at: MonotonicTime? = none,
   is_delivering: Bool = false,
-  failed_tries: Int = 0,  // in this turn
+  quiet_until: MonotonicTime,  // The agency has asked for no returns before this.
+  is_mid_turn: Bool = false,   // What's being sent goes again without waiting for the next turn.
+  failed_tries: Int = 0,       // in this turn
   // The sizes of the calls that are left of a batch that was turned away. The last is the next.
   parts: List<BatchSize> = [],
   // Verdicts may have piled up while the worker was stopped, so it asks before it sends anything.
@@ -47,7 +49,14 @@ pub fn run(folder: Path, service: Agency, chosen: Options) {
   io.make_private_folders(folder)
   (opened, books) = journal.open(folder)
   position = books.feed_position
-  var worker = Worker { options: chosen, books, journal: opened, inbox: Inbox.open(folder) }
+  var worker = Worker {
+    options: chosen,
+    books,
+    journal: opened,
+    inbox: Inbox.open(folder),
+    quiet_until: Clock.monotonic(),
+  }
+
   with NewsQueue = queue.Queue<News>.new(4),
       BatchQueue = queue.Queue<List<Return>>.new(1),
       Http = client.new_pool(quiet: true) {
@@ -70,7 +79,7 @@ fn Worker.work(edit self) {
   say(undeliverable(@books).map(one => undeliverable_warning(one.id, one.status)))
   @review_holds()
 
-  var scan_at = Clock.monotonic(), send_at = scan_at
+  var scan_at = Clock.monotonic(), turn_at = scan_at
   catch_up_by = Clock.monotonic() + catch_up_time
   while not tasks.is_canceled() {
     if Clock.monotonic() >= scan_at {
@@ -91,14 +100,18 @@ fn Worker.work(edit self) {
       say(["ATTENTION verdicts are still coming after {catch_up_time}, so sending starts anyway"])
     }
 
-    if @may_send() and Clock.monotonic() >= send_at {
-      was_sent = @send_batch()
-      @warn_of_urgent()
-      send_at = Clock.monotonic()
-        + if was_sent { @options.batch_every } else { min(@options.batch_every, scan_interval) }
+    if @may_send() and Clock.monotonic() >= @send_at(turn_at) {
+      if @is_mid_turn {
+        @continue_turn()
+      } else {
+        was_sent = @send_batch()
+        @warn_of_urgent()
+        turn_at = Clock.monotonic()
+          + if was_sent { @options.batch_every } else { min(@options.batch_every, scan_interval) }
+      }
     }
 
-    wake_at = if @may_send() { min(scan_at, send_at) } else { scan_at }
+    wake_at = if @may_send() { min(scan_at, @send_at(turn_at)) } else { scan_at }
     if couriers.next_news(max(wake_at - Clock.monotonic(), 1ms)) is some(news) {
       @handle(news)
       @warn_of_urgent()
@@ -113,6 +126,16 @@ fn Worker.is_done(self) -> Bool {
 // A correction, or a more urgent return, may have been submitted while the worker was stopped.
 fn Worker.may_send(self) -> Bool {
   @inbox.has_caught_up() and @has_asked_for_verdicts and not @is_delivering
+}
+
+fn Worker.send_at(self, turn_at: MonotonicTime) -> MonotonicTime {
+  if @is_mid_turn { @quiet_until } else { max(@quiet_until, turn_at) }
+}
+
+// Their verdicts may have settled the returns meanwhile, and a new batch has to wait its turn.
+fn Worker.continue_turn(edit self) {
+  @is_mid_turn = false
+  if @books.count_at(:unconfirmed) > 0 { _ = @send_batch() } else { @failed_tries = 0 }
 }
 
 // The journal comes first, so the worker never acts on what a crash could make it forget.
@@ -264,7 +287,7 @@ fn Worker.send_batch(edit self) -> Bool {
 
 fn Worker.handle(edit self, take news: News) {
   // A person is told that sending fails only while there's a return that may not have arrived.
-  claim if news is :not_delivered(_) and (old @books).count_at(:unconfirmed) == 0 {
+  claim if news is :not_delivered(_, _) and (old @books).count_at(:unconfirmed) == 0 {
     Health.fail_with never called
   }
 
@@ -289,13 +312,14 @@ fn Worker.handle(edit self, take news: News) {
       say(["the agency answered {status} to {ids.size} returns, so they go in smaller batches"])
       @go_on([BatchSize(ids.size.ceil_div(2)), BatchSize(ids.size / 2)])
     }
-    :not_delivered(problem) => {
-      @is_delivering = false
+    :not_delivered(problem, wait) => {
+      (@is_delivering, @quiet_until) = (false, Clock.monotonic() + wait)
+      if wait > 0s { say(["the agency is busy, so no returns go for {wait}"]) }
       @failed_tries += 1
       if @books.count_at(:unconfirmed) == 0 {
         @failed_tries = 0  // Their verdicts show that they arrived.
       } else if @failed_tries < tries_per_turn {
-        _ = @send_batch()
+        @is_mid_turn = true
       } else {
         @failed_tries = 0
         say(@delivery.fail_with(problem))
@@ -323,7 +347,7 @@ fn Worker.go_on(edit self, split_into: [BatchSize]) {
   (@is_delivering, @failed_tries) = (false, 0)
   _ = @parts.pop()
   @parts.extend(split_into)
-  if not @parts.is_empty() and @books.count_at(:unconfirmed) > 0 { _ = @send_batch() }
+  @is_mid_turn = not @parts.is_empty()
 }
 
 fn Worker.set_aside(edit self, id: Id, status: u16) {
