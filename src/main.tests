@@ -43,6 +43,7 @@ shared type FakeAgency {
   unwanted: Map<Text, Int> = Map(),  // the status that it answers to any batch with this id
   capacity: Int = 1000,  // it answers 413 to a batch with more returns
   answers: List<FakeResponse> = [],  // for the next batches, which it doesn't file
+  first_page: Text? = none,  // given in place of the feed's start
   posted_at: List<Moment> = [],
 }
 
@@ -81,6 +82,8 @@ FakeAgency is Peers {
 
         FakeResponse { status: 202, delay_ms: @reply_delay.ms() }
       }
+      ["GET", "verdicts"]
+        if request.query["after"] == "0" and @first_page is some(body) => FakeResponse { body }
       ["GET", "verdicts"] => {
         @polls += 1
         if @stuck_page is some(stuck) { return FakeResponse { body: json.encode(stuck) } }
@@ -1309,5 +1312,23 @@ test "a return whose verdict comes during a wait isn't sent again, and the next 
     expect Peers.posted_at.size == 1 and listed_as(["accepted"]) == ["first"]
     wait(10s)
     expect Peers.filed == ["second"]
+  })
+}
+
+// Sends a return for each verdict, gives them all in the feed's first page, and lists the returns.
+fn listing_after(verdicts: [Text]) -> List<Text> {
+  Peers.delay = 9000h
+  submit_season(verdicts.size)
+  worker = start_command("run work {steady} --until-done")
+  wait(5s)
+  Peers.first_page = `{"verdicts":[` + verdicts.join(",") + `],"next":` + "{verdicts.size}}"
+  expect worker.wait_for_exit(10s) == 0 and alarms_in(worker.stdout()).is_empty()
+  run_command("list work").stdout.lines().map(row => copy row)
+}
+
+test "a verdict whose reason is null doesn't block the feed" {
+  with_machine(() => {
+    _ = listing_after([`{"id":"r0","accepted":true,"reason":null}`, `{"id":"r1","accepted":true}`])
+    expect listed_as(["accepted"]) == ["r0", "r1"]
   })
 }
