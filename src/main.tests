@@ -1332,3 +1332,30 @@ test "a verdict whose reason is null doesn't block the feed" {
     expect listed_as(["accepted"]) == ["r0", "r1"]
   })
 }
+
+type Reason = left_out | null | given(Text)
+type Spellings = List<(Bool, Reason)> where 1 <= it.size <= 4
+
+test "however the agency spells its reasons, each verdict is heard as it was meant" (
+  spellings: Spellings,
+) {
+  with_machine(() => {
+    rows = listing_after(List.filled_by(spellings.size, i => {
+      field = match spellings[i].1 {
+        :left_out => ""
+        :null => `,"reason":null`
+        :given(text) => `,"reason":` + json.quote(text)
+      }
+
+      `{"id":"` + "r{i}" + `","accepted":` + "{spellings[i].0}{field}}"
+    }))
+
+    for i, (accepted, reason) in spellings {
+      row = json.parse(rows[i])
+      expect row.at("state").text() == if accepted { "accepted" } else { "rejected" }
+      if not accepted {
+        expect row.at("reason").text() == if reason is :given(text) { text } else { "" }
+      }
+    }
+  })
+}
