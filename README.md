@@ -70,7 +70,7 @@ Calls go to `AGENCY_URL`, with `AGENCY_TOKEN` as a bearer token.
   with a `Retry-After` in seconds, no returns go until that time has passed, or 15 minutes if that's less.
 - `GET /verdicts?after=N` gives `{"verdicts":[{"id","accepted","reason"}],"next":M}`. The feed starts at
   0, and the next page is after M. At its end there are no verdicts, and M is N. A `reason` is
-  a string or is left out, and a page is at most 16 MB. Any other page is a failure of the feed.
+  a string, is null or is left out, and a page is at most 16 MB. Any other page is a failure of the feed.
 
 ## What's proved
 **Holds**

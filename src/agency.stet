@@ -2,7 +2,7 @@
 import error
 import json { Json }
 import web
-import ./ledger { Page }
+import ./ledger { Page, Verdict }
 import ./returns { Feature, Return }
 
 const longest_wait = 15m  // that a Retry-After can ask for
@@ -59,12 +59,22 @@ fn wait_asked_by(response: web.Response) -> Duration {
   response.retry_after(response.received_at, limit: longest_wait) else 0s
 }
 
+data FeedPage is Json { verdicts: List<FeedVerdict>, next: Size }
+data FeedVerdict { id: Text, accepted: Bool, reason: Text? }
+
 // Returns none if there's nothing after this position yet.
 pub fn Agency.verdicts_after(self, position: Size) -> Page? {
   claim if succeeds and result is some(page) { page.next > position }
 
-  page = @api.get_json<Page>("/verdicts?after={position}")
+  page = @api.get_json<FeedPage>("/verdicts?after={position}")
   if page.verdicts.is_empty() and page.next == position { return none }
   if page.next <= position { fail error.other("the agency's feed doesn't move forward") }
-  page
+  Page {
+    verdicts: page.verdicts.map(one => Verdict {
+      id: one.id,
+      accepted: one.accepted,
+      reason: one.reason else "",
+    }),
+    next: page.next,
+  }
 }
