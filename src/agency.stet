@@ -27,8 +27,10 @@ pub type Answer =
 pub fn Agency.submit(self, filings: [Return]) -> Answer {
   claim web.Client.send.calls.size <= 1
   claim before web.Client.send(_, _, request) { request.effect is :once }
-  claim if result is :turned_away(status) {
-    status is 400 | 413 | 422 and last web.Client.send returned sent and sent.status() == status
+  claim last web.Client.send returned sent and match result {
+    :taken => web.SendResult.require_success returned _
+    :turned_away(status) => status is 400 | 413 | 422 and sent.status() == status
+    :in_doubt(_, _) => sent.status() is not some(400 | 413 | 422)
   }
 
   submission = Submission {
