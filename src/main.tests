@@ -894,7 +894,9 @@ test "whichever returns the agency won't take, a person hears of each and the re
 
 // The lines that are marked for a person, without their times.
 fn alarms_in(output: Str) -> List<Text> {
-  output.lines().filter_map(row => row.cut_text("ATTENTION").1.map(rest => "ATTENTION{rest}"))
+  output.lines()
+    .map(row => copy if row.starts_with("2027-") { row.cut(' ').1 else "" } else { row })
+    .filter(row => row.starts_with("ATTENTION"))
 }
 
 test "an undeliverable return outlasts a restart, and goes once it's submitted again" {
@@ -1171,7 +1173,7 @@ test "however a file's writer pauses, its returns are all taken or a person is t
   with_machine(() => {
     worker = start_command("run work")
     var file = io.open_to_write("work/inbox/slow"), written = 0
-    contents = List.filled_by(12, i => line("r{i}")).join("")
+    contents = List.filled_by(13, i => line("r{i}")).join("")
     for (length, pause) in pieces {
       wait(100ms * pause)
       file.add(contents[written..written + length])
@@ -1180,7 +1182,7 @@ test "however a file's writer pauses, its returns are all taken or a person is t
 
     file.add(contents[written..])
     wait(3s)
-    expect_taken_or_told(worker, 12)
+    expect_taken_or_told(worker, 13)
   })
 }
 
