@@ -1361,3 +1361,10 @@ test "however the agency spells its reasons, each verdict is heard as it was mea
     }
   })
 }
+
+test "a line from another folder's journal is reported as damage" {
+  with_machine(() => {
+    expect report_on([received([due_in(2020, "Q1")]), dispatched(["S1"])])
+      == CommandResult { exit_code: 1, stderr: "brake: line 2 of the journal is damaged\n" }
+  })
+}
