@@ -1,6 +1,7 @@
 import system { FakeDisk }
+import ./ledger { Batch, TrialPick }
 import ./returns { Return }
-import ./samples { filing }
+import ./samples { filing, start }
 
 with Fs, Disk, FileInfo, FileControl = FakeDisk.new()
 
@@ -119,4 +120,15 @@ test "a power cut during a long record loses no other, and the journal opens aga
   Disk.restart(seed)
   record(["c"])
   expect ids_on_disk() == "a c" or ids_on_disk() == "a {"b".repeat(3000)} c"
+}
+
+test "whatever a whole record says, it's read or else reported as damage" (drawn: Event) {
+  // of a known return, for no known hold
+  trial = Batch { trials: [TrialPick { id: "a", hold: 0 }] }
+  event = each(drawn, Event.dispatched(trial, start))
+  record(["a"])
+  body = "2 {json.encode(event)}"
+  Fs.files["journal"].extend("{checksum(body)} {body}\n")
+  ids = ids_on_disk() catch Damaged { line_number: 2 } { return }
+  expect ids.starts_with("a")
 }
