@@ -74,7 +74,9 @@ fn replay(file: io.File) -> Replay {
     (stated, rest) = line.cut(' ')
     if has_newline and rest is some(body) and stated == checksum(body).bytes {
       encoded = body.strip_prefix("{line_number} ") else fail Damaged { line_number }
-      books.apply(json.decode<Event>(encoded) catch _ { fail Damaged { line_number } })
+      event = json.decode<Event>(encoded) catch _ { fail Damaged { line_number } }
+      if not books.can_apply(event) { fail Damaged { line_number } }
+      books.apply(event)
       (size, count) = (reader.position(), line_number)
     } else {
       // If the damage took a newline, the next record starts inside this line.

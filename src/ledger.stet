@@ -130,6 +130,18 @@ pub fn Ledger.holds_on(self, entry: Entry) -> List<Int> {
   found
 }
 
+// Whether it has each return and hold that the event is about. Verdicts may be about any return.
+pub fn Ledger.can_apply(self, event: Event) -> Bool {
+  match event {
+    :dispatched(batch, _) =>
+      batch.ids().all(id => @entries.has(id)) and batch.trials.all(pick => pick.hold < @holds.size)
+    :confirmed(ids) => ids.all(id => @entries.has(id))
+    :set_aside(id, _) => @entries.has(id)
+    :hold_narrowed(hold, _, _) | :hold_lifted(hold, _) => hold < @holds.size
+    :received(_) | :heard(_, _) | :hold_started(_, _) => true
+  }
+}
+
 pub fn Ledger.apply(edit self, take event: Event) {
   claim match event {
     :received(filings) => has_received(old @entries, @entries, filings)
