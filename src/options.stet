@@ -6,13 +6,13 @@ pub type BatchSize = u32 where it >= 1
 pub type Period = Duration where it > 0s, "has to be more than 0"
 
 pub data Options {
-  batch_size: BatchSize = 50,  // the most returns in a batch
-  batch_every: Period = 1m,  // the time between batches
-  poll_every: Period = 30s,  // how often to ask for verdicts
-  trial_every: Period = 15m,  // the least time between a hold's trials
-  window: Period = 24h,  // how long a verdict stays evidence for a new hold
+  batch_size: BatchSize = 50,          // the most returns in a batch
+  batch_every: Period = 1m,            // the time between batches
+  poll_every: Period = 30s,            // how often to ask for verdicts
+  trial_every: Period = 15m,           // the least time between a hold's trials
+  window: Period = 24h,                // how long a verdict stays evidence for a new hold
   warn_before: Period = usual_margin,  // how near its deadline a held return needs attention
-  until_done: Bool,  // exit once every return has its verdict, or is undeliverable
+  until_done: Bool,                    // exit once each return has a verdict or is undeliverable
 }
 
 pub Options is cli.Cli
