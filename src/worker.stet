@@ -8,7 +8,7 @@ import ./agency { Agency }
 import ./batches { next_batch }
 import ./couriers { BatchQueue, News, NewsQueue }
 import ./deadlines { Reminder, Warnings, undeliverable }
-import ./inbox { Inbox }
+import ./inbox { Contents, Inbox }
 import ./intake { sort_lines }
 import ./journal { Journal }
 import ./ledger { Event, Ledger, Page }
@@ -163,12 +163,12 @@ fn Worker.take_file(edit self, name: Str) {
     }
   }
 
-  contents = @inbox.read(name) else {
+  some(Contents { bytes, stat }) = @inbox.read(name) else {
     say(["ATTENTION {name} is refused: it isn't a file that can be read"])
     return @inbox.put_away(name, :refused, none)
   }
 
-  sorted = sort_lines(@books, contents.bytes)
+  sorted = sort_lines(@books, bytes)
   if not sorted.taken.is_empty() { @record(:received(sorted.taken)) }
   say(
     ["took {sorted.taken.size.with_noun("return", "returns")} from {name}"]
@@ -177,7 +177,7 @@ fn Worker.take_file(edit self, name: Str) {
         line => "ATTENTION {name} line {line.line_number} is refused: {line.reason}"
       )
   )
-  @inbox.put_away(name, if sorted.refused.is_empty() { :done } else { :refused }, contents.stat)
+  @inbox.put_away(name, if sorted.refused.is_empty() { :done } else { :refused }, stat)
 }
 
 fn Worker.warn_of_deadlines(edit self) {
