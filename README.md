@@ -88,7 +88,7 @@ Calls go to `AGENCY_URL`, with `AGENCY_TOKEN` as a bearer token.
 
 **Sending**
 - What the worker hands over for sending is exactly the batch that it has just chosen and journaled,
-  or else returns whose delivery is in doubt, which go before any others. Either way it's within
+  or else returns that are still being sent, which go before any others. Either way it's within
   `--batch-size`, by deadline, and unaltered.
 - No return is handed over again once the ledger has it as confirmed, and a held one goes only as a
   trial. Each try at sending is handed over anew, since the HTTP client is told never to repeat one.
@@ -96,17 +96,25 @@ Calls go to `AGENCY_URL`, with `AGENCY_TOKEN` as a bearer token.
 - A hold gets at most one trial in a new batch, and none within the interval after its last recorded
   one or while too many await a verdict. Otherwise it gets one, if there's room and a return to try.
 - A batch marks exactly its own returns as sent, and each trial is recorded with its own hold.
+- A batch counts as turned away exactly when the agency answers 400, 413 or 422. On that news, a return
+  is set aside only if it was alone. That strikes it from its hold's trials, and changes no other return.
 
 **Verdicts and the ledger**
-- A return that has been sent ends up accepted or rejected as the first verdict that's heard on it
-  said. Nothing else decides a return, and nothing changes it after that.
-- The ledger in memory never forgets a return, or puts a sent one back in the queue.
+- A return that has been sent, and isn't undeliverable, ends up accepted or rejected as the first
+  verdict that's heard on it said. Nothing else decides a return, and nothing changes it after that.
+- The ledger in memory never forgets a return, or puts a sent one back in the queue, except for an
+  undeliverable one that's submitted again.
 - The worker changes the ledger only after it has written that event to the journal and synced it. It
   puts an inbox file away only after it has done so for the returns that it took from it.
 
 **Warnings**
 - Each check of deadlines gives a warning for every held return that's near or past its own, unless
   it had one in the last hour, with the same holds and version number. The report has one for each.
+- The report has a warning for each undeliverable return. If any return is urgent, it ends with their
+  true count and earliest deadline. It needs attention exactly when some return is undeliverable,
+  urgent, or held near its deadline.
+- Each check for urgent returns gives that warning if there are any, unless one was given in the last
+  hour and every check since has found some.
 - Each look for unexplained rejections finds a surge exactly when NOTES.md says, with its true counts.
 
 ## What's checked as it runs
@@ -118,16 +126,18 @@ Calls go to `AGENCY_URL`, with `AGENCY_TOKEN` as a bearer token.
   The search is compared with a plain one that tries everything.
 - A hold's commonest reason, how many passes it asks for beyond 3, which return is picked as a trial,
   and that a hold is narrowed, or a pair is held beside it, when it could be.
-- That returns with the same deadline go in order of arrival.
+- That returns with the same deadline go, and are named, in order of arrival.
+- That a batch that's turned away is split until the rest are filed, and that a Retry-After is waited for.
 - That a replaced return gets a new version number, and that a warning is remembered with the right
   version and holds.
 - That the worker runs its checks and sends its batches on time, and tells of a surge at most hourly.
 - The wording and printing of the log, the report and the listing, and the exit codes.
 - Reading the inbox's files, in order, and the agency's feed, and doing both before the first batch.
-- All that happens to a batch between being handed over and being recorded as confirmed.
+- Noticing that a file changed after it was read.
+- All that happens to a batch between being handed over and being recorded as confirmed or undeliverable.
 - That the journal reads back as it was written, and no return is lost through kills, power cuts, a
   failing disk or a failing agency. Not being filed twice also relies on the agency's ignoring a
-  repeated id.
+  repeated id, and on its never having filed an undeliverable return.
 
 Every return stays in memory, with its document, so use a new folder for each season. A season of
 300,000 small returns took about 300 MB.
