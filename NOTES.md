@@ -1,8 +1,9 @@
 # Notes
 
 ## Open questions
-- **Should `report` look in the inbox?** Today it knows only the returns that a worker has taken in. So
-  while no worker runs, it says nothing of an urgent return in a file that's still waiting there.
+- **Should a narrowed hold stop gaining casualties?** It's never lifted, so today any later rejection
+  with its feature and its reason is one, even after the pair's hold is lifted. A return that's a
+  casualty of both holds is counted in both warnings.
 
 ## Rules that must always hold
 1. My return is held only if it has every feature named in an active hold.
@@ -10,12 +11,17 @@
 3. A return that still awaits its verdict counts as neither accepted nor rejected.
 4. If my return is held and its deadline is near, a person is told.
 5. A hold is lifted only once its trials pass, and then the earliest deadlines go first.
-6. No return is lost, and none is sent again once the agency has confirmed it, whatever crashes.
+6. No return is lost, and no attempt is sent again once the agency has confirmed it, whatever crashes.
 7. The counts that are reported with a hold are the true counts.
 8. A return that the agency won't take never keeps another from being filed, and is never dropped
    without a person being told.
-9. If my return is within two hours of its deadline and isn't with the agency, `report` says so and
-   exits with 3, unless it's held, when rule 4 applies.
+9. If a worker has taken my return in, and it's within two hours of its deadline and isn't with the
+   agency, `report` says so and exits with 3, unless it's held, when rule 4 applies.
+10. My return never has two attempts that aren't rejected, so it's never accepted twice, whatever
+    crashes or is submitted twice.
+11. Refiling leaves each earlier verdict, and each trial that it decided, as it was.
+12. Nothing is refiled unasked, and `refile` never replaces a correction of mine, even one that's still
+    in the inbox.
 
 ## Other rules
 - A feature or pair is held when at least 5 matching returns were rejected, their rejection rate is
@@ -67,7 +73,8 @@
   from the feed, delays no return.
 - On starting, the worker reads its inbox and asks for verdicts before it sends. If it can't get
   verdicts, then or later, or hasn't reached the feed's end in 5 minutes, it says so and sends anyway.
-- The first verdict on a return stands. One for a return that this worker didn't send is ignored.
+- The first verdict on an attempt stands, and is evidence once, with that attempt's features. One for
+  an attempt that this worker didn't send is ignored.
 - A page of verdicts that doesn't move the feed forward is ignored, and reported as a failing feed.
 - An inbox file is read once it has stayed the same for a second. Names that begin with a dot, or
   end in `~` or `.tmp`, are left alone. A file's good lines are taken even if others are refused.
@@ -75,9 +82,21 @@
   put away under, which is numbered if its own was taken. Moving or removing it is no change.
 - A folder in the inbox is refused. If it's read-only, it's reported and left where it is.
 - Files that are ready together are read in the order they were last written, and then by name.
-- Submitting the same return again does nothing, unless it's undeliverable. A new version replaces an
-  unsent or undeliverable one, and is refused for any other, so a corrected return needs a new id
-  after a rejection.
+- Submitting the latest attempt again does nothing, unless it's undeliverable. A new version of it
+  replaces an unsent or undeliverable one, and is refused for any other.
+- A line for an earlier attempt is unchanged if it's the version that went, `send_anyway` included.
+- A file may have lines for several attempts of a return, but a second line for the same one is refused.
+- An id at the agency belongs to the first return that's taken with it, sent or not. So if I have a
+  return named `R-1~2`, R-1 can't have a second attempt, and needs a new id.
+- `refile` and `report` don't look in the inbox. So a return counts as rejected, and `refile` submits
+  and counts it again, until a worker has taken its next attempt.
+- `refile` writes one file, whose name begins with `brake-refile-`. In a file with such a name, a line
+  for an attempt that the worker already has does nothing, even if it differs.
+- Once that file is ready, it waits in reading/ for the files that are then being written in the inbox,
+  however long they take, and is read after them. It doesn't wait for one with a temporary name.
+- A correction that comes later replaces the refiled attempt only if that hasn't been sent.
+- The worker warns of a hold's casualties only if one is within its own `--warn-before`. On starting,
+  it does so before it reads the inbox.
 - A spoiled last line of the journal is dropped, with a message, as a crash's unfinished record. Any
   other damage stops every command, and the journal is left as it is.
 - So if a disk spoils the last line later, its event is lost. If it took returns in, their file has to
