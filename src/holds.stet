@@ -1,5 +1,5 @@
 // A hold on the returns that match a pattern.
-import ./returns { Feature, Id }
+import ./returns { Attempt, Feature, Id }
 import ./tallies { Counts, Outcome, Pattern, Tally, matches }
 
 // Why a hold was started.
@@ -18,7 +18,7 @@ pub spec fn Grounds.rest_on(self, evidence: [Outcome]) -> Bool {
 
 pub type Passes = Int where it >= 3
 
-pub data Trial { id: Id, sent_at: Moment }
+pub data Trial { id: Id, attempt: Attempt = 1, sent_at: Moment }
 
 pub type Status =
   | active

@@ -34,6 +34,11 @@ pub fn sort_lines(books: Ledger, contents: [u8]) -> Intake {
       continue
     }
 
+    if filing.attempt != 1 {
+      intake.refused.push(Refusal { line_number, reason: "only a first attempt can be submitted" })
+      continue
+    }
+
     if not seen.add(filing.id) {
       intake.refused.push(Refusal { line_number, reason: "{filing.id} is on an earlier line too" })
       continue

@@ -1,7 +1,7 @@
 import system { FakeDisk }
 import ./ledger { Batch, TrialPick }
 import ./returns { Return }
-import ./samples { filing, start }
+import ./samples { attempt, filing, start }
 
 with Fs, Disk, FileInfo, FileControl = FakeDisk.new()
 
@@ -14,8 +14,15 @@ fn ids_on_disk() -> Text { read_ledger(".").entries.keys().join(" ") }
 
 test "any return reads back as it was written" (one: Return) {
   var (journal, _) = open(".")
-  journal.add(:received([one]))
-  expect read_ledger(".").entries[one.id].filing == one
+  first = Return { ..one, attempt: 1 }  // Any other is damage, in an empty journal.
+  journal.add(:received([first]))
+  expect read_ledger(".").entries[one.id].filing == first
+}
+
+test "a later attempt of an unknown return is reported as damage" {
+  var (journal, _) = open(".")
+  journal.add(:received([attempt(2, "a")]))
+  expect ids_on_disk() fails Damaged { line_number: 1 }
 }
 
 test "any event decodes as it was encoded, and is one line" (event: Event) {

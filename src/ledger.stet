@@ -1,7 +1,7 @@
 // All that the worker knows. It changes only by events, so replaying them restores it.
 import json { Json }
 import ./holds { Grounds, Hold, Trial }
-import ./returns { Id, Return }
+import ./returns { Attempt, Id, Return }
 import ./tallies { Outcome }
 
 pub type Stage =
@@ -15,9 +15,14 @@ pub type Stage =
 // Whether the agency surely hasn't got the return, so that a new submission can take its place.
 pub fn Stage.is_replaceable(self) -> Bool { self is :waiting | :undeliverable(_) }
 
-// `batch` is the number of the batch that it left in, counting from 1. `version` is how many times
-// it has been replaced.
-pub data Entry { filing: Return, stage: Stage = :waiting, batch: Size = 0, version: Int = 0 }
+// One attempt at filing a return.
+pub data Entry {
+  filing: Return,
+  stage: Stage = :waiting,
+  batch: Size = 0,    // the number of the batch that it left in, counting from 1
+  version: Int = 0,   // how many times the return has been replaced, in any of its attempts
+  reason: Text = "",  // the one that came with its verdict
+}
 
 pub fn Entry.is_stopped_by(self, hold: Hold) -> Bool {
   claim result
@@ -29,6 +34,7 @@ pub fn Entry.is_stopped_by(self, hold: Hold) -> Bool {
   @stage is :waiting and not @filing.send_anyway and hold.stops(@filing.features)
 }
 
+// `id` is an attempt's id at the agency.
 pub data Verdict { id: Text, accepted: Bool, reason: Text = "" }
 
 // A page of the agency's feed of verdicts. `next` is where the following page starts.
@@ -60,44 +66,94 @@ pub type Event =
 pub Event is Json { is_saved = true }
 
 pub type Ledger {
-  pub readonly entries: Map<Text, Entry> = Map(),  // in order of arrival
-  pub readonly outcomes: List<Outcome> = [],       // in the order that they were heard
+  // Each return's latest attempt, in the order that the returns arrived.
+  pub readonly entries: Map<Text, Entry> = Map(),
+  pub readonly superseded: Map<(Text, Int), Entry> = Map(),  // the earlier attempts, by number
+  pub readonly aliases: Map<Text, Text> = Map(),  // whose each later attempt's id at the agency is
+  pub readonly outcomes: List<Outcome> = [],  // in the order that they were heard
   pub readonly holds: List<Hold> = [],
   pub readonly batch_count: Size = 0,
   pub readonly feed_position: Size = 0,
 }
   claim every id, entry in @entries { entry.filing.id == id }
-  // Only a return that has its verdict is evidence, and it's evidence of that verdict.
+  // Every attempt but a return's latest was rejected, so no return is accepted twice.
+  claim every id, entry in @entries {
+    every number in 1..entry.filing.attempt { @superseded.has((id, number)) }
+  }
+  claim every key, entry in @superseded {
+    entry.stage is :rejected
+      and entry.filing.id == key.0
+      and entry.filing.attempt == key.1
+      and @entries.get(key.0) is some(latest)
+      and key.1 < latest.filing.attempt
+  }
+  // No two returns share an id at the agency.
+  claim every id, entry in @entries { @owner_of(entry.filing.agency_id()) == id }
+  claim every key, entry in @superseded { @owner_of(entry.filing.agency_id()) == key.0 }
+  // Only an attempt that has its verdict is evidence, and it's evidence of that verdict.
   claim every outcome in @outcomes {
-    @entries.get(outcome.id) is some(entry)
+    @attempt(outcome.id, outcome.attempt) is some(entry)
       and entry.stage == (if outcome.is_rejected { Stage.rejected } else { Stage.accepted })
       and entry.filing.features == outcome.features
       and entry.batch == outcome.batch
+      and entry.reason == outcome.reason
   }
-  // Each return that has a verdict is evidence exactly once.
-  claim @outcomes.size == @entries.values().count(entry => entry.stage is :accepted | :rejected)
+  // Each attempt that has a verdict is evidence exactly once.
+  claim @outcomes.size
+    == @superseded.size + @entries.values().count(entry => entry.stage is :accepted | :rejected)
   claim every i in 0..@outcomes.size {
-    every j in 0..i { @outcomes[j].id != @outcomes[i].id }
+    every j in 0..i {
+      @outcomes[j].id != @outcomes[i].id or @outcomes[j].attempt != @outcomes[i].attempt
+    }
   }
-  // No return is forgotten. One that the agency may have is never changed, and never waits to
+  // No attempt is forgotten. One that the agency may have is never changed, and never waits to
   // leave again.
   claim every method {
     every id, was in old @entries {
-      @entries.get(id) is some(entry)
+      @attempt(id, was.filing.attempt) is some(entry)
         and (was.stage is :waiting | :undeliverable(_)
           or (entry.stage is not :waiting and entry.filing == was.filing))
     }
   }
-  // The first verdict on a return stands, and so does the evidence that it gave.
+  claim every method {
+    every key, was in old @superseded { @superseded.get(key) == was }
+  }
+  // The first verdict on an attempt stands, and so does the evidence that it gave.
   claim every method {
     (old @outcomes).is_prefix_of(@outcomes) and every id, was in old @entries {
-      if was.stage is :accepted | :rejected { @entries.get(id) == was }
+      if was.stage is :accepted | :rejected { @attempt(id, was.filing.attempt) == was }
     }
   }
 
 pub fn Ledger.new() -> Ledger { Ledger {} }
 
 pub fn Ledger.stage_of(self, id: Str) -> Stage? { @entries.get(id)?.stage }
+
+pub fn Ledger.attempt(self, id: Str, number: Attempt) -> read Entry? {
+  latest = try @entries.get(id)
+  if latest.filing.attempt == number { latest } else { @superseded.get((copy id, number)) }
+}
+
+// A trial is one attempt, so it keeps its verdict when its return is filed again.
+pub fn Ledger.stage_of_trial(self, trial: Trial) -> Stage? {
+  @attempt(trial.id, trial.attempt)?.stage
+}
+
+// The return that has this id at the agency, for any of its attempts.
+pub fn Ledger.owner_of(self, agency_id: Str) -> Text? {
+  if @aliases.get(agency_id) is some(id) { return id }
+  if @entries.has(agency_id) { agency_id } else { none }
+}
+
+// Whether this is a return's first attempt, a new version of one that the agency surely hasn't got,
+// or the one after a rejection.
+pub fn Ledger.is_in_turn(self, filing: Return) -> Bool {
+  claim result == comes_after(@entries.get(filing.id), filing)
+
+  latest = @entries.get(filing.id) else return filing.attempt == 1
+  if filing.attempt == latest.filing.attempt { return latest.stage.is_replaceable() }
+  filing.attempt - 1 == latest.filing.attempt and latest.stage is :rejected
+}
 
 pub fn Ledger.count_at(self, stage: Stage) -> Int {
   @entries.count((_, entry) => entry.stage == stage)
@@ -138,13 +194,14 @@ pub fn Ledger.can_apply(self, event: Event) -> Bool {
     :confirmed(ids) => ids.all(id => @entries.has(id))
     :set_aside(id, _) => @entries.has(id)
     :hold_narrowed(hold, _, _) | :hold_lifted(hold, _) => hold < @holds.size
-    :received(_) | :heard(_, _) | :hold_started(_, _) => true
+    :received(filings) => filings.all(one => one.attempt == 1 or @entries.has(one.id))
+    :heard(_, _) | :hold_started(_, _) => true
   }
 }
 
 pub fn Ledger.apply(edit self, take event: Event) {
   claim match event {
-    :received(filings) => has_received(old @entries, @entries, filings)
+    :received(filings) => has_received(old self, self, filings)
     :dispatched(batch, _) => every id, was in old @entries {
       @entries.get(id) == was.after_leaving(batch.carries(id), @batch_count)
     }
@@ -174,8 +231,11 @@ pub fn Ledger.apply(edit self, take event: Event) {
   }
 
   claim if event is :heard(page, at) {
-    @feed_position == page.next
-      and every outcome in @outcomes[(old @outcomes).size..] { is_from(outcome, page.verdicts, at) }
+    @feed_position == page.next and every outcome in @outcomes[(old @outcomes).size..] {
+      @entries.get(outcome.id) is some(entry)
+        and entry.filing.attempt == outcome.attempt
+        and is_from(outcome, entry.filing, page.verdicts, at)
+    }
   } else {
     @outcomes == old @outcomes and @feed_position == old @feed_position
   }
@@ -186,9 +246,11 @@ pub fn Ledger.apply(edit self, take event: Event) {
       and hold.started_at == was.started_at
       and hold.verdicts_known == was.verdicts_known
       and (if event is :set_aside(id, _) and (old self).stage_of(id) == :unconfirmed {
-        hold.trials == was.trials.filter(trial => trial.id != id)
+        hold.trials == was.trials.filter(
+          trial => trial.id != id or trial.attempt != (old @entries)[id].filing.attempt
+        )
       } else {
-        hold.trials == was.trials + new_trials(event, index)
+        hold.trials == was.trials + new_trials(event, index, old @entries)
       })
       and match event {
         :hold_lifted(named, at) if named == index => hold.status == :lifted(at, @batch_count)
@@ -220,10 +282,12 @@ pub fn Ledger.apply(edit self, take event: Event) {
 
       for done, pick in batch.trials {
         invariant every index, was in old @holds {
-          @holds[index].trials == was.trials + trials_for(index, batch.trials[..done], at)
+          @holds[index].trials
+            == was.trials + trials_for(index, batch.trials[..done], at, old @entries)
         }
 
-        @holds[pick.hold].trials.push(Trial { id: pick.id, sent_at: at })
+        attempt = @entries[pick.id].filing.attempt
+        @holds[pick.hold].trials.push(Trial { id: pick.id, attempt, sent_at: at })
       }
     }
     :confirmed(ids) => for done, named in ids {
@@ -254,10 +318,21 @@ pub fn Ledger.apply(edit self, take event: Event) {
   }
 }
 
-// A new version of a return replaces one that's still waiting, or is undeliverable.
+// A new version or a new attempt takes its return's place in the order of arrival.
 fn Ledger.receive(edit self, take filing: Return) {
-  if @stage_of(filing.id) is some(stage) and not stage.is_replaceable() { return }
-  version = if @entries.get(filing.id) is some(known) { known.version + 1 } else { 0 }
+  if not @is_in_turn(filing) { return }
+  agency_id = filing.agency_id()
+  if @owner_of(agency_id) is some(owner) and owner != filing.id { return }
+
+  var version = 0
+  if @entries.get(filing.id) is some(known) {
+    version = known.version + 1
+    if known.stage is :rejected {
+      @superseded[(copy filing.id, known.filing.attempt)] = known
+      @aliases[agency_id] = filing.id
+    }
+  }
+
   @entries[copy filing.id] = Entry { filing, version }
 }
 
@@ -278,17 +353,24 @@ fn Ledger.set_aside(edit self, id: Str, status: u16) {
   if entry.stage is not :unconfirmed { return }
 
   entry.stage = :undeliverable(status)
-  for edit hold in @holds { hold.trials.retain(trial => trial.id != id) }
+  attempt = entry.filing.attempt
+  for edit hold in @holds {
+    hold.trials.retain(trial => trial.id != id or trial.attempt != attempt)
+  }
 }
 
 // The feed may repeat a verdict, or have one for a return that someone else sent. Neither counts.
 fn Ledger.hear(edit self, verdict: Verdict, at: Moment) {
-  edit entry = @entries.get(verdict.id) else return
+  id = @owner_of(verdict.id) else return
+  edit entry = @entries.get(id) else panic("an id at the agency belongs to a known return")
+  if entry.filing.agency_id() != verdict.id { return }  // It's about an earlier attempt.
   if entry.stage is not :unconfirmed | :awaiting { return }
 
   entry.stage = if verdict.accepted { :accepted } else { :rejected }
+  entry.reason = verdict.reason
   @outcomes.push(Outcome {
-    id: verdict.id,
+    id,
+    attempt: entry.filing.attempt,
     features: entry.filing.features,
     is_rejected: not verdict.accepted,
     reason: verdict.reason,
@@ -303,22 +385,34 @@ fn Ledger.start_hold(edit self, take grounds: Grounds, at: Moment) {
 
 // The rest of this file defines the terms in the claims of `apply`.
 
-// Each return is kept, and waits its turn, unless the agency may have its id. The others are
-// untouched.
-pub spec fn has_received(
-  earlier: Map<Text, Entry>,
-  later: Map<Text, Entry>,
-  filings: [Return],
-) -> Bool {
-  (every filing in filings { later.has(filing.id) }) and every id, entry in later {
-    if earlier.get(id) is some(was)
-        and (was.stage is not :waiting | :undeliverable(_)
-          or not filings.any(one => one.id == id)) {
-      entry == was
-    } else {
-      entry.stage is :waiting and filings.has(entry.filing)
-    }
+// Which attempt a return may have next, if `latest` is the one that it has now.
+pub spec fn comes_after(latest: Entry?, filing: Return) -> Bool {
+  was = latest else return filing.attempt == 1
+  match was.stage {
+    :waiting | :undeliverable(_) => filing.attempt == was.filing.attempt
+    :rejected => filing.attempt == was.filing.attempt + 1
+    :unconfirmed | :awaiting | :accepted => false
   }
+}
+
+// Each attempt that's in turn is kept, and waits to be sent, unless its id at the agency is another
+// return's. The other returns are untouched.
+pub spec fn has_received(earlier: Ledger, later: Ledger, filings: [Return]) -> Bool {
+  (every filing in filings {
+    if comes_after(earlier.entries.get(filing.id), filing) {
+      (later.entries.get(filing.id) is some(entry) and is_taken_from(filings, entry, earlier))
+        or (later.owner_of(filing.agency_id()) is some(owner) and owner != filing.id)
+    }
+  })
+    and every id, entry in later.entries {
+      earlier.entries.get(id) == entry or is_taken_from(filings, entry, earlier)
+    }
+}
+
+pub spec fn is_taken_from(filings: [Return], entry: Entry, earlier: Ledger) -> Bool {
+  entry.stage is :waiting
+    and filings.has(entry.filing)
+    and comes_after(earlier.entries.get(entry.filing.id), entry.filing)
 }
 
 pub spec fn Entry.after_leaving(self, is_in_batch: Bool, batch: Size) -> Entry {
@@ -337,25 +431,38 @@ pub spec fn Entry.after_confirmation(self, ids: [Id]) -> Entry {
   }
 }
 
-// If the return is out, the first verdict that names it decides.
+// If the attempt is out, the first verdict that names it decides.
 pub spec fn Entry.after_verdicts(self, verdicts: [Verdict]) -> Entry {
   if @stage is not :unconfirmed | :awaiting { return self }
-  first = verdicts.find_where(verdict => verdict.id == @filing.id) else return self
-  Entry { ..self, stage: if verdicts[first].accepted { :accepted } else { :rejected } }
+  first = verdicts.find_where(verdict => verdict.id == @filing.agency_id()) else return self
+  Entry {
+    ..self,
+    stage: if verdicts[first].accepted { :accepted } else { :rejected },
+    reason: verdicts[first].reason,
+  }
 }
 
-pub spec fn is_from(outcome: Outcome, verdicts: [Verdict], at: Moment) -> Bool {
+pub spec fn is_from(outcome: Outcome, filing: Return, verdicts: [Verdict], at: Moment) -> Bool {
   outcome.heard_at == at and any verdict in verdicts {
-    verdict.id == outcome.id
+    verdict.id == filing.agency_id()
       and verdict.accepted != outcome.is_rejected
       and verdict.reason == outcome.reason
   }
 }
 
-pub spec fn new_trials(event: Event, hold: Int) -> [Trial] {
-  if event is :dispatched(batch, at) { trials_for(hold, batch.trials, at) } else { [] }
+pub spec fn new_trials(event: Event, hold: Int, entries: Map<Text, Entry>) -> [Trial] {
+  if event is :dispatched(batch, at) { trials_for(hold, batch.trials, at, entries) } else { [] }
 }
 
-pub spec fn trials_for(hold: Int, picks: [TrialPick], at: Moment) -> [Trial] {
-  picks.filter(pick => pick.hold == hold).map(pick => Trial { id: pick.id, sent_at: at })
+pub spec fn trials_for(
+  hold: Int,
+  picks: [TrialPick],
+  at: Moment,
+  entries: Map<Text, Entry>,
+) -> [Trial] {
+  picks.filter(pick => pick.hold == hold).map(pick => Trial {
+    id: pick.id,
+    attempt: entries.get(pick.id)?.filing.attempt else 1,
+    sent_at: at,
+  })
 }

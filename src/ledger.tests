@@ -1,4 +1,4 @@
-import ./samples { dispatch, filing, hear, ledger_with, start, start_hold }
+import ./samples { attempt, dispatch, filing, hear, ledger_with, reject, start, start_hold }
 
 test "a return goes from waiting to its verdict" {
   var books = ledger_with([filing("a")])
@@ -82,4 +82,44 @@ test "a verdict that overtakes the agency's refusal stands" {
   hear(edit books, "a", accepted: true)
   books.apply(:set_aside("a", 400))
   expect books.stage_of("a") == :accepted
+}
+
+test "a new attempt waits in its return's old place, and each attempt is evidence once" {
+  var books = ledger_with([filing("first"), filing("a", "old"), filing("last")])
+  reject(edit books, filing("a", "old"))
+  books.apply(:received([attempt(2, "a", "new")]))
+  expect books.entries.keys() == ["first", "a", "last"] and books.stage_of("a") == :waiting
+
+  dispatch(edit books, ["a"])
+  for _ in 0..2 { hear(edit books, "a~2", accepted: true) }
+  expect books.stage_of("a") == :accepted and books.attempt("a", 1)?.stage == :rejected
+  expect books.outcomes.map(one => "{one.id} {one.attempt} {one.features[0]} {one.is_rejected}")
+    == ["a 1 old true", "a 2 new false"]
+}
+
+test "only a verdict on its own id at the agency decides an attempt" {
+  var books = Ledger.new()
+  for number in 1..=2 { reject(edit books, attempt(number, "a")) }
+  books.apply(:received([attempt(3, "a")]))
+  hear(edit books, "a~3", accepted: true)  // It hasn't been sent.
+  dispatch(edit books, ["a"])
+  hear(edit books, each("a", "a~1", "a~2", "a~03", "a~+3", "a~4", "a~"), each(true, false))
+  expect books.stage_of("a") == :unconfirmed and books.outcomes.size == 2
+}
+
+test "the agency's late answer to an attempt doesn't touch the next" {
+  var books = Ledger.new()
+  reject(edit books, filing("a"))
+  books.apply(:received([attempt(2, "a")]))
+  books.apply(each(Event.confirmed(["a"]), Event.set_aside("a", 413)))
+  expect books.stage_of("a") == :waiting
+}
+
+test "a return whose id only looks like an attempt's gets its own verdict" {
+  var books = ledger_with([filing("a~2")])
+  reject(edit books, filing("a"))
+  books.apply(:received([attempt(2, "a")]))
+  dispatch(edit books, ["a~2"])
+  hear(edit books, "a~2", accepted: true)
+  expect books.stage_of("a") == :rejected and books.stage_of("a~2") == :accepted
 }

@@ -6,8 +6,12 @@ pub type Id = Text where not it.is_empty(), "can't be empty"
 // Any label, such as "form:1040" or "region:north". Features are compared exactly.
 pub type Feature = Text where not it.is_empty(), "can't be empty"
 
+// A return keeps its id when it's filed again after a rejection, and this counts the times.
+pub type Attempt = Int where it >= 1
+
 pub data Return {
   id: Id,
+  attempt: Attempt = 1,
   deadline: Moment,
   features: List<Feature>,
   document: Text = "",        // This goes to the agency as it is.
@@ -15,6 +19,11 @@ pub data Return {
 }
 
 pub Return is Json
+
+// The agency takes each id once, so every attempt needs one of its own there.
+pub fn Return.agency_id(self) -> Text {
+  if @attempt == 1 { @id } else { "{@id}~{@attempt}" }
+}
 
 // Unknown fields are refused, since a misspelled `document` would otherwise file an empty return.
 pub fn parse(line: [u8]) -> Return { json.decode_strict<Return>(line) }

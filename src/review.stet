@@ -59,13 +59,15 @@ pub fn unexplained(books: Ledger, since: Moment, ignoring: Int? = none) -> List<
       .filter(outcome => outcome.heard_at >= since and not is_set_aside(books, outcome, ignoring))
       .reversed()
 
-  // No return is counted twice, or as anything but what the agency said of it.
+  // No attempt is counted twice, or as anything but what the agency said of it.
   claim every i in 0..result.size {
-    every j in 0..i { result[j].id != result[i].id }
+    every j in 0..i {
+      result[j].id != result[i].id or result[j].attempt != result[i].attempt
+    }
   }
 
   claim every outcome in result {
-    books.entries.get(outcome.id) is some(entry)
+    books.attempt(outcome.id, outcome.attempt) is some(entry)
       and entry.stage == (if outcome.is_rejected { Stage.rejected } else { Stage.accepted })
       and entry.filing.features == outcome.features
   }

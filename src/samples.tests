@@ -3,7 +3,7 @@ import random
 import ./ledger { Batch, Ledger, Page, Verdict }
 import ./batches { next_batch }
 import ./holds { Grounds }
-import ./returns { Id, Return }
+import ./returns { Attempt, Id, Return }
 import ./tallies { Counts, Tally }
 
 pub const start = Moment.from_seconds(1_800_000_000)
@@ -11,6 +11,10 @@ pub const start = Moment.from_seconds(1_800_000_000)
 // `features` are separated by spaces.
 pub fn filing(id: Str, features: Str = "", due_in: Duration = 1000h) -> Return {
   Return { id, deadline: start + due_in, features: features.words().map(word => copy word) }
+}
+
+pub fn attempt(number: Attempt, id: Str, features: Str = "") -> Return {
+  Return { ..filing(id, features), attempt: number }
 }
 
 pub fn ledger_with(take filings: List<Return>) -> Ledger {
@@ -23,9 +27,16 @@ pub fn dispatch(edit books: Ledger, take ids: List<Id>) {
   books.apply(:dispatched(Batch { regular: ids }, start))
 }
 
-pub fn hear(edit books: Ledger, id: Str, accepted: Bool, at: Moment = start) {
-  page = Page { verdicts: [Verdict { id, accepted }], next: books.feed_position + 1 }
+pub fn hear(edit books: Ledger, id: Str, accepted: Bool, at: Moment = start, reason: Str = "") {
+  page = Page { verdicts: [Verdict { id, accepted, reason }], next: books.feed_position + 1 }
   books.apply(:heard(page, at))
+}
+
+// Takes an attempt in, sends it, and hears that it's rejected.
+pub fn reject(edit books: Ledger, one: Return, reason: Str = "") {
+  books.apply(:received([one]))
+  dispatch(edit books, [one.id])
+  hear(edit books, one.agency_id(), accepted: false, reason: reason)
 }
 
 // The features of a return in an ordinary season, separated by spaces.

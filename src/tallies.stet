@@ -1,9 +1,10 @@
 // Patterns of features, and the counts of verdicts for and against them.
-import ./returns { Feature }
+import ./returns { Attempt, Feature }
 
-// A return that has had its verdict. Only these are evidence for or against a hold.
+// An attempt that has had its verdict. Only these are evidence for or against a hold.
 pub data Outcome {
   id: Text,
+  attempt: Attempt = 1,
   features: List<Feature>,
   is_rejected: Bool,
   reason: Text,

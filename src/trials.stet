@@ -49,7 +49,7 @@ pub spec fn is_owed_trial(books: Ledger, hold: Hold, now: Moment, interval: Dura
   hold.status is :active
     and not (now - interval < (hold.trials.last()?.sent_at else hold.started_at) <= now)
     and hold.grounds.passes_needed > hold.trials.count(trial => {
-      books.stage_of(trial.id) is some(:unconfirmed | :awaiting)
+      books.stage_of_trial(trial) is some(:unconfirmed | :awaiting)
         and now - 24h < trial.sent_at <= now
     })
 }
@@ -82,7 +82,7 @@ fn is_due(books: Ledger, hold: Hold, now: Moment, interval: Duration) -> Bool {
   if now - interval < last <= now { return false }
 
   unanswered = hold.trials.count(trial => {
-    books.stage_of(trial.id) is some(:unconfirmed | :awaiting)
+    books.stage_of_trial(trial) is some(:unconfirmed | :awaiting)
       and now - patience < trial.sent_at <= now
   })
 
@@ -140,12 +140,13 @@ pub fn have_passed(books: Ledger, hold: Hold) -> Bool {
   var run = 0
   for at, trial in reverse hold.trials {
     invariant 0 <= run < hold.grounds.passes_needed and at + run <= hold.trials.size
-    invariant every i in at..at + run { books.stage_of(hold.trials[i].id) == :accepted }
-    invariant at + run == hold.trials.size or books.stage_of(hold.trials[at + run].id) != :accepted
-    invariant every i in at..hold.trials.size { books.stage_of(hold.trials[i].id) != :rejected }
+    invariant every i in at..at + run { books.stage_of_trial(hold.trials[i]) == :accepted }
+    invariant at + run == hold.trials.size
+      or books.stage_of_trial(hold.trials[at + run]) != :accepted
+    invariant every i in at..hold.trials.size { books.stage_of_trial(hold.trials[i]) != :rejected }
     invariant every from in at..hold.trials.size { not pass_from(books, hold, from) }
 
-    match books.stage_of(trial.id) {
+    match books.stage_of_trial(trial) {
       some(:rejected) => return false
       some(:accepted) => run += 1
       else => run = 0
@@ -161,6 +162,6 @@ pub spec fn pass_from(books: Ledger, hold: Hold, from: Int) -> Bool {
   end = from + hold.grounds.passes_needed
   0 <= from
     and end <= hold.trials.size
-    and (every i in from..end { books.stage_of(hold.trials[i].id) == :accepted })
-    and (every i in from..hold.trials.size { books.stage_of(hold.trials[i].id) != :rejected })
+    and (every i in from..end { books.stage_of_trial(hold.trials[i]) == :accepted })
+    and (every i in from..hold.trials.size { books.stage_of_trial(hold.trials[i]) != :rejected })
 }

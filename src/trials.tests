@@ -1,5 +1,5 @@
 import ./ledger { Batch }
-import ./samples { filing, hear, ledger_with, send_batch, start, start_hold }
+import ./samples { attempt, filing, hear, ledger_with, send_batch, start, start_hold }
 
 fn held_backlog() -> Ledger {
   var books = ledger_with(List.filled_by(9, i => filing("r{i}", "bad", due_in: 100h + 1h * i)))
@@ -68,4 +68,28 @@ test "an undeliverable trial uses no interval, and leaves no gap in the row of p
   expect not have_passed(books, books.holds[0])
   hear(edit books, "r5", accepted: true)
   expect have_passed(books, books.holds[0])
+}
+
+test "a rejected trial stays rejected, whatever becomes of its return's next attempt" {
+  var books = held_backlog()
+  hear(edit books, send_batch(edit books, 1h), accepted: false)
+  books.apply(:received([attempt(2, "r8", "bad")]))
+  expect send_batch(edit books, 2h) == "r8"
+  hear(edit books, "r8~2", accepted: true)
+  hear(edit books, send_batch(edit books, 3h), accepted: true)
+  expect books.holds[0].trials.map(trial => books.stage_of_trial(trial) == :accepted)
+    == [false, true, true]
+  expect not have_passed(books, books.holds[0])
+
+  hear(edit books, send_batch(edit books, 4h), accepted: true)
+  expect have_passed(books, books.holds[0])
+}
+
+test "an undeliverable attempt strikes only its own trial" {
+  var books = held_backlog()
+  hear(edit books, send_batch(edit books, 1h), accepted: false)
+  books.apply(:received([attempt(2, "r8", "bad")]))
+  books.apply(:dispatched(Batch { trials: [TrialPick { id: "r8", hold: 0 }] }, start + 2h))
+  books.apply(:set_aside("r8", 422))
+  expect books.holds[0].trials.map(trial => trial.sent_at) == [start + 1h]
 }

@@ -73,8 +73,8 @@ fn share_rejected(tally: Tally) -> Text {
 }
 
 fn describe_trials(books: Ledger, hold: Hold) -> Text {
-  accepted = hold.trials.count(trial => books.stage_of(trial.id) == Stage.accepted)
-  rejected = hold.trials.count(trial => books.stage_of(trial.id) == Stage.rejected)
+  accepted = hold.trials.count(trial => books.stage_of_trial(trial) == Stage.accepted)
+  rejected = hold.trials.count(trial => books.stage_of_trial(trial) == Stage.rejected)
   awaiting = hold.trials.size - accepted - rejected
   "{accepted} accepted, {rejected} rejected, {awaiting} awaiting a verdict"
     + " (it takes {hold.grounds.passes_needed} accepted in a row)"
