@@ -35,7 +35,7 @@ pub fn Agency.submit(self, filings: [Return]) -> Answer {
 
   submission = Submission {
     returns: filings.map(one => Submitted {
-      id: one.id,
+      id: one.agency_id(),
       features: one.features,
       document: one.document,
     }),

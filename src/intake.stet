@@ -1,5 +1,5 @@
 // Sorts the lines of a submitted file into returns to take and lines to refuse.
-import ./ledger { Ledger }
+import ./ledger { Ledger, comes_after }
 import ./returns { Id, Return }
 
 pub data Refusal { line_number: Int, reason: Text }
@@ -10,21 +10,28 @@ pub data Intake {
   refused: List<Refusal> = [],
 }
 
-// A return that's already known, and unchanged, is skipped, unless it's undeliverable. So a file
+// An attempt that's already known, and unchanged, is skipped, unless it's undeliverable. So a file
 // can safely be submitted again.
 pub fn sort_lines(books: Ledger, contents: [u8]) -> Intake {
-  // The ledger will keep each return that's called taken, since it's neither sent nor repeated.
+  // The ledger will keep each return that's called taken, since it's in turn, isn't repeated, and
+  // has its id at the agency to itself.
+  claim every filing in result.taken { comes_after(books.entries.get(filing.id), filing) }
   claim every filing in result.taken {
-    books.stage_of(filing.id) is none | some(:waiting | :undeliverable(_))
+    if books.owner_of(filing.agency_id()) is some(owner) { owner == filing.id }
   }
 
   claim every i in 0..result.taken.size {
-    every j in 0..i { result.taken[j].id != result.taken[i].id }
+    every j in 0..i {
+      result.taken[j].id != result.taken[i].id
+        and result.taken[j].agency_id() != result.taken[i].agency_id()
+    }
   }
 
-  var intake = Intake {}, seen = Set<Text>(), line_number = 0
+  var intake = Intake {}, seen = Set<(Text, Int)>(), agency_ids = Set<Text>(), line_number = 0
   for line in (contents.strip_prefix("\u{feff}") else contents).split('\n') {
-    invariant every filing in intake.taken { seen.has(filing.id) }
+    invariant every filing in intake.taken {
+      seen.has((filing.id, filing.attempt)) and agency_ids.has(filing.agency_id())
+    }
 
     line_number += 1
     if line.trim().is_empty() { continue }
@@ -34,30 +41,49 @@ pub fn sort_lines(books: Ledger, contents: [u8]) -> Intake {
       continue
     }
 
-    if filing.attempt != 1 {
-      intake.refused.push(Refusal { line_number, reason: "only a first attempt can be submitted" })
-      continue
-    }
-
-    if not seen.add(filing.id) {
+    if books.superseded.get((filing.id, filing.attempt))?.filing == filing { continue }
+    if not seen.add((filing.id, filing.attempt)) {
       intake.refused.push(Refusal { line_number, reason: "{filing.id} is on an earlier line too" })
       continue
     }
 
-    if books.entries.get(filing.id) is some(known) {
-      is_changed = known.filing != filing
-      if not is_changed and known.stage is not :undeliverable(_) { continue }
-      if not known.stage.is_replaceable() {
-        reason = "{filing.id} has already been sent, so a new version needs a new id"
-        intake.refused.push(Refusal { line_number, reason })
-        continue
-      }
+    latest = books.entries.get(filing.id)
+    if latest is some(known) and known.filing == filing and known.stage is not :undeliverable(_) {
+      continue
+    }
 
-      if is_changed { intake.replaced.push(filing.id) }
+    if not books.is_in_turn(filing) {
+      intake.refused.push(Refusal { line_number, reason: why_out_of_turn(books, filing) })
+      continue
+    }
+
+    agency_id = filing.agency_id()
+    if (books.owner_of(agency_id) is some(owner) and owner != filing.id)
+        or not agency_ids.add(agency_id) {
+      reason = "{filing.id} would have another return's id at the agency, so it needs a new id"
+      intake.refused.push(Refusal { line_number, reason })
+      continue
+    }
+
+    if latest is some(known) and known.stage.is_replaceable() and known.filing != filing {
+      intake.replaced.push(filing.id)
     }
 
     intake.taken.push(filing)
   }
 
   intake
+}
+
+fn why_out_of_turn(books: Ledger, filing: Return) -> Text {
+  id = filing.id
+  latest = books.entries.get(id) else return "{id} is new, so it begins at attempt 1"
+  number = latest.filing.attempt
+  if latest.stage is :rejected {
+    "{id} has already been sent and rejected, so a new version has to be attempt {number + 1}"
+  } else if filing.attempt == number {
+    "{id} has already been sent, so a new version needs a new id"
+  } else {
+    "{id} is at attempt {number}, which hasn't been rejected"
+  }
 }

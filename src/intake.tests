@@ -1,5 +1,6 @@
 import json
-import ./samples { dispatch, filing, ledger_with }
+import ./ledger { Stage }
+import ./samples { attempt, dispatch, filing, hear, ledger_with, reject }
 
 test "a new version replaces a waiting return, and is refused once that has been sent" {
   var books = ledger_with([filing("sent"), filing("waiting")])
@@ -62,4 +63,84 @@ test "each line is taken, refused by its number, or known already" (lines: List<
 
   sorted = sort_lines(books, contents)
   expect sorted.taken == taken and sorted.refused.map(one => one.line_number) == refused
+}
+
+fn sorted_from(books: Ledger, filings: [Return]) -> Intake {
+  sort_lines(books, filings.map(one => json.encode(one)).join("\n"))
+}
+
+// Attempt 1 of "a" was rejected, and attempt 2 has reached this stage.
+fn second_attempt_at(stage: Stage) -> Ledger {
+  var books = Ledger.new()
+  reject(edit books, filing("a"))
+  books.apply(:received([attempt(2, "a")]))
+  if stage is not :waiting { dispatch(edit books, ["a"]) }
+  match stage {
+    :waiting | :unconfirmed => {}
+    :awaiting => books.apply(:confirmed(["a"]))
+    :accepted | :rejected => hear(edit books, "a~2", accepted: stage is :accepted)
+    :undeliverable(status) => books.apply(:set_aside("a", status))
+  }
+
+  books
+}
+
+type Fate = taken | replaces | skipped | refused
+
+// The ticket's rules, for a line about that return.
+table fate_of(number: Int, is_changed: Bool, latest: Stage) -> Fate {
+  1 | false | _                             => :skipped
+  2 | false | :undeliverable(_)             => :taken
+  2 | false | _                             => :skipped
+  2 | true  | :waiting or :undeliverable(_) => :replaces
+  3 | _     | :rejected                     => :taken
+  _ | _     | _                             => :refused
+}
+
+test "a line for any attempt is taken, skipped or refused, by the stage of the latest" {
+  stage = each(Stage.waiting, :unconfirmed, :awaiting, :accepted, :rejected, :undeliverable(413))
+  (number, is_changed) = (each(1, 2, 3, 4, Int.max_value()), each(false, true))
+  one = attempt(number, "a", if is_changed { "new" } else { "" })
+  sorted = sorted_from(second_attempt_at(stage), [one])
+  match fate_of(number, is_changed, stage) {
+    :taken => expect sorted == Intake { taken: [one] }
+    :replaces => expect sorted == Intake { taken: [one], replaced: ["a"] }
+    :skipped => expect sorted == Intake {}
+    :refused => expect sorted.taken.is_empty() and sorted.refused.size == 1
+  }
+}
+
+test "a line that's out of turn is told why" {
+  (stage, one, reason) = each(
+    (Stage.waiting, attempt(2, "b"), "b is new, so it begins at attempt 1"),
+    (Stage.awaiting, attempt(3, "a"), "a is at attempt 2, which hasn't been rejected"),
+    (
+      Stage.rejected,
+      attempt(2, "a", "new"),
+      "a has already been sent and rejected, so a new version has to be attempt 3",
+    ),
+  )
+  expect sorted_from(second_attempt_at(stage), [one]).refused
+    == [Refusal { line_number: 1, reason }]
+}
+
+test "a file may repeat a return's past attempts beside its next, but has the next only once" {
+  past: List<Return> = [filing("a"), filing("a"), attempt(2, "a")]
+  next: List<Return> = [attempt(3, "a"), attempt(3, "a", "other"), attempt(4, "a")]
+  sorted = sorted_from(second_attempt_at(:rejected), past + next)
+  expect sorted.taken == [attempt(3, "a")] and sorted.refused.map(one => one.line_number) == [5, 6]
+}
+
+test "an id at the agency goes to the first return that's taken with it, in one file or two" {
+  var books = second_attempt_at(:rejected)
+  expect sorted_from(books, [filing("a~2")]).refused.size == 1
+
+  (first, second) = each((attempt(3, "a"), filing("a~3")), (filing("a~3"), attempt(3, "a")))
+  reason = "{second.id} would have another return's id at the agency, so it needs a new id"
+  expected = Intake { taken: [first], refused: [Refusal { line_number: 2, reason }] }
+  expect sorted_from(books, [first, second]) == expected
+
+  books.apply(:received([first]))
+  expect sorted_from(books, [first, second]) == Intake { ..expected, taken: [] }
+  expect sorted_from(books, [filing("a~2"), filing("a~1"), filing("a~02")]).taken.size == 2
 }

@@ -3,13 +3,16 @@ import json { Json }
 import ./ledger { Ledger }
 import ./wording { agency_answer }
 
-data Row is Json { id: Text, state: Text, deadline: Moment, holds: List<Int>, reason: Text? }
+data Row is Json {
+  id: Text,
+  state: Text,
+  deadline: Moment,
+  holds: List<Int>,
+  reason: Text?,
+  attempt: Int?,  // after the first
+}
 
 pub fn of(books: Ledger) -> Text {
-  reasons = Map.of(
-    books.outcomes.filter(outcome => outcome.is_rejected),
-    outcome => (outcome.id, outcome.reason),
-  )
   var lines = ""
   for id, entry in books.entries {
     state = match entry.stage {
@@ -22,13 +25,14 @@ pub fn of(books: Ledger) -> Text {
     }
 
     holds = books.holds_on(entry).map(index => index + 1)
-    reason: Text? = if entry.stage is :undeliverable(status) {
-      agency_answer(status)
-    } else {
-      reasons.get(id)
+    reason: Text? = match entry.stage {
+      :undeliverable(status) => agency_answer(status)
+      :rejected => entry.reason
+      else => none
     }
 
-    row = Row { id, state, deadline: entry.filing.deadline, holds, reason }
+    attempt: Int? = if entry.filing.attempt > 1 { entry.filing.attempt } else { none }
+    row = Row { id, state, deadline: entry.filing.deadline, holds, reason, attempt }
     lines.add("{json.encode(row)}\n")
   }
 

@@ -1368,3 +1368,75 @@ test "a line from another folder's journal is reported as damage" {
       == CommandResult { exit_code: 1, stderr: "brake: line 2 of the journal is damaged\n" }
   })
 }
+
+fn attempt_line(
+  number: Int,
+  id: Str,
+  features: Str = "good",
+  deadline: Str = "2027-04-15T00:00:00Z",
+) -> Text {
+  line(id, features, deadline).replace("}", `,"attempt":` + "{number}}")
+}
+
+// Has the agency reject a return with each of these ids, and then repairs its fault.
+fn file_and_reject(ids: [Str]) {
+  (Peers.faulty, Peers.delay) = ("bad", 0s)
+  write_file("work/inbox/peak", ids.map(id => line(id, "bad")).join(""))
+  expect run_command("run work {brisk} --until-done").exit_code == 0
+  Peers.faulty = ""
+}
+
+test "a rejected return keeps its id until it's accepted, and only the agency sees the others" {
+  with_machine(() => {
+    file_and_reject(["a", "b"])
+    Peers.faulty = "bad"
+    write_file("work/inbox/again", attempt_line(2, "a", "bad"))
+    second = run_command("run work --until-done")
+    expect second.stdout.contains(" a is rejected: E42\n") and not second.stdout.has('~')
+    due = `"deadline":"2027-04-15T00:00:00.000Z","holds":[]`
+    expect run_command("list work").stdout.lines()[0]
+      == `{"id":"a","state":"rejected",` + due + `,"reason":"E42","attempt":2}`
+
+    write_file("work/inbox/again", line("a", "bad") + attempt_line(3, "a", "mended"))
+    third = run_command("run work --until-done")
+    expect third.exit_code == 0 and alarms_in(third.stdout).is_empty()
+    expect Peers.filed == ["a", "b", "a~2", "a~3"]
+    expect report_text()
+      == "2 returns: 0 queued, 0 held, 0 being sent, 0 awaiting a verdict, 1 accepted, 1 rejected\n"
+    expect run_command("list work").stdout.lines().map(row => copy row) == [
+      `{"id":"a","state":"accepted",` + due + `,"attempt":3}`,
+      `{"id":"b","state":"rejected",` + due + `,"reason":"E42"}`,
+    ]
+  })
+}
+
+test "a new attempt is held, warned about, tried and set aside like any unsent return" {
+  with_machine(() => {
+    start_holding().signal(:kill)
+    write_file("work/inbox/again", attempt_line(2, "r0", "bad", "2027-03-02T00:00:00Z"))
+    Peers.unwanted["r0~2"] = 413
+    worker = start_command("run work {steady} --trial-every 1m")
+    wait(10s)
+    expect listed_as(["held"]) == ["r0"]
+    wait(1m)
+    expect worker.stdout().contains(" r0 goes as a trial for hold 1\n")
+    expect alarms_in(worker.stdout()) == [
+      "ATTENTION r0 is held by hold 1, and is due at 2027-03-02T00:00:00Z",
+      "ATTENTION r0 is undeliverable: the agency answered 413",
+    ]
+  })
+}
+
+test "an attempt that's taken while the last one's call still hangs is sent all the same" {
+  with_machine(() => {
+    (Peers.faulty, Peers.delay, Peers.reply_delay) = ("bad", 0s, 30s)
+    write_file("work/inbox/peak", line("a", "bad"))
+    _ = start_command("run work {brisk}")
+    wait(10s)
+    write_file("work/inbox/again", attempt_line(2, "a"))
+    wait(10s)
+    expect listed_as(["queued"]) == ["a"]
+    wait(30s)
+    expect Peers.filed == ["a", "a~2"] and listed_as(["accepted"]) == ["a"]
+  })
+}

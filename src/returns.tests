@@ -4,6 +4,15 @@ test "a line is read as a return" {
   expect "{filing.deadline}" == "2027-04-16T00:00:00.000Z"
 }
 
+test "an attempt is a whole number from 1" {
+  fields = `{"id":"a","deadline":"2027-04-15T00:00:00Z","features":[]`
+  expect parse(fields + "}") == parse(fields + `,"attempt":1}`)
+  expect parse(fields + `,"attempt":12}`).agency_id() == "a~12"
+  expect parse(
+    fields + `,"attempt":` + each("0", "-1", "1.5", `"2"`, "null") + "}"
+  ) fails json.Error { .. }
+}
+
 test "a line with a missing, empty or unknown field is refused" {
   line = each(
     `{"id":"a","features":[]}`,

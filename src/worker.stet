@@ -120,7 +120,8 @@ fn Worker.work(edit self) {
 }
 
 fn Worker.is_done(self) -> Bool {
-  @inbox.is_empty() and @books.outcomes.size + @books.count_undeliverable() == @books.entries.size
+  @inbox.is_empty()
+    and @books.entries.all((_, entry) => entry.stage is :accepted | :rejected | :undeliverable(_))
 }
 
 // A correction, or a more urgent return, may have been submitted while the worker was stopped.
