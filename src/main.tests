@@ -961,8 +961,8 @@ test "whatever fails while a batch is split, the rest are filed and a person is 
   })
 }
 
-// Runs `report` on a journal with these events, which are spelled as the first release saved them.
-fn report_on(events: [Text], options: Str = "") -> CommandResult {
+// The events are spelled as the first release saved them.
+fn write_journal(events: [Text]) {
   var saved = ""
   for index, event in events {
     body = "{index + 1} {event}"
@@ -970,6 +970,10 @@ fn report_on(events: [Text], options: Str = "") -> CommandResult {
   }
 
   write_file("work/journal", saved)
+}
+
+fn report_on(events: [Text], options: Str = "") -> CommandResult {
+  write_journal(events)
   run_command("report work {options}")
 }
 
@@ -1078,6 +1082,7 @@ test "the report counts the overdue returns that aren't held, after it names tho
         held now: 1
 
       ATTENTION H is held by hold 1, and was due at 2020-04-15T23:59:59Z
+      ATTENTION hold 1 has 5 rejected returns to refile, first B1 at 2019-04-15T23:59:59Z
       {not_with_agency} 2 returns, first Y at 2021-04-15T23:59:59Z
 
       """
@@ -1438,5 +1443,117 @@ test "an attempt that's taken while the last one's call still hangs is sent all 
     expect listed_as(["queued"]) == ["a"]
     wait(30s)
     expect Peers.filed == ["a", "a~2"] and listed_as(["accepted"]) == ["a"]
+  })
+}
+
+// A return in the season below, which is due on April 15 and has the faulty form unless it's plain.
+fn saved_return(id: Str, year: Int, is_plain: Bool = false) -> Text {
+  features = if is_plain { `["form:1040"]` } else { `["form:1040","form:X"]` }
+  document = json.quote(if id == "B4" { `<r a="1"/>` } else { "<{id}/>" })
+  `{"id":"`
+    + id
+    + `","deadline":"`
+    + "{year}"
+    + `-04-15T23:59:59.000Z","features":`
+    + features
+    + `,"document":`
+    + document
+    + `,"send_anyway":`
+    + "{id == "B2"}}"
+}
+
+// Hold 1 is on form:X, and has been lifted. Its casualties are B1 to B5 and the trial T1. O and M
+// had other reasons, N lacks the form, L left after the lift, and W awaits its verdict.
+fn write_lifted_season(first_year: Int) {
+  schema: Text = "E42 bad schema"
+  good = List.filled_by(24, i => "G{i + 1}")
+  sent = good + ["B1", "B2", "B3", "B4", "B5", "O", "W", "N"]
+  var events: List<Text> = [
+    received(
+      [
+        saved_return("B1", first_year + 2),
+        saved_return("B5", first_year),
+        saved_return("B2", first_year),
+        saved_return("B3", 2090),
+        saved_return("B4", first_year + 1),
+        saved_return("O", first_year),
+        saved_return("W", first_year),
+        saved_return("N", first_year + 1, is_plain: true),
+      ] + good.map(id => saved_return(id, first_year, is_plain: true))
+    ),
+    dispatched(sent),
+    confirmed_all(sent),
+    heard(["B1", "B2", "B3", "B4", "B5", "N"].map(id => (copy id, schema))),
+    heard([("O", "E07 bad name")]),
+    heard(good.map(id => (copy id, copy ""))),
+    `{"hold_started":[{"pattern":["form:X"],"counts":{"matching":{"rejected":6,"accepted":0},`
+      + `"others":{"rejected":1,"accepted":24}},"reason":"E42 bad schema",`
+      + `"typical":["form:1040","form:X"],"passes_needed":3},`
+      + "{long_ago}]}",
+  ]
+  for id in ["T1", "T2", "T3", "T4"] {
+    events += [
+      received([saved_return(id, first_year + 3)]),
+      `{"dispatched":[{"trials":[{"id":"` + id + `","hold":0}],"regular":[]},` + "{long_ago}]}",
+      confirmed_all([id]),
+      heard([(id, if id == "T1" { schema } else { "" })]),
+    ]
+  }
+
+  write_journal(
+    events + [
+      `{"hold_lifted":[0,"2019-04-01T13:00:00.000Z"]}`,
+      received([saved_return("L", first_year), saved_return("M", first_year + 4, is_plain: true)]),
+      dispatched(["L", "M"]),
+      confirmed_all(["L", "M"]),
+      heard([("L", schema), ("M", "E420 no signature")]),
+    ]
+  )
+}
+
+const lifted_report = """
+  38 returns: 0 queued, 0 held, 0 being sent, 1 awaiting a verdict, 27 accepted, 10 rejected
+
+  hold 1 on form:X: lifted at 2019-04-01T13:00:00Z
+    matching returns: 6 of 6 rejected (100%)
+    other returns: 1 of 25 rejected (4%)
+    commonest reason: E42 bad schema
+    trials: 3 accepted, 1 rejected, 0 awaiting a verdict (it takes 3 accepted in a row)
+
+  """
+
+const six_to_refile = "ATTENTION hold 1 has 6 rejected returns to refile, first B5 at"
+
+test "the report warns of a lifted hold's casualties only if one is nearly due" {
+  with_machine(() => {
+    write_lifted_season(2019)
+    expect run_command("report work") == CommandResult {
+      exit_code: 3,
+      stdout: "{lifted_report}\n{six_to_refile} 2019-04-15T23:59:59Z\n",
+    }
+
+    write_lifted_season(2079)
+    expect run_command("report work") == CommandResult { stdout: lifted_report }
+    expect run_command("report work --warn-before 500000h").exit_code == 3
+  })
+}
+
+test "the worker warns of casualties at each start and at the lift, and refiles none unasked" {
+  set_time_limit(120s)
+  (margin, is_near) = each(("48h", false), ("2000h", true))
+  with_machine(() => {
+    start_holding().signal(:kill)
+    warning: Text =
+      "ATTENTION hold 1 has 10 rejected returns to refile, first r45 at 2027-04-14T23:15:00Z"
+    expected: List<Text> = if is_near { [warning] } else { [] }
+    Peers.faulty = ""
+    far = "2028-04-15T00:00:00Z"
+    write_file("work/inbox/more", ["x", "y", "z"].map(id => line(id, "bad", far)).join(""))
+    lifting = run_command("run work {brisk} --warn-before {margin} --until-done")
+    (before, some(after)) = lifting.stdout.cut_text(": lifted at") else panic("the trials pass")
+    expect alarms_in(before) == expected and alarms_in(after) == expected
+
+    restarted = run_command("run work --warn-before {margin} --until-done")
+    expect alarms_in(restarted.stdout) == expected and Peers.filed.size == 53
   })
 }

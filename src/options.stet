@@ -11,14 +11,14 @@ pub data Options {
   poll_every: Period = 30s,            // how often to ask for verdicts
   trial_every: Period = 15m,           // the least time between a hold's trials
   window: Period = 24h,                // how long a verdict stays evidence for a new hold
-  warn_before: Period = usual_margin,  // how near its deadline a held return needs attention
+  warn_before: Period = usual_margin,  // when to warn of a held return or a casualty
   until_done: Bool,                    // exit once each return has a verdict or is undeliverable
 }
 
 pub Options is cli.Cli
 
 pub data ReportOptions {
-  warn_before: Period = usual_margin,  // how near its deadline a held return needs attention
+  warn_before: Period = usual_margin,  // when to warn of a held return or a casualty
 }
 
 pub ReportOptions is cli.Cli

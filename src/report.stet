@@ -1,7 +1,10 @@
 // The state of the work, for a person to read.
+import ./casualties { is_casualty, pressing_toll }
 import ./deadlines { at_risk, undeliverable, urgent }
 import ./ledger { Ledger }
-import ./wording { deadline_warning, describe_hold, summary, undeliverable_warning, urgent_warning }
+import ./wording {
+  casualty_warning, deadline_warning, describe_hold, summary, undeliverable_warning, urgent_warning,
+}
 
 pub data Report { lines: List<Text>, needs_attention: Bool }
 
@@ -10,6 +13,8 @@ pub fn of(books: Ledger, now: Moment, margin: Duration) -> Report {
     entry.stage is :undeliverable(_)
       or (entry.stage is not :awaiting | :accepted | :rejected
         and entry.filing.deadline <= now + if books.is_held(entry) { margin } else { 2h })
+      or (entry.filing.deadline <= now + margin
+        and any hold in books.holds { is_casualty(entry, hold) })
   }
 
   claim every id, entry in books.entries {
@@ -22,6 +27,12 @@ pub fn of(books: Ledger, now: Moment, margin: Duration) -> Report {
     }
   }
 
+  claim every index, hold in books.holds {
+    if pressing_toll(books, hold, now, margin) is some(toll) {
+      result.lines.has(casualty_warning(index, toll))
+    }
+  }
+
   claim if urgent(books, now) is some(found) { result.lines.last() == urgent_warning(found) }
 
   var lines: List<Text> = [summary(books)]
@@ -29,6 +40,12 @@ pub fn of(books: Ledger, now: Moment, margin: Duration) -> Report {
 
   var warnings = undeliverable(books).map(one => undeliverable_warning(one.id, one.status))
     + at_risk(books, now, margin).map(id => deadline_warning(books, id, now))
+  for index, hold in books.holds {
+    if pressing_toll(books, hold, now, margin) is some(toll) {
+      warnings.push(casualty_warning(index, toll))
+    }
+  }
+
   if urgent(books, now) is some(found) { warnings.push(urgent_warning(found)) }
   if not warnings.is_empty() { lines += [""] + warnings }
   Report { lines, needs_attention: not warnings.is_empty() }

@@ -1,4 +1,4 @@
-import ./samples { dispatch, filing, hear, ledger_with, send_batch, start, start_hold }
+import ./samples { dispatch, filing, hear, ledger_with, reject, send_batch, start, start_hold }
 
 test "the report has each hold with its counts" {
   var books = ledger_with(List.filled_by(5, i => filing("r{i}", "a b")))
@@ -61,5 +61,20 @@ test "undeliverable returns are named by deadline, before the held ones" {
     ATTENTION sooner is undeliverable: the agency answered 422
     ATTENTION later is undeliverable: the agency answered 400
     ATTENTION held is held by hold 1, and is due at 2027-01-15T11:00:00Z
+    """
+}
+
+test "each hold with a casualty that's nearly due has a line, in order" {
+  var books = Ledger.new()
+  for feature in ["a", "b", "c"] { start_hold(edit books, feature) }
+  for one in [filing("x", "c", -1h), filing("y", "b c"), filing("z", "a", 2h)] {
+    reject(edit books, one)
+  }
+
+  shown = of(books, start, 48h)
+  expect shown.needs_attention and shown.lines.last_items(3).join("\n") == """
+
+    ATTENTION hold 1 has 1 rejected return to refile, first z at 2027-01-15T10:00:00Z
+    ATTENTION hold 3 has 2 rejected returns to refile, first x at 2027-01-15T07:00:00Z
     """
 }

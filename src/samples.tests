@@ -60,12 +60,12 @@ pub fn send_and_hear(edit books: Ledger, count: Int, features: Str, accepted: Bo
 }
 
 // Starts a hold as if ten out of ten matching returns had been rejected.
-pub fn start_hold(edit books: Ledger, features: Str, typical: Str = "") {
+pub fn start_hold(edit books: Ledger, features: Str, typical: Str = "", reason: Str = "") {
   counts = Counts { matching: Tally { rejected: 10 }, others: Tally { accepted: 90 } }
   grounds = Grounds {
     pattern: filing("any", features).features,
     counts,
-    reason: "",
+    reason,
     typical: filing("any", typical).features,
     passes_needed: 3,
   }

@@ -1,6 +1,7 @@
 // What the worker tells people, in its log and in the report.
 import printf
 import time
+import ./casualties { Toll }
 import ./deadlines { Urgent }
 import ./holds { Hold }
 import ./ledger { Ledger, Stage }
@@ -50,6 +51,11 @@ pub fn deadline_warning(books: Ledger, id: Str, now: Moment) -> Text {
   holds = books.holds_on(entry).map(index => "hold {index + 1}")
   tense = if entry.filing.deadline < now { "was" } else { "is" }
   "ATTENTION {id} is held by {holds.join(" and ")}, and {tense} due at {clock_time(entry.filing.deadline)}"
+}
+
+pub fn casualty_warning(index: Size, toll: Toll) -> Text {
+  "ATTENTION hold {index + 1} has {toll.count.with_noun("rejected return", "rejected returns")} "
+    + "to refile, first {toll.first} at {clock_time(toll.deadline)}"
 }
 
 pub fn urgent_warning(urgent: Urgent) -> Text {

@@ -6,6 +6,7 @@ import queue
 import tasks
 import ./agency { Agency }
 import ./batches { next_batch }
+import ./casualties { pressing_toll }
 import ./couriers { BatchQueue, News, NewsQueue }
 import ./deadlines { Reminder, Warnings, undeliverable }
 import ./inbox { Contents, Inbox }
@@ -17,7 +18,7 @@ import ./returns { Id, Return }
 import ./review { is_warranted, next_change, unexplained_surge }
 import ./trials { have_passed, is_fair }
 import ./wording {
-  clock_time, deadline_warning, describe_hold, printable, summary, surge_warning,
+  casualty_warning, clock_time, deadline_warning, describe_hold, printable, summary, surge_warning,
   undeliverable_warning, urgent_warning,
 }
 
@@ -77,6 +78,7 @@ fn Worker.work(edit self) {
 
   // The last run may have stopped between saving an event and acting on it.
   say(undeliverable(@books).map(one => undeliverable_warning(one.id, one.status)))
+  for index in 0..@books.holds.size { @warn_of_casualties(index) }
   @review_holds()
 
   var scan_at = Clock.monotonic(), turn_at = scan_at
@@ -381,9 +383,15 @@ fn Worker.review_holds(edit self) {
 
     @record(change)
     say(changed.flat_map(index => describe_hold(@books, index)))
+    if change is :hold_lifted(index, _) { @warn_of_casualties(index) }
   }
 
   @warn_of_surge()
+}
+
+fn Worker.warn_of_casualties(self, index: Size) {
+  toll = pressing_toll(@books, @books.holds[index], Clock.now(), @options.warn_before) else return
+  say([casualty_warning(index, toll)])
 }
 
 fn Worker.warn_of_surge(edit self) {
