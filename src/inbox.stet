@@ -1,8 +1,18 @@
 // The folders that a submitted file moves through: inbox/, reading/, and then done/ or refused/.
 // A file stays in reading/ until its returns are in the journal, so a crash can't lose them.
 import io
+import uuid
 
 const watch_time = 1h  // for which a file is watched for changes, once it has been put away
+const refiled_prefix = "brake-refile-"
+
+// Puts a file of `brake refile`'s in the inbox, whole, under a name that no other file has.
+pub fn submit_refiled(top: Path, contents: Str) {
+  io.make_folders("{top}/inbox")
+  io.save_new("{top}/inbox/{refiled_prefix}{uuid.v4(Random.bytes(16))}.jsonl", contents)
+}
+
+pub fn is_refiled(name: Str) -> Bool { name.starts_with(refiled_prefix) }
 
 pub type Inbox {
   top: Path,

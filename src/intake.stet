@@ -11,8 +11,13 @@ pub data Intake {
 }
 
 // An attempt that's already known, and unchanged, is skipped, unless it's undeliverable. So a file
-// can safely be submitted again.
-pub fn sort_lines(books: Ledger, contents: [u8]) -> Intake {
+// can safely be submitted again. If the file is `brake refile`'s, a known attempt is always
+// skipped, since it may be a person's correction.
+pub fn sort_lines(books: Ledger, contents: [u8], is_refiled: Bool = false) -> Intake {
+  claim if is_refiled {
+    every filing in result.taken { books.stage_of(filing.id) is none | some(:rejected) }
+  }
+
   // The ledger will keep each return that's called taken, since it's in turn, isn't repeated, and
   // has its id at the agency to itself.
   claim every filing in result.taken { comes_after(books.entries.get(filing.id), filing) }
@@ -41,6 +46,7 @@ pub fn sort_lines(books: Ledger, contents: [u8]) -> Intake {
       continue
     }
 
+    if is_refiled and books.attempt(filing.id, filing.attempt) is not none { continue }
     if books.superseded.get((filing.id, filing.attempt))?.filing == filing { continue }
     if not seen.add((filing.id, filing.attempt)) {
       intake.refused.push(Refusal { line_number, reason: "{filing.id} is on an earlier line too" })

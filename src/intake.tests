@@ -144,3 +144,9 @@ test "an id at the agency goes to the first return that's taken with it, in one 
   expect sorted_from(books, [first, second]) == Intake { ..expected, taken: [] }
   expect sorted_from(books, [filing("a~2"), filing("a~1"), filing("a~02")]).taken.size == 2
 }
+
+test "a line of refile's does nothing once its attempt is known, at any stage" {
+  stage = each(Stage.waiting, :unconfirmed, :awaiting, :accepted, :rejected, :undeliverable(413))
+  stale = json.encode(attempt(each(1, 2), "a", each("", "uncorrected")))
+  expect sort_lines(second_attempt_at(stage), stale, is_refiled: true) == Intake {}
+}

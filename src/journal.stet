@@ -44,6 +44,9 @@ pub fn open(folder: Path) -> (Journal, Ledger) {
 // Reads the ledger without disturbing a worker that's running.
 pub fn read_ledger(folder: Path) -> Ledger { replay(io.open(path_in(folder))).books }
 
+// Call this before acting on `read_ledger`, since the worker may not have synced its last record.
+pub fn sync(folder: Path) { io.sync(path_in(folder)) }
+
 // The event survives a power cut once this returns.
 pub fn Journal.add(edit self, event: Event) {
   claim if succeeds { io.Appender.add returned _ }

@@ -1,6 +1,7 @@
 // brake run FOLDER [OPTIONS]
 // brake report FOLDER [OPTIONS]
 // brake list FOLDER
+// brake refile FOLDER OPTIONS
 import cli
 import io
 import ./agency
@@ -9,7 +10,8 @@ import ./inbox
 import ./journal
 import ./ledger
 import ./listing
-import ./options { Options, ReportOptions }
+import ./options { Options, RefileOptions, ReportOptions }
+import ./refiling
 import ./report
 import ./wording { printable }
 import ./worker
@@ -26,11 +28,15 @@ claim never uses journal.Journal.add except [worker.Worker.record]
 // A submitted file is put away only by the code that saves its returns first.
 claim never uses inbox.Inbox.put_away except [worker.Worker.take_file]
 
+// Nothing is refiled unasked.
+claim never uses inbox.submit_refiled except [refile]
+
 // Files tax returns, and holds back the ones that share what the rejected ones have in common.
 type Command =
   | run(folder: cli.File, Options)           // file the returns that arrive in FOLDER/inbox
   | report(folder: cli.File, ReportOptions)  // show the returns and the holds
   | list(folder: cli.File)                   // print each return's state, as a line of JSON
+  | refile(folder: cli.File, RefileOptions)  // submit the next attempt of rejected returns
 
 Command is cli.Cli
 
@@ -52,12 +58,37 @@ fn print_listing(folder: Path) -> u8 {
   0
 }
 
+// Only the worker writes the journal, so the returns go by way of its inbox.
+fn refile(folder: Path, chosen: RefileOptions) -> u8 {
+  claim if chosen.print { inbox.submit_refiled never called }
+
+  books = journal.read_ledger(folder)
+  if chosen.hold is some(number) and number > books.holds.size {
+    return io.report(2, "brake: there's no hold {number}")
+  }
+
+  lines = refiling.next_attempts(books, chosen)
+  if chosen.print {
+    io.write_stdout(refiling.as_file(lines))
+    return 0
+  }
+
+  if not lines.is_empty() {
+    journal.sync(folder)
+    inbox.submit_refiled(folder, refiling.as_file(lines))
+  }
+
+  io.write_stdout("submitted {lines.size.with_noun("return", "returns")} again\n")
+  0
+}
+
 fn main() -> u8 {
   command = cli.read<Command>("brake") catch e { return cli.report(e) }
   match command {
     :run(folder, chosen) => run_worker(folder.path(), chosen)
     :report(folder, chosen) => print_report(folder.path(), chosen)
     :list(folder) => print_listing(folder.path())
+    :refile(folder, chosen) => refile(folder.path(), chosen)
   } catch e {
     io.report(1, "brake: {e}")
   }

@@ -558,7 +558,7 @@ test "damage before the journal's end stops every command" {
     expect run_command("run work {brisk} --until-done").exit_code == 0
     saved = read_file("work/journal") else panic("the worker keeps a journal")
     write_file("work/journal", saved.replace(`"bad"`, `"sad"`))
-    run = run_command("{each("run", "report", "list")} work")
+    run = run_command("{each("run", "report", "list", "refile --id r0")} work")
     expect run.exit_code == 1 and run.stdout.is_empty()
     expect run.stderr.ends_with("brake: line 1 of the journal is damaged\n")
   })
@@ -1555,5 +1555,135 @@ test "the worker warns of casualties at each start and at the lift, and refiles 
 
     restarted = run_command("run work --warn-before {margin} --until-done")
     expect alarms_in(restarted.stdout) == expected and Peers.filed.size == 53
+  })
+}
+
+// The names that the worker would read.
+fn inbox_names() -> List<Text> {
+  io.list_names("work/inbox").filter(name => not name.starts_with("."))
+}
+
+fn second_attempt(id: Str, year: Int, features: Str = `"form:1040","form:X"`) -> Text {
+  document = if id == "B4" { `<r a=\"1\"/>` } else { "<{id}/>" }
+  `{"id":"`
+    + id
+    + `","attempt":2,"deadline":"`
+    + "{year}"
+    + `-04-15T23:59:59.000Z","features":[`
+    + features
+    + `],"document":"`
+    + document
+    + "\"}\n"
+}
+
+test "refile --print shows the chosen returns by deadline and arrival, and submits nothing" {
+  with_machine(() => {
+    write_lifted_season(2019)
+    expect run_command("refile work --hold 1 --print") == CommandResult {
+      stdout: second_attempt("B5", 2019)
+        + second_attempt("B2", 2019)
+        + second_attempt("B4", 2020)
+        + second_attempt("B1", 2021)
+        + second_attempt("T1", 2022)
+        + second_attempt("B3", 2090),
+    }
+
+    plain = `"form:1040"`
+    expect run_command("refile work --reason E42 --print") == CommandResult {
+      stdout: second_attempt("B5", 2019)
+        + second_attempt("B2", 2019)
+        + second_attempt("L", 2019)
+        + second_attempt("B4", 2020)
+        + second_attempt("N", 2020, plain)
+        + second_attempt("B1", 2021)
+        + second_attempt("T1", 2022)
+        + second_attempt("M", 2023, plain)
+        + second_attempt("B3", 2090),
+    }
+
+    expect run_command("refile work --id G1 --print") == CommandResult {}
+    expect inbox_names().is_empty()
+  })
+}
+
+test "refile submits the rejected returns that meet all of its options, with no agency settings" {
+  (options, count) = each(
+    ("--id W", "0 returns"),
+    ("--id nobody", "0 returns"),
+    ("--hold 1 --id L", "0 returns"),
+    ("--hold 1 --reason E07", "0 returns"),
+    ("--reason schema", "0 returns"),
+    ("--hold 1 --id B3", "1 return"),
+    ("--hold 1", "6 returns"),
+    ("--reason=", "10 returns"),
+  )
+  scenarios.run(main, autostart: false, files: [("work/journal", "")], () => {
+    write_lifted_season(2019)
+    (shown, printed) = (report_text(), run_command("refile work {options} --print").stdout)
+    expect run_command("refile work {options}")
+      == CommandResult { stdout: "submitted {count} again\n" }
+    expect report_text() == shown
+    if printed.is_empty() {
+      expect not io.exists("work/inbox")
+    } else {
+      expect inbox_names().map(name => read_file("work/inbox/{name}") else "") == [printed]
+    }
+  })
+}
+
+test "refile exits with 2 if it isn't told which returns, or the hold doesn't exist" {
+  options = each("", "--print", "--hold 2", "--hold 2 --print", "--hold 0", "--hold -1 --id B1")
+  with_machine(() => {
+    write_lifted_season(2019)
+    run = run_command("refile work {options}")
+    expect run.exit_code == 2 and run.stdout.is_empty() and run.stderr.contains("hold")
+    expect inbox_names().is_empty()
+  })
+}
+
+test "a running worker files a hold's casualties again, and its trials stay as they were" {
+  with_machine(() => {
+    write_lifted_season(2019)
+
+    // The journal has read the feed this far.
+    Peers.feed = List.filled(2, (Clock.now(), Verdict { id: "L", accepted: false }))
+    worker = start_command("run work {brisk}")
+    wait(5s)
+    for _ in 0..2 {
+      expect run_command("refile work --hold 1").stdout == "submitted 6 returns again\n"
+    }
+
+    wait(30s)
+    expect Peers.filed == ["B5~2", "B2~2", "B4~2", "B1~2", "T1~2", "B3~2"] and Peers.repeats == 0
+    expect not worker.stdout().contains("refused")
+    expect run_command("report work") == CommandResult {
+      stdout: lifted_report.replace("27 accepted, 10 rejected", "33 accepted, 4 rejected"),
+    }
+  })
+}
+
+// Whether each batch since that point had a correction in it.
+fn corrected_since(since: Checkpoint) -> List<Bool> {
+  since.outgoing_calls("POST /returns").map(call => call.body.contains("mended"))
+}
+
+test "refile doesn't replace a correction, whichever is written or taken first" {
+  order = each("fix refile", "refile fix", "fix take refile", "fix crash refile")
+  with_machine(() => {
+    file_and_reject(["a"])
+    for step in order.words() {
+      match step {
+        "fix" => write_file("work/inbox/fix", attempt_line(2, "a", "mended"))
+        "take" => take_without_sending()
+        "crash" => io.rename("work/inbox/fix", "work/reading/fix")
+        else => expect run_command("refile work --id a").exit_code == 0
+      }
+
+      wait(1s)
+    }
+
+    since = checkpoint()
+    run = run_command("run work --until-done")
+    expect corrected_since(since) == [true] and alarms_in(run.stdout).is_empty()
   })
 }

@@ -22,3 +22,18 @@ pub data ReportOptions {
 }
 
 pub ReportOptions is cli.Cli
+
+pub type HoldNumber = Int where it >= 1
+
+pub data RefileOptions {
+  hold: HoldNumber? = none,  // only this hold's casualties
+  reason: Text? = none,      // only the returns whose reason begins with this
+  id: Text? = none,          // only this return
+  print: Bool,               // print the inbox lines, and submit nothing
+}
+  where hold is not none or reason is not none or id is not none,
+    "--hold, --reason or --id is needed"
+
+pub RefileOptions is cli.Cli {
+  hold as "--hold N", reason as "--reason TEXT", id as "--id ID"
+}

@@ -9,7 +9,7 @@ import ./batches { next_batch }
 import ./casualties { pressing_toll }
 import ./couriers { BatchQueue, News, NewsQueue }
 import ./deadlines { Reminder, Warnings, undeliverable }
-import ./inbox { Contents, Inbox }
+import ./inbox { Contents, Inbox, is_refiled }
 import ./intake { sort_lines }
 import ./journal { Journal }
 import ./ledger { Event, Ledger, Page }
@@ -166,12 +166,14 @@ fn Worker.take_file(edit self, name: Str) {
     }
   }
 
+  claim before sort_lines(_, _, yields) { yields == is_refiled(name) }
+
   some(Contents { bytes, stat }) = @inbox.read(name) else {
     say(["ATTENTION {name} is refused: it isn't a file that can be read"])
     return @inbox.put_away(name, :refused, none)
   }
 
-  sorted = sort_lines(@books, bytes)
+  sorted = sort_lines(@books, bytes, is_refiled(name))
   if not sorted.taken.is_empty() { @record(:received(sorted.taken)) }
   say(
     ["took {sorted.taken.size.with_noun("return", "returns")} from {name}"]
