@@ -19,6 +19,7 @@ pub type Inbox {
   seen: Map<Text, io.Stat> = Map(),  // how the inbox's files looked at the last scan
   stuck: Set<Text> = Set(),          // read-only folders among them, which can't be moved
   scans: Int = 0,
+  yielding: Map<Text, Set<Text>> = Map(),  // each refiled file in reading/, and those it waits for
   watched: Map<(Shelf, Text), Watch> = Map(),  // by where each file was put away
 }
 
@@ -44,8 +45,19 @@ pub fn Inbox.scan(edit self) -> Scan {
   present = oldest_first("{@top}/inbox").filter(entry => not is_temporary(entry.name))
   before = replace(edit @seen, Map.of(present, entry => (entry.name, entry.stat)))
   @stuck.retain(name => before.get(name) == @seen.get(name))
-  if not unfinished.is_empty() { return Scan { to_read: unfinished } }
 
+  var found = if unfinished.all(name => is_refiled(name)) {
+    @move_settled(present, before)
+  } else {
+    Scan {}
+  }
+
+  found.to_read = @with_corrections_first(unfinished + found.to_read)
+  found
+}
+
+// Moves the files that are as they were at the last scan to reading/.
+fn Inbox.move_settled(edit self, present: [io.Entry], before: Map<Text, io.Stat>) -> Scan {
   var found = Scan {}
   for entry in present {
     if before.get(entry.name) != entry.stat { continue }
@@ -65,6 +77,21 @@ pub fn Inbox.scan(edit self) -> Scan {
   }
 
   found
+}
+
+// A refiled return could be sent before a correction that's still being written was read. So a
+// refiled file waits for the files that were in the inbox when it was ready. It doesn't wait for
+// later ones, or a busy inbox would keep it back for good.
+fn Inbox.with_corrections_first(edit self, ready: [Text]) -> List<Text> {
+  var to_read = ready.filter(name => not is_refiled(name))
+  earlier = replace(edit @yielding, Map())
+  for name in Set.of(ready.filter(name => is_refiled(name))) {
+    unread = Set.of(@seen.keys()).difference(Set.of(ready)).difference(@stuck)
+    ahead = if earlier.get(name) is some(awaited) { awaited.intersection(unread) } else { unread }
+    if ahead.is_empty() { to_read.push(name) } else { @yielding[name] = ahead }
+  }
+
+  to_read
 }
 
 // A return's new version replaces its old one, so files are read in the order they were written.

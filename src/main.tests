@@ -1687,3 +1687,61 @@ test "refile doesn't replace a correction, whichever is written or taken first" 
     expect corrected_since(since) == [true] and alarms_in(run.stdout).is_empty()
   })
 }
+
+test "a correction that's in the inbox before a refiled return is taken is the one that's filed" (
+  pause: Tenths,
+  writing: Tenths,
+) {
+  is_killed = each(false, true)
+  with_machine(() => {
+    file_and_reject(["a"])
+    since = checkpoint()
+    var worker = start_command("run work --batch-every 100ms")
+    wait(2050ms)
+    expect run_command("refile work --id a").exit_code == 0
+    wait(100ms * pause)
+    is_in_time = listed_as(["rejected"]) == ["a"]
+    var file = io.open_to_write("work/inbox/fix")
+    for tenth in 0..writing {
+      if is_killed and tenth == writing / 2 {
+        worker.signal(:kill)
+        worker = start_command("run work --batch-every 100ms")
+      }
+
+      file.add("\n")
+      wait(100ms)
+    }
+
+    file.add(attempt_line(2, "a", "mended"))
+    wait(5s)
+    expect corrected_since(since) == [is_in_time] and Peers.filed == ["a", "a~2"]
+    expect worker.stdout().contains("fix line {writing + 1} is refused") == not is_in_time
+  })
+}
+
+test "neither a busy inbox nor a folder that's stuck there keeps refiled returns back" {
+  with_machine(() => {
+    file_and_reject(["a"])
+    write_file("work/inbox/album/photo", "")
+    file_details.chmod("work/inbox/album", 0o555)
+    _ = start_command("run work --batch-every 100ms")
+    expect run_command("refile work --id a").exit_code == 0
+    for i in 0..10 {
+      write_file("work/inbox/{i}", line("r{i}"))
+      wait(400ms)
+    }
+
+    expect Peers.filed.has("a~2")
+  })
+}
+
+test "--until-done files the refiled returns that a crash left half taken, beside other files" {
+  folder = each("inbox", "reading")
+  with_machine(() => {
+    file_and_reject(["a"])
+    expect run_command("refile work --id a").exit_code == 0
+    for name in inbox_names() { io.rename("work/inbox/{name}", "work/reading/{name}") }
+    write_file("work/{folder}/known", line("a", "bad"))
+    expect run_command("run work --until-done").exit_code == 0 and listed_as(["accepted"]) == ["a"]
+  })
+}
