@@ -1745,3 +1745,92 @@ test "--until-done files the refiled returns that a crash left half taken, besid
     expect run_command("run work --until-done").exit_code == 0 and listed_as(["accepted"]) == ["a"]
   })
 }
+
+test "whatever fails in refile, it submits all or none, and all if it says so" {
+  set_time_limit(120s)
+  with_machine(() => {
+    file_and_reject(["a", "b"])
+    run = simulate(() => run_command("refile work --reason E42"))
+    power_loss()
+    worker = run_command("run work {brisk} --until-done")
+    expect worker.exit_code == 0 and alarms_in(worker.stdout).is_empty()
+    refiled = Peers.filed[2..]
+    expect refiled == ["a~2", "b~2"] or (refiled.is_empty() and run.exit_code != 0)
+  })
+}
+
+test "whatever fails while a worker and two refiles run at once, a return is accepted once" {
+  set_time_limit(120s)
+  with_machine(() => {
+    file_and_reject(["a"])
+    set_peer_deadline("agency", 5s)
+    expect run_command("refile work --id a").exit_code == 0
+    command = "run work --batch-every 1s --poll-every 1s --until-done"
+    simulate(() => {
+      started =
+        [command, "refile work --id a", "refile work --reason E"].map(one => start_command(one))
+      for process in started { _ = process.wait_for_exit(10m) }
+    })
+
+    last = run_command(command)
+    expect last.exit_code == 0 and alarms_in(last.stdout).is_empty()
+    expect Peers.filed == ["a", "a~2"] and listed_as(["accepted"]) == ["a"]
+  })
+}
+
+type Number = Int where 1 <= it <= 4
+type Move = refile | submit(Number, is_mended: Bool) | repeat_verdicts | repair | mishap(Mishap)
+type Moves = List<(Move, Tenths)> where it.size <= 8
+
+test "however a return is submitted again, an attempt follows only a rejection" (moves: Moves) {
+  set_time_limit(120s)
+  with_machine(() => {
+    file_and_reject(["a"])
+    (Peers.faulty, Peers.delay) = ("bad", 1s)
+    command = "run work --batch-every 500ms --poll-every 500ms"
+    var worker = start_command(command)
+    for i, (move, pause) in moves {
+      match move {
+        :refile => expect run_command("refile work --id a").exit_code == 0
+        :submit(number, is_mended) => write_file(
+          "work/inbox/{i}",
+          attempt_line(number, "a", if is_mended { "mended" } else { "bad" }),
+        )
+        :repeat_verdicts => for id in copy Peers.filed {
+          Peers.feed.push((Clock.now(), Verdict { id, accepted: not first_verdict_on(id) }))
+        }
+        :repair => Peers.faulty = ""
+        :mishap(:kill) => worker.signal(:kill)
+        :mishap(:power_cut) => power_loss()
+        :mishap(:agency_down) => set_peer("agency", :down, optional: true)
+        :mishap(:late_delivery) => set_peer("agency", :late(3s), optional: true)
+        :mishap(:flaky_agency) => set_peer("agency", :flaky(30), optional: true)
+        :mishap(:calm) => set_peer("agency", :ok, optional: true)
+      }
+
+      if move is :mishap(:kill | :power_cut) { worker = start_command(command) }
+      wait(100ms * pause)
+    }
+
+    // Once the fault is repaired, one more refile is always enough.
+    worker.signal(:kill)
+    set_peer("agency", :ok)
+    Peers.faulty = ""
+    for _ in 0..2 {
+      expect run_command("refile work --id a").exit_code == 0
+      expect run_command("{command} --until-done").exit_code == 0
+    }
+
+    count = Peers.filed.size
+    expect Peers.filed == List.filled_by(count, i => if i == 0 { "a" } else { "a~{i + 1}" })
+    expect Peers.filed.map(id => first_verdict_on(id)) == List.filled_by(count, i => i == count - 1)
+    expect run_command("list work").stdout
+      == `{"id":"a","state":"accepted","deadline":"2027-04-15T00:00:00.000Z","holds":[],"attempt":`
+        + "{count}}\n"
+  })
+}
+
+fn first_verdict_on(id: Str) -> Bool {
+  first = Peers.feed.first_where(((_, one)) => one.id == id) else panic("it has been filed")
+  first.1.accepted
+}

@@ -1,6 +1,6 @@
 #!/usr/bin/env python3
 # Takes the built worker through a season of 50,000 returns over real sockets, with a fault at the
-# agency, a kill, and a repair.
+# agency, a kill, a repair, and the refiling of what was rejected.
 import json
 import os
 import pathlib
@@ -79,3 +79,26 @@ assert ids_in("accepted") == {one["id"] for _, one in agency.feed if one["accept
 
 backlog = [filings[id]["deadline"] for id in list(agency.filed)[-len(held) // 2:]]
 assert backlog == sorted(backlog)
+
+
+def brake(*arguments):
+    return subprocess.run([program, *arguments], capture_output=True, text=True)
+
+
+# Refiling the fault's returns ends the warning, and leaves those that had other reasons.
+casualties = {one["id"] for _, one in agency.feed if one.get("reason", "").startswith("E42")}
+report = brake("report", "work", "--warn-before", "240h")
+assert report.returncode == 3 and f"has {len(casualties)} rejected returns to refile" in report.stdout
+for _ in range(2):
+    assert brake("refile", "work", "--reason", "E42").stdout == (
+        f"submitted {len(casualties)} returns again\n")
+try:
+    assert start_worker().wait(timeout=120) == 0
+finally:
+    workers[-1].kill()
+
+assert agency.filed.keys() - filings.keys() == {f"{id}~2" for id in casualties}
+assert all(agency.filed[f"{id}~2"]["document"] == filings[id]["document"] for id in casualties)
+accepted = [one["id"].removesuffix("~2") for _, one in agency.feed if one["accepted"]]
+assert sorted(ids_in("accepted")) == sorted(accepted)
+assert brake("report", "work", "--warn-before", "240h").returncode == 0
