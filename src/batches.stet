@@ -62,11 +62,21 @@ pub fn unconfirmed(books: Ledger, size: Size) -> List<Return> {
   var filings = List<Return>()
   for _, entry in books.entries {
     invariant every filing in filings { not _rest.has(filing.id) }
+    invariant every filing in filings {
+      books.entries.get(filing.id) is some(known)
+        and known.stage is :unconfirmed
+        and known.filing == filing
+    }
 
     if entry.stage is :unconfirmed { filings.push(entry.filing) }
   }
 
+  prove filings.size == books.count_at(:unconfirmed)
   filings.sort_by(filing => filing.deadline)
+  prove every _, entry in books.entries {
+    if entry.stage is :unconfirmed { filings.has(entry.filing) }
+  }
+
   filings.truncate(size)
   filings
 }

@@ -20,6 +20,16 @@ pub fn is_casualty(entry: Entry, hold: Hold) -> Bool {
 // How many casualties a hold has, and which of them is due first.
 pub data Toll { count: Int, first: Id, deadline: Moment }
 
+pub spec fn Toll.is_true_of(self, books: Ledger, hold: Hold) -> Bool {
+  @count == books.entries.values().count(entry => is_casualty(entry, hold))
+    and books.entries.get(@first) is some(first)
+    and is_casualty(first, hold)
+    and first.filing.deadline == @deadline
+    and every _, entry in books.entries {
+      if is_casualty(entry, hold) { @deadline <= entry.filing.deadline }
+    }
+}
+
 // Returns none unless a casualty is due within `margin`, or overdue. Of those that are due at the
 // same time, the first is the first to arrive.
 pub fn pressing_toll(books: Ledger, hold: Hold, now: Moment, margin: Duration) -> Toll? {
@@ -27,18 +37,24 @@ pub fn pressing_toll(books: Ledger, hold: Hold, now: Moment, margin: Duration) -
     is_casualty(entry, hold) and entry.filing.deadline <= now + margin
   }
 
-  claim if result is some(told) {
-    told.count == books.entries.values().count(entry => is_casualty(entry, hold))
-      and books.entries.get(told.first) is some(first)
-      and is_casualty(first, hold)
-      and first.filing.deadline == told.deadline
-      and every _, entry in books.entries {
-        if is_casualty(entry, hold) { told.deadline <= entry.filing.deadline }
-      }
-  }
+  claim if result is some(toll) { toll.is_true_of(books, hold) }
+
+  toll = try toll_of(books, hold)
+  if toll.deadline <= now + margin { toll } else { none }
+}
+
+fn toll_of(books: Ledger, hold: Hold) -> Toll? {
+  claim (result is not none) == any _, entry in books.entries { is_casualty(entry, hold) }
+  claim if result is some(toll) { toll.is_true_of(books, hold) }
 
   var found: Toll? = none
   for _, entry in books.entries {
+    invariant if found is some(so_far) {
+      books.entries.get(so_far.first) is some(first)
+        and is_casualty(first, hold)
+        and first.filing.deadline == so_far.deadline
+    }
+
     if not is_casualty(entry, hold) { continue }
     if edit found is some(so_far) {
       so_far.count += 1
@@ -50,6 +66,5 @@ pub fn pressing_toll(books: Ledger, hold: Hold, now: Moment, margin: Duration) -
     }
   }
 
-  toll = try found
-  if toll.deadline <= now + margin { toll } else { none }
+  found
 }

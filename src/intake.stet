@@ -21,21 +21,19 @@ pub fn sort_lines(books: Ledger, contents: [u8], is_refiled: Bool = false) -> In
   // The ledger will keep each return that's called taken, since it's in turn, isn't repeated, and
   // has its id at the agency to itself.
   claim every filing in result.taken { comes_after(books.entries.get(filing.id), filing) }
-  claim every filing in result.taken {
-    if books.owner_of(filing.agency_id()) is some(owner) { owner == filing.id }
-  }
+  claim every filing in result.taken { not books.gives_to_another(filing) }
 
   claim every i in 0..result.taken.size {
     every j in 0..i {
       result.taken[j].id != result.taken[i].id
-        and result.taken[j].agency_id() != result.taken[i].agency_id()
+        and result.taken[j].name_at_agency() != result.taken[i].name_at_agency()
     }
   }
 
   var intake = Intake {}, seen = Set<(Text, Int)>(), agency_ids = Set<Text>(), line_number = 0
   for line in (contents.strip_prefix("\u{feff}") else contents).split('\n') {
     invariant every filing in intake.taken {
-      seen.has((filing.id, filing.attempt)) and agency_ids.has(filing.agency_id())
+      seen.has((filing.id, filing.attempt)) and agency_ids.has(filing.name_at_agency())
     }
 
     line_number += 1

@@ -88,8 +88,8 @@ pub type Ledger {
       and key.1 < latest.filing.attempt
   }
   // No two returns share an id at the agency.
-  claim every id, entry in @entries { @owner_of(entry.filing.agency_id()) == id }
-  claim every key, entry in @superseded { @owner_of(entry.filing.agency_id()) == key.0 }
+  claim every id, entry in @entries { leads_to(@aliases, entry.filing.name_at_agency(), id) }
+  claim every key, entry in @superseded { leads_to(@aliases, entry.filing.name_at_agency(), key.0) }
   // Only an attempt that has its verdict is evidence, and it's evidence of that verdict.
   claim every outcome in @outcomes {
     @attempt(outcome.id, outcome.attempt) is some(entry)
@@ -383,7 +383,21 @@ fn Ledger.start_hold(edit self, take grounds: Grounds, at: Moment) {
   @holds.push(Hold { grounds, started_at: at, verdicts_known: @outcomes.size })
 }
 
-// The rest of this file defines the terms in the claims of `apply`.
+// The rest of this file defines the terms in the claims of `Ledger` and `apply`.
+
+pub spec fn leads_to(aliases: Map<Text, Text>, agency_id: Str, id: Str) -> Bool {
+  if aliases.get(agency_id) is some(owner) { owner == id } else { agency_id == id }
+}
+
+// This attempt's id at the agency is another return's.
+pub spec fn Ledger.gives_to_another(self, filing: Return) -> Bool {
+  name = filing.name_at_agency()
+  if @aliases.get(name) is some(owner) {
+    owner != filing.id
+  } else {
+    name != filing.id and @entries.has(name)
+  }
+}
 
 // Which attempt a return may have next, if `latest` is the one that it has now.
 pub spec fn comes_after(latest: Entry?, filing: Return) -> Bool {
@@ -401,7 +415,7 @@ pub spec fn has_received(earlier: Ledger, later: Ledger, filings: [Return]) -> B
   (every filing in filings {
     if comes_after(earlier.entries.get(filing.id), filing) {
       (later.entries.get(filing.id) is some(entry) and is_taken_from(filings, entry, earlier))
-        or (later.owner_of(filing.agency_id()) is some(owner) and owner != filing.id)
+        or later.gives_to_another(filing)
     }
   })
     and every id, entry in later.entries {
@@ -434,7 +448,7 @@ pub spec fn Entry.after_confirmation(self, ids: [Id]) -> Entry {
 // If the attempt is out, the first verdict that names it decides.
 pub spec fn Entry.after_verdicts(self, verdicts: [Verdict]) -> Entry {
   if @stage is not :unconfirmed | :awaiting { return self }
-  first = verdicts.find_where(verdict => verdict.id == @filing.agency_id()) else return self
+  first = verdicts.find_where(verdict => verdict.id == @filing.name_at_agency()) else return self
   Entry {
     ..self,
     stage: if verdicts[first].accepted { :accepted } else { :rejected },
@@ -444,7 +458,7 @@ pub spec fn Entry.after_verdicts(self, verdicts: [Verdict]) -> Entry {
 
 pub spec fn is_from(outcome: Outcome, filing: Return, verdicts: [Verdict], at: Moment) -> Bool {
   outcome.heard_at == at and any verdict in verdicts {
-    verdict.id == filing.agency_id()
+    verdict.id == filing.name_at_agency()
       and verdict.accepted != outcome.is_rejected
       and verdict.reason == outcome.reason
   }

@@ -17,12 +17,12 @@ pub data Line is Json {
 // The next attempt of each chosen return, by deadline and then by arrival.
 pub fn next_attempts(books: Ledger, wanted: RefileOptions) -> List<Line> {
   claim every _, entry in books.entries {
-    if is_chosen(books, entry, wanted) { result.any(line => line.repeats(entry.filing)) }
+    if is_wanted(books, entry, wanted) { result.any(line => line.repeats(entry.filing)) }
   }
 
   claim every line in result {
     books.entries.get(line.id) is some(entry)
-      and is_chosen(books, entry, wanted)
+      and is_wanted(books, entry, wanted)
       and line.repeats(entry.filing)
   }
 
@@ -53,14 +53,18 @@ pub spec fn Line.repeats(self, last: Return) -> Bool {
     and @document == last.document
 }
 
-pub fn is_chosen(books: Ledger, entry: Entry, wanted: RefileOptions) -> Bool {
-  claim result
-    == (entry.stage is :rejected
-      and (if wanted.id is some(id) { entry.filing.id == id })
-      and (if wanted.reason is some(start) { entry.reason.starts_with(start) })
-      and (if wanted.hold is some(number) {
-        books.holds.get(number - 1) is some(hold) and is_casualty(entry, hold)
-      }))
+// The return is rejected, and meets each of the options that was given.
+pub spec fn is_wanted(books: Ledger, entry: Entry, wanted: RefileOptions) -> Bool {
+  entry.stage is :rejected
+    and (if wanted.id is some(id) { entry.filing.id == id })
+    and (if wanted.reason is some(start) { entry.reason.starts_with(start) })
+    and (if wanted.hold is some(number) {
+      books.holds.get(number - 1) is some(hold) and is_casualty(entry, hold)
+    })
+}
+
+fn is_chosen(books: Ledger, entry: Entry, wanted: RefileOptions) -> Bool {
+  claim result == is_wanted(books, entry, wanted)
 
   if entry.stage is not :rejected { return false }
   if wanted.id is some(id) and entry.filing.id != id { return false }

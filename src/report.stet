@@ -40,13 +40,43 @@ pub fn of(books: Ledger, now: Moment, margin: Duration) -> Report {
 
   var warnings = undeliverable(books).map(one => undeliverable_warning(one.id, one.status))
     + at_risk(books, now, margin).map(id => deadline_warning(books, id, now))
+  prove every id, entry in books.entries {
+    if entry.stage is :undeliverable(status) { warnings.has(undeliverable_warning(id, status)) }
+  }
+
+  prove every id, entry in books.entries {
+    if books.is_held(entry) and entry.filing.deadline <= now + margin {
+      warnings.has(deadline_warning(books, id, now))
+    }
+  }
+
+  spec of_unsent = warnings
+  warnings += casualty_warnings(books, now, margin)
+  if urgent(books, now) is some(found) { warnings.push(urgent_warning(found)) }
+  if not warnings.is_empty() { lines += [""] + warnings }
+  prove every line in of_unsent { lines.has(line) }
+  Report { lines, needs_attention: not warnings.is_empty() }
+}
+
+fn casualty_warnings(books: Ledger, now: Moment, margin: Duration) -> List<Text> {
+  claim result.is_empty() == every hold in books.holds {
+    every _, entry in books.entries {
+      if is_casualty(entry, hold) { entry.filing.deadline > now + margin }
+    }
+  }
+
+  claim every index, hold in books.holds {
+    if pressing_toll(books, hold, now, margin) is some(toll) {
+      result.has(casualty_warning(index, toll))
+    }
+  }
+
+  var warnings = List<Text>()
   for index, hold in books.holds {
     if pressing_toll(books, hold, now, margin) is some(toll) {
       warnings.push(casualty_warning(index, toll))
     }
   }
 
-  if urgent(books, now) is some(found) { warnings.push(urgent_warning(found)) }
-  if not warnings.is_empty() { lines += [""] + warnings }
-  Report { lines, needs_attention: not warnings.is_empty() }
+  warnings
 }

@@ -22,7 +22,21 @@ pub Return is Json
 
 // The agency takes each id once, so every attempt needs one of its own there.
 pub fn Return.agency_id(self) -> Text {
+  claim result == @name_at_agency()
+
   if @attempt == 1 { @id } else { "{@id}~{@attempt}" }
+}
+
+pub spec fn Return.name_at_agency(self) -> Str {
+  opaque
+  if @attempt == 1 { @id } else { "{@id}~{@attempt}" }
+}
+
+// The agency never takes a new attempt for a repeat of an earlier one.
+claim every earlier: Return, later: Return {
+  if earlier.id == later.id and earlier.attempt < later.attempt {
+    earlier.name_at_agency() != later.name_at_agency()
+  }
 }
 
 // Unknown fields are refused, since a misspelled `document` would otherwise file an empty return.
