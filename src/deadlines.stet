@@ -35,6 +35,12 @@ pub fn at_risk(books: Ledger, now: Moment, margin: Duration) -> List<Id> {
 
   var found = List<Id>()
   for _, entry in books.entries {
+    invariant every id in found {
+      books.entries.get(id) is some(known)
+        and books.is_held(known)
+        and known.filing.deadline <= now + margin
+    }
+
     if entry.filing.deadline <= now + margin and books.is_held(entry) {
       found.push(entry.filing.id)
     }
