@@ -136,6 +136,11 @@ pub fn Ledger.attempt(self, id: Str, number: Attempt) -> read Entry? {
 
 // A trial is one attempt, so it keeps its verdict when its return is filed again.
 pub fn Ledger.stage_of_trial(self, trial: Trial) -> Stage? {
+  claim if @entries.get(trial.id) is some(latest) {
+    (if trial.attempt == latest.filing.attempt { result == latest.stage })
+      and (if trial.attempt < latest.filing.attempt { result == Stage.rejected })
+  }
+
   @attempt(trial.id, trial.attempt)?.stage
 }
 

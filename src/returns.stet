@@ -6,7 +6,7 @@ pub type Id = Text where not it.is_empty(), "can't be empty"
 // Any label, such as "form:1040" or "region:north". Features are compared exactly.
 pub type Feature = Text where not it.is_empty(), "can't be empty"
 
-// A return keeps its id when it's filed again after a rejection, and this counts the times.
+// A return keeps its id when it's filed again after a rejection, and its attempts are numbered.
 pub type Attempt = Int where it >= 1
 
 pub data Return {
