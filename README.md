@@ -3,7 +3,8 @@
 `brake` sends tax returns to an invented filing agency in batches, and collects its verdicts as they
 come. When rejections rise, it looks for the feature or pair of features that explains them, and
 holds only the returns that match. It sends an occasional one as a trial, and releases the backlog
-by deadline once trials pass.
+by deadline once trials pass. The returns that were rejected meanwhile can be filed again under their
+own ids.
 
 Returns that await a verdict aren't counted. So rejections that come much sooner than acceptances can
 start a needless hold, which lasts until its trials pass.
@@ -33,10 +34,11 @@ Among its output is something like this:
 | Command | What it does |
 |-|-|
 | `brake run FOLDER` | The worker. It prints what it does, and marks what needs a person with `ATTENTION`. Stop it at any time, and it carries on from there when it's run again. `--help` lists its options |
-| `brake report FOLDER` | Prints the totals, each hold with its counts, and then warnings: of each undeliverable return, each held one that's near its deadline, and the count of urgent ones. It exits with 3 if there are any warnings |
-| `brake list FOLDER` | Prints each return's state, and why it was rejected or is undeliverable, as a line of JSON |
+| `brake report FOLDER` | Prints the totals, each hold with its counts, and then warnings: of each undeliverable return, each held one that's near its deadline, each hold with a casualty that's near its own, and the count of urgent ones. It exits with 3 if there are any warnings |
+| `brake list FOLDER` | Prints each return's state, and why it was rejected or is undeliverable, as a line of JSON. It ends with the attempt, after the first |
+| `brake refile FOLDER` | Submits the next attempt of the rejected returns that you choose, as [below](#filing-a-rejected-return-again) |
 
-The last two work beside a running worker. Any command exits with 2 for a wrong option or setting,
+The last three need no agency settings, and work with or without a running worker. Any command exits with 2 for a wrong option or setting,
 and with 1 if it can't use its folder or its output.
 
 ## Submitting returns
@@ -61,6 +63,44 @@ A return is *urgent* if it's queued, being sent or undeliverable, and is overdue
 whatever `--warn-before` is. The worker says how many there are whenever that rises from zero, and then
 every hour while there are any. A file that's still in the inbox isn't counted.
 
+## Filing a rejected return again
+A return keeps its id until it's accepted. An inbox line may have `"attempt":N`, which is 1 if it's left out.
+
+- A new return begins at 1. The next attempt, corrected or not, is taken only if the latest was rejected.
+- A new version of the latest attempt replaces it only while it's unsent or undeliverable.
+- An unchanged line for an earlier attempt does nothing.
+- Any other line is refused. So is one whose id at the agency belongs to another return: attempt 2 of
+  R-1 goes there as `R-1~2`, and so on.
+
+A new attempt is an ordinary unsent return, in its old place in the order of arrival. The totals and
+`list` have each return once, as its latest attempt.
+
+Nothing is refiled unasked. `brake refile FOLDER` submits the next attempt of each rejected return that
+meets all of these that you give, and it needs at least one:
+
+| Option | The return |
+|-|-|
+| `--hold N` | is one of that hold's *casualties*: its latest attempt has all the hold's features, was rejected with exactly its commonest reason, and didn't leave after its lift |
+| `--reason TEXT` | has a reason that begins with TEXT |
+| `--id ID` | has that id |
+
+Each is as it last went, except that `send_anyway` is cleared. They wait in the inbox, safe from a crash,
+until a worker takes them, and never replace a correction of yours, even one that's still in the inbox.
+A file that still has its `.tmp` name doesn't count as submitted. To correct them first, add `--print`,
+which submits nothing and prints the inbox lines, by deadline and then by arrival:
+
+    brake refile work --hold 1 --print > work/inbox/fix.tmp
+    (edit fix.tmp)
+    mv work/inbox/fix.tmp work/inbox/fix
+
+If one of a hold's casualties is overdue or due within `--warn-before`, `report` counts them all and exits
+with 3, whatever the hold's status. The worker says so too, at each start and when that hold is lifted.
+
+    ATTENTION hold 1 has 3 rejected returns to refile, first B2 at 2019-04-15T23:59:59Z
+
+**The program can't know of a return that you refiled under a new id.** The old id stays rejected, so
+it's still warned about, and `refile` would file it again, which could have it accepted under both.
+
 ## The agency
 Calls go to `AGENCY_URL`, with `AGENCY_TOKEN` as a bearer token.
 
@@ -76,8 +116,8 @@ Calls go to `AGENCY_URL`, with `AGENCY_TOKEN` as a bearer token.
 **Holds**
 - A return is held exactly when it's unsent, isn't marked `send_anyway`, and has every feature named
   in an active hold.
-- The evidence for a hold is exactly the verdicts that NOTES.md says it is. A return that awaits its
-  verdict is no evidence, and none is counted twice.
+- The evidence for a hold is exactly the verdicts that NOTES.md says it is. An attempt that awaits its
+  verdict is no evidence, and each that has one is counted once at most, with its own features.
 - The counts that a hold starts with are exact counts of the newest evidence, over at least 64
   verdicts if there are that many. They never change afterward.
 - A hold is narrowed only from one feature to a pair that has it, and only if the latest verdicts on
@@ -90,29 +130,43 @@ Calls go to `AGENCY_URL`, with `AGENCY_TOKEN` as a bearer token.
 - What the worker hands over for sending is exactly the batch that it has just chosen and journaled,
   or else returns that are still being sent, which go before any others. Either way it's within
   `--batch-size`, by deadline, and unaltered.
-- No return is handed over again once the ledger has it as confirmed, and a held one goes only as a
+- No attempt is handed over again once the ledger has it as confirmed, and a held one goes only as a
   trial. Each try at sending is handed over anew, since the HTTP client is told never to repeat one.
 - A free return is left out of a new batch only if that is full, of trials and returns due no later.
 - A hold gets at most one trial in a new batch, and none within the interval after its last recorded
   one or while too many await a verdict. Otherwise it gets one, if there's room and a return to try.
 - A batch marks exactly its own returns as sent, and each trial is recorded with its own hold.
 - A batch counts as turned away exactly when the agency answers 400, 413 or 422. On that news, a return
-  is set aside only if it was alone. That strikes it from its hold's trials, and changes no other return.
+  is set aside only if it was alone. That strikes that attempt from its hold's trials, and changes no other.
 
 **Verdicts and the ledger**
-- A return that has been sent, and isn't undeliverable, ends up accepted or rejected as the first
-  verdict that's heard on it said. Nothing else decides a return, and nothing changes it after that.
-- The ledger in memory never forgets a return, or puts a sent one back in the queue, except for an
+- An attempt that has been sent, and isn't undeliverable, ends up accepted or rejected as the first
+  verdict that's heard on its id at the agency said. Nothing else decides it, and nothing changes it
+  after that.
+- The ledger in memory never forgets an attempt, or puts a sent one back in the queue, except for an
   undeliverable one that's submitted again.
 - The worker changes the ledger only after it has written that event to the journal and synced it. It
   puts an inbox file away only after it has done so for the returns that it took from it.
+
+**Refiling**
+- In the ledger, every attempt of a return but its latest was rejected. No two attempts, of one return
+  or of two, have the same id at the agency.
+- Taking returns in changes no verdict, no evidence and no hold's list of trials. A trial whose return
+  has a later attempt counts as rejected.
+- A line is taken only for a new return's first attempt, an unsent or undeliverable one, or the one after
+  a rejection. A line in `refile`'s file is never taken for a return that's unsent or undeliverable.
+- `refile` chooses exactly the rejected returns that meet its options, by deadline, each as its next
+  attempt with the same deadline, features and document. With `--print` it submits nothing, and no other
+  command submits any.
 
 **Warnings**
 - Each check of deadlines gives a warning for every held return that's near or past its own, unless
   it had one in the last hour, with the same holds and version number. The report has one for each.
 - The report has a warning for each undeliverable return. If any return is urgent, it ends with their
   true count and earliest deadline. It needs attention exactly when some return is undeliverable,
-  urgent, or held near its deadline.
+  urgent, or near its deadline and either held or a casualty.
+- The report has a warning for each hold with a casualty that's near or past its deadline, with the
+  true count of its casualties and their earliest deadline.
 - Each check for urgent returns gives that warning if there are any, unless one was given in the last
   hour and every check since has found some.
 - Each look for unexplained rejections finds a surge exactly when NOTES.md says, with its true counts.
@@ -133,11 +187,16 @@ Calls go to `AGENCY_URL`, with `AGENCY_TOKEN` as a bearer token.
 - That the worker runs its checks and sends its batches on time, and tells of a surge at most hourly.
 - The wording and printing of the log, the report and the listing, and the exit codes.
 - Reading the inbox's files, in order, and the agency's feed, and doing both before the first batch.
+- That each line that should be taken, skipped or refused is, and that an attempt is sent under its own
+  id at the agency.
+- That `refile` writes what it chose, once each, with `send_anyway` cleared, and all or nothing through a
+  crash. That the worker knows its file by its name, and has it wait for a correction that's in the inbox.
+- That the worker warns of casualties at each start and lift.
 - Noticing that a file changed after it was read.
 - All that happens to a batch between being handed over and being recorded as confirmed or undeliverable.
 - That the journal reads back as it was written, and no return is lost through kills, power cuts, a
-  failing disk or a failing agency. Not being filed twice also relies on the agency's ignoring a
-  repeated id, and on its never having filed an undeliverable return.
+  failing disk or a failing agency. Not being filed or accepted twice also relies on the agency's
+  ignoring a repeated id, standing by its first verdict, and never having filed an undeliverable return.
 
-Every return stays in memory, with its document, so use a new folder for each season. A season of
+Every attempt stays in memory, with its document, so use a new folder for each season. A season of
 300,000 small returns took about 300 MB.
