@@ -1,9 +1,7 @@
 # Notes
 
 ## Open questions
-- **Should a narrowed hold stop gaining casualties?** It's never lifted, so today any later rejection
-  with its feature and its reason is one, even after the pair's hold is lifted. A return that's a
-  casualty of both holds is counted in both warnings.
+None.
 
 ## Rules that must always hold
 1. My return is held only if it has every feature named in an active hold.
@@ -16,12 +14,14 @@
 8. A return that the agency won't take never keeps another from being filed, and is never dropped
    without a person being told.
 9. If a worker has taken my return in, and it's within two hours of its deadline and isn't with the
-   agency, `report` says so and exits with 3, unless it's held, when rule 4 applies.
+   agency, `report` says so and exits with 3, unless it's withdrawn, or held, when rule 4 applies.
 10. My return never has two attempts that aren't rejected, so it's never accepted twice, whatever
     crashes or is submitted twice.
-11. Refiling leaves each earlier verdict, and each trial that it decided, as it was.
+11. Refiling and withdrawing leave each earlier verdict, and each trial that it decided, as it was.
 12. Nothing is refiled unasked, and `refile` never replaces a correction of mine, even one that's still
     in the inbox.
+13. Once the worker says that my return is withdrawn, it's never sent, whatever crashes or is submitted.
+14. A return is withdrawn only if I asked for that.
 
 ## Other rules
 - A feature or pair is held when at least 5 matching returns were rejected, their rejection rate is
@@ -44,8 +44,7 @@
   returns, and then the one with the latest deadline. A hold with nothing to try stays active.
 - No trial tests whether a hold is too wide. So if the first rejections of a fault in a pair point to
   one feature, and later verdicts don't favor the pair, all returns with that feature wait for the repair.
-- A held return stays held at its deadline, until a person acts or the hold is lifted. It can't be
-  withdrawn, so it's sent after the lift even if it has been filed on paper.
+- A held return stays held at its deadline, until a person acts or the hold is lifted.
 - If no feature or pair sets the rejected returns apart, nothing is held and sending goes on, even
   when everything is rejected.
 - If at least 20 of the latest 200 unexplained verdicts are rejections, and that's a quarter or more
@@ -95,9 +94,25 @@
 - Once that file is ready, it waits in reading/ for the files that are then being written in the inbox,
   however long they take, and is read after them. It doesn't wait for one with a temporary name.
 - A correction that comes later replaces the refiled attempt only if that hasn't been sent.
+- A narrowed hold is never lifted, so any later rejection with its feature and its reason is its casualty,
+  even after the pair's hold is lifted. A casualty of both holds is counted in both warnings.
 - The worker warns of a hold's casualties only if one is within its own `--warn-before`. On starting,
   it does so before it reads the inbox.
+- `withdraw` takes a return's own id, and not one like `R-1~2`. It doesn't look in the inbox, so a return
+  that's still there is unknown, and asking twice prints `asked to withdraw` twice.
+- A request is one file, whose name begins with `brake-withdraw-`, and which has just `{"withdraw":"R-1"}`.
+  Any other file is read as returns, whatever its name. A request moves to done/, or to refused/ if it's
+  dropped.
+- A request is for the return, whichever attempt is its latest when the worker takes it. One that was
+  dropped isn't remembered, so if the return is then rejected, I have to ask again.
+- The worker says nothing of a repeated request. If it crashes just after it saves a withdrawal, it may
+  never print `R-1 is withdrawn`, but the return is, and `list` and `withdraw` say so.
+- A withdrawn return's rejection is still evidence for a hold or a surge, and still a failed trial.
+- A rejected return can be withdrawn while a call that has it is still under way. That call isn't broken
+  off, but the agency already has that id, so it files nothing.
+- A withdrawn return keeps its ids at the agency. A line from `refile --print` counts as my own, so it's
+  refused if its return has been withdrawn since, unless the worker already had that very line.
 - A spoiled last line of the journal is dropped, with a message, as a crash's unfinished record. Any
   other damage stops every command, and the journal is left as it is.
-- So if a disk spoils the last line later, its event is lost. If it took returns in, their file has to
-  be submitted again from done/.
+- So if a disk spoils the last line later, its event is lost. If it took returns in or withdrew one,
+  that file has to be submitted again from done/.
