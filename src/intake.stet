@@ -86,7 +86,7 @@ fn why_out_of_turn(books: Ledger, filing: Return) -> Text {
   if latest.stage is :rejected {
     "{id} has already been sent and rejected, so a new version has to be attempt {number + 1}"
   } else if filing.attempt == number {
-    "{id} has already been sent, so a new version needs a new id"
+    "{id} has already been sent, so it can't be changed"
   } else {
     "{id} is at attempt {number}, which hasn't been rejected"
   }

@@ -6,7 +6,7 @@ test "a new version replaces a waiting return, and is refused once that has been
   var books = ledger_with([filing("sent"), filing("waiting")])
   dispatch(edit books, ["sent"])
   lines = [filing("sent", "new"), filing("waiting", "new")].map(one => json.encode(one))
-  reason = "sent has already been sent, so a new version needs a new id"
+  reason = "sent has already been sent, so it can't be changed"
   expect sort_lines(books, lines.join("\n")) == Intake {
     taken: [filing("waiting", "new")],
     replaced: ["waiting"],
@@ -122,6 +122,12 @@ test "a line that's out of turn is told why" {
   )
   expect sorted_from(second_attempt_at(stage), [one]).refused
     == [Refusal { line_number: 1, reason }]
+}
+
+test "a changed line for a return that's sent and not rejected isn't advised to use a new id" {
+  books = second_attempt_at(each(Stage.unconfirmed, :awaiting, :accepted))
+  expect sorted_from(books, [attempt(2, "a", "new")]).refused
+    == [Refusal { line_number: 1, reason: "a has already been sent, so it can't be changed" }]
 }
 
 test "a file may repeat a return's past attempts beside its next, but has the next only once" {
