@@ -52,10 +52,11 @@ pub fn at_risk(books: Ledger, now: Moment, margin: Duration) -> List<Id> {
 // How many returns are urgent, and which of them is due first.
 pub data Urgent { count: Int, first: Id, deadline: Moment }
 
-// The return is overdue or due within two hours, isn't known to be with the agency, and isn't held.
+// The return is overdue or due within two hours, isn't known to be with the agency, and is neither
+// withdrawn nor held.
 pub spec fn is_urgent(books: Ledger, entry: Entry, now: Moment) -> Bool {
   entry.filing.deadline <= now + 2h
-    and entry.stage is not :awaiting | :accepted | :rejected
+    and entry.stage is not :awaiting | :accepted | :rejected | :withdrawn(_)
     and not books.is_held(entry)
 }
 

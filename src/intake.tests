@@ -80,6 +80,7 @@ fn second_attempt_at(stage: Stage) -> Ledger {
     :awaiting => books.apply(:confirmed(["a"]))
     :accepted | :rejected => hear(edit books, "a~2", accepted: stage is :accepted)
     :undeliverable(status) => books.apply(:set_aside("a", status))
+    :withdrawn(_) => panic("withdraw it from one of the other stages")
   }
 
   books

@@ -11,9 +11,18 @@ pub type Stage =
   | accepted
   | rejected
   | undeliverable(status: u16)  // the agency won't take it, even alone, so it has never been filed
+  | withdrawn(was_rejected: Bool)  // by a person, for good
 
 // Whether the agency surely hasn't got the return, so that a new submission can take its place.
 pub fn Stage.is_replaceable(self) -> Bool { self is :waiting | :undeliverable(_) }
+
+// Whether the agency can't be about to accept the return, and hasn't already.
+pub fn Stage.is_withdrawable(self) -> Bool { self is :waiting | :undeliverable(_) | :rejected }
+
+// The stage as holds and trials see it, since a withdrawal doesn't undo a rejection.
+pub fn Stage.as_judged(self) -> Stage {
+  if self is :withdrawn(true) { :rejected } else { self }
+}
 
 // One attempt at filing a return.
 pub data Entry {
@@ -62,6 +71,7 @@ pub type Event =
   | hold_started(Grounds, at: Moment)
   | hold_narrowed(hold: Size, Grounds, at: Moment)
   | hold_lifted(hold: Size, at: Moment)
+  | withdrawn(id: Id)
 
 pub Event is Json { is_saved = true }
 
@@ -93,14 +103,16 @@ pub type Ledger {
   // Only an attempt that has its verdict is evidence, and it's evidence of that verdict.
   claim every outcome in @outcomes {
     @attempt(outcome.id, outcome.attempt) is some(entry)
-      and entry.stage == (if outcome.is_rejected { Stage.rejected } else { Stage.accepted })
+      and entry.stage.as_judged()
+        == (if outcome.is_rejected { Stage.rejected } else { Stage.accepted })
       and entry.filing.features == outcome.features
       and entry.batch == outcome.batch
       and entry.reason == outcome.reason
   }
   // Each attempt that has a verdict is evidence exactly once.
   claim @outcomes.size
-    == @superseded.size + @entries.values().count(entry => entry.stage is :accepted | :rejected)
+    == @superseded.size
+      + @entries.values().count(entry => entry.stage is :accepted | :rejected | :withdrawn(true))
   claim every i in 0..@outcomes.size {
     every j in 0..i {
       @outcomes[j].id != @outcomes[i].id or @outcomes[j].attempt != @outcomes[i].attempt
@@ -121,7 +133,15 @@ pub type Ledger {
   // The first verdict on an attempt stands, and so does the evidence that it gave.
   claim every method {
     (old @outcomes).is_prefix_of(@outcomes) and every id, was in old @entries {
-      if was.stage is :accepted | :rejected { @attempt(id, was.filing.attempt) == was }
+      if was.stage is :accepted | :rejected {
+        @attempt(id, was.filing.attempt) == was or @entries.get(id) == was.after_withdrawal()
+      }
+    }
+  }
+  // A withdrawal is final. The return gets no new stage, version or attempt.
+  claim every method {
+    every id, was in old @entries {
+      if was.stage is :withdrawn(_) { @entries.get(id) == was }
     }
   }
 
@@ -134,14 +154,14 @@ pub fn Ledger.attempt(self, id: Str, number: Attempt) -> read Entry? {
   if latest.filing.attempt == number { latest } else { @superseded.get((copy id, number)) }
 }
 
-// A trial is one attempt, so it keeps its verdict when its return is filed again.
+// A trial is one attempt, so it keeps its verdict when its return is filed again or withdrawn.
 pub fn Ledger.stage_of_trial(self, trial: Trial) -> Stage? {
   claim if @entries.get(trial.id) is some(latest) {
-    (if trial.attempt == latest.filing.attempt { result == latest.stage })
+    (if trial.attempt == latest.filing.attempt { result == latest.stage.as_judged() })
       and (if trial.attempt < latest.filing.attempt { result == Stage.rejected })
   }
 
-  @attempt(trial.id, trial.attempt)?.stage
+  (try @attempt(trial.id, trial.attempt)).stage.as_judged()
 }
 
 // The return that has this id at the agency, for any of its attempts.
@@ -166,6 +186,10 @@ pub fn Ledger.count_at(self, stage: Stage) -> Int {
 
 pub fn Ledger.count_undeliverable(self) -> Int {
   @entries.count((_, entry) => entry.stage is :undeliverable(_))
+}
+
+pub fn Ledger.count_withdrawn(self) -> Int {
+  @entries.count((_, entry) => entry.stage is :withdrawn(_))
 }
 
 // Being held isn't stored, so it can't outlast a hold or miss a return that arrives during one.
@@ -197,7 +221,7 @@ pub fn Ledger.can_apply(self, event: Event) -> Bool {
     :dispatched(batch, _) =>
       batch.ids().all(id => @entries.has(id)) and batch.trials.all(pick => pick.hold < @holds.size)
     :confirmed(ids) => ids.all(id => @entries.has(id))
-    :set_aside(id, _) => @entries.has(id)
+    :set_aside(id, _) | :withdrawn(id) => @entries.has(id)
     :hold_narrowed(hold, _, _) | :hold_lifted(hold, _) => hold < @holds.size
     :received(filings) => filings.all(one => one.attempt == 1 or @entries.has(one.id))
     :heard(_, _) | :hold_started(_, _) => true
@@ -224,6 +248,9 @@ pub fn Ledger.apply(edit self, take event: Event) {
     :heard(page, _) => every id, was in old @entries {
       @entries.get(id) == was.after_verdicts(page.verdicts)
     }
+    :withdrawn(named) => every id, was in old @entries {
+      @entries.get(id) == if id == named { was.after_withdrawal() } else { was }
+    }
     else => identical(@entries, old @entries)
   }
 
@@ -233,6 +260,13 @@ pub fn Ledger.apply(edit self, take event: Event) {
   // Nothing but the agency's word makes a return accepted or rejected.
   claim event is :heard(_, _) or every id, entry in @entries {
     if entry.stage is :accepted | :rejected { (old @entries).get(id) == entry }
+  }
+
+  // Nothing but its own withdrawal makes a return withdrawn.
+  claim every id, entry in @entries {
+    if entry.stage is :withdrawn(_) {
+      (old @entries).get(id) == entry or (event is :withdrawn(named) and named == id)
+    }
   }
 
   claim if event is :heard(page, at) {
@@ -320,6 +354,7 @@ pub fn Ledger.apply(edit self, take event: Event) {
       @start_hold(grounds, at)
     }
     :hold_lifted(hold, at) => @holds[hold].status = :lifted(at, @batch_count)
+    :withdrawn(id) => @withdraw(id)
   }
 }
 
@@ -362,6 +397,11 @@ fn Ledger.set_aside(edit self, id: Str, status: u16) {
   for edit hold in @holds {
     hold.trials.retain(trial => trial.id != id or trial.attempt != attempt)
   }
+}
+
+fn Ledger.withdraw(edit self, id: Str) {
+  edit entry = @entries.get(id) else panic("only a known return is withdrawn")
+  if entry.stage.is_withdrawable() { entry.stage = :withdrawn(entry.stage is :rejected) }
 }
 
 // The feed may repeat a verdict, or have one for a return that someone else sent. Neither counts.
@@ -410,7 +450,7 @@ pub spec fn comes_after(latest: Entry?, filing: Return) -> Bool {
   match was.stage {
     :waiting | :undeliverable(_) => filing.attempt == was.filing.attempt
     :rejected => filing.attempt == was.filing.attempt + 1
-    :unconfirmed | :awaiting | :accepted => false
+    :unconfirmed | :awaiting | :accepted | :withdrawn(_) => false
   }
 }
 
@@ -447,6 +487,14 @@ pub spec fn Entry.after_confirmation(self, ids: [Id]) -> Entry {
     Entry { ..self, stage: :awaiting }
   } else {
     self
+  }
+}
+
+pub spec fn Entry.after_withdrawal(self) -> Entry {
+  match @stage {
+    :waiting | :undeliverable(_) => Entry { ..self, stage: :withdrawn(false) }
+    :rejected => Entry { ..self, stage: :withdrawn(true) }
+    :unconfirmed | :awaiting | :accepted | :withdrawn(_) => self
   }
 }
 

@@ -123,3 +123,37 @@ test "a return whose id only looks like an attempt's gets its own verdict" {
   hear(edit books, "a~2", accepted: true)
   expect books.stage_of("a") == :rejected and books.stage_of("a~2") == :accepted
 }
+
+test "a return that the agency may accept, or has, isn't withdrawn" {
+  var books = ledger_with([filing("sending"), filing("awaiting"), filing("accepted")])
+  dispatch(edit books, ["sending", "awaiting", "accepted"])
+  books.apply(:confirmed(["awaiting"]))
+  hear(edit books, "accepted", accepted: true)
+  for id in books.entries.keys() { books.apply(:withdrawn(id)) }
+  expect books.entries.map((_, entry) => entry.stage) == [:unconfirmed, :awaiting, :accepted]
+}
+
+test "nothing brings a withdrawn return back, and only a rejected one is evidence" {
+  var books = ledger_with([filing("queued"), filing("undeliverable"), filing("left")])
+  dispatch(edit books, ["undeliverable"])
+  books.apply(:set_aside("undeliverable", 413))
+  reject(edit books, filing("rejected"))
+  id = each("queued", "undeliverable", "rejected")
+  books.apply(:withdrawn(id))
+  expect books.stage_of(id) == :withdrawn(id == "rejected") and books.count_withdrawn() == 1
+
+  before = copy books.entries
+  books.apply(
+    each(
+      Event.received([filing(id)]),
+      Event.received([filing(id, "new")]),
+      Event.received([attempt(2, id)]),
+      Event.dispatched(Batch { regular: [id] }, start),
+      Event.confirmed([id]),
+      Event.set_aside(id, 400),
+      Event.heard(Page { verdicts: [Verdict { id, accepted: true }], next: 2 }, start),
+      Event.withdrawn(id),
+    )
+  )
+  expect books.entries == before and books.outcomes.map(one => copy one.id) == ["rejected"]
+}

@@ -22,6 +22,7 @@ pub fn of(books: Ledger) -> Text {
       :accepted => "accepted"
       :rejected => "rejected"
       :undeliverable(_) => "undeliverable"
+      :withdrawn(_) => "withdrawn"
     }
 
     holds = books.holds_on(entry).map(index => index + 1)

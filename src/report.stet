@@ -11,7 +11,7 @@ pub data Report { lines: List<Text>, needs_attention: Bool }
 pub fn of(books: Ledger, now: Moment, margin: Duration) -> Report {
   claim result.needs_attention == any _, entry in books.entries {
     entry.stage is :undeliverable(_)
-      or (entry.stage is not :awaiting | :accepted | :rejected
+      or (entry.stage is not :awaiting | :accepted | :rejected | :withdrawn(_)
         and entry.filing.deadline <= now + if books.is_held(entry) { margin } else { 2h })
       or (entry.filing.deadline <= now + margin
         and any hold in books.holds { is_casualty(entry, hold) })

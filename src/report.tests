@@ -78,3 +78,30 @@ test "each hold with a casualty that's nearly due has a line, in order" {
     ATTENTION hold 3 has 2 rejected returns to refile, first x at 2027-01-15T07:00:00Z
     """
 }
+
+test "withdrawn returns end the totals and get no warning, and a hold's counts stay as they were" {
+  var books = ledger_with([filing("trial", "bad", -1h)])
+  start_hold(edit books, "bad")
+  hear(edit books, send_batch(edit books, 1h), accepted: false)
+  books.apply(:received([filing("held", "bad", -1h), filing("queued", due_in: -1h)]))
+  for id in ["big", "bigger"] {
+    books.apply(:received([filing(id, due_in: -1h)]))
+    dispatch(edit books, [id])
+    books.apply(:set_aside(id, 413))
+  }
+
+  for id in ["trial", "held", "queued", "big"] { books.apply(:withdrawn(id)) }
+  expect of(books, start, 48h).lines[0].ends_with(" 0 rejected, 1 undeliverable, 4 withdrawn")
+
+  books.apply(:withdrawn("bigger"))
+  shown = of(books, start, 48h)
+  expect not shown.needs_attention and shown.lines.join("\n") == """
+    5 returns: 0 queued, 0 held, 0 being sent, 0 awaiting a verdict, 0 accepted, 0 rejected, 5 withdrawn
+
+    hold 1 on bad: active since 2027-01-15T08:00:00Z
+      matching returns: 10 of 10 rejected (100%)
+      other returns: 0 of 90 rejected (0%)
+      trials: 0 accepted, 1 rejected, 0 awaiting a verdict (it takes 3 accepted in a row)
+      held now: 0
+    """
+}

@@ -49,6 +49,7 @@ pub spec fn is_warranted(books: Ledger, event: Event, window: Duration) -> Bool 
     :hold_lifted(index, _) =>
       books.holds.get(index) is some(hold) and hold.status is :active and have_passed(books, hold)
     :received(_) | :dispatched(_, _) | :confirmed(_) | :set_aside(_, _) | :heard(_, _) => true
+    :withdrawn(id) => books.stage_of(id) is some(:waiting | :undeliverable(_) | :rejected)
   }
 }
 
@@ -68,7 +69,8 @@ pub fn unexplained(books: Ledger, since: Moment, ignoring: Int? = none) -> List<
 
   claim every outcome in result {
     books.attempt(outcome.id, outcome.attempt) is some(entry)
-      and entry.stage == (if outcome.is_rejected { Stage.rejected } else { Stage.accepted })
+      and entry.stage.as_judged()
+        == (if outcome.is_rejected { Stage.rejected } else { Stage.accepted })
       and entry.filing.features == outcome.features
   }
 

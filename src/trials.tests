@@ -93,3 +93,21 @@ test "an undeliverable attempt strikes only its own trial" {
   books.apply(:set_aside("r8", 422))
   expect books.holds[0].trials.map(trial => trial.sent_at) == [start + 1h]
 }
+
+test "a withdrawn return goes neither as a trial nor after the lift" {
+  var books = held_backlog()
+  for id in ["r0", "r8"] { books.apply(:withdrawn(id)) }
+  expect send_batch(edit books, 1h) == "r7"
+  books.apply(:hold_lifted(0, start + 2h))
+  expect send_batch(edit books, 2h) == "r1 r2 r3 r4 r5 r6"
+}
+
+test "withdrawing a rejected trial doesn't let the passes before it lift the hold" {
+  var books = held_backlog()
+  for hour in 1..=3 { _ = send_batch(edit books, 1h * hour) }
+  for id in ["r8", "r7"] { hear(edit books, id, accepted: true) }
+  hear(edit books, send_batch(edit books, 4h), accepted: false)
+  books.apply(:withdrawn("r5"))
+  hear(edit books, "r6", accepted: true)
+  expect not have_passed(books, books.holds[0])
+}

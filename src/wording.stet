@@ -19,6 +19,8 @@ pub fn summary(books: Ledger) -> Text {
   ]
   undeliverable = books.count_undeliverable()
   if undeliverable > 0 { parts.push("{undeliverable} undeliverable") }
+  withdrawn = books.count_withdrawn()
+  if withdrawn > 0 { parts.push("{withdrawn} withdrawn") }
   "{books.entries.size.with_noun("return", "returns")}: {parts.join(", ")}"
 }
 

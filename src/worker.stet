@@ -123,7 +123,9 @@ fn Worker.work(edit self) {
 
 fn Worker.is_done(self) -> Bool {
   @inbox.is_empty()
-    and @books.entries.all((_, entry) => entry.stage is :accepted | :rejected | :undeliverable(_))
+    and @books.entries.all(
+      (_, entry) => entry.stage is :accepted | :rejected | :undeliverable(_) | :withdrawn(_)
+    )
 }
 
 // A correction, or a more urgent return, may have been submitted while the worker was stopped.
