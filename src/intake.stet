@@ -12,7 +12,7 @@ pub data Intake {
 
 // An attempt that's already known, and unchanged, is skipped, unless it's undeliverable. So a file
 // can safely be submitted again. If the file is `brake refile`'s, a known attempt is always
-// skipped, since it may be a person's correction.
+// skipped, since it may be a person's correction, and so is a withdrawn return.
 pub fn sort_lines(books: Ledger, contents: [u8], is_refiled: Bool = false) -> Intake {
   claim if is_refiled {
     every filing in result.taken { books.stage_of(filing.id) is none | some(:rejected) }
@@ -46,12 +46,22 @@ pub fn sort_lines(books: Ledger, contents: [u8], is_refiled: Bool = false) -> In
 
     if is_refiled and books.attempt(filing.id, filing.attempt) is not none { continue }
     if books.superseded.get((filing.id, filing.attempt))?.filing == filing { continue }
+
+    latest = books.entries.get(filing.id)
+    if latest is some(known) and known.stage is :withdrawn(_) {
+      if not is_refiled and known.filing != filing {
+        reason = "{filing.id} has been withdrawn, so it can't be changed or filed again"
+        intake.refused.push(Refusal { line_number, reason })
+      }
+
+      continue
+    }
+
     if not seen.add((filing.id, filing.attempt)) {
       intake.refused.push(Refusal { line_number, reason: "{filing.id} is on an earlier line too" })
       continue
     }
 
-    latest = books.entries.get(filing.id)
     if latest is some(known) and known.filing == filing and known.stage is not :undeliverable(_) {
       continue
     }

@@ -157,3 +157,21 @@ test "a line of refile's does nothing once its attempt is known, at any stage" {
   stale = json.encode(attempt(each(1, 2), "a", each("", "uncorrected")))
   expect sort_lines(second_attempt_at(stage), stale, is_refiled: true) == Intake {}
 }
+
+test "a line for a withdrawn return does nothing if it's unchanged or refile's, or else is refused" {
+  var books = second_attempt_at(each(Stage.waiting, :undeliverable(413), :rejected))
+  books.apply(:withdrawn("a"))
+  (number, is_changed) = (each(1, 2, 3, 4), each(false, true))
+  one = attempt(number, "a", if is_changed { "new" } else { "" })
+  expect sort_lines(books, json.encode(one), is_refiled: true) == Intake {}
+
+  reason = "a has been withdrawn, so it can't be changed or filed again"
+  refused: List<Refusal> = if number <= 2 and not is_changed {
+    []
+  } else {
+    [Refusal { line_number: 1, reason }]
+  }
+
+  expect sorted_from(books, [one, attempt(2, "a"), filing("b")])
+    == Intake { taken: [filing("b")], refused }
+}
