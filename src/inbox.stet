@@ -5,6 +5,7 @@ import uuid
 
 const watch_time = 1h  // for which a file is watched for changes, once it has been put away
 const refiled_prefix = "brake-refile-"
+const withdrawal_prefix = "brake-withdraw-"
 
 // Puts a file of `brake refile`'s in the inbox, whole, under a name that no other file has.
 pub fn submit_refiled(top: Path, contents: Str) {
@@ -13,6 +14,8 @@ pub fn submit_refiled(top: Path, contents: Str) {
 }
 
 pub fn is_refiled(name: Str) -> Bool { name.starts_with(refiled_prefix) }
+
+pub fn is_withdrawal(name: Str) -> Bool { name.starts_with(withdrawal_prefix) }
 
 pub type Inbox {
   top: Path,

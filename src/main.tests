@@ -1834,3 +1834,71 @@ fn first_verdict_on(id: Str) -> Bool {
   first = Peers.feed.first_where(((_, one)) => one.id == id) else panic("it has been filed")
   first.1.accepted
 }
+
+fn request_for(id: Str) -> Text { `{"withdraw":` + json.quote(id) + "}\n" }
+
+test "the worker withdraws a held return once, and --until-done no longer waits for it" {
+  with_machine(() => {
+    worker = start_holding()
+    write_file("work/inbox/more", line("paper", "bad", in_an_hour))
+    wait(5s)
+    for number in 1..=2 {
+      write_file("work/inbox/brake-withdraw-{number}", request_for("paper"))
+    }
+
+    wait(5s)
+    move_clock(2h)
+    wait(5s)
+    expect worker.stdout().ends_with(" paper is withdrawn\n")
+    expect worker.stdout().count("withdrawn") == 1
+    expect io.list_names("work/done").count(name => name.starts_with("brake-withdraw-")) == 2
+
+    power_loss()
+    restarted = run_command("run work --trial-every 1s --until-done")
+    expect restarted.exit_code == 0 and alarms_in(restarted.stdout).is_empty()
+    expect restarted.stdout.ends_with("40 accepted, 10 rejected, 1 withdrawn\n")
+    expect not Peers.filed.has("paper")
+  })
+}
+
+test "a request that comes too late is dropped, and doesn't withdraw the return once it's rejected" {
+  with_machine(() => {
+    Peers.faulty = "bad"
+    write_file("work/inbox/peak", line("a", "bad"))
+    worker = start_command("run work {brisk}")
+    wait(3s)
+    for id in ["a", "b"] {
+      write_file("work/inbox/brake-withdraw-{id}", request_for(id))
+    }
+
+    wait(15s)
+    expect alarms_in(worker.stdout()) == [
+      "ATTENTION a can't be withdrawn: it's awaiting a verdict",
+      "ATTENTION b can't be withdrawn: no return with that id has been taken in",
+    ]
+    expect io.list_names("work/refused").size == 2
+
+    worker.signal(:kill)
+    write_file("work/inbox/more", line("b"))
+    expect run_command("run work {brisk} --until-done").exit_code == 0
+    expect listed_as(["rejected"]) == ["a"] and listed_as(["accepted"]) == ["b"]
+  })
+}
+
+test "a file that only looks like a request withdraws nothing, and is read as returns" {
+  (name, contents, is_refused) = each(
+    ("notes", request_for("a"), true),
+    ("brake-refile-1", request_for("a"), true),
+    ("brake-withdraw-1", "a\n", true),
+    ("brake-withdraw-1", request_for("a") + line("a", "bad"), true),
+    ("brake-withdraw-1", line("a", "bad").replace("}", `,"withdraw":"a"}`), true),
+    ("brake-withdraw-1", line("a", "bad"), false),
+  )
+  with_machine(() => {
+    file_and_reject(["a"])
+    write_file("work/inbox/{name}", contents)
+    run = run_command("run work --until-done")
+    expect run.stdout.contains("took 0 returns from {name}") and listed_as(["rejected"]) == ["a"]
+    expect run.stdout.contains("ATTENTION {name} line 1 is refused") == is_refused
+  })
+}

@@ -9,7 +9,7 @@ import ./batches { next_batch }
 import ./casualties { pressing_toll }
 import ./couriers { BatchQueue, News, NewsQueue }
 import ./deadlines { Reminder, Warnings, undeliverable }
-import ./inbox { Contents, Inbox, is_refiled }
+import ./inbox { Contents, Inbox, Shelf, is_refiled }
 import ./intake { sort_lines }
 import ./journal { Journal }
 import ./ledger { Event, Ledger, Page }
@@ -17,6 +17,7 @@ import ./options { BatchSize, Options }
 import ./returns { Id, Return }
 import ./review { is_warranted, next_change, unexplained_surge }
 import ./trials { have_passed, is_fair }
+import ./withdrawals { requested, ruling_on }
 import ./wording {
   casualty_warning, clock_time, deadline_warning, describe_hold, printable, summary, surge_warning,
   undeliverable_warning, urgent_warning,
@@ -155,7 +156,8 @@ fn Worker.record(edit self, take event: Event) {
 }
 
 fn Worker.take_file(edit self, name: Str) {
-  // A file is shelved as done only if every line was good, and not before its returns are saved.
+  // A file is shelved as done only if every line was good, and not before its returns are saved, or
+  // the return that it asks to withdraw has been.
   claim before Inbox.put_away(_, _, shelf, _) {
     if last sort_lines returned sorted {
       (shelf is :done) == sorted.refused.is_empty()
@@ -165,6 +167,10 @@ fn Worker.take_file(edit self, name: Str) {
           })
     } else {
       shelf is :refused
+        or (last requested returned asked
+          and asked is some(id)
+          and ((old @books).stage_of(id) is some(:withdrawn(_))
+            or any Journal.add(_, event) returned _ { event is :withdrawn(saved) and saved == id }))
     }
   }
 
@@ -173,6 +179,11 @@ fn Worker.take_file(edit self, name: Str) {
   some(Contents { bytes, stat }) = @inbox.read(name) else {
     say(["ATTENTION {name} is refused: it isn't a file that can be read"])
     return @inbox.put_away(name, :refused, none)
+  }
+
+  if requested(name, bytes) is some(id) {
+    shelf = @withdraw(id)
+    return @inbox.put_away(name, shelf, stat)
   }
 
   sorted = sort_lines(@books, bytes, is_refiled(name))
@@ -185,6 +196,23 @@ fn Worker.take_file(edit self, name: Str) {
       )
   )
   @inbox.put_away(name, if sorted.refused.is_empty() { :done } else { :refused }, stat)
+}
+
+// Returns where the request belongs.
+fn Worker.withdraw(edit self, id: Id) -> Shelf {
+  match ruling_on(@books, id) {
+    :allowed => {
+      @record(:withdrawn(id))
+      say(["{id} is withdrawn"])
+    }
+    :repeated => {}
+    :refused(message) => {
+      say(["ATTENTION {message}"])
+      return :refused
+    }
+  }
+
+  :done
 }
 
 fn Worker.warn_of_deadlines(edit self) {
