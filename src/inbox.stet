@@ -7,10 +7,14 @@ const watch_time = 1h  // for which a file is watched for changes, once it has b
 const refiled_prefix = "brake-refile-"
 const withdrawal_prefix = "brake-withdraw-"
 
-// Puts a file of `brake refile`'s in the inbox, whole, under a name that no other file has.
-pub fn submit_refiled(top: Path, contents: Str) {
+pub fn submit_refiled(top: Path, contents: Str) { submit(top, refiled_prefix, contents) }
+
+pub fn submit_withdrawal(top: Path, contents: Str) { submit(top, withdrawal_prefix, contents) }
+
+// Puts a command's file in the inbox, whole, under a name that no other file has.
+fn submit(top: Path, prefix: Str, contents: Str) {
   io.make_folders("{top}/inbox")
-  io.save_new("{top}/inbox/{refiled_prefix}{uuid.v4(Random.bytes(16))}.jsonl", contents)
+  io.save_new("{top}/inbox/{prefix}{uuid.v4(Random.bytes(16))}.jsonl", contents)
 }
 
 pub fn is_refiled(name: Str) -> Bool { name.starts_with(refiled_prefix) }

@@ -2,8 +2,10 @@
 // brake report FOLDER [OPTIONS]
 // brake list FOLDER
 // brake refile FOLDER OPTIONS
+// brake withdraw FOLDER ID
 import cli
 import io
+import system
 import ./agency
 import ./couriers
 import ./inbox
@@ -13,6 +15,7 @@ import ./listing
 import ./options { Options, RefileOptions, ReportOptions }
 import ./refiling
 import ./report
+import ./withdrawals
 import ./wording { printable }
 import ./worker
 
@@ -28,8 +31,10 @@ claim never uses journal.Journal.add except [worker.Worker.record]
 // A submitted file is put away only by the code that saves its returns first.
 claim never uses inbox.Inbox.put_away except [worker.Worker.take_file]
 
-// Nothing is refiled unasked.
+// Nothing is refiled or withdrawn unasked.
 claim never uses inbox.submit_refiled except [refile]
+claim never uses inbox.submit_withdrawal except [withdraw]
+claim never uses inbox.submit except [inbox.submit_refiled, inbox.submit_withdrawal]
 
 // Files tax returns, and holds back the ones that share what the rejected ones have in common.
 type Command =
@@ -37,6 +42,7 @@ type Command =
   | report(folder: cli.File, ReportOptions)  // show the returns and the holds
   | list(folder: cli.File)                   // print each return's state, as a line of JSON
   | refile(folder: cli.File, RefileOptions)  // submit the next attempt of rejected returns
+  | withdraw(folder: cli.File, id: Text)     // ask that a return never be sent, or sent again
 
 Command is cli.Cli
 
@@ -82,6 +88,22 @@ fn refile(folder: Path, chosen: RefileOptions) -> u8 {
   0
 }
 
+fn withdraw(folder: Path, id: Str) -> u8 {
+  books = journal.read_ledger(folder)
+  journal.sync(folder)
+  answer = match withdrawals.ruling_on(books, id) {
+    :refused(message) => return io.report(2, "brake: {system.unquoted_line(message)}")
+    :repeated => "{id} is already withdrawn"
+    :allowed => {
+      inbox.submit_withdrawal(folder, withdrawals.request_file(id))
+      "asked to withdraw {id}"
+    }
+  }
+
+  io.write_stdout(printable([answer]))
+  0
+}
+
 fn main() -> u8 {
   command = cli.read<Command>("brake") catch e { return cli.report(e) }
   match command {
@@ -89,6 +111,7 @@ fn main() -> u8 {
     :report(folder, chosen) => print_report(folder.path(), chosen)
     :list(folder) => print_listing(folder.path())
     :refile(folder, chosen) => refile(folder.path(), chosen)
+    :withdraw(folder, id) => withdraw(folder.path(), id)
   } catch e {
     io.report(1, "brake: {e}")
   }

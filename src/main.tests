@@ -1902,3 +1902,105 @@ test "a file that only looks like a request withdraws nothing, and is read as re
     expect run.stdout.contains("ATTENTION {name} line 1 is refused") == is_refused
   })
 }
+
+// Hold 1 is on form:X. B1 to B6 are rejected, G1 to G24 are accepted, W awaits its verdict, U is
+// undeliverable, H is held and overdue, and Q is queued.
+fn season_of_every_state() -> List<Text> {
+  (bad, good) = (List.filled_by(6, i => "B{i + 1}"), List.filled_by(24, i => "G{i + 1}"))
+  sent = bad + good + ["W"]
+  [
+    received(sent.map(id => saved_return(id, 2090, is_plain: not bad.has(id)))),
+    dispatched(sent),
+    confirmed_all(sent),
+    heard((bad + good).map(id => (copy id, if bad.has(id) { "E42 bad schema" } else { "" }))),
+    `{"hold_started":[{"pattern":["form:X"],"counts":{"matching":{"rejected":6,"accepted":0},`
+      + `"others":{"rejected":0,"accepted":24}},"reason":"E42 bad schema",`
+      + `"typical":["form:1040","form:X"],"passes_needed":3},`
+      + "{long_ago}]}",
+    received([saved_return("U", 2090, is_plain: true), saved_return("H", 2019)]),
+    dispatched(["U"]),
+    `{"set_aside":["U",422]}`,
+    received([saved_return("Q", 2090, is_plain: true)]),
+  ]
+}
+
+const every_state_report = """
+  34 returns: 1 queued, 1 held, 0 being sent, 1 awaiting a verdict, 24 accepted, 6 rejected, 1 undeliverable
+
+  hold 1 on form:X: active since 2019-04-01T09:00:00Z
+    matching returns: 6 of 6 rejected (100%)
+    other returns: 0 of 24 rejected (0%)
+    commonest reason: E42 bad schema
+    trials: 0 accepted, 0 rejected, 0 awaiting a verdict (it takes 3 accepted in a row)
+    held now: 1
+
+  ATTENTION U is undeliverable: the agency answered 422
+  ATTENTION H is held by hold 1, and was due at 2019-04-15T23:59:59Z
+
+  """
+
+test "withdraw needs no agency settings, and changes nothing until a worker takes its request" {
+  scenarios.run(main, autostart: false, files: [("work/journal", "")], () => {
+    write_journal(season_of_every_state())
+    for id in ["H", "U", "Q", "B2"] {
+      expect run_command("withdraw work {id}")
+        == CommandResult { stdout: "asked to withdraw {id}\n" }
+    }
+
+    expect inbox_names().size == 4
+    expect run_command("report work") == CommandResult { exit_code: 3, stdout: every_state_report }
+  })
+}
+
+test "withdraw exits with 2 and asks for nothing if the return is unknown or in another state" {
+  (id, why) = each(
+    ("Q", "it's being sent"),
+    ("W", "it's awaiting a verdict"),
+    ("G1", "it has been accepted"),
+    ("Z", "no return with that id has been taken in"),
+    ("B1~2", "no return with that id has been taken in"),
+  )
+  with_machine(() => {
+    write_journal(
+      season_of_every_state() + [dispatched(["Q"]), received([second_attempt("B1", 2090).trim()])]
+    )
+    expect run_command("withdraw work {id}")
+      == CommandResult { exit_code: 2, stderr: "brake: {id} can't be withdrawn: {why}\n" }
+    expect inbox_names().is_empty()
+  })
+}
+
+test "returns that are withdrawn while the worker is stopped aren't sent, refiled or warned about" {
+  ids: List<Text> = ["B2", "U", "H", "Q"]
+  with_machine(() => {
+    write_journal(season_of_every_state())
+    Peers.stuck_page = Page { verdicts: [], next: 30 }  // The journal has read the feed this far.
+    expect run_command("refile work --id B2").stdout == "submitted 1 return again\n"
+    for id in ids { expect run_command("withdraw work {id}").exit_code == 0 }
+    worker = start_command("run work {brisk}")
+    wait(1m)
+    for id in ids {
+      expect worker.stdout().count(" {id} is withdrawn\n") == 1
+      expect run_command("withdraw work {id}")
+        == CommandResult { stdout: "{id} is already withdrawn\n" }
+    }
+
+    expect Peers.posted_at.is_empty() and inbox_names().is_empty()
+    expect not worker.stdout().contains("refused") and listed_as(["withdrawn"]) == ids
+    expect run_command("list work").stdout.lines()[1]
+      == `{"id":"B2","state":"withdrawn","deadline":"2090-04-15T23:59:59.000Z","holds":[]}`
+    expect run_command("report work").exit_code == 0
+    expect run_command("refile work --id B2").stdout == "submitted 0 returns again\n"
+    expect run_command("refile work --hold 1").stdout == "submitted 5 returns again\n"
+  })
+}
+
+test "withdraw reports a journal that's damaged or missing, and asks for nothing" {
+  with_machine(() => {
+    expect run_command("withdraw work a").exit_code == 1
+    write_journal([dispatched(["a"])])
+    expect run_command("withdraw work a")
+      == CommandResult { exit_code: 1, stderr: "brake: line 1 of the journal is damaged\n" }
+    expect inbox_names().is_empty()
+  })
+}

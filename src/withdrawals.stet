@@ -6,6 +6,8 @@ import ./returns { Id }
 
 data Request is Json { withdraw: Id }
 
+pub fn request_file(id: Id) -> Text { "{json.encode(Request { withdraw: id })}\n" }
+
 // The return that this inbox file asks to withdraw. It takes both a request's name and its
 // contents, so a file of returns is never mistaken for one.
 pub fn requested(name: Str, contents: [u8]) -> Id? {
