@@ -1782,33 +1782,38 @@ type Number = Int where 1 <= it <= 4
 type Move = refile | submit(Number, is_mended: Bool) | repeat_verdicts | repair | mishap(Mishap)
 type Moves = List<(Move, Tenths)> where it.size <= 8
 
+const eager = "run work --batch-every 500ms --poll-every 500ms"
+
+fn make_move(move: Move, turn: Int, edit worker: HostProcess) {
+  match move {
+    :refile => expect run_command("refile work --id a").exit_code == 0
+    :submit(number, is_mended) => write_file(
+      "work/inbox/{turn}",
+      attempt_line(number, "a", if is_mended { "mended" } else { "bad" }),
+    )
+    :repeat_verdicts => for id in copy Peers.filed {
+      Peers.feed.push((Clock.now(), Verdict { id, accepted: not first_verdict_on(id) }))
+    }
+    :repair => Peers.faulty = ""
+    :mishap(:kill) => worker.signal(:kill)
+    :mishap(:power_cut) => power_loss()
+    :mishap(:agency_down) => set_peer("agency", :down, optional: true)
+    :mishap(:late_delivery) => set_peer("agency", :late(3s), optional: true)
+    :mishap(:flaky_agency) => set_peer("agency", :flaky(30), optional: true)
+    :mishap(:calm) => set_peer("agency", :ok, optional: true)
+  }
+
+  if move is :mishap(:kill | :power_cut) { worker = start_command(eager) }
+}
+
 test "however a return is submitted again, an attempt follows only a rejection" (moves: Moves) {
   set_time_limit(120s)
   with_machine(() => {
     file_and_reject(["a"])
     (Peers.faulty, Peers.delay) = ("bad", 1s)
-    command = "run work --batch-every 500ms --poll-every 500ms"
-    var worker = start_command(command)
+    var worker = start_command(eager)
     for i, (move, pause) in moves {
-      match move {
-        :refile => expect run_command("refile work --id a").exit_code == 0
-        :submit(number, is_mended) => write_file(
-          "work/inbox/{i}",
-          attempt_line(number, "a", if is_mended { "mended" } else { "bad" }),
-        )
-        :repeat_verdicts => for id in copy Peers.filed {
-          Peers.feed.push((Clock.now(), Verdict { id, accepted: not first_verdict_on(id) }))
-        }
-        :repair => Peers.faulty = ""
-        :mishap(:kill) => worker.signal(:kill)
-        :mishap(:power_cut) => power_loss()
-        :mishap(:agency_down) => set_peer("agency", :down, optional: true)
-        :mishap(:late_delivery) => set_peer("agency", :late(3s), optional: true)
-        :mishap(:flaky_agency) => set_peer("agency", :flaky(30), optional: true)
-        :mishap(:calm) => set_peer("agency", :ok, optional: true)
-      }
-
-      if move is :mishap(:kill | :power_cut) { worker = start_command(command) }
+      make_move(move, i, edit worker)
       wait(100ms * pause)
     }
 
@@ -1818,7 +1823,7 @@ test "however a return is submitted again, an attempt follows only a rejection" 
     Peers.faulty = ""
     for _ in 0..2 {
       expect run_command("refile work --id a").exit_code == 0
-      expect run_command("{command} --until-done").exit_code == 0
+      expect run_command("{eager} --until-done").exit_code == 0
     }
 
     count = Peers.filed.size
@@ -2002,5 +2007,112 @@ test "withdraw reports a journal that's damaged or missing, and asks for nothing
     expect run_command("withdraw work a")
       == CommandResult { exit_code: 1, stderr: "brake: line 1 of the journal is damaged\n" }
     expect inbox_names().is_empty()
+  })
+}
+
+test "whatever fails in withdraw, it affects no other return, and has asked if it says so" {
+  set_time_limit(120s)
+  with_machine(() => {
+    file_and_reject(["a", "b"])
+    run = simulate(() => run_command("withdraw work a"))
+    power_loss()
+    worker = run_command("run work {brisk} --until-done")
+    expect worker.exit_code == 0 and alarms_in(worker.stdout).is_empty()
+    withdrawn = listed_as(["withdrawn"])
+    expect withdrawn == ["a"] or (withdrawn.is_empty() and run.stdout.is_empty())
+  })
+}
+
+test "whatever fails as a worker takes a request, the return is withdrawn and never sent" {
+  set_time_limit(120s)
+  with_machine(() => {
+    Peers.delay = 0s
+    write_file("work/inbox/peak", line("a") + line("b"))
+    take_without_sending()
+    set_peer_deadline("agency", 5s)
+    expect run_command("withdraw work a").exit_code == 0
+    command = "run work --batch-every 1s --poll-every 1s --until-done"
+    first = simulate(() => run_command(command))
+    power_loss()
+    if first.stdout.contains(" a is withdrawn") { expect listed_as(["withdrawn"]) == ["a"] }
+
+    last = run_command(command)
+    expect last.exit_code == 0 and alarms_in(last.stdout).is_empty()
+    expect Peers.filed == ["b"] and listed_as(["withdrawn"]) == ["a"]
+  })
+}
+
+test "whatever fails while a worker, refile and withdraw run at once, it's filed or withdrawn" {
+  set_time_limit(120s)
+  with_machine(() => {
+    file_and_reject(["a"])
+    set_peer_deadline("agency", 5s)
+    expect run_command("refile work --id a").exit_code == 0
+    command = "run work --batch-every 1s --poll-every 1s --until-done"
+    simulate(() => {
+      started = [command, "refile work --id a", "withdraw work a"].map(one => start_command(one))
+      for process in started { _ = process.wait_for_exit(10m) }
+    })
+
+    expect run_command(command).exit_code == 0
+    is_filed = Peers.filed.has("a~2")
+    expect listed_as([if is_filed { "accepted" } else { "withdrawn" }]) == ["a"]
+  })
+}
+
+test "a rejected return that's withdrawn while its call hangs is left out of the repeat" {
+  with_machine(() => {
+    (Peers.faulty, Peers.delay, Peers.reply_delay) = ("bad", 0s, 10m)
+    write_file("work/inbox/peak", line("a", "bad") + line("b"))
+    Peers.first_page = `{"verdicts":[],"next":0}`
+    worker = start_command("run work {brisk}")
+    wait(5s)
+    Peers.first_page = `{"verdicts":[{"id":"a","accepted":false}],"next":1}`
+    Peers.feed.truncate(1)  // There's no verdict on b.
+    wait(5s)
+    expect run_command("withdraw work a").exit_code == 0
+    wait(5s)
+    expect worker.stdout().contains(" a is withdrawn\n")
+
+    watch = Watch { ids: ["a", "b"], since: checkpoint() }
+    Peers.reply_delay = 0s
+    wait(1m)
+    expect watch.sent() == ["b"] and listed_as(["withdrawn"]) == ["a"]
+  })
+}
+
+type Turns = List<(Move?, Tenths)> where it.size <= 8  // none asks to withdraw the return
+
+test "whatever is submitted or crashes, a return is withdrawn only if asked, and then never sent" (
+  turns: Turns,
+) {
+  set_time_limit(120s)
+  with_machine(() => {
+    file_and_reject(["a", "b"])
+    (Peers.faulty, Peers.delay) = ("bad", 1s)
+    var worker = start_command(eager), was_asked = false, told: Checkpoint? = none
+    for i, (turn, pause) in turns {
+      if turn is some(move) {
+        make_move(move, i, edit worker)
+      } else if run_command("withdraw work a").exit_code == 0 {
+        was_asked = true
+      }
+
+      wait(100ms * pause)
+      if told is none and worker.stdout().contains(" a is withdrawn\n") { told = checkpoint() }
+    }
+
+    worker.signal(:kill)
+    set_peer("agency", :ok)
+    expect run_command("refile work --id a").exit_code == 0
+    expect run_command("{eager} --until-done").exit_code == 0
+    withdrawn = listed_as(["withdrawn"])
+    expect withdrawn.is_empty() or (was_asked and withdrawn == ["a"])
+    if told is some(since) {
+      expect withdrawn == ["a"] and since.outgoing_calls("POST /returns").is_empty()
+    }
+
+    // It has been filed on paper, so the agency mustn't have accepted it too.
+    if withdrawn == ["a"] { expect not Peers.filed.any(id => first_verdict_on(id)) }
   })
 }

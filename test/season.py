@@ -1,6 +1,6 @@
 #!/usr/bin/env python3
 # Takes the built worker through a season of 50,000 returns over real sockets, with a fault at the
-# agency, a kill, a repair, and the refiling of what was rejected.
+# agency, a kill, a repair, the refiling of what was rejected, and a withdrawal.
 import json
 import os
 import pathlib
@@ -102,3 +102,18 @@ assert all(agency.filed[f"{id}~2"]["document"] == filings[id]["document"] for id
 accepted = [one["id"].removesuffix("~2") for _, one in agency.feed if one["accepted"]]
 assert sorted(ids_in("accepted")) == sorted(accepted)
 assert brake("report", "work", "--warn-before", "240h").returncode == 0
+
+# A return that's withdrawn stays so, even if refile has already chosen it.
+paper, *others = sorted(ids_in("rejected"))
+assert brake("refile", "work", "--reason=").returncode == 0
+assert brake("withdraw", "work", paper).stdout == f"asked to withdraw {paper}\n"
+filed = set(agency.filed)
+try:
+    assert start_worker().wait(timeout=120) == 0
+finally:
+    workers[-1].kill()
+
+assert {id.split("~")[0] for id in agency.filed.keys() - filed} == set(others)
+assert ids_in("withdrawn") == {paper}
+assert brake("withdraw", "work", paper).stdout == f"{paper} is already withdrawn\n"
+assert brake("report", "work").stdout.splitlines()[0].endswith(", 1 withdrawn")
