@@ -89,6 +89,15 @@ fn refile(folder: Path, chosen: RefileOptions) -> u8 {
 }
 
 fn withdraw(folder: Path, id: Str) -> u8 {
+  // It asks only for the return that was named, and only if its state allows that.
+  claim before inbox.submit_withdrawal(_, contents) {
+    last withdrawals.request_file(named) returned request
+      and named == id
+      and contents == request
+      and last journal.read_ledger returned books
+      and books.stage_of(id) is some(:waiting | :undeliverable(_) | :rejected)
+  }
+
   books = journal.read_ledger(folder)
   journal.sync(folder)
   answer = match withdrawals.ruling_on(books, id) {

@@ -75,6 +75,11 @@ pub fn run(folder: Path, service: Agency, chosen: Options) {
 }
 
 fn Worker.work(edit self) {
+  // A return is withdrawn only on a request that names it.
+  claim before Journal.add(_, event) {
+    if event is :withdrawn(id) { last requested returned asked and asked == id }
+  }
+
   say([summary(@books)])
 
   // The last run may have stopped between saving an event and acting on it.
@@ -175,6 +180,12 @@ fn Worker.take_file(edit self, name: Str) {
   }
 
   claim before sort_lines(_, _, yields) { yields == is_refiled(name) }
+  claim before requested(named, contents) {
+    named == name
+      and last Inbox.read returned found
+      and found is some(file)
+      and file.bytes == contents
+  }
 
   some(Contents { bytes, stat }) = @inbox.read(name) else {
     say(["ATTENTION {name} is refused: it isn't a file that can be read"])
@@ -200,6 +211,22 @@ fn Worker.take_file(edit self, name: Str) {
 
 // Returns where the request belongs.
 fn Worker.withdraw(edit self, id: Id) -> Shelf {
+  // The worker says nothing of a return that it may withdraw until that's safe from a crash.
+  claim before say(_) {
+    if (old @books).stage_of(id) is some(:waiting | :undeliverable(_) | :rejected) {
+      any Journal.add(_, event) returned _ { event is :withdrawn(saved) and saved == id }
+    }
+  }
+
+  // Of one that it may not withdraw, it says only that.
+  claim before say(lines) {
+    if ruling_on(old @books, id) is :refused(message) { lines == ["ATTENTION {message}"] }
+  }
+
+  claim if succeeds {
+    (result is :done) == (@books.stage_of(id) is some(:withdrawn(_)))
+  }
+
   match ruling_on(@books, id) {
     :allowed => {
       @record(:withdrawn(id))
