@@ -4,7 +4,7 @@
 come. When rejections rise, it looks for the feature or pair of features that explains them, and
 holds only the returns that match. It sends an occasional one as a trial, and releases the backlog
 by deadline once trials pass. The returns that were rejected meanwhile can be filed again under their
-own ids.
+own ids, and one that you file on paper can be withdrawn.
 
 Returns that await a verdict aren't counted. So rejections that come much sooner than acceptances can
 start a needless hold, which lasts until its trials pass.
@@ -37,8 +37,9 @@ Among its output is something like this:
 | `brake report FOLDER` | Prints the totals, each hold with its counts, and then warnings: of each undeliverable return, each held one that's near its deadline, each hold with a casualty that's near its own, and the count of urgent ones. It exits with 3 if there are any warnings |
 | `brake list FOLDER` | Prints each return's state, and why it was rejected or is undeliverable, as a line of JSON. It ends with the attempt, after the first |
 | `brake refile FOLDER` | Submits the next attempt of the rejected returns that you choose, as [below](#filing-a-rejected-return-again) |
+| `brake withdraw FOLDER ID` | Asks the worker to withdraw one return for good, as [below](#withdrawing-a-return) |
 
-The last three need no agency settings, and work with or without a running worker. Any command exits with 2 for a wrong option or setting,
+The last four need no agency settings, and work with or without a running worker. Any command exits with 2 for a wrong option or setting,
 and with 1 if it can't use its folder or its output.
 
 ## Submitting returns
@@ -53,7 +54,7 @@ notices that only until an hour after it put the file away, and only if it hasn'
 
 A held return that's due within 48 hours (`--warn-before`) is announced, and again every hour, or at
 once if it's replaced or its holds change. To free it, submit it again with different features, or
-with `"send_anyway":true`.
+with `"send_anyway":true`. If you file it on paper, withdraw it.
 
 If the agency won't take a batch, its returns go again at once in smaller ones. A return that it won't
 take alone is announced as *undeliverable*, and the rest go on. `--until-done` doesn't wait for it.
@@ -100,6 +101,23 @@ with 3, whatever the hold's status. The worker says so too, at each start and wh
 
 **The program can't know of a return that you refiled under a new id.** The old id stays rejected, so
 it's still warned about, and `refile` would file it again, which could have it accepted under both.
+So withdraw the old id.
+
+## Withdrawing a return
+`brake withdraw FOLDER R-1` asks for a queued, held, undeliverable or rejected return to be withdrawn, and
+prints `asked to withdraw R-1`, or `R-1 is already withdrawn`. For an unknown id or any other state, it
+says why it can't, and exits with 2. Put `--` before an id that begins with a dash.
+
+The request waits in the inbox, safe from a crash. **Until a worker takes it, the return can still be
+sent.** So before you file on paper, wait for the worker to print `R-1 is withdrawn`, or for `list` to show
+it. If it's too late, the worker drops the request, and prints `ATTENTION R-1 can't be withdrawn` and why.
+
+A withdrawn return is never held, sent, refiled or warned about, and `--until-done` doesn't wait for it.
+`list` shows it as `withdrawn`, and the totals end in a count of them if there are any. If it was rejected,
+that verdict still counts for holds and their trials.
+
+This is final. A later inbox line for that id does nothing if it's unchanged or is in a file that `refile`
+submitted, and is otherwise refused.
 
 ## The agency
 Calls go to `AGENCY_URL`, with `AGENCY_TOKEN` as a bearer token.
@@ -142,7 +160,7 @@ Calls go to `AGENCY_URL`, with `AGENCY_TOKEN` as a bearer token.
 **Verdicts and the ledger**
 - An attempt that has been sent, and isn't undeliverable, ends up accepted or rejected as the first
   verdict that's heard on its id at the agency said. Nothing else decides it, and nothing changes it
-  after that.
+  after that, except that a rejected one may be withdrawn.
 - The ledger in memory never forgets an attempt, or puts a sent one back in the queue, except for an
   undeliverable one that's submitted again.
 - The worker changes the ledger only after it has written that event to the journal and synced it. It
@@ -158,6 +176,15 @@ Calls go to `AGENCY_URL`, with `AGENCY_TOKEN` as a bearer token.
 - `refile` chooses exactly the rejected returns that meet its options, by deadline, each as its next
   attempt with the same deadline, features and document. With `--print` it submits nothing, and no other
   command submits any.
+
+**Withdrawing**
+- In the ledger, a withdrawal is final: the return gets no new state, version or attempt. It's never
+  held, handed over for sending, chosen by `refile`, or counted as urgent or as a casualty.
+- The worker withdraws a return only on a request that names it, and only if it's queued, held,
+  undeliverable or rejected. It has journaled and synced that before it says so, and before it moves the
+  request to done/. Reading the id from the request's file is only tested.
+- A withdrawal changes no other return, no evidence and no hold. A rejected trial still counts as rejected.
+- Only `withdraw` submits a request, and only for the id that it was given, in one of those states.
 
 **Warnings**
 - Each check of deadlines gives a warning for every held return that's near or past its own, unless
@@ -191,12 +218,15 @@ Calls go to `AGENCY_URL`, with `AGENCY_TOKEN` as a bearer token.
   id at the agency.
 - That `refile` writes what it chose, once each, with `send_anyway` cleared, and all or nothing through a
   crash. That the worker knows its file by its name, and has it wait for a correction that's in the inbox.
+- That `withdraw` submits its request, whole or not at all through a crash, that the worker takes it
+  before its first batch if it was waiting, and that no other file is taken for one.
 - That the worker warns of casualties at each start and lift.
 - Noticing that a file changed after it was read.
 - All that happens to a batch between being handed over and being recorded as confirmed or undeliverable.
-- That the journal reads back as it was written, and no return is lost through kills, power cuts, a
-  failing disk or a failing agency. Not being filed or accepted twice also relies on the agency's
-  ignoring a repeated id, standing by its first verdict, and never having filed an undeliverable return.
+- That the journal reads back as it was written, and no return or withdrawal is lost through kills,
+  power cuts, a failing disk or a failing agency. Not being filed or accepted twice also relies on the
+  agency's ignoring a repeated id, standing by its first verdict, and never having filed an
+  undeliverable return.
 
 Every attempt stays in memory, with its document, so use a new folder for each season. A season of
 300,000 small returns took about 300 MB.

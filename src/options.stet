@@ -12,7 +12,7 @@ pub data Options {
   trial_every: Period = 15m,           // the least time between a hold's trials
   window: Period = 24h,                // how long a verdict stays evidence for a new hold
   warn_before: Period = usual_margin,  // when to warn of a held return or a casualty
-  until_done: Bool,                    // exit once each return has a verdict or is undeliverable
+  until_done: Bool,                    // exit once no return is left to send or awaits a verdict
 }
 
 pub Options is cli.Cli
