@@ -21,6 +21,9 @@ pub fn Stage.is_withdrawable(self) -> Bool { self is :waiting | :undeliverable(_
 
 // The stage as holds and trials see it, since a withdrawal doesn't undo a rejection.
 pub fn Stage.as_judged(self) -> Stage {
+  claim (result is :rejected) == (self is :rejected | :withdrawn(true))
+  claim result is :rejected or result == self
+
   if self is :withdrawn(true) { :rejected } else { self }
 }
 
