@@ -116,3 +116,5 @@ None.
   other damage stops every command, and the journal is left as it is.
 - So if a disk spoils the last line later, its event is lost. If it took returns in or withdrew one,
   that file has to be submitted again from done/.
+- On starting, the worker replaces the journal with a new copy, since a sync that failed in an earlier
+  run may have left records that aren't on the disk. So it needs room for that copy.

@@ -23,22 +23,25 @@ pub type Journal { log: io.Appender, count: Int }
 // Returns the journal with the ledger that it describes.
 pub fn open(folder: Path) -> (Journal, Ledger) {
   claim if succeeds {
-    after replay(_) returned _ { io.File.sync returned _ }
+    after replay(_) returned _ { io.save_with returned _ }
   }
 
-  var log = io.open_appender(path_in(folder), wait: 0s) catch io.Error { reason: :busy, .. } {
-    fail InUse {}
+  found = lock(folder)
+  Replay { books, size, count } = replay(found.file)
+  if size < found.size {
+    Log.line("dropped {found.size - size} bytes of an unfinished record from the journal")
   }
 
-  Replay { books, size, count } = replay(log.file)
-  if size < log.size {
-    Log.line("dropped {log.size - size} bytes of an unfinished record from the journal")
-    log.cut_to(size)
-  }
-
-  // The last run may have been killed before it synced a record that this one will act on.
-  log.file.sync()
+  // This run will act on records that the last may not have synced. If its sync failed, they can
+  // still be read, but no later sync saves them. Only a new copy does.
+  io.save_with(path_in(folder), add => found.file.read_with(max_bytes: size, chunk => add(chunk)))
+  log = lock(folder)
+  if log.size != size { fail InUse {} }  // Another worker got to the copy first, and added to it.
   (Journal { log, count }, books)
+}
+
+fn lock(folder: Path) -> io.Appender {
+  io.open_appender(path_in(folder), wait: 0s) catch io.Error { reason: :busy, .. } { fail InUse {} }
 }
 
 // Reads the ledger without disturbing a worker that's running.

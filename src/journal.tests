@@ -122,8 +122,12 @@ test "a change to any one byte before the last record is reported" {
 
 test "a power cut during a long record loses no other, and the journal opens again" (seed: Int) {
   record(["a"])
-  Disk.power_loss_after = each(0..3)
-  record(["b".repeat(3000)]) catch _ {}
+  changes = each(0..=14)
+  Disk.power_loss_after = changes
+  record(["b".repeat(3000)]) catch _ {
+    expect changes < 14  // So no change was left out.
+  }
+
   Disk.restart(seed)
   record(["c"])
   expect ids_on_disk() == "a c" or ids_on_disk() == "a {"b".repeat(3000)} c"
@@ -138,4 +142,20 @@ test "whatever a whole record says, it's read or else reported as damage" (drawn
   Fs.files["journal"].extend("{checksum(body)} {body}\n")
   ids = ids_on_disk() catch Damaged { line_number: 2 } { return }
   expect ids.starts_with("a")
+}
+
+test "a record whose sync failed, but that a later worker reads, outlasts a power cut" (seed: Int) {
+  record(["a"])
+
+  // Its writer is killed before it can cut the record off.
+  body = "2 {json.encode(Event.withdrawn("a"))}"
+  var file = io.open_to_write("journal")
+  file.add("{checksum(body)} {body}\n")
+  Disk.failing_syncs = 1
+  expect file.sync() fails io.Error { .. }
+  Disk.lose_added_bytes()
+
+  record(["b"])
+  Disk.restart(seed)
+  expect ids_on_disk() == "a b" and read_ledger(".").stage_of("a") == :withdrawn(false)
 }
