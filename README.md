@@ -131,6 +131,11 @@ Calls go to `AGENCY_URL`, with `AGENCY_TOKEN` as a bearer token.
   a string, is null or is left out, and a page is at most 16 MB. Any other page is a failure of the feed.
 
 ## What's proved
+The *ledger* is what the worker knows of each return and hold. It's saved in a file, the *journal*. A batch
+is *handed over* when the worker passes it to the code that calls the agency. The proofs stop at those two
+points: that a restart gets the same ledger back, and what happens to a batch once it's handed over, are
+only tested.
+
 **Holds**
 - A return is held exactly when it's unsent, isn't marked `send_anyway`, and has every feature named
   in an active hold.
@@ -141,21 +146,21 @@ Calls go to `AGENCY_URL`, with `AGENCY_TOKEN` as a bearer token.
 - A hold is narrowed only from one feature to a pair that has it, and only if the latest verdicts on
   the returns that this frees are as many acceptances as a lift needs. That leaves out the acceptance
   of any return that left before a matching rejection that was known when the hold started.
-- A hold is lifted only if as many of its trials in a row as it asks for were accepted, and no later
-  one was rejected. A review leaves no such hold active.
+- A hold is lifted only if enough of its trials in a row were accepted, which is at least 3, and no later
+  one was rejected. Each time the worker looks over its holds, it lifts all that have passed.
 
 **Sending**
-- What the worker hands over for sending is exactly the batch that it has just chosen and journaled,
-  or else returns that are still being sent, which go before any others. Either way it's within
+- The worker hands over exactly the batch that it has just chosen and saved. But returns that are still
+  being sent go again first, even if a hold has started since. Either way, what's handed over is within
   `--batch-size`, by deadline, and unaltered.
 - No attempt is handed over again once the ledger has it as confirmed, and a held one goes only as a
-  trial. Each try at sending is handed over anew, since the HTTP client is told never to repeat one.
+  trial. The HTTP client is told never to repeat a call that sends returns.
 - A free return is left out of a new batch only if that is full, of trials and returns due no later.
-- A hold gets at most one trial in a new batch, and none within the interval after its last recorded
-  one or while too many await a verdict. Otherwise it gets one, if there's room and a return to try.
+- A hold gets at most one trial in a new batch. It gets none within `--trial-every` of its start or its last
+  trial, or while too many await a verdict. Otherwise it gets one, if there's room and a return to try.
 - A batch marks exactly its own returns as sent, and each trial is recorded with its own hold.
-- A batch counts as turned away exactly when the agency answers 400, 413 or 422. On that news, a return
-  is set aside only if it was alone. That strikes that attempt from its hold's trials, and changes no other.
+- A return becomes undeliverable only if it went alone and the agency answered 400, 413 or 422. If it was
+  a trial, it no longer counts as one. No other return or trial changes.
 
 **Verdicts and the ledger**
 - An attempt that has been sent, and isn't undeliverable, ends up accepted or rejected as the first
@@ -181,21 +186,22 @@ Calls go to `AGENCY_URL`, with `AGENCY_TOKEN` as a bearer token.
 - In the ledger, a withdrawal is final: the return gets no new state, version or attempt. It's never
   held, handed over for sending, chosen by `refile`, or counted as urgent or as a casualty.
 - The worker withdraws a return only on a request that names it, and only if it's queued, held,
-  undeliverable or rejected. It has journaled and synced that before it says so, and before it moves the
-  request to done/. Reading the id from the request's file is only tested.
+  undeliverable or rejected. It has saved and synced that before it says so, and before it moves the
+  request to done/.
 - A withdrawal changes no other return, no evidence and no hold. A rejected trial still counts as rejected.
-- Only `withdraw` submits a request, and only for the id that it was given, in one of those states.
+- Only `withdraw` submits a request, and only if the return that you named is in one of those states.
+  Writing that id in the request's file, and reading it back, are only tested.
 
 **Warnings**
 - Each check of deadlines gives a warning for every held return that's near or past its own, unless
-  it had one in the last hour, with the same holds and version number. The report has one for each.
+  that version of it had one in the last hour, under the same holds. The report has one for each.
 - The report has a warning for each undeliverable return. If any return is urgent, it ends with their
   true count and earliest deadline. It needs attention exactly when some return is undeliverable,
   urgent, or near its deadline and either held or a casualty.
 - The report has a warning for each hold with a casualty that's near or past its deadline, with the
   true count of its casualties and their earliest deadline.
-- Each check for urgent returns gives that warning if there are any, unless one was given in the last
-  hour and every check since has found some.
+- Each check for urgent returns warns of them if there are any, unless it did so in the last hour and
+  every check since has found some.
 - Each look for unexplained rejections finds a surge exactly when NOTES.md says, with its true counts.
 
 ## What's checked as it runs
@@ -208,11 +214,14 @@ Calls go to `AGENCY_URL`, with `AGENCY_TOKEN` as a bearer token.
 - A hold's commonest reason, how many passes it asks for beyond 3, which return is picked as a trial,
   and that a hold is narrowed, or a pair is held beside it, when it could be.
 - That returns with the same deadline go, and are named, in order of arrival.
-- That a batch that's turned away is split until the rest are filed, and that a Retry-After is waited for.
+- That a batch that the agency won't take is split until the rest are filed, that a return that it won't
+  take alone does become undeliverable, and that a Retry-After is waited for.
 - That a replaced return gets a new version number, and that a warning is remembered with the right
   version and holds.
-- That the worker runs its checks and sends its batches on time, and tells of a surge at most hourly.
-- The wording and printing of the log, the report and the listing, and the exit codes.
+- That the worker runs its checks, looks over its holds and sends its batches on time, and that it tells
+  of a surge that it finds, at most hourly.
+- The wording and printing of the log, the report and the listing, the exit codes, and that `report` goes
+  by your `--warn-before`.
 - Reading the inbox's files, in order, and the agency's feed, and doing both before the first batch.
 - That each line that should be taken, skipped or refused is, and that an attempt is sent under its own
   id at the agency.
