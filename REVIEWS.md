@@ -59,3 +59,80 @@ Each of these follows a written rule, and I saw each happen. The worst is first.
 8. **An undeliverable return may have been filed,** if the agency breaks its interface. It filed R-1 but
    answered 504, and then answered the repeat with 422. R-1's acceptance was ignored, and it could be withdrawn.
 9. **`report` doesn't look in the inbox.** With the worker stopped and an overdue return there, it exited with 0.
+
+## 2027-01-09, at f294c37
+A second review of the same code, which looks where the first didn't, and mostly at how a fault is found.
+I found two bugs. The first defeats the brake on ordinary input, and the second is small.
+
+### What I tried
+All of it was on the built program, against an agency of my own.
+- Returns that arrive grouped by office or by region, and the same ones shuffled.
+- 16 faults in a feature or a pair, common and rare, that reject all or 60% of shuffled returns. Each
+  was held. Two holds were wider than their fault, or had a pair beside them, as NOTES.md allows.
+- Two seasons of 60,000 returns with no fault, and up to 32 features each. Each had one needless hold,
+  which its trials lifted.
+- A 413 that comes before the body is read, for documents of up to 40 MB. Replies with no length, reasons
+  with half an emoji or in Latin-1, a feed that answers 503, and an agency that answers 400 to everything.
+- Deadlines whose offset takes them out of the years 0 to 9999, huge values of the options, an inbox
+  that's a link to another disk, and `report` and `withdraw` while the journal grew to 700 MB.
+
+### Bug 1: a fault isn't stopped when returns arrive office by office
+**Input.** 10,000 returns in one file, all due at `2027-04-15T23:59:59Z`. They come from 200 offices, 50
+from each in turn. Return i, from 0, has `form:1040`, `office:N`, `region:R` and `edition:27.E`, where N is
+i / 50 rounded down, R is N mod 4, and E is N mod 3. The agency accepts the first 2,000. After that it
+rejects every return with `edition:27.2`, always with the same reason, and accepts the rest. Each verdict
+takes a second. Run with `--batch-every 400ms --poll-every 200ms`, which is two polls to a batch, as by default.
+
+**Right answer.** A hold on `edition:27.2` once a few offices have been rejected, which keeps back most of
+its 2,650 returns. SPEC.md says that the worker "works out what newly rejected ones have in common" and
+holds the returns that share it. Every one of these rejections has that edition, and none with it is
+accepted any more. A shared deadline and an export that's sorted by office are both ordinary.
+
+**What it did.** It sent all 2,650, and all were rejected. It started 53 holds, on `office:41`, `office:44`
+and so on, each after that office's returns had gone, so none held anything. It never named the edition,
+printed no `ATTENTION`, and `report` exited with 0. Each hold meets the thresholds in NOTES.md, taken alone.
+
+| The same season, but | Holds | Rejected | Held |
+|-|-|-|-|
+| as above | 53, on offices | 2,650 | 0 |
+| shuffled | 1, on the edition | 57 | 2,565 |
+| with E as i mod 3, so that each office uses every edition | 160, on the edition and an office | 2,560 | 0 |
+| with 200 returns to an office | 13, on offices | 1,950 | 650 |
+| with 20 returns to an office | 99 on offices, and then the edition | 2,040 | 620 |
+| with `--poll-every 2s`, so that five batches are heard at once | 2 on offices, and then the edition | 200 | 2,450 |
+| with everything rejected after the first 2,000 | 160, on offices | 8,000 | 0 |
+
+- In the last row, nobody was told, though 8,000 returns in a row were rejected. Shuffled, that season
+  starts no hold, and gets `ATTENTION no feature or pair explains the latest verdicts`.
+- It isn't down to the short periods. I ran the third row's fault for eight minutes with the default
+  options, and each of the seven batches that had its verdicts started a hold of its own, which held nothing.
+- The wrong holds also slow the recovery. After the repair, `refile --hold 1` chose just 50 returns.
+  `refile --reason` chose all 2,650, and they were then held, until each of the 53 holds passes its trials.
+
+### Bug 2: a Retry-After from the feed delays the first batch
+**Input.** Start the worker with one return in the inbox, due in an hour. `GET /verdicts` always answers 503
+with `Retry-After: 60`, and `POST /returns` works.
+
+**Right answer.** The return goes in about a second, as it does with `Retry-After: 600`. NOTES.md says that
+a Retry-After that comes from the feed "delays no return".
+
+**What it did.** The return went after 120 s, and only then did the worker say that it couldn't get verdicts.
+With `Retry-After: 20` it went after 40 s. I saw no wait longer than 120 s.
+
+### For the owner to decide
+Each of these follows a written rule, and I saw each happen. The worst is first.
+1. **A return that was never filed can be shown as accepted.** This is a worse end to the first review's
+   item 3. I used a new folder and an id that the agency had accepted last season, and the feed failed for
+   the first three seconds. The worker sent anyway, the agency ignored the repeat, and last season's verdict
+   was taken for this one's. `--until-done` ended with `1 accepted`.
+2. **Trials that fail for another reason keep a repaired hold.** A hold on an edition also stopped 60
+   returns with `form:4868`, which were due last, and which the agency rejects with a reason of their own.
+   All 60 went as trials, one after another, before any other was tried. That form got no hold, and about
+   970 good returns waited. At the default `--trial-every`, that's 15 hours. Should a trial that's rejected
+   with another reason count against the hold, or change which return is tried next?
+3. **Editing `fix.tmp` in the inbox, as README.md advises, can file the uncorrected return.** I edited it
+   with `sed -i.bak`. The worker took `fix.tmp.bak` and sent the old document as attempt 2, which was
+   rejected again. My correction was then refused, with an `ATTENTION`.
+4. **An agency that answers 400 to everything empties the queue.** In three seconds, all of 500 returns
+   were undeliverable, and `--until-done` exited with 0. Each was announced, but none goes until it's
+   submitted again, and submitting the original file again undoes corrections (the first review's item 1).
