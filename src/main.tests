@@ -2116,3 +2116,20 @@ test "whatever is submitted or crashes, a return is withdrawn only if asked, and
     if withdrawn == ["a"] { expect not Peers.filed.any(id => first_verdict_on(id)) }
   })
 }
+
+test "a command that's given an option twice exits with 2, and does nothing" {
+  command = each(
+    "refile work --id B1 --id B2",
+    "refile work --reason E07 --reason E42 --print",
+    "refile work --hold 1 --print --print",
+    "report work --warn-before 1h --warn-before=1h",
+    "run work --until-done --batch-size 1 --batch-size 2",
+  )
+  with_machine(() => {
+    write_lifted_season(2079)
+    saved = read_file("work/journal")
+    process = start_command(command)
+    expect process.wait_for_exit(5s) == 2 and process.stdout().is_empty()
+    expect inbox_names().is_empty() and read_file("work/journal") == saved
+  })
+}
