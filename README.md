@@ -39,8 +39,9 @@ Among its output is something like this:
 | `brake refile FOLDER` | Submits the next attempt of the rejected returns that you choose, as [below](#filing-a-rejected-return-again) |
 | `brake withdraw FOLDER ID` | Asks the worker to withdraw one return for good, as [below](#withdrawing-a-return) |
 
-The last four need no agency settings, and work with or without a running worker. Any command exits with 2 for a wrong option or setting,
-and with 1 if it can't use its folder or its output.
+The last four need no agency settings, and work with or without a running worker. Any command exits with 2,
+and does nothing, for a wrong option or setting, or an option that's given twice. It exits with 1 if it can't
+use its folder or its output.
 
 ## Submitting returns
 Put files in FOLDER/inbox, with a return on each line. Write a file under a name that ends in `.tmp`,

@@ -115,6 +115,10 @@ fn withdraw(folder: Path, id: Str) -> u8 {
 
 fn main() -> u8 {
   command = cli.read<Command>("brake") catch e { return cli.report(e) }
+  if options.repeated_in(Env.args().map(argument => argument.text())) is some(name) {
+    return cli.report(cli.invalid("brake", "{system.unquoted_line(name)} was given twice"))
+  }
+
   match command {
     :run(folder, chosen) => run_worker(folder.path(), chosen)
     :report(folder, chosen) => print_report(folder.path(), chosen)

@@ -37,3 +37,19 @@ pub data RefileOptions {
 pub RefileOptions is cli.Cli {
   hold as "--hold N", reason as "--reason TEXT", id as "--id ID"
 }
+
+// The first option that's given twice. The library's `reject_repeats` would let a flag through. A
+// value can't be mistaken for an option, since one that looks like that has to follow `=` or `--`.
+pub fn repeated_in(arguments: [Text]) -> Text? {
+  var seen = Set<Text>()
+  for argument in arguments {
+    if argument == "--" { break }
+    (name, _) = argument.cut('=')
+    if name.starts_with("--") and not seen.add(name) { return name }
+  }
+
+  none
+}
+
+expect repeated_in(["--id=a", "--print", "--id", "b"]) == "--id"
+expect repeated_in(["w", "--reason=--id", "--id", "w", "--", "--id"]) is none
