@@ -33,7 +33,7 @@ test "any event decodes as it was encoded, and is one line" (event: Event) {
 test "a deadline that's far off, or finer than a millisecond, is kept exactly" {
   deadline =
     each("9999-12-31T23:59:59-05:00", "0000-01-01T00:00:00+05:00", "2027-04-15T00:00:00.1234567Z")
-  one = returns.parse(`{"id":"a","features":[],"deadline":"` + deadline + `"}`)
+  one = returns.parse(`{"id":"a","features":[],"document":"","deadline":"` + deadline + `"}`)
   var (journal, _) = open(".")
   journal.add(:received([one]))
   expect read_ledger(".").entries["a"].filing == one

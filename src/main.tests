@@ -24,7 +24,8 @@ test "a report needs a folder that a worker has used" {
 
 fn line(id: Str, features: Str = "good", deadline: Str = "2027-04-15T00:00:00Z") -> Text {
   listed = json.encode(features.words().map(word => copy word))
-  `{"id":` + json.quote(id) + `,"deadline":"` + deadline + `","features":` + listed + "}\n"
+  rest = `,"deadline":"` + deadline + `","features":` + listed + `,"document":""}`
+  `{"id":` + json.quote(id) + rest + "\n"
 }
 
 // The agency rejects the returns that have the `faulty` feature, and takes `delay` over a verdict.
@@ -2131,5 +2132,16 @@ test "a command that's given an option twice exits with 2, and does nothing" {
     process = start_command(command)
     expect process.wait_for_exit(5s) == 2 and process.stdout().is_empty()
     expect inbox_names().is_empty() and read_file("work/journal") == saved
+  })
+}
+
+test "a line with no document is refused, and one with an empty document is filed" {
+  with_machine(() => {
+    write_file("work/inbox/peak", line("none").replace(`,"document":""`, "") + line("empty"))
+    run = run_command("run work --until-done")
+    expect Peers.filed == ["empty"]
+    expect alarms_in(run.stdout).size == 1
+    expect alarms_in(run.stdout)[0].starts_with("ATTENTION peak line 1 is refused")
+    expect alarms_in(run.stdout)[0].contains("document")
   })
 }

@@ -1,11 +1,13 @@
 test "a line is read as a return" {
-  filing = parse(`{"id":"a","deadline":"2027-04-15T23:00:00-01:00","features":["form:1040"]}`)
+  filing = parse(
+    `{"id":"a","deadline":"2027-04-15T23:00:00-01:00","features":["form:1040"],"document":""}`
+  )
   expect filing.id == "a" and filing.features == ["form:1040"]
   expect "{filing.deadline}" == "2027-04-16T00:00:00.000Z"
 }
 
 test "an attempt is a whole number from 1" {
-  fields = `{"id":"a","deadline":"2027-04-15T00:00:00Z","features":[]`
+  fields = `{"id":"a","deadline":"2027-04-15T00:00:00Z","features":[],"document":""`
   expect parse(fields + "}") == parse(fields + `,"attempt":1}`)
   expect parse(fields + `,"attempt":12}`).agency_id() == "a~12"
   expect parse(
@@ -15,10 +17,10 @@ test "an attempt is a whole number from 1" {
 
 test "a line with a missing, empty or unknown field is refused" {
   line = each(
-    `{"id":"a","features":[]}`,
-    `{"id":"","deadline":"2027-04-15T00:00:00Z","features":[]}`,
-    `{"id":"a","deadline":"2027-04-15T00:00:00Z","features":[""]}`,
-    `{"id":"a","deadline":"2027-04-15T00:00:00Z","features":[],"documnet":"x"}`,
+    `{"id":"a","features":[],"document":""}`,
+    `{"id":"","deadline":"2027-04-15T00:00:00Z","features":[],"document":""}`,
+    `{"id":"a","deadline":"2027-04-15T00:00:00Z","features":[""],"document":""}`,
+    `{"id":"a","deadline":"2027-04-15T00:00:00Z","features":[],"document":"","documnet":"x"}`,
   )
   expect parse(line) fails json.Error { .. }
 }
