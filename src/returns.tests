@@ -24,3 +24,20 @@ test "a line with a missing, empty or unknown field is refused" {
   )
   expect parse(line) fails json.Error { .. }
 }
+
+test "nothing that a return needs is made up, whichever field is left out or null" (drawn: Return) {
+  var fields = Map<Text, Text>()
+  fields["id"] = json.quote(drawn.id)
+  fields["deadline"] = json.encode(drawn.deadline)
+  fields["features"] = json.encode(drawn.features)
+  fields["document"] = json.quote(drawn.document)
+  expect parse(line_of(fields)) == Return { ..drawn, attempt: 1, send_anyway: false }
+
+  missing = each("id", "deadline", "features", "document")
+  if each(false, true) { fields[missing] = "null" } else { _ = fields.swap_remove(missing) }
+  expect parse(line_of(fields)) fails json.Error { .. }
+}
+
+fn line_of(fields: Map<Text, Text>) -> Text {
+  "\{" + fields.map((name, value) => "{json.quote(name)}:{value}").join(",") + "}"
+}
