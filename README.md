@@ -49,6 +49,8 @@ and rename it when it's complete. It moves to done/, or to refused/ if any line 
 
     {"id":"R-1","deadline":"2027-04-15T23:59:59Z","features":["form:1040","region:north"],"document":"…"}
 
+A line needs all four of those fields. Its `document` may be `""`.
+
 A file that's written in place is read once its writer pauses for a second, and what's added later isn't
 taken. If its size or time changes after it was read, the worker tells you once to submit it again. It
 notices that only until an hour after it put the file away, and only if it hasn't stopped since.

@@ -39,5 +39,19 @@ claim every earlier: Return, later: Return {
   }
 }
 
-// Unknown fields are refused, since a misspelled `document` would otherwise file an empty return.
-pub fn parse(line: [u8]) -> Return { json.decode_strict<Return>(line) }
+// An inbox line. It differs from a Return in needing its document, since the journal's format fixes
+// that default.
+data Line is Json {
+  id: Id,
+  attempt: Attempt = 1,
+  deadline: Moment,
+  features: List<Feature>,
+  document: Text,
+  send_anyway: Bool = false,
+}
+
+// Unknown fields are refused, since a misspelled `attempt` or `send_anyway` would go unnoticed.
+pub fn parse(line: [u8]) -> Return {
+  Line { id, attempt, deadline, features, document, send_anyway } = json.decode_strict<Line>(line)
+  Return { id, attempt, deadline, features, document, send_anyway }
+}
