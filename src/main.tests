@@ -44,6 +44,7 @@ shared type FakeAgency {
   unwanted: Map<Text, Int> = Map(),  // the status that it answers to any batch with this id
   capacity: Int = 1000,  // it answers 413 to a batch with more returns
   answers: List<FakeResponse> = [],  // for the next batches, which it doesn't file
+  feed_answers: List<FakeResponse> = [],  // for the next polls
   first_page: Text? = none,  // given in place of the feed's start
   posted_at: List<Moment> = [],
 }
@@ -83,6 +84,7 @@ FakeAgency is Peers {
 
         FakeResponse { status: 202, delay_ms: @reply_delay.ms() }
       }
+      ["GET", "verdicts"] if not @feed_answers.is_empty() => @feed_answers.remove(0)
       ["GET", "verdicts"]
         if request.query["after"] == "0" and @first_page is some(body) => FakeResponse { body }
       ["GET", "verdicts"] => {
@@ -2143,5 +2145,21 @@ test "a line with no document is refused, and one with an empty document is file
     expect alarms_in(run.stdout).size == 1
     expect alarms_in(run.stdout)[0].starts_with("ATTENTION peak line 1 is refused")
     expect alarms_in(run.stdout)[0].contains("document")
+  })
+}
+
+test "a feed that's busy on starting doesn't delay the first batch" {
+  with_machine(() => {
+    Peers.feed_answers = List.filled(100, retry_after(503, "60"))
+    submit_season(1)
+    worker = start_command("run work")
+    wait(3s)
+    expect Peers.filed == ["r0"] and worker.stdout().contains("ATTENTION can't get verdicts")
+
+    // After that, the feed is given the time that it asks for.
+    wait(30s)
+    since = checkpoint()
+    wait(55s)
+    expect since.outgoing_calls("GET").is_empty()
   })
 }
