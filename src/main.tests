@@ -2163,3 +2163,29 @@ test "a feed that's busy on starting doesn't delay the first batch" {
     expect since.outgoing_calls("GET").is_empty()
   })
 }
+
+// A setback, with the seconds that it asks for and whether they're given as a date. None is a page.
+type FeedAnswers = List<(Setback, u8, Bool)?> where it.size <= 5
+
+test "whatever wait the feed asks for on starting, and after however many pages, returns go at once" (
+  answers: FeedAnswers,
+) {
+  with_machine(() => {
+    for i, answer in answers {
+      Peers.feed.push((Clock.now(), Verdict { id: "other{i}", accepted: true }))
+      Peers.feed_answers.push(
+        if answer is some((setback, seconds, is_date)) {
+          date = "Mon, 01 Mar 2027 09:0{seconds / 60}:{Int(seconds % 60).zero_pad(2)} GMT"
+          retry_after(setback.status, if is_date { date } else { "{seconds}" })
+        } else {
+          FakeResponse { body: json.encode(Page { verdicts: [Peers.feed[i].1], next: i + 1 }) }
+        }
+      )
+    }
+
+    submit_season(1)
+    _ = start_command("run work")
+    wait(2s)
+    expect Peers.filed == ["r0"]
+  })
+}
