@@ -72,6 +72,7 @@ None.
   from the feed, delays no return.
 - On starting, the worker reads its inbox and asks for verdicts before it sends. If it can't get
   verdicts, then or later, or hasn't reached the feed's end in 5 minutes, it says so and sends anyway.
+  Until the feed has ended or failed once, it gets three quick tries, whatever its Retry-After says.
 - The first verdict on an attempt stands, and is evidence once, with that attempt's features. One for
   an attempt that this worker didn't send is ignored.
 - A page of verdicts that doesn't move the feed forward is ignored, and reported as a failing feed.

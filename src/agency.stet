@@ -6,12 +6,13 @@ import ./ledger { Page, Verdict }
 import ./returns { Feature, Return }
 
 const longest_wait = 15m  // that a Retry-After can ask for
+const retry = web.Retry { max_attempts: 3 }
 
 pub type Agency { api: web.Client }
 
 pub fn from_env() -> Agency {
   api = web.from_env(url: "AGENCY_URL", bearer: "AGENCY_TOKEN")
-  Agency { api: web.Client { ..api, timeout: 1m, retry: web.Retry { max_attempts: 3 } } }
+  Agency { api: web.Client { ..api, timeout: 1m, retry } }
 }
 
 data Submission is Json { returns: List<Submitted> }
@@ -64,11 +65,13 @@ fn wait_asked_by(response: web.Response) -> Duration {
 data FeedPage is Json { verdicts: List<FeedVerdict>, next: Size }
 data FeedVerdict { id: Text, accepted: Bool, reason: Text? }
 
-// Returns none if there's nothing after this position yet.
-pub fn Agency.verdicts_after(self, position: Size) -> Page? {
+// Returns none if there's nothing after this position yet. Unless `may_wait` is set, a busy feed
+// gets only quick tries, whatever its Retry-After says.
+pub fn Agency.verdicts_after(self, position: Size, may_wait: Bool) -> Page? {
   claim if succeeds and result is some(page) { page.next > position }
 
-  page = @api.get_json<FeedPage>("/verdicts?after={position}")
+  api = web.Client { ..@api, retry: web.Retry { ..retry, respect_retry_after: may_wait } }
+  page = api.get_json<FeedPage>("/verdicts?after={position}")
   if page.verdicts.is_empty() and page.next == position { return none }
   if page.next <= position { fail error.other("the agency's feed doesn't move forward") }
   Page {

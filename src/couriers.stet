@@ -65,18 +65,23 @@ fn try_delivery(agency: Agency, filings: [Return]) -> News {
   }
 }
 
+// The first batch waits until the feed has ended or failed once, so until then the feed isn't
+// allowed to ask for a wait.
 pub fn collect_verdicts(agency: Agency, start: Size, interval: Duration) {
-  var position = start
+  var position = start, may_wait = false
   loop {
-    item = try_collection(agency, position)
+    item = try_collection(agency, position, may_wait)
     has_more = item is :verdicts(_)
-    if item is :verdicts(page) { position = page.next }
+    if item is :verdicts(page) { position = page.next } else { may_wait = true }
     if not queue.put(news, item) { return }
     if not has_more and tasks.sleep(interval) is not :woke { return }
   }
 }
 
-fn try_collection(agency: Agency, position: Size) -> News {
-  page = agency.verdicts_after(position) catch e { return :feed_failed(e.operator_message()) }
+fn try_collection(agency: Agency, position: Size, may_wait: Bool) -> News {
+  page = agency.verdicts_after(position, may_wait) catch e {
+    return :feed_failed(e.operator_message())
+  }
+
   :verdicts(page else return :caught_up)
 }
