@@ -2189,3 +2189,32 @@ test "whatever wait the feed asks for on starting, and after however many pages,
     expect Peers.filed == ["r0"]
   })
 }
+
+test "submitting a file again doesn't undo a correction, even after a restart" {
+  with_machine(() => {
+    for (name, contents) in [("peak", line("R-1", "wrong")), ("fix", line("R-1", "mended"))] {
+      write_file("work/inbox/{name}", contents)
+      take_without_sending()
+    }
+
+    write_file("work/inbox/peak", line("R-1", "wrong") + line("R-2"))
+    since = checkpoint()
+    run = run_command("run work --until-done")
+    expect corrected_since(since) == [true] and Peers.filed == ["R-1", "R-2"]
+    expect alarms_in(run.stdout)
+      == ["ATTENTION peak line 1 is refused: R-1 can't go back to an earlier version"]
+  })
+}
+
+test "a return that an earlier release let go back to an old version stays as it was" {
+  with_machine(() => {
+    (first, second) = (due_in(2090, "R-1", "old"), due_in(2090, "R-1", "new"))
+    write_journal(
+      [first, second, first].map(one => received([one]))
+        + [dispatched(["R-1"]), confirmed_all(["R-1"]), heard([("R-1", "E1 bad")])]
+    )
+    expect run_command("refile work --id R-1 --print").stdout
+      == `{"id":"R-1","attempt":2,"deadline":"2090-04-15T23:59:59.000Z","features":["old"],`
+        + "\"document\":\"<r/>\"}\n"
+  })
+}
