@@ -175,3 +175,48 @@ test "a line for a withdrawn return does nothing if it's unchanged or refile's, 
   expect sorted_from(books, [one, attempt(2, "a"), filing("b")])
     == Intake { taken: [filing("b")], refused }
 }
+
+// A step in the life of one return. A draft's number picks which field is changed, and how.
+type Draft = Int where 0 <= it <= 5
+type Step = submit(Draft) | turn_away | reject
+
+fn drafted(number: Int, draft: Draft) -> Return {
+  var one = attempt(number, "a")
+  match draft {
+    0 => {}
+    1 | 2 => one.document = "{draft}"
+    3 => one.features = ["other"]
+    4 => one.deadline += 1h
+    else => one.send_anyway = true
+  }
+
+  one
+}
+
+test "whatever is submitted, what waits to go is the last of an attempt's lines to be new" (
+  steps: List<Step>,
+) {
+  var books = Ledger.new(), number = 1, drafts = List<Draft>()
+  for step in steps {
+    match step {
+      :submit(draft) => {
+        is_older = drafts.has(draft) and drafts.last() != draft
+        drafts.push_unique(draft)
+        sorted = sorted_from(books, [drafted(number, draft)])
+        books.apply(:received(sorted.taken))
+        expect books.entries["a"].filing == drafted(number, drafts[drafts.size - 1])
+        expect sorted.refused.map(one => one.reason)
+          == List.filled(Int(is_older), "a can't go back to an earlier version")
+        if not is_older { expect books.stage_of("a") == :waiting }
+      }
+      :turn_away => if books.stage_of("a") == :waiting {
+        dispatch(edit books, ["a"])
+        books.apply(:set_aside("a", 413))
+      }
+      :reject => if books.stage_of("a") == :waiting {
+        reject(edit books, drafted(number, drafts[drafts.size - 1]))
+        (number, drafts) = (number + 1, [])
+      }
+    }
+  }
+}
