@@ -22,6 +22,7 @@ None.
     in the inbox.
 13. Once the worker says that my return is withdrawn, it's never sent, whatever crashes or is submitted.
 14. A return is withdrawn only if I asked for that.
+15. A correction is never undone by submitting an older line again.
 
 ## Other rules
 - A feature or pair is held when at least 5 matching returns were rejected, their rejection rate is
@@ -84,6 +85,8 @@ None.
 - Files that are ready together are read in the order they were last written, and then by name.
 - Submitting the latest attempt again does nothing, unless it's undeliverable. A new version of it
   replaces an unsent or undeliverable one, and is refused for any other.
+- Lines are the same version if all their fields have the same values, `send_anyway` included, however
+  they're spaced. One that's refused for going back still counts as its file's line for that attempt.
 - A line for an earlier attempt is unchanged if it's the version that went, `send_anyway` included.
 - A file may have lines for several attempts of a return, but a second line for the same one is refused.
 - An id at the agency belongs to the first return that's taken with it, sent or not. So if I have a

@@ -51,6 +51,10 @@ and rename it when it's complete. It moves to done/, or to refused/ if any line 
 
 A line needs all four of those fields. Its `document` may be `""`.
 
+Until a return is sent, a changed line replaces it. But a line that equals one of that attempt's replaced
+versions is refused, so that submitting an old file again can't undo a correction. **To go back on purpose,
+make some change to the line,** such as to its document or the order of its features.
+
 A file that's written in place is read once its writer pauses for a second, and what's added later isn't
 taken. If its size or time changes after it was read, the worker tells you once to submit it again. It
 notices that only until an hour after it put the file away, and only if it hasn't stopped since.

@@ -18,6 +18,13 @@ pub fn sort_lines(books: Ledger, contents: [u8], is_refiled: Bool = false) -> In
     every filing in result.taken { books.stage_of(filing.id) is none | some(:rejected) }
   }
 
+  // No correction is undone.
+  claim every filing in result.taken {
+    if books.entries.get(filing.id) is some(known) and known.stage is :waiting | :undeliverable(_) {
+      filing == known.filing or not known.replaced.has(filing)
+    }
+  }
+
   // The ledger will keep each return that's called taken, since it's in turn, isn't repeated, and
   // has its id at the agency to itself.
   claim every filing in result.taken { comes_after(books.entries.get(filing.id), filing) }
@@ -57,7 +64,14 @@ pub fn sort_lines(books: Ledger, contents: [u8], is_refiled: Bool = false) -> In
       continue
     }
 
-    if not seen.add((filing.id, filing.attempt)) {
+    is_first = seen.add((filing.id, filing.attempt))
+    if latest is some(known) and known.is_undone_by(filing) {
+      reason = "{filing.id} can't go back to an earlier version"
+      intake.refused.push(Refusal { line_number, reason })
+      continue
+    }
+
+    if not is_first {
       intake.refused.push(Refusal { line_number, reason: "{filing.id} is on an earlier line too" })
       continue
     }

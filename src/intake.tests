@@ -220,3 +220,15 @@ test "whatever is submitted, what waits to go is the last of an attempt's lines 
     }
   }
 }
+
+test "a replaced version is refused as that wherever it is in its file, until the attempt is sent" {
+  var books = ledger_with([filing("a", "first")])
+  books.apply(:received([filing("a", "second")]))
+  back = Refusal { line_number: 2, reason: "a can't go back to an earlier version" }
+  expect sorted_from(books, [filing("a", "third"), filing("a", "first"), filing("b")])
+    == Intake { taken: [filing("a", "third"), filing("b")], replaced: ["a"], refused: [back] }
+
+  dispatch(edit books, ["a"])
+  expect sorted_from(books, [filing("a", "first")]).refused
+    == [Refusal { line_number: 1, reason: "a has already been sent, so it can't be changed" }]
+}

@@ -31,9 +31,16 @@ pub fn Stage.as_judged(self) -> Stage {
 pub data Entry {
   filing: Return,
   stage: Stage = :waiting,
-  batch: Size = 0,    // the number of the batch that it left in, counting from 1
-  version: Int = 0,   // how many times the return has been replaced, in any of its attempts
+  batch: Size = 0,  // the last batch that it left in, counting from 1, or 0 if it never has
+  version: Int = 0,  // how many times the return has been replaced, in any of its attempts
   reason: Text = "",  // the one that came with its verdict
+  replaced: List<Return> = [],  // this attempt's earlier versions
+}
+
+// Whether this line would take the attempt back to a version that has been replaced. Older
+// journals have such lines, so it's the inbox that refuses them, and not the ledger.
+pub fn Entry.is_undone_by(self, filing: Return) -> Bool {
+  @stage.is_replaceable() and filing != @filing and @replaced.has(filing)
 }
 
 pub fn Entry.is_stopped_by(self, hold: Hold) -> Bool {
@@ -128,6 +135,15 @@ pub type Ledger {
       @attempt(id, was.filing.attempt) is some(entry)
         and (was.stage is :waiting | :undeliverable(_)
           or (entry.stage is not :waiting and entry.filing == was.filing))
+    }
+  }
+  // No version of a return's latest attempt is forgotten.
+  claim every method {
+    every id, was in old @entries {
+      if @entries.get(id) is some(entry) and entry.filing.attempt == was.filing.attempt {
+        (entry.filing == was.filing or entry.replaced.has(was.filing))
+          and every version in was.replaced { entry.replaced.has(version) }
+      }
     }
   }
   claim every method {
@@ -367,16 +383,19 @@ fn Ledger.receive(edit self, take filing: Return) {
   agency_id = filing.agency_id()
   if @owner_of(agency_id) is some(owner) and owner != filing.id { return }
 
-  var version = 0
-  if @entries.get(filing.id) is some(known) {
-    version = known.version + 1
-    if known.stage is :rejected {
-      @superseded[(copy filing.id, known.filing.attempt)] = known
-      @aliases[agency_id] = filing.id
-    }
+  edit known = @entries.get(filing.id) else {
+    @entries[copy filing.id] = Entry { filing }
+    return
   }
 
-  @entries[copy filing.id] = Entry { filing, version }
+  if known.stage is :rejected {
+    @superseded[(copy filing.id, known.filing.attempt)] = known
+    @aliases[agency_id] = filing.id
+    known = Entry { filing, version: known.version + 1 }
+  } else {
+    if known.filing != filing { known.replaced.push(known.filing) }
+    (known.filing, known.stage, known.version) = (filing, :waiting, known.version + 1)
+  }
 }
 
 fn Ledger.dispatch(edit self, id: Str) {

@@ -32,7 +32,7 @@ pub fn next_change(books: Ledger, now: Moment, window: Duration) -> Event? {
   :hold_started(try find_grounds(unexplained(books, now - window)), now)
 }
 
-// What it takes to change a hold.
+// What it takes for the worker to record an event.
 pub spec fn is_warranted(books: Ledger, event: Event, window: Duration) -> Bool {
   match event {
     :hold_started(grounds, at) => grounds.rest_on(unexplained(books, at - window))
@@ -48,7 +48,10 @@ pub spec fn is_warranted(books: Ledger, event: Event, window: Duration) -> Bool 
     }
     :hold_lifted(index, _) =>
       books.holds.get(index) is some(hold) and hold.status is :active and have_passed(books, hold)
-    :received(_) | :dispatched(_, _) | :confirmed(_) | :set_aside(_, _) | :heard(_, _) => true
+    :received(filings) => every filing in filings {
+      not (books.entries.get(filing.id) is some(known) and known.is_undone_by(filing))
+    }
+    :dispatched(_, _) | :confirmed(_) | :set_aside(_, _) | :heard(_, _) => true
     :withdrawn(id) => books.stage_of(id) is some(:waiting | :undeliverable(_) | :rejected)
   }
 }
