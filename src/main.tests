@@ -2218,3 +2218,57 @@ test "a return that an earlier release let go back to an old version stays as it
         + "\"document\":\"<r/>\"}\n"
   })
 }
+
+fn id_in_use(id: Str) -> Text {
+  "ATTENTION {id} is undeliverable: the agency already has that id"
+}
+
+// The agency has had this id from someone else, and its feed says so.
+fn file_elsewhere(id: Str, accepted: Bool = true) {
+  Peers.filed.push(id)
+  Peers.feed.push((Clock.now(), Verdict { id, accepted }))
+}
+
+test "a return whose id the agency had last season isn't sent, however often it's submitted" {
+  accepted = each(true, false)
+  with_machine(() => {
+    file_elsewhere("R-1", accepted)
+    for i, features in ["good", "good", "changed"] {
+      write_file("work/inbox/peak", line("R-1", features) + line("R-2"))
+      worker = start_command("run work {brisk} --until-done")
+      expect worker.wait_for_exit(1m) == 0 and Peers.repeats == 0
+
+      // A restarted worker names it first, as it does any undeliverable return.
+      expect alarms_in(worker.stdout()) == List.filled(min(i + 1, 2), id_in_use("R-1"))
+      shown = run_command("report work")
+      expect shown.exit_code == 3 and alarms_in(shown.stdout) == [id_in_use("R-1")]
+    }
+
+    expect listed_as(["accepted"]) == ["R-2"]
+    expect run_command("list work").stdout.lines()[0]
+      == `{"id":"R-1","state":"undeliverable","deadline":"2027-04-15T00:00:00.000Z","holds":[],`
+        + `"reason":"the agency already has that id"}`
+  })
+}
+
+test "a return that an earlier release sent under a used id stays as it was" {
+  with_machine(() => {
+    expect report_on([
+      received([due_in(2090, "R-1")]),
+      heard([("R-1", ""), ("OLD", "")]),
+      dispatched(["R-1"]),
+      confirmed_all(["R-1"]),
+      received([due_in(2090, "R-2")]),
+    ])
+      == CommandResult {
+        stdout: "2 returns: 1 queued, 0 held, 0 being sent, 1 awaiting a verdict, 0 accepted, 0 rejected\n",
+      }
+
+    // What that release heard still counts.
+    for id in ["R-1", "OLD"] { file_elsewhere(id) }
+    write_file("work/inbox/more", line("OLD"))
+    _ = start_command("run work")
+    wait(5s)
+    expect listed_as(["awaiting"]) == ["R-1", "R-2"] and listed_as(["undeliverable"]) == ["OLD"]
+  })
+}
