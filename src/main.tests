@@ -240,7 +240,7 @@ test "an agency that's down is reported once, and gets the returns when it's bac
   })
 }
 
-data Row is json.Json { id: Text, state: Text }
+data Row is json.Json { id: Text, state: Text, attempt: Int? }
 
 // The ids that `brake list` shows in any of these states.
 fn listed_as(states: [Str]) -> List<Text> {
@@ -2270,5 +2270,61 @@ test "a return that an earlier release sent under a used id stays as it was" {
     _ = start_command("run work")
     wait(5s)
     expect listed_as(["awaiting"]) == ["R-1", "R-2"] and listed_as(["undeliverable"]) == ["OLD"]
+  })
+}
+
+type Happening = used_elsewhere(Name, is_second: Bool) | submit(Name) | refile | restart
+type Happenings = List<Happening> where it.size <= 6
+
+test "whatever others file, and whenever, each attempt reaches the agency or a person is told" (
+  happenings: Happenings,
+) {
+  set_time_limit(120s)
+  with_machine(() => {
+    (Peers.faulty, Peers.delay) = ("bad", 0s)
+    var worker = start_command(eager), theirs = List<Text>()
+    wait(2s)
+    for happening in happenings {
+      match happening {
+        :used_elsewhere(name, is_second) => {
+          id = if is_second { "{name.name}~2" } else { copy name.name }
+          if not Peers.filed.has(id) {
+            file_elsewhere(id)
+            theirs.push(id)
+          }
+        }
+        :submit(name) => write_file("work/inbox/peak", line(name.name, "bad"))
+        :refile => expect run_command("refile work --reason E42").exit_code == 0
+        :restart => {
+          power_loss()
+          worker = start_command(eager)
+        }
+      }
+
+      wait(4s)
+    }
+
+    expect Peers.repeats == 0
+    warnings = alarms_in(report_text())
+    for listed in run_command("list work").stdout.lines() {
+      Row { id, state, attempt } = json.decode<Row>(listed)
+      is_theirs = theirs.has(if attempt is some(number) { "{id}~{number}" } else { copy id })
+      expect state == if is_theirs { "undeliverable" } else { "rejected" }
+      expect warnings.has(id_in_use(id)) == is_theirs
+    }
+  })
+}
+
+test "a held return under a used id goes neither as a trial nor when it's sent anyway" {
+  fields = each("}", `,"send_anyway":true}`)
+  with_machine(() => {
+    start_holding().signal(:kill)
+    file_elsewhere("used")
+    write_file("work/inbox/more", line("used", "bad").replace("}", fields) + line("next", "bad"))
+    move_clock(15m)
+    worker = start_command("run work")
+    wait(5s)
+    expect Peers.repeats == 0 and Peers.filed[51..] == ["next"]
+    expect alarms_in(worker.stdout()) == [id_in_use("used")]
   })
 }
