@@ -1,7 +1,9 @@
 # Notes
 
 ## Open questions
-None.
+- If the agency turns an attempt away, and the feed then has a verdict on its id, should that id count as
+  used? For now it doesn't, since this folder had sent it, and the verdict may be on that call. So if
+  it's submitted again, it goes, and may await a verdict that never comes.
 
 ## Rules that must always hold
 1. My return is held only if it has every feature named in an active hold.
@@ -23,6 +25,7 @@ None.
 13. Once the worker says that my return is withdrawn, it's never sent, whatever crashes or is submitted.
 14. A return is withdrawn only if I asked for that.
 15. A correction is never undone by submitting an older line again.
+16. My return is never sent under an id that the worker knows was already used elsewhere.
 
 ## Other rules
 - A feature or pair is held when at least 5 matching returns were rejected, their rejection rate is
@@ -75,7 +78,9 @@ None.
   verdicts, then or later, or hasn't reached the feed's end in 5 minutes, it says so and sends anyway.
   Until the feed has ended or failed once, it gets three quick tries, whatever its Retry-After says.
 - The first verdict on an attempt stands, and is evidence once, with that attempt's features. One for
-  an attempt that this worker didn't send is ignored.
+  an attempt that this worker didn't send decides nothing, and only shows that its id is used.
+- Each time a batch is due, every unsent return with a used id becomes undeliverable, even if it's held
+  or wouldn't have been in that batch. One that's already being sent is repeated as usual.
 - A page of verdicts that doesn't move the feed forward is ignored, and reported as a failing feed.
 - An inbox file is read once it has stayed the same for a second. Names that begin with a dot, or
   end in `~` or `.tmp`, are left alone. A file's good lines are taken even if others are refused.

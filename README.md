@@ -67,6 +67,13 @@ If the agency won't take a batch, its returns go again at once in smaller ones. 
 take alone is announced as *undeliverable*, and the rest go on. `--until-done` doesn't wait for it.
 Submit its id again, changed or not, to make it an ordinary unsent return.
 
+**Never reuse an id, even in another season or another folder.** The agency ignores a return whose id it
+already has. If the feed has shown a verdict on an id before this folder ever sent it, the worker doesn't
+send that attempt. It becomes undeliverable, because `the agency already has that id`, and does so again
+if it's submitted again. Withdraw it, and if it hasn't been filed some other way, submit it under a new id.
+But a feed that hasn't been read can't show this, and doesn't delay sending. A return that goes meanwhile is
+never filed, and the old verdict is taken for its own.
+
 A return is *urgent* if it's queued, being sent or undeliverable, and is overdue or due within 2 hours,
 whatever `--warn-before` is. The worker says how many there are whenever that rises from zero, and then
 every hour while there are any. A file that's still in the inbox isn't counted.

@@ -1,26 +1,26 @@
 // Finds the returns that a person has to know about.
-import ./ledger { Entry, Ledger }
+import ./ledger { Entry, Ledger, Obstacle }
 import ./returns { Id }
 
 pub const usual_margin = 48h
 const urgent_margin = 2h
 
-pub data Undeliverable { id: Id, deadline: Moment, status: u16 }
+pub data Undeliverable { id: Id, deadline: Moment, obstacle: Obstacle }
 
 // The returns that the agency won't take, earliest deadline first.
 pub fn undeliverable(books: Ledger) -> List<Undeliverable> {
   claim every _, entry in books.entries {
-    if entry.stage is :undeliverable(status) {
-      result.has(Undeliverable { id: entry.filing.id, deadline: entry.filing.deadline, status })
+    if entry.stage is :undeliverable(obstacle) {
+      result.has(Undeliverable { id: entry.filing.id, deadline: entry.filing.deadline, obstacle })
     }
   }
 
-  claim every one in result { books.stage_of(one.id) == :undeliverable(one.status) }
+  claim every one in result { books.stage_of(one.id) == :undeliverable(one.obstacle) }
 
   var found = List<Undeliverable>()
   for _, entry in books.entries {
-    if entry.stage is :undeliverable(status) {
-      found.push(Undeliverable { id: entry.filing.id, deadline: entry.filing.deadline, status })
+    if entry.stage is :undeliverable(obstacle) {
+      found.push(Undeliverable { id: entry.filing.id, deadline: entry.filing.deadline, obstacle })
     }
   }
 

@@ -74,12 +74,13 @@ fn second_attempt_at(stage: Stage) -> Ledger {
   var books = Ledger.new()
   reject(edit books, filing("a"))
   books.apply(:received([attempt(2, "a")]))
-  if stage is not :waiting { dispatch(edit books, ["a"]) }
+  if stage is not :waiting | :undeliverable(:id_in_use) { dispatch(edit books, ["a"]) }
   match stage {
     :waiting | :unconfirmed => {}
     :awaiting => books.apply(:confirmed(["a"]))
     :accepted | :rejected => hear(edit books, "a~2", accepted: stage is :accepted)
-    :undeliverable(status) => books.apply(:set_aside("a", status))
+    :undeliverable(:answered(status)) => books.apply(:set_aside("a", status))
+    :undeliverable(:id_in_use) => books.apply(:found_in_use(["a"]))
     :withdrawn(_) => panic("withdraw it from one of the other stages")
   }
 
@@ -99,7 +100,15 @@ table fate_of(number: Int, is_changed: Bool, latest: Stage) -> Fate {
 }
 
 test "a line for any attempt is taken, skipped or refused, by the stage of the latest" {
-  stage = each(Stage.waiting, :unconfirmed, :awaiting, :accepted, :rejected, :undeliverable(413))
+  stage = each(
+    Stage.waiting,
+    :unconfirmed,
+    :awaiting,
+    :accepted,
+    :rejected,
+    :undeliverable(:answered(413)),
+    :undeliverable(:id_in_use),
+  )
   (number, is_changed) = (each(1, 2, 3, 4, Int.max_value()), each(false, true))
   one = attempt(number, "a", if is_changed { "new" } else { "" })
   sorted = sorted_from(second_attempt_at(stage), [one])
@@ -153,13 +162,20 @@ test "an id at the agency goes to the first return that's taken with it, in one 
 }
 
 test "a line of refile's does nothing once its attempt is known, at any stage" {
-  stage = each(Stage.waiting, :unconfirmed, :awaiting, :accepted, :rejected, :undeliverable(413))
+  stage = each(
+    Stage.waiting,
+    :unconfirmed,
+    :awaiting,
+    :accepted,
+    :rejected,
+    :undeliverable(:answered(413)),
+  )
   stale = json.encode(attempt(each(1, 2), "a", each("", "uncorrected")))
   expect sort_lines(second_attempt_at(stage), stale, is_refiled: true) == Intake {}
 }
 
 test "a line for a withdrawn return does nothing if it's unchanged or refile's, or else is refused" {
-  var books = second_attempt_at(each(Stage.waiting, :undeliverable(413), :rejected))
+  var books = second_attempt_at(each(Stage.waiting, :undeliverable(:answered(413)), :rejected))
   books.apply(:withdrawn("a"))
   (number, is_changed) = (each(1, 2, 3, 4), each(false, true))
   one = attempt(number, "a", if is_changed { "new" } else { "" })

@@ -10,8 +10,12 @@ pub type Stage =
   | awaiting     // the agency has it, and has given no verdict
   | accepted
   | rejected
-  | undeliverable(status: u16)  // the agency won't take it, even alone, so it has never been filed
+  | undeliverable(Obstacle)        // the agency won't take it, so it has never been filed
   | withdrawn(was_rejected: Bool)  // by a person, for good
+
+pub type Obstacle =
+  | answered(status: u16)  // when it went alone
+  | id_in_use              // so the agency would ignore it as a repeat
 
 // Whether the agency surely hasn't got the return, so that a new submission can take its place.
 pub fn Stage.is_replaceable(self) -> Bool { self is :waiting | :undeliverable(_) }
@@ -82,6 +86,7 @@ pub type Event =
   | hold_narrowed(hold: Size, Grounds, at: Moment)
   | hold_lifted(hold: Size, at: Moment)
   | withdrawn(id: Id)
+  | found_in_use(List<Id>)  // They're undeliverable, since the agency already has their ids.
 
 pub Event is Json { is_saved = true }
 
@@ -90,6 +95,8 @@ pub type Ledger {
   pub readonly entries: Map<Text, Entry> = Map(),
   pub readonly superseded: Map<(Text, Int), Entry> = Map(),  // the earlier attempts, by number
   pub readonly aliases: Map<Text, Text> = Map(),  // whose each later attempt's id at the agency is
+  // The ids at the agency that had a verdict while no return's latest attempt had left under them.
+  pub readonly used_ids: Set<Text> = Set(),
   pub readonly outcomes: List<Outcome> = [],  // in the order that they were heard
   pub readonly holds: List<Hold> = [],
   pub readonly batch_count: Size = 0,
@@ -189,6 +196,30 @@ pub fn Ledger.owner_of(self, agency_id: Str) -> Text? {
   if @entries.has(agency_id) { agency_id } else { none }
 }
 
+// Whether a return's latest attempt has ever left under this id at the agency.
+fn Ledger.has_left_as(self, agency_id: Str) -> Bool {
+  claim result == @has_sent(agency_id)
+
+  id = @owner_of(agency_id) else return false
+  entry = @entries.get(id) else panic("an id at the agency belongs to a known return")
+  entry.batch > 0 and entry.filing.agency_id() == agency_id
+}
+
+// The unsent returns that the agency would ignore, since it already has their ids.
+pub fn Ledger.waiting_with_used_ids(self) -> List<Id> {
+  claim every id, entry in @entries { result.has(id) == @would_be_ignored(entry) }
+  claim every id in result { @entries.has(id) }
+
+  var found = List<Id>()
+  for _, entry in @entries {
+    if entry.stage is :waiting and @used_ids.has(entry.filing.agency_id()) {
+      found.push(entry.filing.id)
+    }
+  }
+
+  found
+}
+
 // Whether this is a return's first attempt, a new version of one that the agency surely hasn't got,
 // or the one after a rejection.
 pub fn Ledger.is_in_turn(self, filing: Return) -> Bool {
@@ -239,7 +270,7 @@ pub fn Ledger.can_apply(self, event: Event) -> Bool {
   match event {
     :dispatched(batch, _) =>
       batch.ids().all(id => @entries.has(id)) and batch.trials.all(pick => pick.hold < @holds.size)
-    :confirmed(ids) => ids.all(id => @entries.has(id))
+    :confirmed(ids) | :found_in_use(ids) => ids.all(id => @entries.has(id))
     :set_aside(id, _) | :withdrawn(id) => @entries.has(id)
     :hold_narrowed(hold, _, _) | :hold_lifted(hold, _) => hold < @holds.size
     :received(filings) => filings.all(one => one.attempt == 1 or @entries.has(one.id))
@@ -259,7 +290,7 @@ pub fn Ledger.apply(edit self, take event: Event) {
     :set_aside(named, status) => every id, was in old @entries {
       @entries.get(id)
         == if id == named and was.stage is :unconfirmed {
-          Entry { ..was, stage: :undeliverable(status) }
+          Entry { ..was, stage: :undeliverable(:answered(status)) }
         } else {
           was
         }
@@ -269,6 +300,9 @@ pub fn Ledger.apply(edit self, take event: Event) {
     }
     :withdrawn(named) => every id, was in old @entries {
       @entries.get(id) == if id == named { was.after_withdrawal() } else { was }
+    }
+    :found_in_use(ids) => every id, was in old @entries {
+      @entries.get(id) == was.after_finding_in_use(ids)
     }
     else => identical(@entries, old @entries)
   }
@@ -296,6 +330,15 @@ pub fn Ledger.apply(edit self, take event: Event) {
     }
   } else {
     @outcomes == old @outcomes and @feed_position == old @feed_position
+  }
+
+  // An id counts as used exactly if it has a verdict before it has been sent.
+  claim every name: Text {
+    @used_ids.has(name)
+      == ((old @used_ids).has(name)
+        or (event is :heard(page, _)
+          and page.verdicts.any(verdict => verdict.id == name)
+          and not (old self).has_sent(name)))
   }
 
   claim every index, was in old @holds {
@@ -362,6 +405,14 @@ pub fn Ledger.apply(edit self, take event: Event) {
           @entries.get(id) == was.after_verdicts(page.verdicts[..done])
         }
 
+        invariant every name: Text {
+          @used_ids.has(name)
+            == ((old @used_ids).has(name)
+              or (page.verdicts[..done].any(one => one.id == name)
+                and not (old self).has_sent(name)))
+        }
+
+        prove @has_sent(verdict.id) == (old self).has_sent(verdict.id)
         @hear(verdict, at)
       }
 
@@ -374,6 +425,13 @@ pub fn Ledger.apply(edit self, take event: Event) {
     }
     :hold_lifted(hold, at) => @holds[hold].status = :lifted(at, @batch_count)
     :withdrawn(id) => @withdraw(id)
+    :found_in_use(ids) => for done, named in ids {
+      invariant every id, was in old @entries {
+        @entries.get(id) == was.after_finding_in_use(ids[..done])
+      }
+
+      @find_in_use(named)
+    }
   }
 }
 
@@ -414,11 +472,16 @@ fn Ledger.set_aside(edit self, id: Str, status: u16) {
   edit entry = @entries.get(id) else panic("a batch has only known returns")
   if entry.stage is not :unconfirmed { return }
 
-  entry.stage = :undeliverable(status)
+  entry.stage = :undeliverable(:answered(status))
   attempt = entry.filing.attempt
   for edit hold in @holds {
     hold.trials.retain(trial => trial.id != id or trial.attempt != attempt)
   }
+}
+
+fn Ledger.find_in_use(edit self, id: Str) {
+  edit entry = @entries.get(id) else panic("only a known return is undeliverable")
+  if entry.stage is :waiting { entry.stage = :undeliverable(:id_in_use) }
 }
 
 fn Ledger.withdraw(edit self, id: Str) {
@@ -427,7 +490,10 @@ fn Ledger.withdraw(edit self, id: Str) {
 }
 
 // The feed may repeat a verdict, or have one for a return that someone else sent. Neither counts.
+// Older journals have returns that were sent after that, so this only notes that the id is used.
 fn Ledger.hear(edit self, verdict: Verdict, at: Moment) {
+  if not @has_left_as(verdict.id) { _ = @used_ids.add(verdict.id) }
+
   id = @owner_of(verdict.id) else return
   edit entry = @entries.get(id) else panic("an id at the agency belongs to a known return")
   if entry.filing.agency_id() != verdict.id { return }  // It's about an earlier attempt.
@@ -464,6 +530,16 @@ pub spec fn Ledger.gives_to_another(self, filing: Return) -> Bool {
   } else {
     name != filing.id and @entries.has(name)
   }
+}
+
+pub spec fn Ledger.has_sent(self, agency_id: Str) -> Bool {
+  any _, entry in @entries {
+    entry.batch > 0 and entry.filing.name_at_agency() == agency_id
+  }
+}
+
+pub spec fn Ledger.would_be_ignored(self, entry: Entry) -> Bool {
+  entry.stage is :waiting and @used_ids.has(entry.filing.name_at_agency())
 }
 
 // Which attempt a return may have next, if `latest` is the one that it has now.
@@ -507,6 +583,14 @@ pub spec fn Entry.after_leaving(self, is_in_batch: Bool, batch: Size) -> Entry {
 pub spec fn Entry.after_confirmation(self, ids: [Id]) -> Entry {
   if @stage is :unconfirmed and ids.has(@filing.id) {
     Entry { ..self, stage: :awaiting }
+  } else {
+    self
+  }
+}
+
+pub spec fn Entry.after_finding_in_use(self, ids: [Id]) -> Entry {
+  if @stage is :waiting and ids.has(@filing.id) {
+    Entry { ..self, stage: :undeliverable(:id_in_use) }
   } else {
     self
   }

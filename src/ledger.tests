@@ -66,7 +66,7 @@ test "an undeliverable return takes no verdict, until it's submitted and sent ag
   dispatch(edit books, ["a"])
   books.apply(:set_aside("a", 413))
   hear(edit books, "a", each(true, false))
-  expect books.stage_of("a") == :undeliverable(413) and books.outcomes.is_empty()
+  expect books.stage_of("a") == :undeliverable(:answered(413)) and books.outcomes.is_empty()
 
   again = filing("a", each("old", "new"))
   books.apply(:received([again]))
@@ -156,4 +156,15 @@ test "nothing brings a withdrawn return back, and only a rejected one is evidenc
     )
   )
   expect books.entries == before and books.outcomes.map(one => copy one.id) == ["rejected"]
+}
+
+test "an id counts as used only if its verdict is heard before it has ever left" {
+  var books = ledger_with([filing("queued"), filing("turned away"), filing("unheard")])
+  reject(edit books, filing("refiled"))
+  dispatch(edit books, ["turned away"])
+  books.apply(:set_aside("turned away", 413))
+  books.apply(:received([filing("turned away", "smaller"), attempt(2, "refiled")]))
+  for id in ["queued", "turned away", "refiled", "later"] { hear(edit books, id, accepted: true) }
+  books.apply(:received([filing("later")]))
+  expect books.waiting_with_used_ids() == ["queued", "later"]
 }

@@ -1,7 +1,7 @@
 // Where each return stands, as a line of JSON for other programs to read.
 import json { Json }
 import ./ledger { Ledger }
-import ./wording { agency_answer }
+import ./wording { why_undeliverable }
 
 data Row is Json {
   id: Text,
@@ -27,7 +27,7 @@ pub fn of(books: Ledger) -> Text {
 
     holds = books.holds_on(entry).map(index => index + 1)
     reason: Text? = match entry.stage {
-      :undeliverable(status) => agency_answer(status)
+      :undeliverable(obstacle) => why_undeliverable(obstacle)
       :rejected => entry.reason
       else => none
     }

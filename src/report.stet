@@ -18,7 +18,9 @@ pub fn of(books: Ledger, now: Moment, margin: Duration) -> Report {
   }
 
   claim every id, entry in books.entries {
-    if entry.stage is :undeliverable(status) { result.lines.has(undeliverable_warning(id, status)) }
+    if entry.stage is :undeliverable(obstacle) {
+      result.lines.has(undeliverable_warning(id, obstacle))
+    }
   }
 
   claim every id, entry in books.entries {
@@ -38,10 +40,10 @@ pub fn of(books: Ledger, now: Moment, margin: Duration) -> Report {
   var lines: List<Text> = [summary(books)]
   for index in 0..books.holds.size { lines += [""] + describe_hold(books, index) }
 
-  var warnings = undeliverable(books).map(one => undeliverable_warning(one.id, one.status))
+  var warnings = undeliverable(books).map(one => undeliverable_warning(one.id, one.obstacle))
     + at_risk(books, now, margin).map(id => deadline_warning(books, id, now))
   prove every id, entry in books.entries {
-    if entry.stage is :undeliverable(status) { warnings.has(undeliverable_warning(id, status)) }
+    if entry.stage is :undeliverable(obstacle) { warnings.has(undeliverable_warning(id, obstacle)) }
   }
 
   prove every id, entry in books.entries {

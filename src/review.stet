@@ -51,7 +51,11 @@ pub spec fn is_warranted(books: Ledger, event: Event, window: Duration) -> Bool 
     :received(filings) => every filing in filings {
       not (books.entries.get(filing.id) is some(known) and known.is_undone_by(filing))
     }
-    :dispatched(_, _) | :confirmed(_) | :set_aside(_, _) | :heard(_, _) => true
+    :dispatched(_, _) => every _, entry in books.entries { not books.would_be_ignored(entry) }
+    :found_in_use(ids) => every id in ids {
+      books.entries.get(id) is some(entry) and books.would_be_ignored(entry)
+    }
+    :confirmed(_) | :set_aside(_, _) | :heard(_, _) => true
     :withdrawn(id) => books.stage_of(id) is some(:waiting | :undeliverable(_) | :rejected)
   }
 }

@@ -4,7 +4,7 @@ import time
 import ./casualties { Toll }
 import ./deadlines { Urgent }
 import ./holds { Hold }
-import ./ledger { Ledger, Stage }
+import ./ledger { Ledger, Obstacle, Stage }
 import ./tallies { Tally }
 
 pub fn summary(books: Ledger) -> Text {
@@ -65,11 +65,16 @@ pub fn urgent_warning(urgent: Urgent) -> Text {
     + "{urgent.count.with_noun("return", "returns")}, first {urgent.first} at {clock_time(urgent.deadline)}"
 }
 
-pub fn undeliverable_warning(id: Str, status: u16) -> Text {
-  "ATTENTION {id} is undeliverable: {agency_answer(status)}"
+pub fn undeliverable_warning(id: Str, obstacle: Obstacle) -> Text {
+  "ATTENTION {id} is undeliverable: {why_undeliverable(obstacle)}"
 }
 
-pub fn agency_answer(status: u16) -> Text { "the agency answered {status}" }
+pub fn why_undeliverable(obstacle: Obstacle) -> Text {
+  match obstacle {
+    :answered(status) => "the agency answered {status}"
+    :id_in_use => "the agency already has that id"
+  }
+}
 
 pub fn surge_warning(latest: Tally) -> Text {
   "ATTENTION no feature or pair explains the latest verdicts: {share_rejected(latest)}"

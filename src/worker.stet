@@ -83,7 +83,7 @@ fn Worker.work(edit self) {
   say([summary(@books)])
 
   // The last run may have stopped between saving an event and acting on it.
-  say(undeliverable(@books).map(one => undeliverable_warning(one.id, one.status)))
+  say(undeliverable(@books).map(one => undeliverable_warning(one.id, one.obstacle)))
   for index in 0..@books.holds.size { @warn_of_casualties(index) }
   @review_holds()
 
@@ -112,6 +112,7 @@ fn Worker.work(edit self) {
       if @is_mid_turn {
         @continue_turn()
       } else {
+        @set_aside_used_ids()
         was_sent = @send_batch()
         @warn_of_urgent()
         turn_at = Clock.monotonic()
@@ -269,8 +270,24 @@ fn Worker.warn_of_urgent(edit self) {
   if @reminder.take_due(@books, Clock.now()) is some(found) { say([urgent_warning(found)]) }
 }
 
+// The agency would ignore these returns, and they'd wait for their verdicts forever.
+fn Worker.set_aside_used_ids(edit self) {
+  claim if succeeds {
+    every _, entry in @books.entries { not @books.would_be_ignored(entry) }
+  }
+
+  claim after Journal.add(_, _) returned _ { say called }
+
+  ids = @books.waiting_with_used_ids()
+  if ids.is_empty() { return }
+  @record(:found_in_use(ids))
+  say(ids.map(id => undeliverable_warning(id, :id_in_use)))
+}
+
 // Returns false if there's nothing to send.
 fn Worker.send_batch(edit self) -> Bool {
+  proved require @books.count_at(:unconfirmed) > 0
+    or every _, entry in @books.entries { not @books.would_be_ignored(entry) }
   claim before next_batch(books, now, size, trial_interval) {
     identical(books, old @books)
       and any Clock.now() returned moment { moment == now }
@@ -417,7 +434,7 @@ fn Worker.set_aside(edit self, id: Id, status: u16) {
 
   if @books.stage_of(id) != :unconfirmed { return }  // Its verdict has come meanwhile.
   @record(:set_aside(id, status))
-  say(@delivery.succeed() + [undeliverable_warning(id, status)])
+  say(@delivery.succeed() + [undeliverable_warning(id, :answered(status))])
 }
 
 fn Worker.hear(edit self, take page: Page) {
