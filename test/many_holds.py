@@ -3,6 +3,7 @@
 import json
 import os
 import pathlib
+import random
 import re
 import subprocess
 import sys
@@ -70,3 +71,23 @@ each_fifth = sorted(f"office:{office}" for office in range(0, 1000, 5))
 assert each_fifth == play("lapsed", [
     line(f"r{i}", ["form:1040", f"region:{i % 4}", f"office:{i % 1000}"], i % 5 == 0)
     for i in range(20_000)])
+
+# The time mustn't depend on the fault's shape. Here the offices come in any order, have returns of
+# several kinds, and may have a good past, or a fault in just one form, or many more faulty peers.
+rng = random.Random(1)
+for name, offices, faulty_count, onset, needs in [
+    ("good-past", 500, 150, 8000, "form:1040"),
+    ("one-form", 300, 60, 0, "form:A"),
+    ("crowd", 3000, 400, 0, "form:1040"),
+]:
+    faulty = rng.sample(range(offices), faulty_count)
+    lines = []
+    for i in range(20_000):
+        is_busy = name == "crowd" and rng.random() < 0.4
+        office = rng.choice(faulty) if is_busy else rng.randrange(offices)
+        features = ["form:1040", f"region:{office % 4}", f"office:{office}", f"edition:{rng.randrange(3)}"]
+        features += [f"form:{letter}" for letter in "ABC" if rng.random() < 0.5]
+        lines.append(line(f"r{i}", features, i >= onset and office in faulty and needs in features))
+
+    named = {int(office) for held in play(name, lines) for office in re.findall(r"office:(\d+)", held)}
+    assert named <= set(faulty) and len(named) > faulty_count / 2, (len(named), faulty_count)
