@@ -47,6 +47,51 @@ pub fn Hold.accounts_for(self, outcome: Outcome) -> Bool {
   }
 }
 
+// Finds the holds that account for a verdict, without trying every one.
+pub type HoldIndex { pub readonly holds: [Hold], by_feature: Map<Text, List<Size>> }
+  // Each hold is listed under one of its features.
+  claim every position, hold in @holds {
+    any named in hold.grounds.pattern { @lists(named, position) }
+  }
+
+spec fn HoldIndex.lists(self, feature: Str, position: Int) -> Bool {
+  @by_feature.get(feature) is some(listed) and listed.any(one => one == position)
+}
+
+pub fn HoldIndex.new(holds: [Hold]) -> HoldIndex {
+  claim result.holds == holds
+
+  var by_feature = Map<Text, List<Size>>()
+  for position, hold in holds {
+    // Many pairs may share a feature, so each goes under the one that has fewer holds.
+    pattern = hold.grounds.pattern
+    named = pattern.min_by(one => by_feature.get(one)?.size else 0) else panic("it isn't empty")
+    by_feature.get_or_insert(named, []).push(position)
+  }
+
+  HoldIndex { holds, by_feature }
+}
+
+// Returns their positions, each once.
+pub fn HoldIndex.accounting_for(self, outcome: Outcome) -> List<Size> {
+  claim every position, hold in @holds { result.has(position) == hold.accounts_for(outcome) }
+
+  var found = List<Size>()
+  for done, feature in outcome.features {
+    invariant every one in found { @holds.get(one) is some(hold) and hold.accounts_for(outcome) }
+    invariant every one, hold in @holds {
+      every named in outcome.features[..done] {
+        if @lists(named, one) and hold.accounts_for(outcome) { found.has(one) }
+      }
+    }
+
+    listed = @by_feature.get(feature) else continue
+    found.append(listed.filter(one => @holds[one].accounts_for(outcome) and not found.has(one)))
+  }
+
+  found
+}
+
 // A fault that rejects only some returns can let a few trials through by luck. So this asks for
 // enough passes in a row that luck would give them at most once in a hundred tries.
 pub fn passes_needed(matching: Tally) -> Passes {

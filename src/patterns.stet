@@ -33,30 +33,40 @@ pub fn best_explanation(evidence: [Outcome], including: Str? = none) -> Finding?
   claim if result is some(found) and including is some(needed) { found.pattern.has(needed) }
 
   // The search only proposes. The counts that people see are made by the plain, proved code.
-  best = try search(evidence, including)
+  rows = List.filled_by(evidence.size, at => Row { at, outcome: evidence[at] })
+  spans = spans_of(evidence.size, size => evidence[..size].count(outcome => outcome.is_rejected))
+  best = try search(rows, spans, including)
   counts = count_outcomes(best.pattern, evidence[..best.span])
   if not stands_out(counts.matching, counts.others) { panic("the search counts truly") }
   Finding { pattern: best.pattern, counts }
 }
 
-data Candidate { pattern: Pattern, span: Size, score: F64 }
+// A verdict, with its position in the evidence.
+pub data Row { at: Size, outcome: read Outcome }
+
+pub data Candidate { pattern: Pattern, span: Size, score: F64 }
 
 // A set of positions in the evidence, 64 to a word.
-type Rows = List<u64>
+type Positions = List<u64>
 
-data Column { feature: Feature, rows: Rows }
+// `rejections` has just the words that have any, each with its place.
+data Column { feature: Feature, positions: Positions, rejections: List<(Size, u64)> }
 
-fn search(evidence: [Outcome], including: Str?) -> Candidate? {
-  claim if result is some(best) { best.span >= min(64, evidence.size) }
-  claim if result is some(best) and including is some(needed) { best.pattern.has(needed) }
-
-  var rejected = no_rows(evidence.size)
-  for row, outcome in evidence {
-    if outcome.is_rejected { add_row(edit rejected, row) }
+// `spans` tally all the evidence, but `rows` may leave out the verdicts that lack `including`.
+pub fn search(rows: [Row], spans: [Tally], including: Str?) -> Candidate? {
+  claim if result is some(best) {
+    spans.any(span => best.span == span.rejected + span.accepted)
   }
 
-  spans = spans_of(evidence)
-  suspects = suspect_columns(evidence, rejected)
+  claim if result is some(best) and including is some(needed) { best.pattern.has(needed) }
+
+  size = (try spans.last()).size()
+  var rejected = no_positions(size)
+  for row in rows {
+    if row.outcome.is_rejected { add_position(edit rejected, row.at) }
+  }
+
+  suspects = suspect_columns(rows, rejected, size)
   var best: Candidate? = none
   for i, first in suspects {
     for second in suspects[i..] {  // A feature that's paired with itself stands alone.
@@ -64,13 +74,15 @@ fn search(evidence: [Outcome], including: Str?) -> Candidate? {
         continue
       }
 
+      if shared_rejections(first, second) < min_rejections { continue }
+
       is_pair = first.feature != second.feature
       var matching = Tally {}, word = 0
       for whole in spans {
         while word * 64 < whole.size() {
-          rows = first.rows[word] & second.rows[word]
-          matching.rejected += (rows & rejected[word]).count_ones()
-          matching.accepted += (rows & ~rejected[word]).count_ones()
+          both = first.positions[word] & second.positions[word]
+          matching.rejected += (both & rejected[word]).count_ones()
+          matching.accepted += (both & ~rejected[word]).count_ones()
           word += 1
         }
 
@@ -86,49 +98,63 @@ fn search(evidence: [Outcome], including: Str?) -> Candidate? {
   best
 }
 
-// Tallies the latest 64 verdicts, the latest 128, and so on, and lastly all of them.
-fn spans_of(evidence: [Outcome]) -> List<Tally> {
-  claim every span in result { span.rejected + span.accepted >= min(64, evidence.size) }
+// Tallies the latest 64 of `count` verdicts, the latest 128, and so on, and lastly all of them.
+pub fn spans_of(count: Size, rejected_in_latest: fn(Size) -> Size) -> List<Tally> {
+  claim every span in result { span.rejected + span.accepted >= min(64, count) }
 
   var spans = List<Tally>(), size = 64
   loop {
-    latest = evidence.first_items(size)
-    rejected = latest.count(outcome => outcome.is_rejected)
-    spans.push(Tally { rejected, accepted: latest.size - rejected })
-    if size >= evidence.size { return spans }
+    latest = min(size, count)
+    rejected = rejected_in_latest(latest)
+    spans.push(Tally { rejected, accepted: latest - rejected })
+    if size >= count { return spans }
     size *= 2
   }
 }
 
 // The features that enough rejected returns have, in order of name.
-fn suspect_columns(evidence: [Outcome], rejected: [u64]) -> List<Column> {
-  var by_feature = Map<Text, Rows>()
-  for outcome in evidence {
-    if not outcome.is_rejected { continue }
-    for feature in outcome.features {
-      _ = by_feature.get_or_insert_by(feature, () => no_rows(evidence.size))
+fn suspect_columns(rows: [Row], rejected: [u64], size: Size) -> List<Column> {
+  var by_feature = Map<Text, Positions>()
+  for row in rows {
+    if not row.outcome.is_rejected { continue }
+    for feature in row.outcome.features {
+      _ = by_feature.get_or_insert_by(feature, () => no_positions(size))
     }
   }
 
-  for row, outcome in evidence {
-    for feature in outcome.features {
-      if edit by_feature.get(feature) is some(rows) { add_row(edit rows, row) }
+  for row in rows {
+    for feature in row.outcome.features {
+      if edit by_feature.get(feature) is some(positions) { add_position(edit positions, row.at) }
     }
   }
 
   by_feature
-    .map((feature, rows) => Column { feature, rows })
-    .filter(column => count_common(column.rows, rejected) >= min_rejections)
+    .map((feature, positions) => Column {
+      feature,
+      positions,
+      rejections: in_both(positions, rejected),
+    })
+    .filter(column => shared_rejections(column, column) >= min_rejections)
     .sorted_by(column => column.feature[..])
 }
 
-fn no_rows(size: Size) -> Rows { List.filled(size.ceil_div(64), u64(0)) }
+fn no_positions(size: Size) -> Positions { List.filled(size.ceil_div(64), u64(0)) }
 
-fn add_row(edit rows: [u64], row: Size) { rows[row / 64] |= u64(1) << (row % 64) }
+fn add_position(edit positions: [u64], at: Size) { positions[at / 64] |= u64(1) << (at % 64) }
 
-fn count_common(a: [u64], b: [u64]) -> Int {
+fn in_both(a: [u64], b: [u64]) -> List<(Size, u64)> {
+  var words = List<(Size, u64)>()
+  for word, bits in a {
+    if (bits & b[word]) != 0 { words.push((word, bits & b[word])) }
+  }
+
+  words
+}
+
+// This is quick for a rare feature, so it rules out most pairs before they're scored.
+fn shared_rejections(first: Column, second: Column) -> Int {
   var count = 0
-  for word, rows in a { count += (rows & b[word]).count_ones() }
+  for (word, bits) in first.rejections { count += (bits & second.positions[word]).count_ones() }
   count
 }
 

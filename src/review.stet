@@ -1,7 +1,7 @@
 // Decides how the holds should change in the light of the verdicts.
-import ./holds { Grounds, Hold, Passes, passes_needed }
+import ./holds { Grounds, Hold, HoldIndex, Passes, passes_needed }
 import ./ledger { Event, Ledger, Stage }
-import ./patterns { best_explanation, longest_span }
+import ./patterns { Row, best_explanation, longest_span, search, spans_of }
 import ./returns { Feature }
 import ./tallies { Outcome, Tally, matches }
 import ./trials { have_passed }
@@ -25,8 +25,8 @@ pub fn next_change(books: Ledger, now: Moment, window: Duration) -> Event? {
   passed = books.holds.find_where(hold => hold.status is :active and have_passed(books, hold))
   if passed is some(index) { return :hold_lifted(index, now) }
 
-  for index in 0..books.holds.size {
-    if narrowing(books, index, now, window) is some(change) { return change }
+  if first_to_narrow(books, now - window) is some(index) {
+    return narrowing(books, index, now, window) else panic("both look at the same evidence")
   }
 
   :hold_started(try find_grounds(unexplained(books, now - window)), now)
@@ -81,8 +81,9 @@ pub fn unexplained(books: Ledger, since: Moment, ignoring: Int? = none) -> List<
       and entry.filing.features == outcome.features
   }
 
+  holds = HoldIndex(books.holds)
   books.outcomes.last_items(longest_span)
-    .filter(outcome => outcome.heard_at >= since and not is_explained(books, outcome, ignoring))
+    .filter(outcome => outcome.heard_at >= since and not is_explained(holds, outcome, ignoring))
     .reversed()
 }
 
@@ -112,14 +113,11 @@ pub fn unexplained_surge(books: Ledger, since: Moment) -> Tally? {
   Tally { rejected, accepted: latest.size - rejected }
 }
 
-fn is_explained(books: Ledger, outcome: Outcome, ignoring: Int?) -> Bool {
-  claim result == is_set_aside(books, outcome, ignoring)
+fn is_explained(holds: HoldIndex, outcome: Outcome, ignoring: Int?) -> Bool {
+  claim result
+    == any index, hold in holds.holds { ignoring != index and hold.accounts_for(outcome) }
 
-  for index, hold in books.holds {
-    if ignoring != index and hold.accounts_for(outcome) { return true }
-  }
-
-  false
+  holds.accounting_for(outcome).any(index => ignoring != index)
 }
 
 // The latest batch with a matching rejection, as far as was known when the hold started. A return
@@ -156,6 +154,47 @@ pub spec fn may_narrow(books: Ledger, hold: Hold, pair: [Feature], evidence: [Ou
   is_inside(pair, hold)
     and freed.size >= hold.grounds.passes_needed
     and every i in 0..hold.grounds.passes_needed { not freed[i].is_rejected }
+}
+
+// The first hold that `narrowing` has a change for. Asking it about each in turn would be slow,
+// since it goes through all the evidence. This does that once, and then looks at each hold's own
+// verdicts.
+fn first_to_narrow(books: Ledger, since: Moment) -> Size? {
+  // A hold's evidence is the verdicts that only it accounts for, among those that none does.
+  holds = HoldIndex(books.holds)
+  var own = List.filled_by(books.holds.size, _ => List<Row>())
+
+  // among the latest 0 of those, 1, and so on
+  var free_count = 0, free_rejections: List<Size> = [0]
+  for outcome in reverse books.outcomes.last_items(longest_span) {
+    if outcome.heard_at < since { continue }
+    match holds.accounting_for(outcome) {
+      [] => {
+        free_rejections.push(free_rejections[free_count] + Int(outcome.is_rejected))
+        free_count += 1
+      }
+      [only] => own[only].push(Row { at: free_count + own[only].size, outcome })
+      else => {}
+    }
+  }
+
+  for index, hold in books.holds {
+    [feature] = hold.grounds.pattern else continue
+    rows = own[index]
+    if hold.status is not :active or rows.size < hold.grounds.passes_needed { continue }
+
+    spans = spans_of(free_count + rows.size, size => {
+      inside = rows[..rows.partition_point(row => row.at < size)]
+      inside.count(row => row.outcome.is_rejected) + free_rejections[size - inside.size]
+    })
+
+    best = search(rows, spans, including: feature) else continue
+    freed = rows.filter(row => not matches(best.pattern, row.outcome.features))
+    latest = freed.first_items(hold.grounds.passes_needed).map(row => copy row.outcome)
+    if begin_with_passes(latest, hold.grounds.passes_needed) { return index }
+  }
+
+  none
 }
 
 // The first few rejections may point to one feature, and later verdicts show that it takes a pair.
