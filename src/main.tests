@@ -31,6 +31,7 @@ fn line(id: Str, features: Str = "good", deadline: Str = "2027-04-15T00:00:00Z")
 // The agency rejects the returns that have the `faulty` feature, and takes `delay` over a verdict.
 shared type FakeAgency {
   faulty: Text = "",
+  spared: Int = 0,  // how many returns it files before that fault begins
   delay: Duration = 10s,
   filed: List<Text> = [],  // each id once, in order of arrival
   feed: List<(Moment, Verdict)> = [],
@@ -39,6 +40,7 @@ shared type FakeAgency {
   polls: Int = 0,
   reply_delay: Duration = 0s,  // after it has filed a batch
   refusals: Int = 0,           // how many more batches to turn away
+  page_size: Size = 7,
   page_delay: Duration = 0s,
   busy_polls: Int = 0,  // how many more polls find a new verdict on someone else's return
   unwanted: Map<Text, Int> = Map(),  // the status that it answers to any batch with this id
@@ -73,7 +75,7 @@ FakeAgency is Peers {
           }
 
           @filed.push(id)
-          accepted = request.text_at("returns.{i}.features.0") != @faulty
+          accepted = @filed.size <= @spared or request.text_at("returns.{i}.features.0") != @faulty
           @feed.push(
             (
               request.at + @delay,
@@ -97,7 +99,7 @@ FakeAgency is Peers {
         }
 
         after = request.query["after"].to_int() else panic("the position is a number")
-        coming = @feed[after..].first_items(7)
+        coming = @feed[after..].first_items(@page_size)
         due = coming.first_items(coming.find_where(((at, _)) => at > request.at) else coming.size)
         page = Page { verdicts: due.map(((_, verdict)) => verdict), next: after + due.size }
         FakeResponse { body: json.encode(page), delay_ms: @page_delay.ms() }
@@ -2326,5 +2328,45 @@ test "a held return under a used id goes neither as a trial nor when it's sent a
     wait(5s)
     expect Peers.repeats == 0 and Peers.filed[51..] == ["next"]
     expect alarms_in(worker.stdout()) == [id_in_use("used")]
+  })
+}
+
+// Starts on 10,000 returns, 50 from each office in turn, of which the first 2,000 are accepted. It
+// stops once the worker has said `awaited`, or the agency has rejected `limit`.
+fn office_season(faulty: Str, same_edition_for: Int, awaited: Str, limit: Int) -> Text {
+  (Peers.faulty, Peers.spared, Peers.delay, Peers.page_size) = (faulty, 2000, 1s, 500)
+  lines = List.filled_by(10_000, i => {
+    edition = "edition:27.{i / same_edition_for % 3}"
+    features: List<Text> = ["form:1040", "office:{i / 50}", "region:{i / 50 % 4}", edition]
+    line("r{i}", features.sorted_by(one => one != faulty).join(" "))  // The fake sees the first.
+  })
+
+  write_file("work/inbox/peak", lines.join(""))
+  worker = start_command("run work --batch-every 400ms --poll-every 200ms")
+  while not worker.stdout().contains(awaited) {
+    wait(400ms)
+    expect Peers.feed.count(((_, one)) => not one.accepted) < limit
+  }
+
+  wait(2s)  // The last verdicts come.
+  worker.stdout()
+}
+
+test "a fault in an edition is held when returns arrive office by office" {
+  set_time_limit(120s)
+  same_edition_for = each(50, 1)
+  with_machine(() => {
+    log = office_season("edition:27.2", same_edition_for, " on edition:27.2: active", limit: 500)
+    expect log.count(": active since") == 5 and alarms_in(log).is_empty()
+    expect report_text().contains("hold 5 on edition:27.2: active")
+  })
+}
+
+test "a person is told when everything is rejected, office by office" {
+  set_time_limit(120s)
+  with_machine(() => {
+    warning = "ATTENTION no feature or pair explains the latest verdicts"
+    log = office_season("form:1040", 50, warning, limit: 1000)
+    expect log.count(": active since") == log.count(" on office:") and alarms_in(log).size == 1
   })
 }
