@@ -1,9 +1,9 @@
 // Plays whole seasons against the rules, to see that together they do their job. A batch of 20
 // leaves each minute, verdicts take 10 to 20 minutes, and 4% of all returns are rejected anyway.
 import random
-import ./ledger { Ledger, Page, Verdict }
-import ./review { next_change }
-import ./samples { filing, ledger_with, send_batch, start, usual_features }
+import ./ledger { Entry, Ledger, Page, Verdict }
+import ./review { next_change, unexplained_surge }
+import ./samples { filing, ledger_with, send, send_batch, start, usual_features }
 
 data Season { books: Ledger, faulty_sent: Int }
 
@@ -51,4 +51,81 @@ test "a fault is held, most of its returns are spared, and all go once it's repa
 test "a season with no fault has no hold" {
   set_time_limit(120s)
   expect play(1, "nothing").books.holds.is_empty()
+}
+
+// A season in which returns arrive office by office, and go in that order unless they're held.
+data Offices {
+  size: OfficeSize,
+  page_size: PageSize,  // Verdicts are heard this many at a time,
+  lag: Lag,             // once this many more returns have gone.
+  severity: Severity,   // the percentage of faulty returns that are rejected
+  noise: Noise,         // and of the others
+  seed: Int,
+}
+
+type OfficeSize = Int where 10 <= it <= 60
+type PageSize = Int where 25 <= it <= 150
+type Lag = Int where 0 <= it <= 100
+type Severity = Int where 70 <= it <= 100
+type Noise = Int where 0 <= it <= 3
+
+// `last_faulty` is the last office from which a faulty return went, and `warned` is the one that
+// was going when a person was first told.
+data Ending { books: Ledger, last_faulty: Int = 0, warned: Int? = none }
+
+const onset = 24  // the office at which the faults begin
+
+// A return is faulty if it has all the features of any one of `faults`.
+fn Offices.play(self, faults: [Text]) -> Ending {
+  var rng = random.new(@seed), ending = Ending { books: Ledger.new() }, coming = List<Verdict>()
+  for i in 0..144 * @size {
+    office = i / @size
+    extra = if rng.below(2) == 0 { " form:C" } else { "" }
+    features = "form:1040 office:{office} region:{office % 4} edition:{office % 3}{extra}"
+    if ending.books.is_held(Entry { filing: filing("any", features) }) { continue }
+
+    is_faulty =
+      office >= onset and faults.any(fault => fault.words().all(one => features.words().has(one)))
+    if is_faulty { ending.last_faulty = office }
+    accepted = rng.below(100) >= if is_faulty { @severity } else { @noise }
+    coming += send(edit ending.books, 1, features).map(id => Verdict { id, accepted })
+    if coming.size < @page_size + @lag { continue }
+
+    ending.books.apply(:heard(Page { verdicts: coming[..@page_size], next: i }, start))
+    coming.remove_range(0, @page_size)
+    while next_change(ending.books, start, 24h) is some(change) { ending.books.apply(change) }
+    if unexplained_surge(ending.books, start) is not none {
+      ending.warned = ending.warned else office
+    }
+  }
+
+  ending
+}
+
+// How many offices go before the verdicts on one are all heard.
+fn Offices.delay(self) -> Int { (@page_size + @lag).ceil_div(@size) }
+
+test "however returns arrive office by office, a fault is stopped within ten offices that have it" (
+  offices: Offices,
+) {
+  set_time_limit(120s)
+
+  // Each is listed with how often an office has it.
+  (faults, one_in) = each(
+    ("edition:2", 3),
+    ("form:C", 1),
+    ("edition:2 form:C", 3),
+    ("region:1 form:C", 4),
+    ("edition:2,region:0", 4),
+  )
+  ending = offices.play(faults.split(',').map(fault => copy fault))
+  expect ending.last_faulty < onset + 10 * one_in + offices.delay()
+}
+
+test "however returns arrive office by office, a person is told if they're all faulty" (
+  offices: Offices,
+) {
+  set_time_limit(120s)
+  expect offices.play(["form:1040"]).warned is some(office)
+    and office < onset + 10 + offices.delay()
 }
