@@ -34,7 +34,16 @@
 - The evidence is the latest 8,192 verdicts that were heard within `--window`. Those that match an
   active hold are set aside, and so are those that match a lifted one and were sent before the lift.
 - A hold's counts are those from when it started, over the stretch of verdicts that showed it best.
-  That's the latest 64 of the evidence, or 128, or 256 and so on, or all of it.
+  That's the latest 64 of the evidence, or 128, or 256 and so on, or all of it. For a
+  common cause, it's the run.
+- Common causes have evidence of their own. It also has the verdicts that active holds account for, if
+  they were heard before each of those holds started.
+- A feature or pair has a *run* if, going back through that evidence over at least 64 verdicts, its returns
+  have rejections under 4 different holds, and at most a fifth of them were accepted outside a hold. A
+  rejection counts for the newest hold that it matches, whatever its reason.
+- Whenever a hold starts, the worker looks for a run among the features that three quarters of its rejected
+  returns have, and of at least 3 other active holds' too. It holds one that meets the usual thresholds
+  over its run. That hold is never narrowed, and the earlier ones stay until their own trials pass.
 - A hold on one feature is narrowed to a pair when that explains more, and the latest verdicts on
   the returns that it would free are as many acceptances as a lift needs. A hold is never widened:
   a wider one starts beside it.
@@ -50,9 +59,10 @@
   one feature, and later verdicts don't favor the pair, all returns with that feature wait for the repair.
 - A held return stays held at its deadline, until a person acts or the hold is lifted.
 - If no feature or pair sets the rejected returns apart, nothing is held and sending goes on, even
-  when everything is rejected.
+  when everything is rejected. But if they arrive office by office, each office may still get a hold.
 - If at least 20 of the latest 200 unexplained verdicts are rejections, and that's a quarter or more
   of them, the worker says so, at most once an hour. It looks on starting and whenever verdicts come.
+  It also says so if all returns together have a run, and then gives that run's counts.
 - The count of returns that aren't with the agency names the earliest deadline, and a tie goes to the
   first to arrive. A trial counts while it's being sent. Nobody is warned of a verdict that never comes.
 - When a warning was last given isn't saved, so a restart can repeat one early, but can't swallow one.

@@ -9,6 +9,16 @@ own ids, and one that you file on paper can be withdrawn.
 Returns that await a verdict aren't counted. So rejections that come much sooner than acceptances can
 start a needless hold, which lasts until its trials pass.
 
+Returns that arrive office by office can make one fault look like a fault in each office, so the first few
+holds may be on offices. **Four holds in a row point to a common cause.** If their rejected returns share a
+feature or pair, and at most a fifth of the returns with it were accepted outside a hold meanwhile, it gets
+a hold too, provided that the other returns did clearly better. If nothing sets them apart, the worker says
+`ATTENTION no feature or pair explains the latest verdicts`, and goes on sending.
+
+The limit is those four holds: until the fourth starts, the fault's returns keep going. With 50 to an office,
+that's about 200 rejections, and with larger offices it's more. And four offices in a row that each have
+their own fault get what they share held too, until its trials pass.
+
 ## Try it
 This takes about half a minute. The demo's agency rejects one edition in one region for its first 20
 seconds, and stops by itself after a minute.

@@ -9,6 +9,8 @@ pub data Grounds {
   reason: Text,            // the one that the agency gave most often
   typical: List<Feature>,  // the features that most of the rejected returns had
   passes_needed: Passes,
+  // Of earlier holds. Such a hold isn't narrowed, since they've set aside the rejections behind it.
+  is_common_cause: Bool = false,
 }
 
 // The counts that people are shown are true of this evidence, and are enough for a hold.

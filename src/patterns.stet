@@ -41,6 +41,20 @@ pub fn best_explanation(evidence: [Outcome], including: Str? = none) -> Finding?
   Finding { pattern: best.pattern, counts }
 }
 
+// How well a pattern explains these counts, if that's well enough for a hold.
+pub fn score_of(pattern: Pattern, counts: Counts) -> F64? {
+  claim if result is not none { counts.meet_thresholds() }
+
+  if not stands_out(counts.matching, counts.others) { return none }
+  whole = Tally {
+    rejected: counts.matching.rejected + counts.others.rejected,
+    accepted: counts.matching.accepted + counts.others.accepted,
+  }
+
+  score = strength(counts.matching, whole) - if pattern.size == 2 { pair_penalty } else { 0.0 }
+  if score >= min_score { score } else { none }
+}
+
 // A verdict, with its position in the evidence.
 pub data Row { at: Size, outcome: read Outcome }
 

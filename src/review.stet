@@ -1,7 +1,8 @@
 // Decides how the holds should change in the light of the verdicts.
+import ./causes { common_cause, joint_evidence, run_of_everything, suspects }
 import ./holds { Grounds, Hold, HoldIndex, Passes, passes_needed }
 import ./ledger { Event, Ledger, Stage }
-import ./patterns { Row, best_explanation, longest_span, search, spans_of }
+import ./patterns { Finding, Row, best_explanation, longest_span, search, spans_of }
 import ./returns { Feature }
 import ./tallies { Outcome, Tally, matches }
 import ./trials { have_passed }
@@ -25,6 +26,8 @@ pub fn next_change(books: Ledger, now: Moment, window: Duration) -> Event? {
   passed = books.holds.find_where(hold => hold.status is :active and have_passed(books, hold))
   if passed is some(index) { return :hold_lifted(index, now) }
 
+  if common_grounds(books, now - window) is some(grounds) { return :hold_started(grounds, now) }
+
   if first_to_narrow(books, now - window) is some(index) {
     return narrowing(books, index, now, window) else panic("both look at the same evidence")
   }
@@ -36,6 +39,7 @@ pub fn next_change(books: Ledger, now: Moment, window: Duration) -> Event? {
 pub spec fn is_warranted(books: Ledger, event: Event, window: Duration) -> Bool {
   match event {
     :hold_started(grounds, at) => grounds.rest_on(unexplained(books, at - window))
+      or (grounds.is_common_cause and grounds.rest_on(joint_evidence(books, at - window)))
       or any index, hold in books.holds {
         is_inside(grounds.pattern, hold)
           and grounds.rest_on(unexplained(books, at - window, ignoring: index))
@@ -96,8 +100,14 @@ pub spec fn is_set_aside(books: Ledger, outcome: Outcome, ignoring: Int?) -> Boo
   }
 }
 
-// The latest verdicts that no hold accounts for, if a quarter or more of them are rejections. No
-// hold can help then, so it's a matter for a person.
+// Rejections that no hold can help with, so they're a matter for a person.
+pub fn surge(books: Ledger, since: Moment) -> Tally? {
+  claim if unexplained_surge(books, since) is some(latest) { result == latest }
+
+  unexplained_surge(books, since) else run_of_everything(books, since)
+}
+
+// The latest verdicts that no hold accounts for, if a quarter or more of them are rejections.
 pub fn unexplained_surge(books: Ledger, since: Moment) -> Tally? {
   spec judged = unexplained(books, since).first_items(200)
   spec rejections = judged.count(outcome => outcome.is_rejected)
@@ -180,8 +190,9 @@ fn first_to_narrow(books: Ledger, since: Moment) -> Size? {
 
   for index, hold in books.holds {
     [feature] = hold.grounds.pattern else continue
+    if hold.status is not :active or hold.grounds.is_common_cause { continue }
     rows = own[index]
-    if hold.status is not :active or rows.size < hold.grounds.passes_needed { continue }
+    if rows.size < hold.grounds.passes_needed { continue }
 
     spans = spans_of(free_count + rows.size, size => {
       inside = rows[..rows.partition_point(row => row.at < size)]
@@ -207,7 +218,7 @@ fn narrowing(books: Ledger, index: Size, now: Moment, window: Duration) -> Event
 
   hold = books.holds[index]
   [feature] = hold.grounds.pattern else return none
-  if hold.status is not :active { return none }
+  if hold.status is not :active or hold.grounds.is_common_cause { return none }
 
   evidence = unexplained(books, now - window, ignoring: index)
   grounds = try find_grounds(evidence, including: feature)
@@ -235,7 +246,22 @@ fn begin_with_passes(verdicts: [Outcome], count: Passes) -> Bool {
 fn find_grounds(evidence: [Outcome], including: Str? = none) -> Grounds? {
   claim if result is some(grounds) { grounds.rest_on(evidence) }
 
-  found = try best_explanation(evidence, including)
+  grounds_for(try best_explanation(evidence, including), evidence)
+}
+
+fn common_grounds(books: Ledger, since: Moment) -> Grounds? {
+  claim if result is some(grounds) {
+    grounds.is_common_cause and grounds.rest_on(joint_evidence(books, since))
+  }
+
+  patterns = suspects(books)
+  if patterns.is_empty() { return none }
+  evidence = joint_evidence(books, since)
+  found = try common_cause(books, patterns, evidence)
+  Grounds { ..grounds_for(found, evidence), is_common_cause: true }
+}
+
+fn grounds_for(found: Finding, evidence: [Outcome]) -> Grounds {
   rejections = evidence
     .filter(outcome => outcome.is_rejected and matches(found.pattern, outcome.features))
     .first_items(found.counts.matching.rejected)

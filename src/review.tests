@@ -261,3 +261,89 @@ test "the quick look finds the hold that asking about each in turn would narrow"
     if books.holds.get(index)?.status == :active { books.apply(:hold_lifted(index, now)) }
   }
 }
+
+// Hears 50 returns from each office in turn, which are rejected if its letter is a capital. The
+// letter is its edition. Returns the active holds that aren't on an office.
+fn wider_holds_after(edit books: Ledger, offices: Str, extra: Str = "") -> List<Text> {
+  for letter in offices.char_list() {
+    edition = letter.lower_ascii()
+    features = "all office:{books.outcomes.size} {edition} {extra}"
+    hear_page(edit books, 50, features, accepted: letter == edition)
+    _ = reviewed(edit books)
+  }
+
+  reviewed(edit books).filter(pattern => not pattern.contains("office"))
+}
+
+// Each edition has a good past, so that one office's rejections point to that office.
+fn after_good_offices() -> Ledger {
+  var books = Ledger.new()
+  expect wider_holds_after(edit books, "abababababab", "x y").is_empty()
+  books
+}
+
+test "a common cause takes four holds, with no sound office between them that shares it" {
+  (offices, held) = each(
+    ("AbAbAb", ""),
+    ("AbAbAbA", "a"),
+    ("AbAbabAbA", ""),
+    ("AbabAbAbAbA", "a"),
+    ("AbAbAbabAbAbAbabAbAbA", ""),
+  )
+  var books = after_good_offices()
+  expect wider_holds_after(edit books, offices).join(",") == held
+  expect surge(books, start) is none
+}
+
+test "a common cause has the true counts of its run, and one hold though it has two names" {
+  var books = after_good_offices()
+  for _ in 0..4 {
+    _ = wider_holds_after(edit books, "b")
+    _ = wider_holds_after(edit books, "A", "x")
+  }
+
+  expect books.holds.size == 5 and books.holds[4].grounds.pattern == ["a"]
+  expect books.holds[4].grounds.counts
+    == Counts { matching: Tally { rejected: 151 }, others: Tally { accepted: 150 } }
+}
+
+test "a common cause is a pair if each of its features is accepted without the other" {
+  var books = after_good_offices()
+  for _ in 0..4 {
+    _ = wider_holds_after(edit books, "a")
+    _ = wider_holds_after(edit books, "bA", "x")
+  }
+
+  expect wider_holds_after(edit books, "") == ["a x"]
+}
+
+test "a common cause is lifted by its own trials, and the old holds don't start it again" {
+  var books = after_good_offices()
+  expect wider_holds_after(edit books, "AbAbAbA") == ["a"]
+  books.apply(:received(List.filled_by(12, i => filing("r{i}", "all office:next a"))))
+  for hour in 1..=11 {
+    expect reviewed(edit books).has("a") and books.holds.size == 5
+    try_one(edit books, hour, accepted: hour > 8)
+  }
+
+  expect not reviewed(edit books).has("a") and send_batch(edit books, 12h) == "r11"
+
+  // The usual search blames the edition too, unless it has acceptances from after the lift.
+  expect wider_holds_after(edit books, "b").is_empty()
+  hear_page(edit books, 5, "all office:sound a", accepted: true)
+  expect wider_holds_after(edit books, "A").is_empty() and books.holds.size == 6
+}
+
+test "four holds in a row with nothing to set them apart are a surge, but their later verdicts aren't" {
+  var books = after_good_offices()
+  expect wider_holds_after(edit books, "ABA").is_empty() and surge(books, start) is none
+  expect wider_holds_after(edit books, "B").is_empty()
+  expect surge(books, start) == Tally { rejected: 151 } and surge(books, start + 1ms) is none
+
+  expect wider_holds_after(edit books, "ab").is_empty()
+  for hold in copy books.holds {
+    hear_page(edit books, 200, hold.grounds.typical.join(" "), accepted: false)
+  }
+
+  expect surge(books, start) is none
+}

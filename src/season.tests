@@ -2,7 +2,7 @@
 // leaves each minute, verdicts take 10 to 20 minutes, and 4% of all returns are rejected anyway.
 import random
 import ./ledger { Entry, Ledger, Page, Verdict }
-import ./review { next_change, unexplained_surge }
+import ./review { next_change, surge }
 import ./samples { filing, ledger_with, send, send_batch, start, usual_features }
 
 data Season { books: Ledger, faulty_sent: Int }
@@ -94,20 +94,19 @@ fn Offices.play(self, faults: [Text]) -> Ending {
     ending.books.apply(:heard(Page { verdicts: coming[..@page_size], next: i }, start))
     coming.remove_range(0, @page_size)
     while next_change(ending.books, start, 24h) is some(change) { ending.books.apply(change) }
-    if unexplained_surge(ending.books, start) is not none {
-      ending.warned = ending.warned else office
-    }
+    if surge(ending.books, start) is not none { ending.warned = ending.warned else office }
   }
 
   ending
 }
 
-// How many offices go before the verdicts on one are all heard.
-fn Offices.delay(self) -> Int { (@page_size + @lag).ceil_div(@size) }
+// The office that's going once the verdicts on `count` offices of the fault have all been heard.
+// Small ones may have too few rejections for holds of their own, so they're allowed 400 returns.
+fn Offices.heard_by(self, count: Int) -> Int {
+  onset + max(count, 400 / @size) + (@page_size + @lag).ceil_div(@size)
+}
 
-test "however returns arrive office by office, a fault is stopped within ten offices that have it" (
-  offices: Offices,
-) {
+test "however returns arrive office by office, a fault is soon stopped" (offices: Offices) {
   set_time_limit(120s)
 
   // Each is listed with how often an office has it.
@@ -119,13 +118,20 @@ test "however returns arrive office by office, a fault is stopped within ten off
     ("edition:2,region:0", 4),
   )
   ending = offices.play(faults.split(',').map(fault => copy fault))
-  expect ending.last_faulty < onset + 10 * one_in + offices.delay()
+  expect ending.last_faulty < offices.heard_by(10 * one_in)
 }
 
 test "however returns arrive office by office, a person is told if they're all faulty" (
   offices: Offices,
 ) {
   set_time_limit(120s)
-  expect offices.play(["form:1040"]).warned is some(office)
-    and office < onset + 10 + offices.delay()
+  expect offices.play(["form:1040"]).warned is some(office) and office < offices.heard_by(10)
+}
+
+test "however returns arrive office by office, scattered faulty offices have no common cause" (
+  offices: Offices,
+) {
+  set_time_limit(120s)
+  ending = offices.play(List.filled_by(24, i => "office:{onset + 5 * i}"))
+  expect not ending.books.holds.any(hold => hold.grounds.is_common_cause)
 }

@@ -15,7 +15,7 @@ import ./journal { Journal }
 import ./ledger { Event, Ledger, Page }
 import ./options { BatchSize, Options }
 import ./returns { Id, Return }
-import ./review { is_warranted, next_change, unexplained_surge }
+import ./review { is_warranted, next_change, surge }
 import ./trials { have_passed, is_fair }
 import ./withdrawals { requested, ruling_on }
 import ./wording {
@@ -472,7 +472,7 @@ fn Worker.warn_of_casualties(self, index: Size) {
 
 fn Worker.warn_of_surge(edit self) {
   if @surge_told_at is some(at) and Clock.monotonic() - at < 1h { return }
-  latest = unexplained_surge(@books, Clock.now() - @options.window) else return
+  latest = surge(@books, Clock.now() - @options.window) else return
   say([surge_warning(latest)])
   @surge_told_at = Clock.monotonic()
 }
