@@ -210,6 +210,8 @@ pub fn Ledger.waiting_with_used_ids(self) -> List<Id> {
   claim every id, entry in @entries { result.has(id) == @would_be_ignored(entry) }
   claim every id in result { @entries.has(id) }
 
+  if @used_ids.is_empty() { return [] }  // This is usual, and saves a pass before each batch.
+
   var found = List<Id>()
   for _, entry in @entries {
     if entry.stage is :waiting and @used_ids.has(entry.filing.agency_id()) {
