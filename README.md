@@ -183,8 +183,12 @@ only tested.
 - A hold gets at most one trial in a new batch. It gets none within `--trial-every` of its start or its last
   trial, or while too many await a verdict. Otherwise it gets one, if there's room and a return to try.
 - A batch marks exactly its own returns as sent, and each trial is recorded with its own hold.
-- A return becomes undeliverable only if it went alone and the agency answered 400, 413 or 422. If it was
-  a trial, it no longer counts as one. No other return or trial changes.
+- A return becomes undeliverable only if it went alone and the agency answered 400, 413 or 422, or if it's
+  unsent and its id is known to be used. If it was a trial, it no longer counts as one. No other return or
+  trial changes.
+- An id is known to be used, for good, exactly if it had a verdict while the ledger had no return's latest
+  attempt as having left under it. No new batch has a return with such an id. That taking a line in keeps a
+  true record of whether its attempt has ever left is only tested.
 
 **Verdicts and the ledger**
 - An attempt that has been sent, and isn't undeliverable, ends up accepted or rejected as the first
@@ -192,6 +196,8 @@ only tested.
   after that, except that a rejected one may be withdrawn.
 - The ledger in memory never forgets an attempt, or puts a sent one back in the queue, except for an
   undeliverable one that's submitted again.
+- The ledger forgets no version of a return's latest attempt, and the worker never takes a line that would
+  put a replaced version back in place of the current one.
 - The worker changes the ledger only after it has written that event to the journal and synced it. It
   puts an inbox file away only after it has done so for the returns that it took from it.
 
@@ -226,7 +232,8 @@ only tested.
   true count of its casualties and their earliest deadline.
 - Each check for urgent returns warns of them if there are any, unless it did so in the last hour and
   every check since has found some.
-- Each look for unexplained rejections finds a surge exactly when NOTES.md says, with its true counts.
+- Each look for a surge finds one, with its true counts, if the latest 200 unexplained verdicts have as many
+  rejections as NOTES.md says. Finding one in a run of holds is only tested.
 
 ## What's checked as it runs
 - A hold starts only if its counts have at least 5 rejections and a gap of 25 points. The fast search
@@ -235,11 +242,13 @@ only tested.
 ## What's only tested
 - That a fault is found at all, and that the right feature or pair is blamed and isn't down to chance.
   The search is compared with a plain one that tries everything.
+- That holds in a row get their common cause held, or a person told, and that scattered ones don't.
+- That hundreds of holds start within seconds.
 - A hold's commonest reason, how many passes it asks for beyond 3, which return is picked as a trial,
   and that a hold is narrowed, or a pair is held beside it, when it could be.
 - That returns with the same deadline go, and are named, in order of arrival.
 - That a batch that the agency won't take is split until the rest are filed, that a return that it won't
-  take alone does become undeliverable, and that a Retry-After is waited for.
+  take alone does become undeliverable, and that a Retry-After is waited for, but not the feed's on starting.
 - That a replaced return gets a new version number, and that a warning is remembered with the right
   version and holds.
 - That the worker runs its checks, looks over its holds and sends its batches on time, and that it tells
@@ -247,6 +256,7 @@ only tested.
 - The wording and printing of the log, the report and the listing, the exit codes, and that `report` goes
   by your `--warn-before`.
 - Reading the inbox's files, in order, and the agency's feed, and doing both before the first batch.
+- That an option that's given twice is refused.
 - That each line that should be taken, skipped or refused is, and that an attempt is sent under its own
   id at the agency.
 - That `refile` writes what it chose, once each, with `send_anyway` cleared, and all or nothing through a
