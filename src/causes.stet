@@ -41,7 +41,6 @@ pub fn joint_evidence(books: Ledger, since: Moment) -> List<Outcome> {
   for at in first..books.outcomes.size {
     invariant kept == range_list(first, at)
       .filter(one => books.outcomes[one].heard_at >= since and precedes_its_holds(books, one))
-    invariant every one in kept { first <= one < at }
     invariant every i in 0..kept.size {
       every j in 0..i { kept[j] < kept[i] }
     }
