@@ -34,16 +34,17 @@
 - The evidence is the latest 8,192 verdicts that were heard within `--window`. Those that match an
   active hold are set aside, and so are those that match a lifted one and were sent before the lift.
 - A hold's counts are those from when it started, over the stretch of verdicts that showed it best.
-  That's the latest 64 of the evidence, or 128, or 256 and so on, or all of it. For a
-  common cause, it's the run.
+  That's the latest 64 of the evidence, or 128, or 256 and so on, or all of it. For a common cause,
+  it's the run.
 - Common causes have evidence of their own. It also has the verdicts that active holds account for, if
   they were heard before each of those holds started.
 - A feature or pair has a *run* if, going back through that evidence over at least 64 verdicts, its returns
   have rejections under 4 different holds, and at most a fifth of them were accepted outside a hold. A
   rejection counts for the newest hold that it matches, whatever its reason.
-- Whenever a hold starts, the worker looks for a run among the features that three quarters of its rejected
-  returns have, and of at least 3 other active holds' too. It holds one that meets the usual thresholds
-  over its run. That hold is never narrowed, and the earlier ones stay until their own trials pass.
+- A feature is typical of a hold if three quarters of its rejected returns had it. Whenever a hold starts,
+  the worker tries the features that are typical of it and of 3 other active holds, alone and in pairs. One
+  that has a run, and meets the usual thresholds over it, is a common cause. Its hold is never narrowed, and
+  the earlier ones stay until their own trials pass.
 - A hold on one feature is narrowed to a pair when that explains more, and the latest verdicts on
   the returns that it would free are as many acceptances as a lift needs. A hold is never widened:
   a wider one starts beside it.

@@ -170,11 +170,10 @@ pub spec fn may_narrow(books: Ledger, hold: Hold, pair: [Feature], evidence: [Ou
 // since it goes through all the evidence. This does that once, and then looks at each hold's own
 // verdicts.
 fn first_to_narrow(books: Ledger, since: Moment) -> Size? {
-  // A hold's evidence is the verdicts that only it accounts for, among those that none does.
+  // A hold's evidence is its own verdicts, which only it accounts for, and the free ones, which no
+  // hold does. `free_rejections[n]` is how many of the latest n free ones are rejections.
   holds = HoldIndex(books.holds)
   var own = List.filled_by(books.holds.size, _ => List<Row>())
-
-  // among the latest 0 of those, 1, and so on
   var free_count = 0, free_rejections: List<Size> = [0]
   for outcome in reverse books.outcomes.last_items(longest_span) {
     if outcome.heard_at < since { continue }
