@@ -1,10 +1,5 @@
 # Notes
 
-## Open questions
-- If the agency turns an attempt away, and the feed then has a verdict on its id, should that id count as
-  used? For now it doesn't, since this folder had sent it, and the verdict may be on that call. So if
-  it's submitted again, it goes, and may await a verdict that never comes.
-
 ## Rules that must always hold
 1. My return is held only if it has every feature named in an active hold.
 2. A held return goes to the agency only as an occasional trial.

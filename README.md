@@ -82,7 +82,8 @@ already has. If the feed has shown a verdict on an id before this folder ever se
 send that attempt. It becomes undeliverable, because `the agency already has that id`, and does so again
 if it's submitted again. Withdraw it, and if it hasn't been filed some other way, submit it under a new id.
 But a feed that hasn't been read can't show this, and doesn't delay sending. A return that goes meanwhile is
-never filed, and the old verdict is taken for its own.
+never filed, and the old verdict is taken for its own. An id also doesn't count as used if its verdict comes
+after this folder sent it, even if the agency turned that call away.
 
 A return is *urgent* if it's queued, being sent or undeliverable, and is overdue or due within 2 hours,
 whatever `--warn-before` is. The worker says how many there are whenever that rises from zero, and then
