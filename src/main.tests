@@ -1,5 +1,4 @@
 // These tests run the real main on a simulated machine.
-import crc
 import file_details
 import io
 import json
@@ -10,6 +9,10 @@ import server/scenarios {
   wait, write_file,
 }
 import ./ledger { Page, Verdict }
+import ./scenes/spelling {
+  Grounds, confirmed_all, counts, dispatched, dispatched_trial, heard, hold_started, line, received,
+  saved, write_journal,
+}
 
 with scenarios
 
@@ -20,12 +23,6 @@ test "a report needs a folder that a worker has used" {
       == CommandResult { exit_code: 1, stderr: "brake: \"typo/journal\": no such file or folder\n" }
     expect run_command("report").exit_code == 2
   })
-}
-
-fn line(id: Str, features: Str = "good", deadline: Str = "2027-04-15T00:00:00Z") -> Text {
-  listed = json.encode(features.words().map(word => copy word))
-  rest = `,"deadline":"` + deadline + `","features":` + listed + `,"document":""}`
-  `{"id":` + json.quote(id) + rest + "\n"
 }
 
 // The agency rejects the returns that have the `faulty` feature, and takes `delay` over a verdict.
@@ -333,7 +330,7 @@ test "a person can free a held return, by mending it or by sending it anyway" {
     wait(10s)
     expect Peers.filed.size == 50
 
-    forced = line("forced", "bad").replace("}", `,"send_anyway":true}`)
+    forced = line("forced", "bad", send_anyway: true)
     write_file("work/inbox/more", line("mended", "good") + forced)
     wait(10s)
     expect Peers.filed[50..] == ["mended", "forced"]
@@ -539,7 +536,7 @@ test "the worker and the report show a narrowed hold, with the counts of each" {
     worker = start_command("run work {steady} --trial-every 9000h")
     submit_and_hear(40, "b")
     submit_and_hear(5, "a b")
-    forced = List.filled_by(7, i => line("forced{i}", "c a").replace("}", `,"send_anyway":true}`))
+    forced = List.filled_by(7, i => line("forced{i}", "c a", send_anyway: true))
     write_file("work/inbox/more", forced.join("") + line("both", "a b") + line("one", "c a"))
     wait(1m)
     expect listed_as(["held"]) == ["both"]
@@ -561,8 +558,8 @@ test "damage before the journal's end stops every command" {
   with_machine(() => {
     submit_season(3)
     expect run_command("run work {brisk} --until-done").exit_code == 0
-    saved = read_file("work/journal") else panic("the worker keeps a journal")
-    write_file("work/journal", saved.replace(`"bad"`, `"sad"`))
+    journal = read_file("work/journal") else panic("the worker keeps a journal")
+    write_file("work/journal", journal.replace(`"bad"`, `"sad"`))
     run = run_command("{each("run", "report", "list", "refile --id r0")} work")
     expect run.exit_code == 1 and run.stdout.is_empty()
     expect run.stderr.ends_with("brake: line 1 of the journal is damaged\n")
@@ -583,8 +580,8 @@ test "a return reaches the agency with its features and document as they were" {
 test "a restarted worker starts a hold that it hadn't saved, and asks only for new verdicts" {
   with_machine(() => {
     start_holding().signal(:kill)
-    saved = read_file("work/journal") else panic("the worker keeps a journal")
-    write_file("work/journal", saved.cut_text("hold_started").0)
+    journal = read_file("work/journal") else panic("the worker keeps a journal")
+    write_file("work/journal", journal.cut_text("hold_started").0)
     expect report_text().ends_with("23 accepted, 5 rejected\n")
 
     Peers.stuck_page = Page { verdicts: [], next: 28 }  // No new verdict prompts a review.
@@ -638,8 +635,8 @@ test "a journal whose line ends were converted stops every command, and isn't em
   with_machine(() => {
     submit_season(3)
     expect run_command("run work {brisk} --until-done").exit_code == 0
-    saved = read_file("work/journal") else panic("the worker keeps a journal")
-    converted = saved.replace("\n", "\r\n")
+    journal = read_file("work/journal") else panic("the worker keeps a journal")
+    converted = journal.replace("\n", "\r\n")
     write_file("work/journal", converted)
     run = run_command(each("run work --until-done", "report work", "list work"))
     expect read_file("work/journal") == converted
@@ -966,75 +963,29 @@ test "whatever fails while a batch is split, the rest are filed and a person is 
   })
 }
 
-// The events are spelled as the first release saved them.
-fn write_journal(events: [Text]) {
-  var saved = ""
-  for index, event in events {
-    body = "{index + 1} {event}"
-    saved += "{Int(crc.crc32(0, body)).hex(8)} {body}\n"
-  }
-
-  write_file("work/journal", saved)
-}
-
 fn report_on(events: [Text], options: Str = "") -> CommandResult {
   write_journal(events)
   run_command("report work {options}")
-}
-
-fn due_in(year: Int, id: Str, feature: Str = "form:1040", send_anyway: Bool = false) -> Text {
-  `{"id":"`
-    + id
-    + `","deadline":"`
-    + "{year}"
-    + `-04-15T23:59:59.000Z","features":["`
-    + feature
-    + `"],"document":"<r/>","send_anyway":`
-    + "{send_anyway}}"
-}
-
-const long_ago = `"2019-04-01T09:00:00.000Z"`
-
-fn received(filings: [Text]) -> Text { `{"received":[` + filings.join(",") + "]}" }
-
-fn dispatched(ids: List<Text>) -> Text {
-  `{"dispatched":[{"trials":[],"regular":` + json.encode(ids) + "},{long_ago}]}"
-}
-
-fn confirmed_all(ids: List<Text>) -> Text { `{"confirmed":` + json.encode(ids) + "}" }
-
-// An empty reason is an acceptance.
-fn heard(reasons: [(Text, Text)]) -> Text {
-  verdicts = reasons.map(
-    ((id, reason)) => `{"id":"`
-      + id
-      + `","accepted":`
-      + "{reason.is_empty()}"
-      + `,"reason":"`
-      + reason
-      + `"}`
-  )
-  `{"heard":[{"verdicts":[` + verdicts.join(",") + `],"next":` + "{reasons.size}},{long_ago}]}"
 }
 
 const not_with_agency = "ATTENTION not with the agency yet, and overdue or due within 2 hours:"
 
 test "the report warns of overdue returns that are queued or being sent" {
   with_machine(() => {
-    expect report_on([received([due_in(2020, "Q1"), due_in(2019, "Q2"), due_in(2090, "Q3")])])
+    expect report_on([received([saved("Q1", 2020), saved("Q2", 2019), saved("Q3", 2090)])])
       == CommandResult {
         exit_code: 3,
         stdout: "3 returns: 3 queued, 0 held, 0 being sent, 0 awaiting a verdict, 0 accepted, 0 rejected\n"
           + "\n{not_with_agency} 2 returns, first Q2 at 2019-04-15T23:59:59Z\n",
       }
 
-    expect report_on([received([due_in(2020, "S1")]), dispatched(["S1"])]) == CommandResult {
+    expect report_on([received([saved("S1", 2020)]), dispatched(["S1"])]) == CommandResult {
       exit_code: 3,
       stdout: "1 return: 0 queued, 0 held, 1 being sent, 0 awaiting a verdict, 0 accepted, 0 rejected\n"
         + "\n{not_with_agency} 1 return, first S1 at 2020-04-15T23:59:59Z\n",
     }
 
-    expect report_on([received([due_in(2020, "Z"), due_in(2020, "A")]), dispatched(["Z"])])
+    expect report_on([received([saved("Z", 2020), saved("A", 2020)]), dispatched(["Z"])])
       == CommandResult {
         exit_code: 3,
         stdout: "2 returns: 1 queued, 0 held, 1 being sent, 0 awaiting a verdict, 0 accepted, 0 rejected\n"
@@ -1046,7 +997,7 @@ test "the report warns of overdue returns that are queued or being sent" {
 test "the report doesn't warn of a return that the agency has, or that's free and far off" {
   with_machine(() => {
     expect report_on([
-      received([due_in(2020, "W"), due_in(2020, "A"), due_in(2020, "N"), due_in(2090, "Q")]),
+      received([saved("W", 2020), saved("A", 2020), saved("N", 2020), saved("Q", 2090)]),
       dispatched(["W", "A", "N"]),
       confirmed_all(["W", "A", "N"]),
       heard([("A", ""), ("N", "E07")]),
@@ -1055,7 +1006,7 @@ test "the report doesn't warn of a return that the agency has, or that's free an
         stdout: "4 returns: 1 queued, 0 held, 0 being sent, 1 awaiting a verdict, 1 accepted, 1 rejected\n",
       }
 
-    expect report_on([received([due_in(2090, "Q")])], "--warn-before 1000000h") == CommandResult {
+    expect report_on([received([saved("Q", 2090)])], "--warn-before 1000000h") == CommandResult {
       stdout: "1 return: 1 queued, 0 held, 0 being sent, 0 awaiting a verdict, 0 accepted, 0 rejected\n",
     }
   })
@@ -1065,15 +1016,16 @@ test "the report counts the overdue returns that aren't held, after it names tho
   (bad, good) = (List.filled_by(5, i => "B{i + 1}"), List.filled_by(25, i => "G{i + 1}"))
   with_machine(() => {
     shown = report_on([
-      received(bad.map(id => due_in(2019, id, "form:X")) + good.map(id => due_in(2019, id))),
+      received(bad.map(id => saved(id, 2019, "form:X")) + good.map(id => saved(id, 2019))),
       dispatched(bad + good),
       confirmed_all(bad + good),
       heard((bad + good).map(id => (copy id, if bad.has(id) { "E42" } else { "" }))),
-      `{"hold_started":[{"pattern":["form:X"],"counts":{"matching":{"rejected":5,"accepted":0},`
-        + `"others":{"rejected":0,"accepted":25}},"reason":"E42","typical":["form:X"],`
-        + `"passes_needed":3},`
-        + "{long_ago}]}",
-      received([due_in(2020, "H", "form:X"), due_in(2022, "Q"), due_in(2021, "Y", "form:X", true)]),
+      hold_started(Grounds { counts: counts(5, 25), reason: "E42", typical: ["form:X"] }),
+      received([
+        saved("H", 2020, "form:X"),
+        saved("Q", 2022),
+        saved("Y", 2021, "form:X", send_anyway: true),
+      ]),
     ])
     expect shown.exit_code == 3
     expect shown.stdout == """
@@ -1374,18 +1326,9 @@ test "however the agency spells its reasons, each verdict is heard as it was mea
 
 test "a line from another folder's journal is reported as damage" {
   with_machine(() => {
-    expect report_on([received([due_in(2020, "Q1")]), dispatched(["S1"])])
+    expect report_on([received([saved("Q1", 2020)]), dispatched(["S1"])])
       == CommandResult { exit_code: 1, stderr: "brake: line 2 of the journal is damaged\n" }
   })
-}
-
-fn attempt_line(
-  number: Int,
-  id: Str,
-  features: Str = "good",
-  deadline: Str = "2027-04-15T00:00:00Z",
-) -> Text {
-  line(id, features, deadline).replace("}", `,"attempt":` + "{number}}")
 }
 
 // Has the agency reject a return with each of these ids, and then repairs its fault.
@@ -1400,14 +1343,14 @@ test "a rejected return keeps its id until it's accepted, and only the agency se
   with_machine(() => {
     file_and_reject(["a", "b"])
     Peers.faulty = "bad"
-    write_file("work/inbox/again", attempt_line(2, "a", "bad"))
+    write_file("work/inbox/again", line("a", "bad", attempt: 2))
     second = run_command("run work --until-done")
     expect second.stdout.contains(" a is rejected: E42\n") and not second.stdout.has('~')
     due = `"deadline":"2027-04-15T00:00:00.000Z","holds":[]`
     expect run_command("list work").stdout.lines()[0]
       == `{"id":"a","state":"rejected",` + due + `,"reason":"E42","attempt":2}`
 
-    write_file("work/inbox/again", line("a", "bad") + attempt_line(3, "a", "mended"))
+    write_file("work/inbox/again", line("a", "bad") + line("a", "mended", attempt: 3))
     third = run_command("run work --until-done")
     expect third.exit_code == 0 and alarms_in(third.stdout).is_empty()
     expect Peers.filed == ["a", "b", "a~2", "a~3"]
@@ -1423,7 +1366,7 @@ test "a rejected return keeps its id until it's accepted, and only the agency se
 test "a new attempt is held, warned about, tried and set aside like any unsent return" {
   with_machine(() => {
     start_holding().signal(:kill)
-    write_file("work/inbox/again", attempt_line(2, "r0", "bad", "2027-03-02T00:00:00Z"))
+    write_file("work/inbox/again", line("r0", "bad", "2027-03-02T00:00:00Z", attempt: 2))
     Peers.unwanted["r0~2"] = 413
     worker = start_command("run work {steady} --trial-every 1m")
     wait(10s)
@@ -1443,7 +1386,7 @@ test "an attempt that's taken while the last one's call still hangs is sent all 
     write_file("work/inbox/peak", line("a", "bad"))
     _ = start_command("run work {brisk}")
     wait(10s)
-    write_file("work/inbox/again", attempt_line(2, "a"))
+    write_file("work/inbox/again", line("a", attempt: 2))
     wait(10s)
     expect listed_as(["queued"]) == ["a"]
     wait(30s)
@@ -1451,21 +1394,7 @@ test "an attempt that's taken while the last one's call still hangs is sent all 
   })
 }
 
-// A return in the season below, which is due on April 15 and has the faulty form unless it's plain.
-fn saved_return(id: Str, year: Int, is_plain: Bool = false) -> Text {
-  features = if is_plain { `["form:1040"]` } else { `["form:1040","form:X"]` }
-  document = json.quote(if id == "B4" { `<r a="1"/>` } else { "<{id}/>" })
-  `{"id":"`
-    + id
-    + `","deadline":"`
-    + "{year}"
-    + `-04-15T23:59:59.000Z","features":`
-    + features
-    + `,"document":`
-    + document
-    + `,"send_anyway":`
-    + "{id == "B2"}}"
-}
+const with_form_x = "form:1040 form:X"
 
 // Hold 1 is on form:X, and has been lifted. Its casualties are B1 to B5 and the trial T1. O and M
 // had other reasons, N lacks the form, L left after the lift, and W awaits its verdict.
@@ -1476,30 +1405,27 @@ fn write_lifted_season(first_year: Int) {
   var events: List<Text> = [
     received(
       [
-        saved_return("B1", first_year + 2),
-        saved_return("B5", first_year),
-        saved_return("B2", first_year),
-        saved_return("B3", 2090),
-        saved_return("B4", first_year + 1),
-        saved_return("O", first_year),
-        saved_return("W", first_year),
-        saved_return("N", first_year + 1, is_plain: true),
-      ] + good.map(id => saved_return(id, first_year, is_plain: true))
+        saved("B1", first_year + 2, with_form_x),
+        saved("B5", first_year, with_form_x),
+        saved("B2", first_year, with_form_x, send_anyway: true),
+        saved("B3", 2090, with_form_x),
+        saved("B4", first_year + 1, with_form_x),
+        saved("O", first_year, with_form_x),
+        saved("W", first_year, with_form_x),
+        saved("N", first_year + 1),
+      ] + good.map(id => saved(id, first_year))
     ),
     dispatched(sent),
     confirmed_all(sent),
     heard(["B1", "B2", "B3", "B4", "B5", "N"].map(id => (copy id, schema))),
     heard([("O", "E07 bad name")]),
     heard(good.map(id => (copy id, copy ""))),
-    `{"hold_started":[{"pattern":["form:X"],"counts":{"matching":{"rejected":6,"accepted":0},`
-      + `"others":{"rejected":1,"accepted":24}},"reason":"E42 bad schema",`
-      + `"typical":["form:1040","form:X"],"passes_needed":3},`
-      + "{long_ago}]}",
+    hold_started(Grounds { counts: counts(6, 24, others_rejected: 1) }),
   ]
   for id in ["T1", "T2", "T3", "T4"] {
     events += [
-      received([saved_return(id, first_year + 3)]),
-      `{"dispatched":[{"trials":[{"id":"` + id + `","hold":0}],"regular":[]},` + "{long_ago}]}",
+      received([saved(id, first_year + 3, with_form_x)]),
+      dispatched_trial(id),
       confirmed_all([id]),
       heard([(id, if id == "T1" { schema } else { "" })]),
     ]
@@ -1508,7 +1434,7 @@ fn write_lifted_season(first_year: Int) {
   write_journal(
     events + [
       `{"hold_lifted":[0,"2019-04-01T13:00:00.000Z"]}`,
-      received([saved_return("L", first_year), saved_return("M", first_year + 4, is_plain: true)]),
+      received([saved("L", first_year, with_form_x), saved("M", first_year + 4)]),
       dispatched(["L", "M"]),
       confirmed_all(["L", "M"]),
       heard([("L", schema), ("M", "E420 no signature")]),
@@ -1568,42 +1494,33 @@ fn inbox_names() -> List<Text> {
   io.list_names("work/inbox").filter(name => not name.starts_with("."))
 }
 
-fn second_attempt(id: Str, year: Int, features: Str = `"form:1040","form:X"`) -> Text {
-  document = if id == "B4" { `<r a=\"1\"/>` } else { "<{id}/>" }
-  `{"id":"`
-    + id
-    + `","attempt":2,"deadline":"`
-    + "{year}"
-    + `-04-15T23:59:59.000Z","features":[`
-    + features
-    + `],"document":"`
-    + document
-    + "\"}\n"
+fn refiled_line(id: Str, year: Int, features: Str = with_form_x) -> Text {
+  saved(id, year, features).second_attempt().line()
 }
 
 test "refile --print shows the chosen returns by deadline and arrival, and submits nothing" {
   with_machine(() => {
     write_lifted_season(2019)
     expect run_command("refile work --hold 1 --print") == CommandResult {
-      stdout: second_attempt("B5", 2019)
-        + second_attempt("B2", 2019)
-        + second_attempt("B4", 2020)
-        + second_attempt("B1", 2021)
-        + second_attempt("T1", 2022)
-        + second_attempt("B3", 2090),
+      stdout: refiled_line("B5", 2019)
+        + refiled_line("B2", 2019)
+        + refiled_line("B4", 2020)
+        + refiled_line("B1", 2021)
+        + refiled_line("T1", 2022)
+        + refiled_line("B3", 2090),
     }
 
-    plain = `"form:1040"`
+    plain = "form:1040"
     expect run_command("refile work --reason E42 --print") == CommandResult {
-      stdout: second_attempt("B5", 2019)
-        + second_attempt("B2", 2019)
-        + second_attempt("L", 2019)
-        + second_attempt("B4", 2020)
-        + second_attempt("N", 2020, plain)
-        + second_attempt("B1", 2021)
-        + second_attempt("T1", 2022)
-        + second_attempt("M", 2023, plain)
-        + second_attempt("B3", 2090),
+      stdout: refiled_line("B5", 2019)
+        + refiled_line("B2", 2019)
+        + refiled_line("L", 2019)
+        + refiled_line("B4", 2020)
+        + refiled_line("N", 2020, plain)
+        + refiled_line("B1", 2021)
+        + refiled_line("T1", 2022)
+        + refiled_line("M", 2023, plain)
+        + refiled_line("B3", 2090),
     }
 
     expect run_command("refile work --id G1 --print") == CommandResult {}
@@ -1678,7 +1595,7 @@ test "refile doesn't replace a correction, whichever is written or taken first" 
     file_and_reject(["a"])
     for step in order.words() {
       match step {
-        "fix" => write_file("work/inbox/fix", attempt_line(2, "a", "mended"))
+        "fix" => write_file("work/inbox/fix", line("a", "mended", attempt: 2))
         "take" => take_without_sending()
         "crash" => io.rename("work/inbox/fix", "work/reading/fix")
         else => expect run_command("refile work --id a").exit_code == 0
@@ -1717,7 +1634,7 @@ test "a correction that's in the inbox before a refiled return is taken is the o
       wait(100ms)
     }
 
-    file.add(attempt_line(2, "a", "mended"))
+    file.add(line("a", "mended", attempt: 2))
     wait(5s)
     expect corrected_since(since) == [is_in_time] and Peers.filed == ["a", "a~2"]
     expect worker.stdout().contains("fix line {writing + 1} is refused") == not is_in_time
@@ -1794,7 +1711,7 @@ fn make_move(move: Move, turn: Int, edit worker: HostProcess) {
     :refile => expect run_command("refile work --id a").exit_code == 0
     :submit(number, is_mended) => write_file(
       "work/inbox/{turn}",
-      attempt_line(number, "a", if is_mended { "mended" } else { "bad" }),
+      line("a", if is_mended { "mended" } else { "bad" }, attempt: number),
     )
     :repeat_verdicts => for id in copy Peers.filed {
       Peers.feed.push((Clock.now(), Verdict { id, accepted: not first_verdict_on(id) }))
@@ -1918,19 +1835,19 @@ test "a file that only looks like a request withdraws nothing, and is read as re
 fn season_of_every_state() -> List<Text> {
   (bad, good) = (List.filled_by(6, i => "B{i + 1}"), List.filled_by(24, i => "G{i + 1}"))
   sent = bad + good + ["W"]
+  var filings =
+    bad.map(id => saved(id, 2090, with_form_x)) + (good + ["W"]).map(id => saved(id, 2090))
+  filings[1].send_anyway = true  // So no hold would keep B2 from going again.
   [
-    received(sent.map(id => saved_return(id, 2090, is_plain: not bad.has(id)))),
+    received(filings),
     dispatched(sent),
     confirmed_all(sent),
     heard((bad + good).map(id => (copy id, if bad.has(id) { "E42 bad schema" } else { "" }))),
-    `{"hold_started":[{"pattern":["form:X"],"counts":{"matching":{"rejected":6,"accepted":0},`
-      + `"others":{"rejected":0,"accepted":24}},"reason":"E42 bad schema",`
-      + `"typical":["form:1040","form:X"],"passes_needed":3},`
-      + "{long_ago}]}",
-    received([saved_return("U", 2090, is_plain: true), saved_return("H", 2019)]),
+    hold_started(Grounds { counts: counts(6, 24) }),
+    received([saved("U", 2090), saved("H", 2019, with_form_x)]),
     dispatched(["U"]),
     `{"set_aside":["U",422]}`,
-    received([saved_return("Q", 2090, is_plain: true)]),
+    received([saved("Q", 2090)]),
   ]
 }
 
@@ -1972,7 +1889,8 @@ test "withdraw exits with 2 and asks for nothing if the return is unknown or in 
   )
   with_machine(() => {
     write_journal(
-      season_of_every_state() + [dispatched(["Q"]), received([second_attempt("B1", 2090).trim()])]
+      season_of_every_state()
+        + [dispatched(["Q"]), received([saved("B1", 2090, with_form_x).second_attempt()])]
     )
     expect run_command("withdraw work {id}")
       == CommandResult { exit_code: 2, stderr: "brake: {id} can't be withdrawn: {why}\n" }
@@ -2132,10 +2050,10 @@ test "a command that's given an option twice exits with 2, and does nothing" {
   )
   with_machine(() => {
     write_lifted_season(2079)
-    saved = read_file("work/journal")
+    journal = read_file("work/journal")
     process = start_command(command)
     expect process.wait_for_exit(5s) == 2 and process.stdout().is_empty()
-    expect inbox_names().is_empty() and read_file("work/journal") == saved
+    expect inbox_names().is_empty() and read_file("work/journal") == journal
   })
 }
 
@@ -2210,14 +2128,15 @@ test "submitting a file again doesn't undo a correction, even after a restart" {
 
 test "a return that an earlier release let go back to an old version stays as it was" {
   with_machine(() => {
-    (first, second) = (due_in(2090, "R-1", "old"), due_in(2090, "R-1", "new"))
+    (first, second) = (saved("R-1", 2090, "old"), saved("R-1", 2090, "new"))
     write_journal(
       [first, second, first].map(one => received([one]))
         + [dispatched(["R-1"]), confirmed_all(["R-1"]), heard([("R-1", "E1 bad")])]
     )
     expect run_command("refile work --id R-1 --print").stdout
       == `{"id":"R-1","attempt":2,"deadline":"2090-04-15T23:59:59.000Z","features":["old"],`
-        + "\"document\":\"<r/>\"}\n"
+        + `"document":"<r id=\"R-1\"/>"}`
+        + "\n"
   })
 }
 
@@ -2256,11 +2175,11 @@ test "a return whose id the agency had last season isn't sent, however often it'
 test "a return that an earlier release sent under a used id stays as it was" {
   with_machine(() => {
     expect report_on([
-      received([due_in(2090, "R-1")]),
+      received([saved("R-1", 2090)]),
       heard([("R-1", ""), ("OLD", "")]),
       dispatched(["R-1"]),
       confirmed_all(["R-1"]),
-      received([due_in(2090, "R-2")]),
+      received([saved("R-2", 2090)]),
     ])
       == CommandResult {
         stdout: "2 returns: 1 queued, 0 held, 0 being sent, 1 awaiting a verdict, 0 accepted, 0 rejected\n",
@@ -2318,11 +2237,14 @@ test "whatever others file, and whenever, each attempt reaches the agency or a p
 }
 
 test "a held return under a used id goes neither as a trial nor when it's sent anyway" {
-  fields = each("}", `,"send_anyway":true}`)
+  send_anyway: Bool? = each(none, true)
   with_machine(() => {
     start_holding().signal(:kill)
     file_elsewhere("used")
-    write_file("work/inbox/more", line("used", "bad").replace("}", fields) + line("next", "bad"))
+    write_file(
+      "work/inbox/more",
+      line("used", "bad", send_anyway: send_anyway) + line("next", "bad"),
+    )
     move_clock(15m)
     worker = start_command("run work")
     wait(5s)
