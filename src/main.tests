@@ -9,6 +9,7 @@ import server/scenarios {
   wait, write_file,
 }
 import ./ledger { Page, Verdict }
+import ./scenes/fake_agency { FakeAgency, Setback, retry_after }
 import ./scenes/spelling {
   Grounds, confirmed_all, counts, dispatched, dispatched_trial, heard, hold_started, line, received,
   saved, write_journal,
@@ -23,87 +24,6 @@ test "a report needs a folder that a worker has used" {
       == CommandResult { exit_code: 1, stderr: "brake: \"typo/journal\": no such file or folder\n" }
     expect run_command("report").exit_code == 2
   })
-}
-
-// The agency rejects the returns that have the `faulty` feature, and takes `delay` over a verdict.
-shared type FakeAgency {
-  faulty: Text = "",
-  spared: Int = 0,  // how many returns it files before that fault begins
-  delay: Duration = 10s,
-  filed: List<Text> = [],  // each id once, in order of arrival
-  feed: List<(Moment, Verdict)> = [],
-  repeats: Int = 0,
-  stuck_page: Page? = none,  // given in place of the feed
-  polls: Int = 0,
-  reply_delay: Duration = 0s,  // after it has filed a batch
-  refusals: Int = 0,           // how many more batches to turn away
-  page_size: Size = 7,
-  page_delay: Duration = 0s,
-  busy_polls: Int = 0,  // how many more polls find a new verdict on someone else's return
-  unwanted: Map<Text, Int> = Map(),  // the status that it answers to any batch with this id
-  capacity: Int = 1000,  // it answers 413 to a batch with more returns
-  answers: List<FakeResponse> = [],  // for the next batches, which it doesn't file
-  feed_answers: List<FakeResponse> = [],  // for the next polls
-  first_page: Text? = none,  // given in place of the feed's start
-  posted_at: List<Moment> = [],
-}
-
-FakeAgency is Peers {
-  fn respond(edit self, request: PeerRequest) -> FakeResponse {
-    expect request.header("authorization") == "Bearer placeholder"
-    if request.route[0] == "POST" { @posted_at.push(request.at) }
-    match request.route {
-      ["POST", "returns"] if not @answers.is_empty() => @answers.remove(0)
-      ["POST", "returns"] if @refusals > 0 => {
-        @refusals -= 1
-        FakeResponse { status: 503 }
-      }
-      ["POST", "returns"] => {
-        ids = List.filled_by(request.int_at("returns.size"), i => request.text_at("returns.{i}.id"))
-        if ids.size > @capacity { return FakeResponse { status: 413 } }
-        for id in ids {
-          if @unwanted.get(id) is some(status) { return FakeResponse { status } }
-        }
-
-        for i, id in ids {
-          if @filed.has(id) {
-            @repeats += 1
-            continue
-          }
-
-          @filed.push(id)
-          accepted = @filed.size <= @spared or request.text_at("returns.{i}.features.0") != @faulty
-          @feed.push(
-            (
-              request.at + @delay,
-              Verdict { id, accepted, reason: if accepted { "" } else { "E42" } },
-            )
-          )
-        }
-
-        FakeResponse { status: 202, delay_ms: @reply_delay.ms() }
-      }
-      ["GET", "verdicts"] if not @feed_answers.is_empty() => @feed_answers.remove(0)
-      ["GET", "verdicts"]
-        if request.query["after"] == "0" and @first_page is some(body) => FakeResponse { body }
-      ["GET", "verdicts"] => {
-        @polls += 1
-        if @stuck_page is some(stuck) { return FakeResponse { body: json.encode(stuck) } }
-
-        if @busy_polls > 0 {
-          @busy_polls -= 1
-          @feed.push((request.at, Verdict { id: "other{@polls}", accepted: true }))
-        }
-
-        after = request.query["after"].to_int() else panic("the position is a number")
-        coming = @feed[after..].first_items(@page_size)
-        due = coming.first_items(coming.find_where(((at, _)) => at > request.at) else coming.size)
-        page = Page { verdicts: due.map(((_, verdict)) => verdict), next: after + due.size }
-        FakeResponse { body: json.encode(page), delay_ms: @page_delay.ms() }
-      }
-      else => FakeResponse { status: 404 }
-    }
-  }
 }
 
 with Peers = FakeAgency {}
@@ -532,7 +452,7 @@ test "through any mishaps, a season with a hold ends as the agency's verdicts sa
 
 test "the worker and the report show a narrowed hold, with the counts of each" {
   with_machine(() => {
-    Peers.faulty = "a"  // The fake looks only at a return's first feature.
+    Peers.faulty = "a b"
     worker = start_command("run work {steady} --trial-every 9000h")
     submit_and_hear(40, "b")
     submit_and_hear(5, "a b")
@@ -1196,10 +1116,6 @@ test "a changed file is named once, as it was put away, and only within an hour 
   })
 }
 
-fn retry_after(status: Int, value: Str) -> FakeResponse {
-  FakeResponse { status, headers: [("retry-after", value)] }
-}
-
 test "a batch that's answered with Retry-After is tried again once that time has passed" {
   with_machine(() => {
     Peers.answers = [retry_after(429, "4")]
@@ -1207,13 +1123,6 @@ test "a batch that's answered with Retry-After is tried again once that time has
     expect run_command("run work --until-done").exit_code == 0
     expect Peers.filed == ["r0"] and 4s <= Peers.posted_at[1] - Peers.posted_at[0] < 4500ms
   })
-}
-
-table Setback | status: Int {
-  too_many    | 429
-  unavailable | 503
-  broken      | 500
-  too_large   | 413
 }
 
 type Setbacks = List<(Setback, Pause)> where it.size <= 5
@@ -2259,8 +2168,7 @@ fn office_season(faulty: Str, same_edition_for: Int, awaited: Str, limit: Int) -
   (Peers.faulty, Peers.spared, Peers.delay, Peers.page_size) = (faulty, 2000, 1s, 500)
   lines = List.filled_by(10_000, i => {
     edition = "edition:27.{i / same_edition_for % 3}"
-    features: List<Text> = ["form:1040", "office:{i / 50}", "region:{i / 50 % 4}", edition]
-    line("r{i}", features.sorted_by(one => one != faulty).join(" "))  // The fake sees the first.
+    line("r{i}", "form:1040 office:{i / 50} region:{i / 50 % 4} {edition}")
   })
 
   write_file("work/inbox/peak", lines.join(""))
