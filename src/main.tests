@@ -4,15 +4,20 @@ import io
 import json
 import sim
 import server/scenarios {
-  Checkpoint, CommandResult, FakeResponse, HostProcess, PeerRequest, Peers, checkpoint, move_clock,
-  peer_address, set_peer, set_peer_deadline, power_loss, read_file, run_command, start_command,
-  wait, write_file,
+  Checkpoint, CommandResult, FakeResponse, HostProcess, Peers, checkpoint, move_clock, peer_address,
+  power_loss, read_file, run_command, set_peer, set_peer_deadline, start_command, wait, write_file,
 }
 import ./ledger { Page, Verdict }
 import ./scenes/fake_agency { FakeAgency, Setback, retry_after }
+import ./scenes/mishaps { Mishap, Move, make_move, suffer }
 import ./scenes/spelling {
   Grounds, confirmed_all, counts, dispatched, dispatched_trial, heard, hold_started, line, received,
   saved, write_journal,
+}
+import ./scenes/steps {
+  Name, Pause, Row, Tenths, Watch, alarms_in, brisk, corrected_since, eager, file_and_reject,
+  first_verdict_on, in_an_hour, inbox_names, listed_as, not_with_agency, report_on, report_text,
+  start_holding, steady, submit_and_hear, submit_season, take_without_sending, watch_confirmed,
 }
 
 with scenarios
@@ -38,8 +43,6 @@ fn with_machine(scene: fn()) {
     scene,
   )
 }
-
-fn report_text() -> Text { run_command("report work").stdout }
 
 test "good lines are taken, and a file with a bad one is set aside and reported" {
   with_machine(() => {
@@ -95,18 +98,6 @@ test "a second worker refuses to start" {
   })
 }
 
-const brisk = "--batch-size 10 --batch-every 5s --poll-every 2s --trial-every 20s"
-
-// Every fifth return is "bad", and each is due a minute earlier than the one before.
-fn submit_season(count: Int) {
-  april = Moment.from_seconds(1_807_747_200)
-  lines = List.filled_by(
-    count,
-    i => line("r{i}", if i % 5 == 0 { "bad" } else { "good" }, "{april - 1m * i}"),
-  )
-  write_file("work/inbox/season", lines.join(""))
-}
-
 fn bad_ones_filed() -> List<Int> {
   Peers.filed.filter_map(id => id[1..].to_int()).filter(number => number % 5 == 0)
 }
@@ -159,30 +150,6 @@ test "an agency that's down is reported once, and gets the returns when it's bac
   })
 }
 
-data Row is json.Json { id: Text, state: Text, attempt: Int? }
-
-// The ids that `brake list` shows in any of these states.
-fn listed_as(states: [Str]) -> List<Text> {
-  run_command("list work").stdout
-    .lines()
-    .map(row => json.decode<Row>(row) catch e { panic("{e}") })
-    .filter_map(row => if states.any(state => state == row.state) { row.id } else { none })
-}
-
-// Returns to watch for in the calls to the agency, from one point in a scene.
-data Watch { ids: List<Text>, since: Checkpoint }
-
-fn watch_confirmed() -> Watch {
-  ids = listed_as(["awaiting", "accepted", "rejected"])
-  Watch { ids, since: checkpoint() }
-}
-
-// This looks at the calls as they left, since the agency may act late on an earlier one.
-fn Watch.sent(self) -> List<Text> {
-  calls = @since.outgoing_calls("POST /returns")
-  @ids.filter(id => calls.any(call => call.body.contains(json.quote(id))))
-}
-
 test "whatever fails, every return is filed and gets its verdict" {
   set_time_limit(120s)
   with_machine(() => {
@@ -197,16 +164,6 @@ test "whatever fails, every return is filed and gets its verdict" {
     expect Peers.filed.sorted() == ["r0", "r1", "r2"]
     expect report_text().contains("3 accepted")
   })
-}
-
-// Leaves a worker running with a hold on "bad", and no trial due for a long time.
-fn start_holding() -> HostProcess {
-  Peers.faulty = "bad"
-  submit_season(50)
-  worker = start_command("run work --poll-every 2s --batch-every 5s --trial-every 9000h")
-  wait(20s)
-  expect worker.stdout().contains("hold 1 on bad: active")
-  worker
 }
 
 test "a held return near its deadline is announced, even while the agency hangs" {
@@ -285,15 +242,6 @@ test "when everything is rejected, nothing is held and a person is told" {
     expect run.stdout.count("ATTENTION") == 1
   })
 }
-
-// Submits new returns that all have these features, and waits for their verdicts.
-fn submit_and_hear(count: Int, features: Str) {
-  first = Peers.filed.size
-  write_file("work/inbox/more", List.filled_by(count, i => line("r{first + i}", features)).join(""))
-  wait(40s)
-}
-
-const steady = "--batch-every 5s --poll-every 10s"
 
 test "a rejection starts a hold only while it's within --window" {
   (window, is_held) = each(("--window 2m", false), ("--window 10m", true), ("", true))
@@ -405,9 +353,7 @@ test "a batch in doubt goes before any other, even in smaller batches and under 
   })
 }
 
-type Mishap = kill | power_cut | agency_down | late_delivery | flaky_agency | calm
 type Mishaps = List<(Mishap, Pause)> where it.size <= 6
-type Pause = Int where 0 <= it <= 30  // seconds
 
 test "through any mishaps, a season with a hold ends as the agency's verdicts said" (
   mishaps: Mishaps,
@@ -422,16 +368,7 @@ test "through any mishaps, a season with a hold ends as the agency's verdicts sa
     for (mishap, pause) in mishaps {
       wait(1s * pause)
       watches.push(watch_confirmed())
-      match mishap {
-        :kill => worker.signal(:kill)
-        :power_cut => power_loss()
-        :agency_down => set_peer("agency", :down, optional: true)
-        :late_delivery => set_peer("agency", :late(3s), optional: true)
-        :flaky_agency => set_peer("agency", :flaky(30), optional: true)
-        :calm => set_peer("agency", :ok, optional: true)
-      }
-
-      if mishap is :kill | :power_cut { worker = start_command("run work {brisk}") }
+      suffer(mishap, edit worker, "run work {brisk}")
       expect listed_as(["held"]).all(id => id.ends_with("0") or id.ends_with("5"))
     }
 
@@ -613,7 +550,6 @@ test "a correction that's submitted while the worker is stopped is read before i
   })
 }
 
-type Name = a | b | c
 type Drafts = List<(Name, u8)> where it.size <= 3  // with the hour that each is due
 
 test "a worker's first batch is the most urgent of all that was submitted, as last written" (
@@ -643,15 +579,6 @@ test "a worker's first batch is the most urgent of all that was submitted, as la
       expect since.outgoing_calls("POST /returns")[0].body.contains(place)
     }
   })
-}
-
-// The worker is killed while it waits for its first verdicts.
-fn take_without_sending() {
-  set_peer("agency", :stall)
-  worker = start_command("run work")
-  wait(5s)
-  worker.signal(:kill)
-  set_peer("agency", :ok)
 }
 
 test "a feed that always has another verdict doesn't keep returns from being sent" {
@@ -747,8 +674,6 @@ test "a batch whose verdicts all come while its call hangs raises no alarm" {
   })
 }
 
-const in_an_hour = "2027-03-01T10:00:00Z"
-
 test "a return that the agency won't take is set aside, and the other 200 are filed" {
   set_time_limit(120s)
   with_machine(() => {
@@ -814,13 +739,6 @@ test "whichever returns the agency won't take, a person hears of each and the re
   })
 }
 
-// The lines that are marked for a person, without their times.
-fn alarms_in(output: Str) -> List<Text> {
-  output.lines()
-    .map(row => copy if row.starts_with("2027-") { row.cut(' ').1 else "" } else { row })
-    .filter(row => row.starts_with("ATTENTION"))
-}
-
 test "an undeliverable return outlasts a restart, and goes once it's submitted again" {
   again = line("BIG", each("good", "smaller"))
   with_machine(() => {
@@ -882,13 +800,6 @@ test "whatever fails while a batch is split, the rest are filed and a person is 
     expect listed_as(["accepted"]) == ["r0", "r2"] and listed_as(["undeliverable"]) == ["r1"]
   })
 }
-
-fn report_on(events: [Text], options: Str = "") -> CommandResult {
-  write_journal(events)
-  run_command("report work {options}")
-}
-
-const not_with_agency = "ATTENTION not with the agency yet, and overdue or due within 2 hours:"
 
 test "the report warns of overdue returns that are queued or being sent" {
   with_machine(() => {
@@ -1047,7 +958,6 @@ fn expect_taken_or_told(worker: HostProcess, count: Int) {
 
 type Pieces = List<(Length, Tenths)> where it.size <= 4  // each with the pause before it
 type Length = Int where 0 <= it <= 200
-type Tenths = Int where 0 <= it <= 40
 
 test "however a file's writer pauses, its returns are all taken or a person is told" (
   pieces: Pieces,
@@ -1240,14 +1150,6 @@ test "a line from another folder's journal is reported as damage" {
   })
 }
 
-// Has the agency reject a return with each of these ids, and then repairs its fault.
-fn file_and_reject(ids: [Str]) {
-  (Peers.faulty, Peers.delay) = ("bad", 0s)
-  write_file("work/inbox/peak", ids.map(id => line(id, "bad")).join(""))
-  expect run_command("run work {brisk} --until-done").exit_code == 0
-  Peers.faulty = ""
-}
-
 test "a rejected return keeps its id until it's accepted, and only the agency sees the others" {
   with_machine(() => {
     file_and_reject(["a", "b"])
@@ -1398,11 +1300,6 @@ test "the worker warns of casualties at each start and at the lift, and refiles 
   })
 }
 
-// The names that the worker would read.
-fn inbox_names() -> List<Text> {
-  io.list_names("work/inbox").filter(name => not name.starts_with("."))
-}
-
 fn refiled_line(id: Str, year: Int, features: Str = with_form_x) -> Text {
   saved(id, year, features).second_attempt().line()
 }
@@ -1491,11 +1388,6 @@ test "a running worker files a hold's casualties again, and its trials stay as t
       stdout: lifted_report.replace("27 accepted, 10 rejected", "33 accepted, 4 rejected"),
     }
   })
-}
-
-// Whether each batch since that point had a correction in it.
-fn corrected_since(since: Checkpoint) -> List<Bool> {
-  since.outgoing_calls("POST /returns").map(call => call.body.contains("mended"))
 }
 
 test "refile doesn't replace a correction, whichever is written or taken first" {
@@ -1609,33 +1501,7 @@ test "whatever fails while a worker and two refiles run at once, a return is acc
   })
 }
 
-type Number = Int where 1 <= it <= 4
-type Move = refile | submit(Number, is_mended: Bool) | repeat_verdicts | repair | mishap(Mishap)
 type Moves = List<(Move, Tenths)> where it.size <= 8
-
-const eager = "run work --batch-every 500ms --poll-every 500ms"
-
-fn make_move(move: Move, turn: Int, edit worker: HostProcess) {
-  match move {
-    :refile => expect run_command("refile work --id a").exit_code == 0
-    :submit(number, is_mended) => write_file(
-      "work/inbox/{turn}",
-      line("a", if is_mended { "mended" } else { "bad" }, attempt: number),
-    )
-    :repeat_verdicts => for id in copy Peers.filed {
-      Peers.feed.push((Clock.now(), Verdict { id, accepted: not first_verdict_on(id) }))
-    }
-    :repair => Peers.faulty = ""
-    :mishap(:kill) => worker.signal(:kill)
-    :mishap(:power_cut) => power_loss()
-    :mishap(:agency_down) => set_peer("agency", :down, optional: true)
-    :mishap(:late_delivery) => set_peer("agency", :late(3s), optional: true)
-    :mishap(:flaky_agency) => set_peer("agency", :flaky(30), optional: true)
-    :mishap(:calm) => set_peer("agency", :ok, optional: true)
-  }
-
-  if move is :mishap(:kill | :power_cut) { worker = start_command(eager) }
-}
 
 test "however a return is submitted again, an attempt follows only a rejection" (moves: Moves) {
   set_time_limit(120s)
@@ -1664,11 +1530,6 @@ test "however a return is submitted again, an attempt follows only a rejection" 
       == `{"id":"a","state":"accepted","deadline":"2027-04-15T00:00:00.000Z","holds":[],"attempt":`
         + "{count}}\n"
   })
-}
-
-fn first_verdict_on(id: Str) -> Bool {
-  first = Peers.feed.first_where(((_, one)) => one.id == id) else panic("it has been filed")
-  first.1.accepted
 }
 
 fn request_for(id: Str) -> Text { `{"withdraw":` + json.quote(id) + "}\n" }
