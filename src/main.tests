@@ -2,10 +2,9 @@
 import file_details
 import io
 import json
-import sim
 import server/scenarios {
-  Checkpoint, CommandResult, FakeResponse, HostProcess, Peers, checkpoint, move_clock, peer_address,
-  power_loss, read_file, run_command, set_peer, set_peer_deadline, start_command, wait, write_file,
+  Checkpoint, CommandResult, FakeResponse, Peers, checkpoint, move_clock, peer_address, power_loss,
+  read_file, run_command, set_peer, set_peer_deadline, start_command, wait, write_file,
 }
 import ./ledger { Page, Verdict }
 import ./scenes/fake_agency { FakeAgency, Setback, retry_after }
@@ -33,7 +32,8 @@ test "a report needs a folder that a worker has used" {
 
 with Peers = FakeAgency {}
 
-fn with_machine(scene: fn()) {
+// The agency's address is set, and the folder work/ has an inbox.
+pub fn with_machine(scene: fn()) {
   settings: [Str] = ["AGENCY_URL={peer_address("agency")}", "AGENCY_TOKEN=placeholder"]
   scenarios.run(
     main,
@@ -42,51 +42,6 @@ fn with_machine(scene: fn()) {
     files: [("work/inbox/.keep", "")],
     scene,
   )
-}
-
-test "good lines are taken, and a file with a bad one is set aside and reported" {
-  with_machine(() => {
-    worker = start_command("run work")
-    write_file("work/inbox/one", "\u{feff}" + line("a") + "\r\n" + line("b"))
-    write_file("work/inbox/two", line("c") + "nonsense\n" + line("c", "other"))
-    write_file("work/inbox/album/photo", "")
-    wait(5s)
-    expect report_text().starts_with("3 returns")
-    expect read_file("work/done/one") is not none and read_file("work/refused/two") is not none
-    expect worker.stdout().contains("ATTENTION two line 2 is refused")
-    expect worker.stdout().contains("ATTENTION two line 3 is refused: c is on an earlier line too")
-    expect worker.stdout().contains("ATTENTION album is refused")
-  })
-}
-
-test "a file can be submitted again, and both copies are kept" {
-  with_machine(() => {
-    worker = start_command("run work")
-    for _ in 0..2 {
-      write_file("work/inbox/one", line("a"))
-      wait(5s)
-    }
-
-    expect worker.stdout().contains("took 0 returns from one")
-    expect read_file("work/done/one") == line("a") and read_file("work/done/one.2") == line("a")
-  })
-}
-
-test "a file isn't taken while it's growing, or has a temporary name" {
-  with_machine(() => {
-    _ = start_command("run work")
-    write_file("work/inbox/next.tmp", line("later"))
-    var contents = ""
-    for i in 0..10 {
-      contents += line("r{i}")
-      write_file("work/inbox/slow", contents)
-      wait(500ms)
-    }
-
-    expect report_text().starts_with("0 returns")
-    wait(3s)
-    expect report_text().starts_with("10 returns")
-  })
 }
 
 test "a second worker refuses to start" {
@@ -501,86 +456,6 @@ test "a journal whose line ends were converted stops every command, and isn't em
   })
 }
 
-test "a correction that waits beside the original is the version that's filed" {
-  with_machine(() => {
-    write_file("work/inbox/peak", line("a", "wrong"))
-    wait(1m)
-    write_file("work/inbox/fix", line("a", "right"))
-    since = checkpoint()
-    expect run_command("run work --until-done").exit_code == 0
-    expect since.outgoing_calls("POST /returns").map(call => call.body.contains("right")) == [true]
-  })
-}
-
-type FileNames = List<u8> where 1 <= it.size <= 4
-
-// Writes a version of return "a" to each file in turn, and returns the last one's feature.
-fn write_versions(folder: Str, names: FileNames) -> Text {
-  for number, name in names {
-    write_file("work/{folder}/{name}", line("a", "version:{number}"))
-    wait(1s)
-  }
-
-  "version:{names.size - 1}"
-}
-
-test "of the versions that wait together, the one written last is filed" (names: FileNames) {
-  folder = each("inbox", "reading")  // A crash leaves files in reading/.
-  with_machine(() => {
-    latest = write_versions(folder, names)
-    since = checkpoint()
-    expect run_command("run work --until-done").exit_code == 0
-    expect since.outgoing_calls("POST /returns").map(call => call.body.contains(latest)) == [true]
-  })
-}
-
-test "a correction that's submitted while the worker is stopped is read before it sends" {
-  with_machine(() => {
-    write_file("work/inbox/peak", line("first") + line("a", "wrong"))
-    worker = start_command("run work --batch-size 1")
-    wait(5s)
-    worker.signal(:kill)
-    expect listed_as(["queued"]) == ["a"]
-
-    write_file("work/inbox/fix", line("a", "right"))
-    wait(1m)
-    since = checkpoint()
-    expect run_command("run work --until-done").exit_code == 0
-    expect since.outgoing_calls("POST /returns").map(call => call.body.contains("right")) == [true]
-  })
-}
-
-type Drafts = List<(Name, u8)> where it.size <= 3  // with the hour that each is due
-
-test "a worker's first batch is the most urgent of all that was submitted, as last written" (
-  submitted: [Drafts; 3],
-) {
-  with_machine(() => {
-    var latest = Map<Text, (u8, Text)>()
-    for at, place in ["inbox/taken", "reading/half-taken", "inbox/new"] {
-      var lines = Map<Text, Text>()
-      for (name, hour) in submitted[at] {
-        due = Moment.from_seconds(1_807_747_200) + 1h * Int(hour)
-        lines[name.name] = line(name.name, place, "{due}")
-        latest[name.name] = (hour, place)
-      }
-
-      write_file("work/{place}", lines.values().join(""))
-      if at == 0 { take_without_sending() }
-    }
-
-    since = checkpoint()
-    _ = start_command("run work --batch-size 1")
-    wait(5s)
-    expect Peers.filed.size == min(latest.size, 1)
-    for id in copy Peers.filed {
-      (hour, place) = latest[id]
-      expect latest.all((_, other) => hour <= other.0)
-      expect since.outgoing_calls("POST /returns")[0].body.contains(place)
-    }
-  })
-}
-
 test "a feed that always has another verdict doesn't keep returns from being sent" {
   with_machine(() => {
     (Peers.busy_polls, Peers.page_delay) = (1_000_000, 5s)
@@ -637,30 +512,6 @@ test "a new version that's still held is announced at once" {
     write_file("work/inbox/more", line("soon", "bad mended", "2027-03-01T09:30:00Z"))
     wait(5s)
     expect worker.stdout().contains("soon is held by hold 1, and is due at 2027-03-01T09:30:00Z")
-  })
-}
-
-test "a read-only folder in the inbox is reported, and doesn't stop the worker" {
-  with_machine(() => {
-    write_file("work/inbox/album/photo", "")
-    file_details.chmod("work/inbox/album", 0o555)
-    submit_season(3)
-    run = run_command("run work {brisk} --until-done")
-    expect run.exit_code == 0 and Peers.filed.size == 3
-    expect run.stdout.count("ATTENTION album") == 1
-  })
-}
-
-test "whatever its kind and mode, a stray in the inbox is reported once and the rest are filed" {
-  set_time_limit(120s)
-  (inside, mode) = (each("", "/photo"), each(0..8) * 0o100)
-  with_machine(() => {
-    write_file("work/inbox/stray{inside}", "nonsense")
-    file_details.chmod("work/inbox/stray", mode)
-    submit_season(3)
-    run = run_command("run work {brisk} --until-done")
-    expect run.exit_code == 0 and Peers.filed.size == 3
-    expect run.stdout.count("ATTENTION stray") == 1
   })
 }
 
@@ -919,110 +770,6 @@ test "a held return counts as urgent once it leaves as a trial" {
     expect alarms_in(worker.stdout()).is_empty()
     wait(1m)
     expect alarms_in(worker.stdout()) == ["{not_with_agency} 1 return, first soon at {in_an_hour}"]
-  })
-}
-
-fn changed_warning(path: Str) -> Text {
-  "ATTENTION {path} changed after it was read, so submit it again"
-}
-
-test "lines that are added to a file after it was read aren't lost in silence" {
-  lines = List.filled_by(10, i => line("r{i}"))
-  with_machine(() => {
-    worker = start_command("run work {steady}")
-    var file = io.open_to_write("work/inbox/slow")
-    file.add(lines[..5].join(""))
-    wait(3s)
-    file.add(lines[5..].join(""))
-    wait(2s)
-    expect alarms_in(worker.stdout()) == [changed_warning("done/slow")]
-    wait(10s)
-    expect Peers.filed.size == 5
-
-    io.rename("work/done/slow", "work/inbox/slow")
-    wait(10s)
-    expect Peers.filed.size == 10 and alarms_in(worker.stdout()).size == 1
-  })
-}
-
-// Either all of the file's returns were taken, or a person was told once where to find it.
-fn expect_taken_or_told(worker: HostProcess, count: Int) {
-  warnings = alarms_in(worker.stdout()).filter(alarm => not alarm.contains(" is refused"))
-  shelf = if read_file("work/refused/slow") is none { "done" } else { "refused" }
-  if warnings.is_empty() {
-    expect report_text().starts_with("{count} returns")
-  } else {
-    expect warnings == [changed_warning("{shelf}/slow")]
-  }
-}
-
-type Pieces = List<(Length, Tenths)> where it.size <= 4  // each with the pause before it
-type Length = Int where 0 <= it <= 200
-
-test "however a file's writer pauses, its returns are all taken or a person is told" (
-  pieces: Pieces,
-) {
-  with_machine(() => {
-    worker = start_command("run work")
-    var file = io.open_to_write("work/inbox/slow"), written = 0
-    contents = List.filled_by(13, i => line("r{i}")).join("")
-    for (length, pause) in pieces {
-      wait(100ms * pause)
-      file.add(contents[written..written + length])
-      written += length
-    }
-
-    file.add(contents[written..])
-    wait(3s)
-    expect_taken_or_told(worker, 13)
-  })
-}
-
-test "a line that's added at any point in a file's handling is taken, or a person is told" {
-  set_time_limit(120s)
-  operation = each(1..=70)
-  with_machine(() => {
-    write_file("work/inbox/slow", line("a"))
-    file = io.open_to_write("work/inbox/slow")
-    worker = start_command("run work")
-    wait(500ms)
-    (_, was_shelved) = sim.pause_at_file_operation(
-      operation,
-      1m,
-      () => wait(10s),
-      _ => {
-        file.write_at(line("a").size, line("b"))
-        read_file("work/done/slow") is not none
-      },
-    )
-
-    if operation == 70 { expect was_shelved == true }  // So no operation was left out.
-    wait(3s)
-    expect_taken_or_told(worker, 2)
-  })
-}
-
-test "a changed file is named once, as it was put away, and only within an hour of that" {
-  set_time_limit(120s)
-  with_machine(() => {
-    write_file("work/refused/early", "")
-    write_file("work/inbox/early", "nonsense")
-    for name in ["last-moment", "late", "archived"] { write_file("work/inbox/{name}", line(name)) }
-    worker = start_command("run work --poll-every 1h")
-    wait(5s)
-    io.remove("work/done/archived")
-    for rewritten in ["NONSENSE", "more nonsense"] {
-      write_file("work/refused/early.2", rewritten)
-      wait(5s)
-    }
-
-    wait(59m + 45s + 900ms)  // They were put away a second after the start.
-    write_file("work/done/last-moment", "")
-    wait(5s)
-    write_file("work/done/late", "")
-    wait(5s)
-    expect alarms_in(worker.stdout())[1..]
-      == [changed_warning("refused/early.2"), changed_warning("done/last-moment")]
   })
 }
 
@@ -1827,17 +1574,6 @@ test "a command that's given an option twice exits with 2, and does nothing" {
   })
 }
 
-test "a line with no document is refused, and one with an empty document is filed" {
-  with_machine(() => {
-    write_file("work/inbox/peak", line("none").replace(`,"document":""`, "") + line("empty"))
-    run = run_command("run work --until-done")
-    expect Peers.filed == ["empty"]
-    expect alarms_in(run.stdout).size == 1
-    expect alarms_in(run.stdout)[0].starts_with("ATTENTION peak line 1 is refused")
-    expect alarms_in(run.stdout)[0].contains("document")
-  })
-}
-
 test "a feed that's busy on starting doesn't delay the first batch" {
   with_machine(() => {
     Peers.feed_answers = List.filled(100, retry_after(503, "60"))
@@ -1877,36 +1613,6 @@ test "whatever wait the feed asks for on starting, and after however many pages,
     _ = start_command("run work")
     wait(2s)
     expect Peers.filed == ["r0"]
-  })
-}
-
-test "submitting a file again doesn't undo a correction, even after a restart" {
-  with_machine(() => {
-    for (name, contents) in [("peak", line("R-1", "wrong")), ("fix", line("R-1", "mended"))] {
-      write_file("work/inbox/{name}", contents)
-      take_without_sending()
-    }
-
-    write_file("work/inbox/peak", line("R-1", "wrong") + line("R-2"))
-    since = checkpoint()
-    run = run_command("run work --until-done")
-    expect corrected_since(since) == [true] and Peers.filed == ["R-1", "R-2"]
-    expect alarms_in(run.stdout)
-      == ["ATTENTION peak line 1 is refused: R-1 can't go back to an earlier version"]
-  })
-}
-
-test "a return that an earlier release let go back to an old version stays as it was" {
-  with_machine(() => {
-    (first, second) = (saved("R-1", 2090, "old"), saved("R-1", 2090, "new"))
-    write_journal(
-      [first, second, first].map(one => received([one]))
-        + [dispatched(["R-1"]), confirmed_all(["R-1"]), heard([("R-1", "E1 bad")])]
-    )
-    expect run_command("refile work --id R-1 --print").stdout
-      == `{"id":"R-1","attempt":2,"deadline":"2090-04-15T23:59:59.000Z","features":["old"],`
-        + `"document":"<r id=\"R-1\"/>"}`
-        + "\n"
   })
 }
 
