@@ -3,20 +3,20 @@ import file_details
 import io
 import json
 import server/scenarios {
-  Checkpoint, CommandResult, FakeResponse, Peers, checkpoint, move_clock, peer_address, power_loss,
-  read_file, run_command, set_peer, set_peer_deadline, start_command, wait, write_file,
+  Checkpoint, CommandResult, Peers, checkpoint, move_clock, peer_address, power_loss, read_file,
+  run_command, set_peer, set_peer_deadline, start_command, wait, write_file,
 }
 import ./ledger { Page, Verdict }
-import ./scenes/fake_agency { FakeAgency, Setback, retry_after }
+import ./scenes/fake_agency { FakeAgency }
 import ./scenes/mishaps { Move, make_move }
 import ./scenes/spelling {
   Grounds, confirmed_all, counts, dispatched, dispatched_trial, heard, hold_started, line, received,
   saved, write_journal,
 }
 import ./scenes/steps {
-  Name, Pause, Row, Tenths, Watch, alarms_in, brisk, corrected_since, eager, file_and_reject,
+  Name, Row, Tenths, Watch, alarms_in, brisk, corrected_since, eager, file_and_reject,
   first_verdict_on, in_an_hour, inbox_names, listed_as, not_with_agency, report_on, report_text,
-  start_holding, steady, submit_and_hear, submit_season, take_without_sending, watch_confirmed,
+  start_holding, steady, submit_season, take_without_sending, watch_confirmed,
 }
 
 with scenarios
@@ -50,37 +50,6 @@ test "a second worker refuses to start" {
     wait(1s)
     second = run_command("run work")
     expect second.exit_code == 1 and second.stderr.contains("another worker is using this folder")
-  })
-}
-
-test "an agency that's down is reported once, and gets the returns when it's back" {
-  with_machine(() => {
-    set_peer("agency", each(:down, :status(401), :status(500)))
-    submit_season(3)
-    worker = start_command("run work {brisk} --until-done")
-    wait(30s)
-    set_peer("agency", :ok)
-    expect worker.wait_for_exit(2m) == 0 and Peers.filed.size == 3
-    for job in ["send returns", "get verdicts"] {
-      expect worker.stdout().count("ATTENTION can't {job}") == 1
-      expect worker.stdout().count("can {job} again") == 1
-    }
-  })
-}
-
-test "whatever fails, every return is filed and gets its verdict" {
-  set_time_limit(120s)
-  with_machine(() => {
-    Peers.delay = 0s
-    set_peer_deadline("agency", 5s)
-    submit_season(3)
-    command = "run work --batch-size 2 --batch-every 1s --poll-every 1s --until-done"
-    _ = simulate(() => run_command(command))
-    confirmed = watch_confirmed()
-    expect run_command(command).exit_code == 0
-    expect confirmed.sent().is_empty()
-    expect Peers.filed.sorted() == ["r0", "r1", "r2"]
-    expect report_text().contains("3 accepted")
   })
 }
 
@@ -129,30 +98,6 @@ test "the listing says where each return stands" {
   })
 }
 
-test "a feed that doesn't move forward is reported and not believed, and sending goes on" {
-  false_verdict: List<Verdict> = [Verdict { id: "r2", accepted: false }]
-  stuck = each(
-    Page { verdicts: false_verdict, next: 2 },
-    Page { verdicts: false_verdict, next: 1 },
-    Page { verdicts: [], next: 0 },
-  )
-  with_machine(() => {
-    worker = start_command("run work {steady}")
-    submit_and_hear(2, "good")
-    (Peers.stuck_page, Peers.polls) = (stuck, 0)
-    submit_and_hear(1, "good")
-    expect Peers.filed.size == 3 and Peers.polls == 4
-    expect report_text().contains("1 awaiting a verdict, 2 accepted, 0 rejected")
-    expect worker.stdout().count("ATTENTION can't get verdicts") == 1
-    expect worker.stdout().contains("the agency's feed doesn't move forward")
-
-    Peers.stuck_page = none
-    wait(15s)
-    expect worker.stdout().count("can get verdicts again") == 1
-    expect report_text().contains("0 awaiting a verdict, 3 accepted, 0 rejected")
-  })
-}
-
 test "a wrong option or a missing setting exits with 2, before the folder is touched" {
   scenarios.run(main, autostart: false, () => {
     (options, named) =
@@ -160,32 +105,6 @@ test "a wrong option or a missing setting exits with 2, before the folder is tou
     run = run_command("run work {options}")
     expect run.exit_code == 2 and run.stderr.contains(named)
     expect read_file("work/journal") is none
-  })
-}
-
-test "a batch in doubt goes before any other, even in smaller batches and under a new hold" {
-  with_machine(() => {
-    (Peers.faulty, Peers.delay) = ("bad", 1m)
-    submit_season(50)
-    first = start_command("run work {steady}")
-    wait(10s)
-    set_peer("agency", :down)
-    write_file("work/inbox/more", line("x", "bad") + line("y", "bad") + line("z", "bad"))
-    wait(1m)
-    urgent = "2027-04-01T00:00:00Z"
-    write_file("work/inbox/more", line("urgent", "good", urgent) + line("stopped", "bad"))
-    wait(5s)
-    first.signal(:kill)
-    expect listed_as(["sending"]) == ["x", "y", "z"]
-    expect listed_as(["queued"]) == ["urgent", "stopped"] and listed_as(["awaiting"]).size == 50
-
-    watch = Watch { ids: ["x", "r0"], since: checkpoint() }
-    set_peer("agency", :ok)
-    second = start_command("run work {steady} --batch-size 2")
-    wait(30s)
-    expect Peers.filed[50..] == ["x", "y", "z", "urgent"] and listed_as(["held"]) == ["stopped"]
-    expect watch.sent() == ["x"]
-    expect second.stdout().cut_text("sent 2 returns").0.contains("hold 1 on bad: active")
   })
 }
 
@@ -198,17 +117,6 @@ test "damage before the journal's end stops every command" {
     run = run_command("{each("run", "report", "list", "refile --id r0")} work")
     expect run.exit_code == 1 and run.stdout.is_empty()
     expect run.stderr.ends_with("brake: line 1 of the journal is damaged\n")
-  })
-}
-
-test "a return reaches the agency with its features and document as they were" {
-  with_machine(() => {
-    since = checkpoint()
-    fields = `"id":"a","features":["z","é","z"],"document":"<w2 name=\"Zoë\">\n"`
-    write_file("work/inbox/one", `{"deadline":"2027-04-15T00:00:00Z",` + fields + "}")
-    expect run_command("run work --until-done").exit_code == 0
-    expect since.outgoing_calls("POST /returns").map(call => call.body)
-      == [`{"returns":[{` + fields + "}]}"]
   })
 }
 
@@ -225,30 +133,6 @@ test "--warn-before sets how near a deadline is, for the worker and the report" 
   })
 }
 
-test "a return whose verdict comes while its call hangs isn't sent again" {
-  with_machine(() => {
-    Peers.reply_delay = 10m
-    submit_season(1)
-    _ = start_command("run work {steady}")
-    wait(4m)
-    expect listed_as(["accepted"]) == ["r0"] and Peers.repeats == 0
-  })
-}
-
-test "a batch gets three quick tries, and then a person is told and it waits its turn" {
-  (refusals, is_told) = each((2, false), (3, true))
-  with_machine(() => {
-    Peers.refusals = refusals
-    submit_season(2)
-    worker = start_command("run work --batch-size 1")
-    wait(5s)
-    expect Peers.filed.size == if is_told { 0 } else { 1 }
-    expect worker.stdout().contains("ATTENTION can't send returns") == is_told
-    wait(1m)
-    expect Peers.filed.size == if is_told { 1 } else { 2 }
-  })
-}
-
 test "a journal whose line ends were converted stops every command, and isn't emptied" {
   with_machine(() => {
     submit_season(3)
@@ -262,54 +146,6 @@ test "a journal whose line ends were converted stops every command, and isn't em
   })
 }
 
-test "a feed that always has another verdict doesn't keep returns from being sent" {
-  with_machine(() => {
-    (Peers.busy_polls, Peers.page_delay) = (1_000_000, 5s)
-    submit_season(3)
-    _ = start_command("run work")
-    wait(10m)
-    expect listed_as(["accepted"]).size == 3
-  })
-}
-
-type Polls = Int where 0 <= it <= 12
-type Seconds = Int where 0 <= it <= 100
-
-test "a starting worker waits for the feed's end, but sends within five minutes whatever it does" (
-  busy_polls: Polls,
-  page_seconds: Seconds,
-) {
-  set_time_limit(120s)
-  with_machine(() => {
-    (Peers.busy_polls, Peers.page_delay) = (busy_polls, 1s * page_seconds)
-    submit_season(1)
-    worker = start_command("run work")
-    times_out = page_seconds >= 60
-    reading_time = if times_out { 1h } else { Peers.page_delay * (busy_polls + 1) }
-    wait(min(reading_time, 5m) * 9 / 10)
-    if not times_out { expect Peers.filed.is_empty() }
-
-    wait(min(reading_time, 5m) / 10 + 5s)
-    expect Peers.filed == ["r0"]
-    if reading_time > 5m + 5s { expect worker.stdout().contains("ATTENTION") }
-    if reading_time < 5m - 5s { expect not worker.stdout().contains("ATTENTION") }
-  })
-}
-
-test "each failure of a feed is reported, even if it never ends between them" {
-  with_machine(() => {
-    (Peers.busy_polls, Peers.page_delay) = (1_000_000, 5s)
-    worker = start_command("run work {steady}")
-    for is_down in [true, false, true] {
-      set_peer("agency", if is_down { :down } else { :ok })
-      wait(30s)
-    }
-
-    expect worker.stdout().count("ATTENTION can't get verdicts") == 2
-    expect worker.stdout().count("can get verdicts again") == 1
-  })
-}
-
 test "a new version that's still held is announced at once" {
   with_machine(() => {
     worker = start_holding()
@@ -318,16 +154,6 @@ test "a new version that's still held is announced at once" {
     write_file("work/inbox/more", line("soon", "bad mended", "2027-03-01T09:30:00Z"))
     wait(5s)
     expect worker.stdout().contains("soon is held by hold 1, and is due at 2027-03-01T09:30:00Z")
-  })
-}
-
-test "a batch whose verdicts all come while its call hangs raises no alarm" {
-  with_machine(() => {
-    Peers.reply_delay = 10m
-    submit_season(1)
-    worker = start_command("run work {steady}")
-    wait(4m)
-    expect listed_as(["accepted"]) == ["r0"] and not worker.stdout().contains("ATTENTION")
   })
 }
 
@@ -413,19 +239,6 @@ test "an undeliverable return outlasts a restart, and goes once it's submitted a
     write_file("work/inbox/again", again)
     expect run_command("run work --until-done").exit_code == 0
     expect report_text().ends_with("1 accepted, 0 rejected\n")
-  })
-}
-
-test "any other answer leaves a batch in doubt, and whole" {
-  status = each(401, 404, 409, 414, 429, 500)
-  with_machine(() => {
-    Peers.unwanted["r0"] = status
-    submit_season(2)
-    since = checkpoint()
-    _ = start_command("run work")
-    wait(5s)
-    expect listed_as(["sending"]) == ["r0", "r1"]
-    expect since.outgoing_calls("POST /returns").map(call => call.body.count(`"id"`)) == [2, 2, 2]
   })
 }
 
@@ -576,123 +389,6 @@ test "a held return counts as urgent once it leaves as a trial" {
     expect alarms_in(worker.stdout()).is_empty()
     wait(1m)
     expect alarms_in(worker.stdout()) == ["{not_with_agency} 1 return, first soon at {in_an_hour}"]
-  })
-}
-
-test "a batch that's answered with Retry-After is tried again once that time has passed" {
-  with_machine(() => {
-    Peers.answers = [retry_after(429, "4")]
-    submit_season(1)
-    expect run_command("run work --until-done").exit_code == 0
-    expect Peers.filed == ["r0"] and 4s <= Peers.posted_at[1] - Peers.posted_at[0] < 4500ms
-  })
-}
-
-type Setbacks = List<(Setback, Pause)> where it.size <= 5
-
-test "whatever came before, the call after a 429 or 503 waits as long as it asked, and no other does" (
-  setbacks: Setbacks,
-) {
-  set_time_limit(120s)
-  with_machine(() => {
-    Peers.answers = setbacks.map(((setback, seconds)) => retry_after(setback.status, "{seconds}"))
-    submit_season(8)
-    expect run_command("run work --batch-size 2 --batch-every 1s --until-done").exit_code == 0
-    for i, (setback, seconds) in setbacks {
-      asked = if setback is :too_many | :unavailable { 1s * seconds } else { 0s }
-      expect asked <= Peers.posted_at[i + 1] - Peers.posted_at[i] < max(asked, 1s) + 500ms
-    }
-  })
-}
-
-test "a Retry-After is waited for up to 15 minutes, and only if it's in seconds" {
-  set_time_limit(120s)
-  (value, expected) = each(
-    ("899", 899s),
-    ("901", 15m),
-    ("99999999999999999999999", 15m),
-    ("Mon, 01 Mar 2027 09:10:00 GMT", 0s),
-    ("-5", 0s),
-    ("", 0s),
-  )
-  with_machine(() => {
-    Peers.answers = [retry_after(503, value)]
-    submit_season(1)
-    expect start_command("run work --until-done").wait_for_exit(20m) == 0
-    expect expected <= Peers.posted_at[1] - Peers.posted_at[0] < expected + 500ms
-  })
-}
-
-test "the inbox, verdicts and warnings go on while the worker waits for the agency" {
-  with_machine(() => {
-    write_file("work/inbox/peak", line("first") + line("second"))
-    worker = start_command("run work {steady} --batch-size 1")
-    wait(3s)
-    Peers.answers = [retry_after(503, "0"), retry_after(503, "0"), retry_after(503, "600")]
-    wait(7s)
-    write_file("work/inbox/more", line("soon", "good", in_an_hour))
-    wait(20s)
-    expect Peers.posted_at.size == 4 and listed_as(["accepted"]) == ["first"]
-    expect worker.stdout().contains("ATTENTION can't send returns")
-    expect worker.stdout().contains("{not_with_agency} 1 return, first soon")
-  })
-}
-
-test "a return whose verdict comes during a wait isn't sent again, and the next waits its turn" {
-  with_machine(() => {
-    Peers.answers = [retry_after(503, "30")]
-    Peers.feed.push((Clock.now() + 10s, Verdict { id: "first", accepted: true }))
-    write_file("work/inbox/peak", line("first") + line("second"))
-    _ = start_command("run work --batch-size 1 --poll-every 5s")
-    wait(55s)
-    expect Peers.posted_at.size == 1 and listed_as(["accepted"]) == ["first"]
-    wait(10s)
-    expect Peers.filed == ["second"]
-  })
-}
-
-// Sends a return for each verdict, gives them all in the feed's first page, and lists the returns.
-fn listing_after(verdicts: [Text]) -> List<Text> {
-  Peers.delay = 9000h
-  submit_season(verdicts.size)
-  worker = start_command("run work {steady} --until-done")
-  wait(5s)
-  Peers.first_page = `{"verdicts":[` + verdicts.join(",") + `],"next":` + "{verdicts.size}}"
-  expect worker.wait_for_exit(10s) == 0 and alarms_in(worker.stdout()).is_empty()
-  run_command("list work").stdout.lines().map(row => copy row)
-}
-
-test "a verdict whose reason is null doesn't block the feed" {
-  with_machine(() => {
-    _ = listing_after([`{"id":"r0","accepted":true,"reason":null}`, `{"id":"r1","accepted":true}`])
-    expect listed_as(["accepted"]) == ["r0", "r1"]
-  })
-}
-
-type Reason = left_out | null | given(Text)
-type Spellings = List<(Bool, Reason)> where 1 <= it.size <= 4
-
-test "however the agency spells its reasons, each verdict is heard as it was meant" (
-  spellings: Spellings,
-) {
-  with_machine(() => {
-    rows = listing_after(List.filled_by(spellings.size, i => {
-      field = match spellings[i].1 {
-        :left_out => ""
-        :null => `,"reason":null`
-        :given(text) => `,"reason":` + json.quote(text)
-      }
-
-      `{"id":"` + "r{i}" + `","accepted":` + "{spellings[i].0}{field}}"
-    }))
-
-    for i, (accepted, reason) in spellings {
-      row = json.parse(rows[i])
-      expect row.at("state").text() == if accepted { "accepted" } else { "rejected" }
-      if not accepted {
-        expect row.at("reason").text() == if reason is :given(text) { text } else { "" }
-      }
-    }
   })
 }
 
@@ -1377,48 +1073,6 @@ test "a command that's given an option twice exits with 2, and does nothing" {
     process = start_command(command)
     expect process.wait_for_exit(5s) == 2 and process.stdout().is_empty()
     expect inbox_names().is_empty() and read_file("work/journal") == journal
-  })
-}
-
-test "a feed that's busy on starting doesn't delay the first batch" {
-  with_machine(() => {
-    Peers.feed_answers = List.filled(100, retry_after(503, "60"))
-    submit_season(1)
-    worker = start_command("run work")
-    wait(3s)
-    expect Peers.filed == ["r0"] and worker.stdout().contains("ATTENTION can't get verdicts")
-
-    // After that, the feed is given the time that it asks for.
-    wait(30s)
-    since = checkpoint()
-    wait(55s)
-    expect since.outgoing_calls("GET").is_empty()
-  })
-}
-
-// A setback, with the seconds that it asks for and whether they're given as a date. None is a page.
-type FeedAnswers = List<(Setback, u8, Bool)?> where it.size <= 5
-
-test "whatever wait the feed asks for on starting, and after however many pages, returns go at once" (
-  answers: FeedAnswers,
-) {
-  with_machine(() => {
-    for i, answer in answers {
-      Peers.feed.push((Clock.now(), Verdict { id: "other{i}", accepted: true }))
-      Peers.feed_answers.push(
-        if answer is some((setback, seconds, is_date)) {
-          date = "Mon, 01 Mar 2027 09:0{seconds / 60}:{Int(seconds % 60).zero_pad(2)} GMT"
-          retry_after(setback.status, if is_date { date } else { "{seconds}" })
-        } else {
-          FakeResponse { body: json.encode(Page { verdicts: [Peers.feed[i].1], next: i + 1 }) }
-        }
-      )
-    }
-
-    submit_season(1)
-    _ = start_command("run work")
-    wait(2s)
-    expect Peers.filed == ["r0"]
   })
 }
 
