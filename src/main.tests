@@ -9,13 +9,11 @@ import server/scenarios {
 import ./ledger { Page, Verdict }
 import ./scenes/fake_agency { FakeAgency }
 import ./scenes/mishaps { Move, make_move }
-import ./scenes/spelling {
-  Grounds, confirmed_all, counts, dispatched, dispatched_trial, heard, hold_started, line, received,
-  saved, write_journal,
-}
+import ./scenes/seasons { season_of_every_state, with_form_x, write_lifted_season }
+import ./scenes/spelling { dispatched, line, received, saved, write_journal }
 import ./scenes/steps {
   Tenths, Watch, alarms_in, brisk, corrected_since, eager, file_and_reject, first_verdict_on,
-  in_an_hour, inbox_names, listed_as, report_text, start_holding, steady, take_without_sending,
+  in_an_hour, inbox_names, listed_as, report_text, start_holding, take_without_sending,
 }
 
 with scenarios
@@ -65,109 +63,6 @@ test "a wrong option or a missing setting exits with 2, before the folder is tou
     expect run.exit_code == 2 and run.stderr.contains(named)
     expect read_file("work/journal") is none
   })
-}
-
-test "a rejected return keeps its id until it's accepted, and only the agency sees the others" {
-  with_machine(() => {
-    file_and_reject(["a", "b"])
-    Peers.faulty = "bad"
-    write_file("work/inbox/again", line("a", "bad", attempt: 2))
-    second = run_command("run work --until-done")
-    expect second.stdout.contains(" a is rejected: E42\n") and not second.stdout.has('~')
-    due = `"deadline":"2027-04-15T00:00:00.000Z","holds":[]`
-    expect run_command("list work").stdout.lines()[0]
-      == `{"id":"a","state":"rejected",` + due + `,"reason":"E42","attempt":2}`
-
-    write_file("work/inbox/again", line("a", "bad") + line("a", "mended", attempt: 3))
-    third = run_command("run work --until-done")
-    expect third.exit_code == 0 and alarms_in(third.stdout).is_empty()
-    expect Peers.filed == ["a", "b", "a~2", "a~3"]
-    expect report_text()
-      == "2 returns: 0 queued, 0 held, 0 being sent, 0 awaiting a verdict, 1 accepted, 1 rejected\n"
-    expect run_command("list work").stdout.lines().map(row => copy row) == [
-      `{"id":"a","state":"accepted",` + due + `,"attempt":3}`,
-      `{"id":"b","state":"rejected",` + due + `,"reason":"E42"}`,
-    ]
-  })
-}
-
-test "a new attempt is held, warned about, tried and set aside like any unsent return" {
-  with_machine(() => {
-    start_holding().signal(:kill)
-    write_file("work/inbox/again", line("r0", "bad", "2027-03-02T00:00:00Z", attempt: 2))
-    Peers.unwanted["r0~2"] = 413
-    worker = start_command("run work {steady} --trial-every 1m")
-    wait(10s)
-    expect listed_as(["held"]) == ["r0"]
-    wait(1m)
-    expect worker.stdout().contains(" r0 goes as a trial for hold 1\n")
-    expect alarms_in(worker.stdout()) == [
-      "ATTENTION r0 is held by hold 1, and is due at 2027-03-02T00:00:00Z",
-      "ATTENTION r0 is undeliverable: the agency answered 413",
-    ]
-  })
-}
-
-test "an attempt that's taken while the last one's call still hangs is sent all the same" {
-  with_machine(() => {
-    (Peers.faulty, Peers.delay, Peers.reply_delay) = ("bad", 0s, 30s)
-    write_file("work/inbox/peak", line("a", "bad"))
-    _ = start_command("run work {brisk}")
-    wait(10s)
-    write_file("work/inbox/again", line("a", attempt: 2))
-    wait(10s)
-    expect listed_as(["queued"]) == ["a"]
-    wait(30s)
-    expect Peers.filed == ["a", "a~2"] and listed_as(["accepted"]) == ["a"]
-  })
-}
-
-const with_form_x = "form:1040 form:X"
-
-// Hold 1 is on form:X, and has been lifted. Its casualties are B1 to B5 and the trial T1. O and M
-// had other reasons, N lacks the form, L left after the lift, and W awaits its verdict.
-fn write_lifted_season(first_year: Int) {
-  schema: Text = "E42 bad schema"
-  good = List.filled_by(24, i => "G{i + 1}")
-  sent = good + ["B1", "B2", "B3", "B4", "B5", "O", "W", "N"]
-  var events: List<Text> = [
-    received(
-      [
-        saved("B1", first_year + 2, with_form_x),
-        saved("B5", first_year, with_form_x),
-        saved("B2", first_year, with_form_x, send_anyway: true),
-        saved("B3", 2090, with_form_x),
-        saved("B4", first_year + 1, with_form_x),
-        saved("O", first_year, with_form_x),
-        saved("W", first_year, with_form_x),
-        saved("N", first_year + 1),
-      ] + good.map(id => saved(id, first_year))
-    ),
-    dispatched(sent),
-    confirmed_all(sent),
-    heard(["B1", "B2", "B3", "B4", "B5", "N"].map(id => (copy id, schema))),
-    heard([("O", "E07 bad name")]),
-    heard(good.map(id => (copy id, copy ""))),
-    hold_started(Grounds { counts: counts(6, 24, others_rejected: 1) }),
-  ]
-  for id in ["T1", "T2", "T3", "T4"] {
-    events += [
-      received([saved(id, first_year + 3, with_form_x)]),
-      dispatched_trial(id),
-      confirmed_all([id]),
-      heard([(id, if id == "T1" { schema } else { "" })]),
-    ]
-  }
-
-  write_journal(
-    events + [
-      `{"hold_lifted":[0,"2019-04-01T13:00:00.000Z"]}`,
-      received([saved("L", first_year, with_form_x), saved("M", first_year + 4)]),
-      dispatched(["L", "M"]),
-      confirmed_all(["L", "M"]),
-      heard([("L", schema), ("M", "E420 no signature")]),
-    ]
-  )
 }
 
 const lifted_report = """
@@ -418,37 +313,6 @@ test "whatever fails while a worker and two refiles run at once, a return is acc
   })
 }
 
-type Moves = List<(Move, Tenths)> where it.size <= 8
-
-test "however a return is submitted again, an attempt follows only a rejection" (moves: Moves) {
-  set_time_limit(120s)
-  with_machine(() => {
-    file_and_reject(["a"])
-    (Peers.faulty, Peers.delay) = ("bad", 1s)
-    var worker = start_command(eager)
-    for i, (move, pause) in moves {
-      make_move(move, i, edit worker)
-      wait(100ms * pause)
-    }
-
-    // Once the fault is repaired, one more refile is always enough.
-    worker.signal(:kill)
-    set_peer("agency", :ok)
-    Peers.faulty = ""
-    for _ in 0..2 {
-      expect run_command("refile work --id a").exit_code == 0
-      expect run_command("{eager} --until-done").exit_code == 0
-    }
-
-    count = Peers.filed.size
-    expect Peers.filed == List.filled_by(count, i => if i == 0 { "a" } else { "a~{i + 1}" })
-    expect Peers.filed.map(id => first_verdict_on(id)) == List.filled_by(count, i => i == count - 1)
-    expect run_command("list work").stdout
-      == `{"id":"a","state":"accepted","deadline":"2027-04-15T00:00:00.000Z","holds":[],"attempt":`
-        + "{count}}\n"
-  })
-}
-
 fn request_for(id: Str) -> Text { `{"withdraw":` + json.quote(id) + "}\n" }
 
 test "the worker withdraws a held return once, and --until-done no longer waits for it" {
@@ -515,27 +379,6 @@ test "a file that only looks like a request withdraws nothing, and is read as re
     expect run.stdout.contains("took 0 returns from {name}") and listed_as(["rejected"]) == ["a"]
     expect run.stdout.contains("ATTENTION {name} line 1 is refused") == is_refused
   })
-}
-
-// Hold 1 is on form:X. B1 to B6 are rejected, G1 to G24 are accepted, W awaits its verdict, U is
-// undeliverable, H is held and overdue, and Q is queued.
-fn season_of_every_state() -> List<Text> {
-  (bad, good) = (List.filled_by(6, i => "B{i + 1}"), List.filled_by(24, i => "G{i + 1}"))
-  sent = bad + good + ["W"]
-  var filings =
-    bad.map(id => saved(id, 2090, with_form_x)) + (good + ["W"]).map(id => saved(id, 2090))
-  filings[1].send_anyway = true  // So no hold would keep B2 from going again.
-  [
-    received(filings),
-    dispatched(sent),
-    confirmed_all(sent),
-    heard((bad + good).map(id => (copy id, if bad.has(id) { "E42 bad schema" } else { "" }))),
-    hold_started(Grounds { counts: counts(6, 24) }),
-    received([saved("U", 2090), saved("H", 2019, with_form_x)]),
-    dispatched(["U"]),
-    `{"set_aside":["U",422]}`,
-    received([saved("Q", 2090)]),
-  ]
 }
 
 const every_state_report = """
