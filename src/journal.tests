@@ -30,6 +30,11 @@ test "any event decodes as it was encoded, and is one line" (event: Event) {
   expect json.decode<Event>(encoded) == event and not encoded.has('\n')
 }
 
+test "an undeliverable return is saved as earlier releases spell it" {
+  expect json.encode(Event.set_aside("a", 413)) == `{"set_aside":["a",413]}`
+  expect json.encode(Event.found_in_use(["a"])) == `{"found_in_use":["a"]}`
+}
+
 test "a deadline that's far off, or finer than a millisecond, is kept exactly" {
   deadline =
     each("9999-12-31T23:59:59-05:00", "0000-01-01T00:00:00+05:00", "2027-04-15T00:00:00.1234567Z")

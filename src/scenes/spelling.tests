@@ -81,6 +81,17 @@ pub fn heard(reasons: [(Text, Text)]) -> Text {
   `{"heard":[{"verdicts":` + json.encode(verdicts) + `,"next":` + "{reasons.size}},{long_ago}]}"
 }
 
+// These returns arrive, go in one batch, and all get the same verdict.
+pub fn judged(filings: List<Filing>, reason: Str = "") -> List<Text> {
+  ids = filings.map(one => copy one.id)
+  [
+    received(filings),
+    dispatched(ids),
+    confirmed_all(ids),
+    heard(ids.map(id => (copy id, copy reason))),
+  ]
+}
+
 pub data Tally { rejected: Int = 0, accepted: Int = 0 }
 pub data Counts { matching: Tally, others: Tally }
 
@@ -90,6 +101,7 @@ pub data Grounds is Json {
   reason: Text = "E42 bad schema",
   typical: List<Text> = ["form:1040", "form:X"],
   passes_needed: Int = 3,
+  is_common_cause: Bool? = none,
 }
 
 // All of the matching returns were rejected.
