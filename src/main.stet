@@ -68,6 +68,9 @@ fn print_listing(folder: Path) -> u8 {
 fn refile(folder: Path, chosen: RefileOptions) -> u8 {
   claim if chosen.print { inbox.submit_refiled never called }
 
+  // A power cut can't take back the rejections that the new attempts follow.
+  claim before inbox.submit_refiled(_, _) { io.sync returned _ }
+
   books = journal.read_ledger(folder)
   if chosen.hold is some(number) and number > books.holds.size {
     return io.report(2, "brake: there's no hold {number}")
@@ -97,6 +100,9 @@ fn withdraw(folder: Path, id: Str) -> u8 {
       and last journal.read_ledger returned books
       and books.stage_of(id) is some(:waiting | :undeliverable(_) | :rejected)
   }
+
+  // A power cut can't take back the state that it answers from.
+  claim before withdrawals.ruling_on(_, _) { io.sync returned _ }
 
   books = journal.read_ledger(folder)
   journal.sync(folder)

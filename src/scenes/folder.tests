@@ -1,5 +1,7 @@
 // Opening a folder that's in use, damaged or from an earlier release.
+import io
 import json
+import sim
 import server/scenarios {
   CommandResult, Peers, read_file, run_command, start_command, wait, write_file,
 }
@@ -19,6 +21,27 @@ test "a second worker refuses to start" {
     wait(1s)
     second = run_command("run work")
     expect second.exit_code == 1 and second.stderr.contains("another worker is using this folder")
+  })
+}
+
+test "a worker that's overtaken as it opens the journal stops, or knows all that the other saved" {
+  operation = each(1..=60)
+  with_machine(() => {
+    write_journal([received([saved("a", 2090)])])
+    command = "run work {brisk} --until-done"
+    (first, second) = sim.pause_at_file_operation(
+      operation,
+      5m,
+      () => run_command(command),
+      _ => (run_command(command), io.exists("work/reading")),
+    )
+
+    (overtaker, is_past_opening) = second else panic("the first worker was paused")
+
+    // So no operation of the opening was left out.
+    if operation == 60 { expect overtaker.exit_code == 1 and is_past_opening }
+    expect first.exit_code == 0 or first.stderr.contains("another worker is using this folder")
+    expect listed_as(["accepted"]) == ["a"] and Peers.repeats == 0
   })
 }
 
