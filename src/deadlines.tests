@@ -55,7 +55,7 @@ test "a return at risk has always had a warning this hour, as it is and as it's 
 test "an undeliverable return is urgent too, from two hours before its deadline" {
   var books = ledger_with([filing("a", due_in: 2h)])
   dispatch(edit books, ["a"])
-  books.apply(:set_aside("a", 413))
+  books.apply(:turned_away_alone("a", 413))
   expect urgent(books, start - 1ms) is none
   expect urgent(books, start) == Urgent { count: 1, first: "a", deadline: start + 2h }
 }

@@ -19,7 +19,7 @@ test "a new version replaces a waiting return, and is refused once that has been
 test "an undeliverable return is taken again, changed or not" {
   var books = ledger_with([filing("same"), filing("mended")])
   dispatch(edit books, ["same", "mended"])
-  for id in ["same", "mended"] { books.apply(:set_aside(id, 413)) }
+  for id in ["same", "mended"] { books.apply(:turned_away_alone(id, 413)) }
   taken: List<Return> = [filing("same"), filing("mended", "new")]
   expect sort_lines(books, taken.map(one => json.encode(one)).join("\n"))
     == Intake { taken, replaced: ["mended"] }
@@ -79,7 +79,7 @@ fn second_attempt_at(stage: Stage) -> Ledger {
     :waiting | :unconfirmed => {}
     :awaiting => books.apply(:confirmed(["a"]))
     :accepted | :rejected => hear(edit books, "a~2", accepted: stage is :accepted)
-    :undeliverable(:answered(status)) => books.apply(:set_aside("a", status))
+    :undeliverable(:answered(status)) => books.apply(:turned_away_alone("a", status))
     :undeliverable(:id_in_use) => books.apply(:found_in_use(["a"]))
     :withdrawn(_) => panic("withdraw it from one of the other stages")
   }
@@ -89,7 +89,7 @@ fn second_attempt_at(stage: Stage) -> Ledger {
 
 type Fate = taken | replaces | skipped | refused
 
-// The ticket's rules, for a line about that return.
+// What README.md says becomes of a line about that return.
 table fate_of(number: Int, is_changed: Bool, latest: Stage) -> Fate {
   1 | false | _                             => :skipped
   2 | false | :undeliverable(_)             => :taken
@@ -227,7 +227,7 @@ test "whatever is submitted, what waits to go is the last of an attempt's lines 
       }
       :turn_away => if books.stage_of("a") == :waiting {
         dispatch(edit books, ["a"])
-        books.apply(:set_aside("a", 413))
+        books.apply(:turned_away_alone("a", 413))
       }
       :reject => if books.stage_of("a") == :waiting {
         reject(edit books, drafted(number, drafts[drafts.size - 1]))

@@ -31,7 +31,7 @@ test "any event decodes as it was encoded, and is one line" (event: Event) {
 }
 
 test "an undeliverable return is saved as earlier releases spell it" {
-  expect json.encode(Event.set_aside("a", 413)) == `{"set_aside":["a",413]}`
+  expect json.encode(Event.turned_away_alone("a", 413)) == `{"set_aside":["a",413]}`
   expect json.encode(Event.found_in_use(["a"])) == `{"found_in_use":["a"]}`
 }
 

@@ -80,7 +80,7 @@ pub type Event =
   | received(List<Return>)
   | dispatched(Batch, at: Moment)
   | confirmed(List<Id>)
-  | set_aside(id: Id, status: u16)  // as undeliverable
+  | turned_away_alone(id: Id, status: u16)  // So it's undeliverable.
   | heard(page: Page, at: Moment)
   | hold_started(Grounds, at: Moment)
   | hold_narrowed(hold: Size, Grounds, at: Moment)
@@ -88,7 +88,10 @@ pub type Event =
   | withdrawn(id: Id)
   | found_in_use(List<Id>)  // They're undeliverable, since the agency already has their ids.
 
-pub Event is Json { is_saved = true }
+pub Event is Json {
+  is_saved = true
+  turned_away_alone as "set_aside"
+}
 
 pub type Ledger {
   // Each return's latest attempt, in the order that the returns arrived.
@@ -273,7 +276,7 @@ pub fn Ledger.can_apply(self, event: Event) -> Bool {
     :dispatched(batch, _) =>
       batch.ids().all(id => @entries.has(id)) and batch.trials.all(pick => pick.hold < @holds.size)
     :confirmed(ids) | :found_in_use(ids) => ids.all(id => @entries.has(id))
-    :set_aside(id, _) | :withdrawn(id) => @entries.has(id)
+    :turned_away_alone(id, _) | :withdrawn(id) => @entries.has(id)
     :hold_narrowed(hold, _, _) | :hold_lifted(hold, _) => hold < @holds.size
     :received(filings) => filings.all(one => one.attempt == 1 or @entries.has(one.id))
     :heard(_, _) | :hold_started(_, _) => true
@@ -289,7 +292,7 @@ pub fn Ledger.apply(edit self, take event: Event) {
     :confirmed(ids) => every id, was in old @entries {
       @entries.get(id) == was.after_confirmation(ids)
     }
-    :set_aside(named, status) => every id, was in old @entries {
+    :turned_away_alone(named, status) => every id, was in old @entries {
       @entries.get(id)
         == if id == named and was.stage is :unconfirmed {
           Entry { ..was, stage: :undeliverable(:answered(status)) }
@@ -304,7 +307,7 @@ pub fn Ledger.apply(edit self, take event: Event) {
       @entries.get(id) == if id == named { was.after_withdrawal() } else { was }
     }
     :found_in_use(ids) => every id, was in old @entries {
-      @entries.get(id) == was.after_finding_in_use(ids)
+      @entries.get(id) == was.after_marking_in_use(ids)
     }
     else => identical(@entries, old @entries)
   }
@@ -348,7 +351,7 @@ pub fn Ledger.apply(edit self, take event: Event) {
       and hold.grounds == was.grounds
       and hold.started_at == was.started_at
       and hold.verdicts_known == was.verdicts_known
-      and (if event is :set_aside(id, _) and (old self).stage_of(id) == :unconfirmed {
+      and (if event is :turned_away_alone(id, _) and (old self).stage_of(id) == :unconfirmed {
         hold.trials == was.trials.filter(
           trial => trial.id != id or trial.attempt != (old @entries)[id].filing.attempt
         )
@@ -400,7 +403,7 @@ pub fn Ledger.apply(edit self, take event: Event) {
 
       @confirm(named)
     }
-    :set_aside(id, status) => @set_aside(id, status)
+    :turned_away_alone(id, status) => @mark_turned_away(id, status)
     :heard(page, at) => {
       for done, verdict in page.verdicts {
         invariant every id, was in old @entries {
@@ -429,10 +432,10 @@ pub fn Ledger.apply(edit self, take event: Event) {
     :withdrawn(id) => @withdraw(id)
     :found_in_use(ids) => for done, named in ids {
       invariant every id, was in old @entries {
-        @entries.get(id) == was.after_finding_in_use(ids[..done])
+        @entries.get(id) == was.after_marking_in_use(ids[..done])
       }
 
-      @find_in_use(named)
+      @mark_id_in_use(named)
     }
   }
 }
@@ -470,7 +473,7 @@ fn Ledger.confirm(edit self, id: Str) {
 }
 
 // A trial that was never filed shows nothing about a fault, so it's struck from its hold.
-fn Ledger.set_aside(edit self, id: Str, status: u16) {
+fn Ledger.mark_turned_away(edit self, id: Str, status: u16) {
   edit entry = @entries.get(id) else panic("a batch has only known returns")
   if entry.stage is not :unconfirmed { return }
 
@@ -481,7 +484,7 @@ fn Ledger.set_aside(edit self, id: Str, status: u16) {
   }
 }
 
-fn Ledger.find_in_use(edit self, id: Str) {
+fn Ledger.mark_id_in_use(edit self, id: Str) {
   edit entry = @entries.get(id) else panic("only a known return is undeliverable")
   if entry.stage is :waiting { entry.stage = :undeliverable(:id_in_use) }
 }
@@ -590,7 +593,7 @@ pub spec fn Entry.after_confirmation(self, ids: [Id]) -> Entry {
   }
 }
 
-pub spec fn Entry.after_finding_in_use(self, ids: [Id]) -> Entry {
+pub spec fn Entry.after_marking_in_use(self, ids: [Id]) -> Entry {
   if @stage is :waiting and ids.has(@filing.id) {
     Entry { ..self, stage: :undeliverable(:id_in_use) }
   } else {

@@ -64,7 +64,7 @@ test "a batch marks just its own returns as sent, and gives each hold its own tr
 test "an undeliverable return takes no verdict, until it's submitted and sent again" {
   var books = ledger_with([filing("a", "old")])
   dispatch(edit books, ["a"])
-  books.apply(:set_aside("a", 413))
+  books.apply(:turned_away_alone("a", 413))
   hear(edit books, "a", each(true, false))
   expect books.stage_of("a") == :undeliverable(:answered(413)) and books.outcomes.is_empty()
 
@@ -80,7 +80,7 @@ test "a verdict that overtakes the agency's refusal stands" {
   var books = ledger_with([filing("a")])
   dispatch(edit books, ["a"])
   hear(edit books, "a", accepted: true)
-  books.apply(:set_aside("a", 400))
+  books.apply(:turned_away_alone("a", 400))
   expect books.stage_of("a") == :accepted
 }
 
@@ -111,7 +111,7 @@ test "the agency's late answer to an attempt doesn't touch the next" {
   var books = Ledger.new()
   reject(edit books, filing("a"))
   books.apply(:received([attempt(2, "a")]))
-  books.apply(each(Event.confirmed(["a"]), Event.set_aside("a", 413)))
+  books.apply(each(Event.confirmed(["a"]), Event.turned_away_alone("a", 413)))
   expect books.stage_of("a") == :waiting
 }
 
@@ -136,7 +136,7 @@ test "a return that the agency may accept, or has, isn't withdrawn" {
 test "nothing brings a withdrawn return back, and only a rejected one is evidence" {
   var books = ledger_with([filing("queued"), filing("undeliverable"), filing("left")])
   dispatch(edit books, ["undeliverable"])
-  books.apply(:set_aside("undeliverable", 413))
+  books.apply(:turned_away_alone("undeliverable", 413))
   reject(edit books, filing("rejected"))
   id = each("queued", "undeliverable", "rejected")
   books.apply(:withdrawn(id))
@@ -150,7 +150,7 @@ test "nothing brings a withdrawn return back, and only a rejected one is evidenc
       Event.received([attempt(2, id)]),
       Event.dispatched(Batch { regular: [id] }, start),
       Event.confirmed([id]),
-      Event.set_aside(id, 400),
+      Event.turned_away_alone(id, 400),
       Event.heard(Page { verdicts: [Verdict { id, accepted: true }], next: 2 }, start),
       Event.withdrawn(id),
     )
@@ -162,7 +162,7 @@ test "an id counts as used only if its verdict is heard before it has ever left"
   var books = ledger_with([filing("queued"), filing("turned away"), filing("unheard")])
   reject(edit books, filing("refiled"))
   dispatch(edit books, ["turned away"])
-  books.apply(:set_aside("turned away", 413))
+  books.apply(:turned_away_alone("turned away", 413))
   books.apply(:received([filing("turned away", "smaller"), attempt(2, "refiled")]))
   for id in ["queued", "turned away", "refiled", "later"] { hear(edit books, id, accepted: true) }
   books.apply(:received([filing("later")]))

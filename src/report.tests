@@ -49,8 +49,8 @@ test "undeliverable returns are named by deadline, before the held ones" {
     filing("sooner", due_in: 800h),
   ])
   dispatch(edit books, ["later", "sooner"])
-  books.apply(:set_aside("later", 400))
-  books.apply(:set_aside("sooner", 422))
+  books.apply(:turned_away_alone("later", 400))
+  books.apply(:turned_away_alone("sooner", 422))
   expect of(books, start, 48h).needs_attention
 
   start_hold(edit books, "bad")
@@ -87,7 +87,7 @@ test "withdrawn returns end the totals and get no warning, and a hold's counts s
   for id in ["big", "bigger"] {
     books.apply(:received([filing(id, due_in: -1h)]))
     dispatch(edit books, [id])
-    books.apply(:set_aside(id, 413))
+    books.apply(:turned_away_alone(id, 413))
   }
 
   for id in ["trial", "held", "queued", "big"] { books.apply(:withdrawn(id)) }

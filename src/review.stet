@@ -59,7 +59,7 @@ pub spec fn is_warranted(books: Ledger, event: Event, window: Duration) -> Bool 
     :found_in_use(ids) => every id in ids {
       books.entries.get(id) is some(entry) and books.would_be_ignored(entry)
     }
-    :confirmed(_) | :set_aside(_, _) | :heard(_, _) => true
+    :confirmed(_) | :turned_away_alone(_, _) | :heard(_, _) => true
     :withdrawn(id) => books.stage_of(id) is some(:waiting | :undeliverable(_) | :rejected)
   }
 }

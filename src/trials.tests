@@ -61,7 +61,7 @@ test "an undeliverable trial uses no interval, and leaves no gap in the row of p
   hear(edit books, send_batch(edit books, 1h), accepted: true)
   batch = Batch { trials: [TrialPick { id: "r7", hold: 0 }] }
   books.apply(:dispatched(batch, start + 2h))
-  books.apply(:set_aside("r7", 422))
+  books.apply(:turned_away_alone("r7", 422))
   expect send_batch(edit books, 2h + 1m) == "r6" and send_batch(edit books, 3h) == "r5"
 
   hear(edit books, "r6", accepted: true)
@@ -90,7 +90,7 @@ test "an undeliverable attempt strikes only its own trial" {
   hear(edit books, send_batch(edit books, 1h), accepted: false)
   books.apply(:received([attempt(2, "r8", "bad")]))
   books.apply(:dispatched(Batch { trials: [TrialPick { id: "r8", hold: 0 }] }, start + 2h))
-  books.apply(:set_aside("r8", 422))
+  books.apply(:turned_away_alone("r8", 422))
   expect books.holds[0].trials.map(trial => trial.sent_at) == [start + 1h]
 }
 

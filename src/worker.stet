@@ -112,7 +112,7 @@ fn Worker.work(edit self) {
       if @is_mid_turn {
         @continue_turn()
       } else {
-        @set_aside_used_ids()
+        @mark_used_ids()
         was_sent = @send_batch()
         @warn_of_urgent()
         turn_at = Clock.monotonic()
@@ -271,7 +271,7 @@ fn Worker.warn_of_urgent(edit self) {
 }
 
 // The agency would ignore these returns, and they'd wait for their verdicts forever.
-fn Worker.set_aside_used_ids(edit self) {
+fn Worker.mark_used_ids(edit self) {
   claim if succeeds {
     every _, entry in @books.entries { not @books.would_be_ignored(entry) }
   }
@@ -370,9 +370,9 @@ fn Worker.handle(edit self, take news: News) {
     Health.fail_with never called
   }
 
-  // A return is set aside only if the agency turned it away alone.
+  // A return is saved as turned away only if the agency did that to it alone.
   claim before Journal.add(_, event) {
-    if event is :set_aside(id, status) {
+    if event is :turned_away_alone(id, status) {
       news is :turned_away([only], answer) and only == id and answer == status
     }
   }
@@ -384,7 +384,7 @@ fn Worker.handle(edit self, take news: News) {
       @go_on([])
     }
     :turned_away([id], status) => {
-      @set_aside(id, status)
+      @mark_turned_away(id, status)
       @go_on([])
     }
     :turned_away(ids, status) => {
@@ -429,11 +429,11 @@ fn Worker.go_on(edit self, split_into: [BatchSize]) {
   @is_mid_turn = not @parts.is_empty()
 }
 
-fn Worker.set_aside(edit self, id: Id, status: u16) {
+fn Worker.mark_turned_away(edit self, id: Id, status: u16) {
   claim after Journal.add(_, _) returned _ { say called }
 
   if @books.stage_of(id) != :unconfirmed { return }  // Its verdict has come meanwhile.
-  @record(:set_aside(id, status))
+  @record(:turned_away_alone(id, status))
   say(@delivery.succeed() + [undeliverable_warning(id, :answered(status))])
 }
 

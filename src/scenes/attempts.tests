@@ -35,7 +35,7 @@ test "a rejected return keeps its id until it's accepted, and only the agency se
   })
 }
 
-test "a new attempt is held, warned about, tried and set aside like any unsent return" {
+test "a new attempt is held, warned about, tried and turned away like any unsent return" {
   with_machine(() => {
     start_holding().signal(:kill)
     write_file("work/inbox/again", line("r0", "bad", "2027-03-02T00:00:00Z", attempt: 2))

@@ -12,7 +12,7 @@ import ./steps { Tenths, alarms_in, brisk, report_text, steady, submit_season }
 
 with scenarios, Peers = FakeAgency {}
 
-test "good lines are taken, and a file with a bad one is set aside and reported" {
+test "good lines are taken, and a file with a bad one is moved to refused/ and reported" {
   with_machine(() => {
     worker = start_command("run work")
     write_file("work/inbox/one", "\u{feff}" + line("a") + "\r\n" + line("b"))

@@ -15,7 +15,7 @@ import ./steps {
 
 with scenarios, Peers = FakeAgency {}
 
-test "a return that the agency won't take is set aside, and the other 200 are filed" {
+test "a return that the agency won't take is undeliverable, and the other 200 are filed" {
   set_time_limit(120s)
   with_machine(() => {
     Peers.unwanted["BIG"] = 413
