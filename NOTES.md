@@ -27,11 +27,12 @@
   at least 25 points above the others', and chance is a very unlikely cause. A single feature is
   preferred, unless a pair is clearly better.
 - The evidence is the latest 8,192 verdicts that were heard within `--window`. Those that match an
-  active hold are set aside, and so are those that match a lifted one and were sent before the lift.
+  active hold are *explained*, and so are those that match a lifted one and were sent before the lift.
+  They're left out.
 - A hold's counts are those from when it started, over the stretch of verdicts that showed it best.
   That's the latest 64 of the evidence, or 128, or 256 and so on, or all of it. For a common cause,
   it's the run.
-- Common causes have evidence of their own. It also has the verdicts that active holds account for, if
+- Common causes have evidence of their own. It also has the verdicts that active holds explain, if
   they were heard before each of those holds started.
 - A feature or pair has a *run* if, going back through that evidence over at least 64 verdicts, its returns
   have rejections under 4 different holds, and at most a fifth of them were accepted outside a hold. A
@@ -45,7 +46,7 @@
   a wider one starts beside it.
 - An acceptance doesn't count for that if its return left before a matching rejection that was known
   when the hold started. If that leaves too few, the pair gets a hold beside the wider one, which
-  stays until its own trials pass. Either way, the wider hold sets aside none of the pair's evidence.
+  stays until its own trials pass. Either way, the wider hold explains none of the pair's evidence.
 - A lift takes 3 accepted trials in a row, or more if the fault lets some returns through, such as
   7 if it rejects half. A trial that awaits its verdict leaves a gap in the row until it's decided.
 - Trials pause while as many await a verdict as a lift needs, not counting any that are over a day old.

@@ -1,7 +1,7 @@
 // Notices when several holds have a common cause.
 //
 // If returns arrive office by office, a fault in an edition looks like a fault in one office after
-// another. Each gets a hold, which sets its rejections aside, so the usual search never sees what
+// another. Each gets a hold, which explains its rejections, so the usual search never sees what
 // they share. This looks at them together.
 import ./holds { HoldIndex }
 import ./ledger { Ledger, Stage }
@@ -11,7 +11,7 @@ import ./tallies { Outcome, Pattern, Tally, count_outcomes, matches }
 
 const holds_in_a_run = 4
 
-// The verdicts that no hold accounts for, along with those that were heard before their holds
+// The verdicts that no hold explains, along with those that were heard before their holds
 // started, if those are still active. Later ones, such as trials, only repeat what the holds say.
 // The newest is first.
 pub fn joint_evidence(books: Ledger, since: Moment) -> List<Outcome> {
@@ -46,7 +46,7 @@ pub fn joint_evidence(books: Ledger, since: Moment) -> List<Outcome> {
     }
 
     outcome = books.outcomes[at]
-    is_early = index.accounting_for(outcome)
+    is_early = index.explaining(outcome)
       .all(one => books.holds[one].status is :active and at < books.holds[one].verdicts_known)
     prove is_early == precedes_its_holds(books, at)
     if outcome.heard_at >= since and is_early { kept.push(at) }
@@ -57,7 +57,7 @@ pub fn joint_evidence(books: Ledger, since: Moment) -> List<Outcome> {
 
 pub spec fn precedes_its_holds(books: Ledger, at: Int) -> Bool {
   books.outcomes.get(at) is some(outcome) and every hold in books.holds {
-    if hold.accounts_for(outcome) { hold.status is :active and at < hold.verdicts_known }
+    if hold.explains(outcome) { hold.status is :active and at < hold.verdicts_known }
   }
 }
 
@@ -106,11 +106,11 @@ pub fn run_of_everything(books: Ledger, since: Moment) -> Tally? {
   count_outcomes([], evidence[..span]).matching
 }
 
-// The newest hold that accounts for each verdict. So once a common cause has a hold, the earlier
+// The newest hold that explains each verdict. So once a common cause has a hold, the earlier
 // ones no longer point to another.
 fn newest_holds(books: Ledger, evidence: [Outcome]) -> List<Size?> {
   index = HoldIndex(books.holds)
-  evidence.map(outcome => index.accounting_for(outcome).max())
+  evidence.map(outcome => index.explaining(outcome).max())
 }
 
 // Goes back through the evidence until the matching returns have had rejections under enough

@@ -9,7 +9,7 @@ pub data Grounds {
   reason: Text,            // the one that the agency gave most often
   typical: List<Feature>,  // the features that most of the rejected returns had
   passes_needed: Passes,
-  // Of earlier holds. Such a hold isn't narrowed, since they've set aside the rejections behind it.
+  // Of earlier holds. Such a hold isn't narrowed, since they explain the rejections behind it.
   is_common_cause: Bool = false,
 }
 
@@ -39,9 +39,10 @@ pub fn Hold.stops(self, features: [Feature]) -> Bool {
   @status is :active and matches(@grounds.pattern, features)
 }
 
-// Verdicts come late, so rejections from before a repair keep arriving after the hold is lifted.
-// They're old news, and mustn't start it again.
-pub fn Hold.accounts_for(self, outcome: Outcome) -> Bool {
+// A verdict that a hold explains is left out of the evidence for new ones. Verdicts come late, so
+// rejections from before a repair keep arriving after the hold is lifted. They're old news, and
+// mustn't start it again.
+pub fn Hold.explains(self, outcome: Outcome) -> Bool {
   matches(@grounds.pattern, outcome.features) and match @status {
     :active => true
     :lifted(_, last_batch) => outcome.batch <= last_batch
@@ -49,7 +50,7 @@ pub fn Hold.accounts_for(self, outcome: Outcome) -> Bool {
   }
 }
 
-// Finds the holds that account for a verdict, without trying every one.
+// Finds the holds that explain a verdict, without trying every one.
 pub type HoldIndex { pub readonly holds: [Hold], by_feature: Map<Text, List<Size>> }
   // Each hold is listed under one of its features.
   claim every position, hold in @holds {
@@ -75,23 +76,30 @@ pub fn HoldIndex.new(holds: [Hold]) -> HoldIndex {
 }
 
 // Returns their positions, each once.
-pub fn HoldIndex.accounting_for(self, outcome: Outcome) -> List<Size> {
-  claim every position, hold in @holds { result.has(position) == hold.accounts_for(outcome) }
+pub fn HoldIndex.explaining(self, outcome: Outcome) -> List<Size> {
+  claim every position, hold in @holds { result.has(position) == hold.explains(outcome) }
 
   var found = List<Size>()
   for done, feature in outcome.features {
-    invariant every one in found { @holds.get(one) is some(hold) and hold.accounts_for(outcome) }
+    invariant every one in found { @holds.get(one) is some(hold) and hold.explains(outcome) }
     invariant every one, hold in @holds {
       every named in outcome.features[..done] {
-        if @lists(named, one) and hold.accounts_for(outcome) { found.has(one) }
+        if @lists(named, one) and hold.explains(outcome) { found.has(one) }
       }
     }
 
     listed = @by_feature.get(feature) else continue
-    found.append(listed.filter(one => @holds[one].accounts_for(outcome) and not found.has(one)))
+    found.append(listed.filter(one => @holds[one].explains(outcome) and not found.has(one)))
   }
 
   found
+}
+
+// `ignoring` is the position of a hold to leave out.
+pub fn HoldIndex.any_explains(self, outcome: Outcome, ignoring: Int?) -> Bool {
+  claim result == any position, hold in @holds { ignoring != position and hold.explains(outcome) }
+
+  @explaining(outcome).any(position => ignoring != position)
 }
 
 // A fault that rejects only some returns can let a few trials through by luck. So this asks for

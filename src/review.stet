@@ -64,11 +64,11 @@ pub spec fn is_warranted(books: Ledger, event: Event, window: Duration) -> Bool 
   }
 }
 
-// The verdicts that no hold accounts for, newest first. `ignoring` is a hold to leave aside.
+// The verdicts that no hold explains, newest first. `ignoring` is a hold to leave out.
 pub fn unexplained(books: Ledger, since: Moment, ignoring: Int? = none) -> List<Outcome> {
   claim result
     == books.outcomes.last_items(8192)
-      .filter(outcome => outcome.heard_at >= since and not is_set_aside(books, outcome, ignoring))
+      .filter(outcome => outcome.heard_at >= since and not is_explained(books, outcome, ignoring))
       .reversed()
 
   // No attempt is counted twice, or as anything but what the agency said of it.
@@ -87,12 +87,12 @@ pub fn unexplained(books: Ledger, since: Moment, ignoring: Int? = none) -> List<
 
   holds = HoldIndex(books.holds)
   books.outcomes.last_items(longest_span)
-    .filter(outcome => outcome.heard_at >= since and not is_explained(holds, outcome, ignoring))
+    .filter(outcome => outcome.heard_at >= since and not holds.any_explains(outcome, ignoring))
     .reversed()
 }
 
 // The return matches an active hold, or it matches a lifted one and left before the lift.
-pub spec fn is_set_aside(books: Ledger, outcome: Outcome, ignoring: Int?) -> Bool {
+pub spec fn is_explained(books: Ledger, outcome: Outcome, ignoring: Int?) -> Bool {
   any index, hold in books.holds {
     ignoring != index
       and (every named in hold.grounds.pattern { outcome.features.has(named) })
@@ -107,7 +107,7 @@ pub fn surge(books: Ledger, since: Moment) -> Tally? {
   unexplained_surge(books, since) else run_of_everything(books, since)
 }
 
-// The latest verdicts that no hold accounts for, if a quarter or more of them are rejections.
+// The latest verdicts that no hold explains, if a quarter or more of them are rejections.
 pub fn unexplained_surge(books: Ledger, since: Moment) -> Tally? {
   spec judged = unexplained(books, since).first_items(200)
   spec rejections = judged.count(outcome => outcome.is_rejected)
@@ -121,13 +121,6 @@ pub fn unexplained_surge(books: Ledger, since: Moment) -> Tally? {
   rejected = latest.count(outcome => outcome.is_rejected)
   if rejected < min_surge or rejected * 4 < latest.size { return none }
   Tally { rejected, accepted: latest.size - rejected }
-}
-
-fn is_explained(holds: HoldIndex, outcome: Outcome, ignoring: Int?) -> Bool {
-  claim result
-    == any index, hold in holds.holds { ignoring != index and hold.accounts_for(outcome) }
-
-  holds.accounting_for(outcome).any(index => ignoring != index)
 }
 
 // The latest batch with a matching rejection, as far as was known when the hold started. A return
@@ -170,14 +163,14 @@ pub spec fn may_narrow(books: Ledger, hold: Hold, pair: [Feature], evidence: [Ou
 // since it goes through all the evidence. This does that once, and then looks at each hold's own
 // verdicts.
 fn first_to_narrow(books: Ledger, since: Moment) -> Size? {
-  // A hold's evidence is its own verdicts, which only it accounts for, and the free ones, which no
+  // A hold's evidence is its own verdicts, which only it explains, and the free ones, which no
   // hold does. `free_rejections[n]` is how many of the latest n free ones are rejections.
   holds = HoldIndex(books.holds)
   var own = List.filled_by(books.holds.size, _ => List<Row>())
   var free_count = 0, free_rejections: List<Size> = [0]
   for outcome in reverse books.outcomes.last_items(longest_span) {
     if outcome.heard_at < since { continue }
-    match holds.accounting_for(outcome) {
+    match holds.explaining(outcome) {
       [] => {
         free_rejections.push(free_rejections[free_count] + Int(outcome.is_rejected))
         free_count += 1

@@ -171,7 +171,7 @@ test "a rejection is evidence while it's among the latest 8,192 verdicts" {
   expect next_change(books, start, 24h) is none
 }
 
-test "verdicts that a hold accounts for still take their place among the 8,192" {
+test "verdicts that a hold explains still take their place among the 8,192" {
   var books = Ledger.new()
   hear_page(edit books, 10, "good", accepted: true)
   hear_page(edit books, 8190, "bad", accepted: false)
@@ -196,7 +196,7 @@ test "a surge takes 20 rejections, which are a quarter or more of the latest 200
   expect surge_after(300, 151) is none
 }
 
-test "rejections that are old, or that a hold accounts for, are no surge" {
+test "rejections that are old, or that a hold explains, are no surge" {
   var books = Ledger.new()
   hear_page(edit books, 30, "bad", accepted: false)
   expect unexplained_surge(books, start) is not none
