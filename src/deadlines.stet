@@ -94,12 +94,12 @@ pub fn urgent(books: Ledger, now: Moment) -> Urgent? {
 }
 
 // When a person was last told of urgent returns, if there have been some ever since.
-pub type Reminder { pub readonly told_at: Moment? = none }
+pub type UrgentReminder { pub readonly told_at: Moment? = none }
 
-pub fn Reminder.new() -> Reminder { Reminder {} }
+pub fn UrgentReminder.new() -> UrgentReminder { UrgentReminder {} }
 
 // Returns what to tell a person now: at once when there come to be urgent returns, and then hourly.
-pub fn Reminder.take_due(edit self, books: Ledger, now: Moment) -> Urgent? {
+pub fn UrgentReminder.take_due(edit self, books: Ledger, now: Moment) -> Urgent? {
   claim if urgent(books, now) is none {
     result is none and @told_at is none
   } else if old @told_at is some(at) and now - 1h < at <= now {
@@ -119,20 +119,20 @@ pub fn Reminder.take_due(edit self, books: Ledger, now: Moment) -> Urgent? {
 }
 
 // When a warning was given, and which version of the return and which holds it was about.
-pub data Warning { at: Moment, version: Int, holds: List<Int> }
+pub data HeldWarning { at: Moment, version: Int, holds: List<Int> }
 
-fn warning_for(books: Ledger, entry: Entry, now: Moment) -> Warning {
-  Warning { at: now, version: entry.version, holds: books.holds_on(entry) }
+fn warning_for(books: Ledger, entry: Entry, now: Moment) -> HeldWarning {
+  HeldWarning { at: now, version: entry.version, holds: books.holds_on(entry) }
 }
 
-// Each return's last warning. This isn't saved, so a crash can repeat a warning but can't swallow
-// one.
-pub type Warnings { pub readonly given: Map<Text, Warning> = Map() }
+// Each held return's last warning. This isn't saved, so a crash can repeat a warning but can't
+// swallow one.
+pub type HeldReminders { pub readonly given: Map<Text, HeldWarning> = Map() }
 
-pub fn Warnings.new() -> Warnings { Warnings {} }
+pub fn HeldReminders.new() -> HeldReminders { HeldReminders {} }
 
 // Whether the return was warned about in the last hour, as it is now and as it's held now.
-pub fn Warnings.cover(self, books: Ledger, entry: Entry, now: Moment) -> Bool {
+pub fn HeldReminders.cover(self, books: Ledger, entry: Entry, now: Moment) -> Bool {
   claim result
     == (@given.get(entry.filing.id) is some(last)
       and now - 1h < last.at <= now
@@ -145,7 +145,7 @@ pub fn Warnings.cover(self, books: Ledger, entry: Entry, now: Moment) -> Bool {
 
 // Returns the returns to warn about now. Each is repeated hourly for as long as it's at risk, and
 // at once if it's replaced or its holds change.
-pub fn Warnings.take_due(edit self, books: Ledger, now: Moment, margin: Duration) -> List<Id> {
+pub fn HeldReminders.take_due(edit self, books: Ledger, now: Moment, margin: Duration) -> List<Id> {
   claim every id, entry in books.entries {
     if books.is_held(entry) and entry.filing.deadline <= now + margin {
       result.has(id) or (old self).cover(books, entry, now)

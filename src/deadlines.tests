@@ -17,11 +17,11 @@ test "held returns that are near or past their deadline are at risk" {
 }
 
 test "a warning is repeated each hour, and at once if the clock is set back" {
-  var warnings = Warnings.new()
-  expect warnings.take_due(backlog(), start, 48h) == ["overdue", "edge"]
-  expect warnings.take_due(backlog(), start + 59m, 48h).is_empty()
-  expect warnings.take_due(backlog(), start + 2h, 48h) == ["overdue", "edge", "far"]
-  expect warnings.take_due(backlog(), start, 48h) == ["overdue", "edge"]
+  var reminders = HeldReminders.new()
+  expect reminders.take_due(backlog(), start, 48h) == ["overdue", "edge"]
+  expect reminders.take_due(backlog(), start + 59m, 48h).is_empty()
+  expect reminders.take_due(backlog(), start + 2h, 48h) == ["overdue", "edge", "far"]
+  expect reminders.take_due(backlog(), start, 48h) == ["overdue", "edge"]
 }
 
 type Step = wait(minutes: u8) | resubmit(hours_left: u8, document: Text) | start_hold | lift_holds
@@ -29,7 +29,7 @@ type Step = wait(minutes: u8) | resubmit(hours_left: u8, document: Text) | start
 test "a return at risk has always had a warning this hour, as it is and as it's held" (
   steps: List<Step>,
 ) {
-  var books = backlog(), warnings = Warnings.new(), now = start
+  var books = backlog(), reminders = HeldReminders.new(), now = start
   var told = Map<Text, (Moment, Return, List<Int>)>()
   for step in [Step.wait(0)] + steps {
     match step {
@@ -40,7 +40,7 @@ test "a return at risk has always had a warning this hour, as it is and as it's 
       :lift_holds => for index in 0..books.holds.size { books.apply(:hold_lifted(index, now)) }
     }
 
-    for id in warnings.take_due(books, now, 48h) {
+    for id in reminders.take_due(books, now, 48h) {
       told[id] = (now, books.entries[id].filing, books.holds_on(books.entries[id]))
     }
 

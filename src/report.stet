@@ -3,7 +3,7 @@ import ./casualties { is_casualty, pressing_toll }
 import ./deadlines { at_risk, undeliverable, urgent }
 import ./ledger { Ledger }
 import ./wording {
-  casualty_warning, deadline_warning, describe_hold, summary, undeliverable_warning, urgent_warning,
+  casualty_warning, held_warning, describe_hold, summary, undeliverable_warning, urgent_warning,
 }
 
 pub data Report { lines: List<Text>, needs_attention: Bool }
@@ -25,7 +25,7 @@ pub fn of(books: Ledger, now: Moment, margin: Duration) -> Report {
 
   claim every id, entry in books.entries {
     if books.is_held(entry) and entry.filing.deadline <= now + margin {
-      result.lines.has(deadline_warning(books, id, now))
+      result.lines.has(held_warning(books, id, now))
     }
   }
 
@@ -41,14 +41,14 @@ pub fn of(books: Ledger, now: Moment, margin: Duration) -> Report {
   for index in 0..books.holds.size { lines += [""] + describe_hold(books, index) }
 
   var warnings = undeliverable(books).map(one => undeliverable_warning(one.id, one.obstacle))
-    + at_risk(books, now, margin).map(id => deadline_warning(books, id, now))
+    + at_risk(books, now, margin).map(id => held_warning(books, id, now))
   prove every id, entry in books.entries {
     if entry.stage is :undeliverable(obstacle) { warnings.has(undeliverable_warning(id, obstacle)) }
   }
 
   prove every id, entry in books.entries {
     if books.is_held(entry) and entry.filing.deadline <= now + margin {
-      warnings.has(deadline_warning(books, id, now))
+      warnings.has(held_warning(books, id, now))
     }
   }
 

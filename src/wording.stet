@@ -48,7 +48,7 @@ pub fn describe_hold(books: Ledger, index: Size) -> List<Text> {
   lines
 }
 
-pub fn deadline_warning(books: Ledger, id: Str, now: Moment) -> Text {
+pub fn held_warning(books: Ledger, id: Str, now: Moment) -> Text {
   entry = books.entries[id]
   holds = books.holds_on(entry).map(index => "hold {index + 1}")
   tense = if entry.filing.deadline < now { "was" } else { "is" }

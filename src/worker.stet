@@ -8,7 +8,7 @@ import ./agency { Agency }
 import ./batches { next_batch }
 import ./casualties { pressing_toll }
 import ./couriers { BatchQueue, News, NewsQueue }
-import ./deadlines { Reminder, Warnings, undeliverable }
+import ./deadlines { UrgentReminder, HeldReminders, undeliverable }
 import ./inbox { Contents, Inbox, Shelf, is_refiled }
 import ./intake { sort_lines }
 import ./journal { Journal }
@@ -19,7 +19,7 @@ import ./review { is_warranted, next_change, surge }
 import ./trials { have_passed, is_fair }
 import ./withdrawals { requested, ruling_on }
 import ./wording {
-  casualty_warning, clock_time, deadline_warning, describe_hold, printable, summary, surge_warning,
+  casualty_warning, clock_time, held_warning, describe_hold, printable, summary, surge_warning,
   undeliverable_warning, urgent_warning,
 }
 
@@ -32,8 +32,8 @@ type Worker {
   books: Ledger,
   journal: Journal,
   inbox: Inbox,
-  warnings: Warnings = Warnings.new(),
-  reminder: Reminder = Reminder.new(),
+  held_reminders: HeldReminders = HeldReminders.new(),
+  urgent_reminder: UrgentReminder = UrgentReminder.new(),
   surge_told_at: MonotonicTime? = none,
   is_delivering: Bool = false,
   quiet_until: MonotonicTime,  // The agency has asked for no returns before this.
@@ -96,7 +96,7 @@ fn Worker.work(edit self) {
       say(found.newly_stuck.map(name => "ATTENTION {name} is a folder that can't be moved away"))
       changed = @inbox.take_changed()
       say(changed.map(path => "ATTENTION {path} changed after it was read, so submit it again"))
-      @warn_of_deadlines()
+      @warn_of_held()
       @warn_of_urgent()
       if @options.until_done and @is_done() { return say([summary(@books)]) }
       scan_at = Clock.monotonic() + scan_interval
@@ -243,31 +243,33 @@ fn Worker.withdraw(edit self, id: Id) -> Shelf {
   :done
 }
 
-fn Worker.warn_of_deadlines(edit self) {
+fn Worker.warn_of_held(edit self) {
   claim if succeeds { say called }
   claim before say(lines) {
     last Clock.now returned now and every id, entry in (old @books).entries {
       if (old @books).is_held(entry) and entry.filing.deadline <= now + old @options.warn_before {
-        lines.has(deadline_warning(old @books, id, now))
-          or (old @warnings).cover(old @books, entry, now)
+        lines.has(held_warning(old @books, id, now))
+          or (old @held_reminders).cover(old @books, entry, now)
       }
     }
   }
 
   now = Clock.now()
-  due = @warnings.take_due(@books, now, @options.warn_before)
-  say(due.map(id => deadline_warning(@books, id, now)))
+  due = @held_reminders.take_due(@books, now, @options.warn_before)
+  say(due.map(id => held_warning(@books, id, now)))
 }
 
 // This follows every step that changes the ledger, since the count may leave zero, or touch it,
 // only for a moment.
 fn Worker.warn_of_urgent(edit self) {
-  claim after Reminder.take_due(_, _, _) returned some(_) { say called }
+  claim after UrgentReminder.take_due(_, _, _) returned some(_) { say called }
   claim before say(lines) {
-    last Reminder.take_due returned due and due is some(found) and lines.has(urgent_warning(found))
+    last UrgentReminder.take_due returned due
+      and due is some(found)
+      and lines.has(urgent_warning(found))
   }
 
-  if @reminder.take_due(@books, Clock.now()) is some(found) { say([urgent_warning(found)]) }
+  if @urgent_reminder.take_due(@books, Clock.now()) is some(found) { say([urgent_warning(found)]) }
 }
 
 // The agency would ignore these returns, and they'd wait for their verdicts forever.
