@@ -1,11 +1,13 @@
 // Decides how the holds should change in the light of the verdicts.
-import ./causes { common_cause, joint_evidence, run_of_everything, suspects }
+import ./causes { common_cause, run_of_everything, suspects }
+import ./evidence { joint_evidence, unexplained }
 import ./holds { Grounds, Hold, HoldIndex, Passes, passes_needed }
-import ./ledger { Event, Ledger, Stage }
+import ./ledger { Event, Ledger }
 import ./patterns { Finding, Row, best_explanation, longest_span, search, spans_of }
 import ./returns { Feature }
 import ./tallies { Outcome, Tally, matches }
 import ./trials { have_passed }
+import ./warrants { is_warranted }
 
 const surge_span = 200  // verdicts
 const min_surge = 20    // rejections
@@ -33,71 +35,6 @@ pub fn next_change(books: Ledger, now: Moment, window: Duration) -> Event? {
   }
 
   :hold_started(try find_grounds(unexplained(books, now - window)), now)
-}
-
-// What it takes for the worker to record an event.
-pub spec fn is_warranted(books: Ledger, event: Event, window: Duration) -> Bool {
-  match event {
-    :hold_started(grounds, at) => grounds.rest_on(unexplained(books, at - window))
-      or (grounds.is_common_cause and grounds.rest_on(joint_evidence(books, at - window)))
-      or any index, hold in books.holds {
-        is_inside(grounds.pattern, hold)
-          and grounds.rest_on(unexplained(books, at - window, ignoring: index))
-      }
-    :hold_narrowed(index, grounds, at) => {
-      evidence = unexplained(books, at - window, ignoring: index)
-      grounds.rest_on(evidence)
-        and books.holds.get(index) is some(hold)
-        and may_narrow(books, hold, grounds.pattern, evidence)
-    }
-    :hold_lifted(index, _) =>
-      books.holds.get(index) is some(hold) and hold.status is :active and have_passed(books, hold)
-    :received(filings) => every filing in filings {
-      not (books.entries.get(filing.id) is some(known) and known.is_undone_by(filing))
-    }
-    :dispatched(_, _) => every _, entry in books.entries { not books.would_be_ignored(entry) }
-    :found_in_use(ids) => every id in ids {
-      books.entries.get(id) is some(entry) and books.would_be_ignored(entry)
-    }
-    :confirmed(_) | :turned_away_alone(_, _) | :heard(_, _) => true
-    :withdrawn(id) => books.stage_of(id) is some(:waiting | :undeliverable(_) | :rejected)
-  }
-}
-
-// The verdicts that no hold explains, newest first. `ignoring` is a hold to leave out.
-pub fn unexplained(books: Ledger, since: Moment, ignoring: Int? = none) -> List<Outcome> {
-  claim result
-    == books.outcomes.last_items(8192)
-      .filter(outcome => outcome.heard_at >= since and not is_explained(books, outcome, ignoring))
-      .reversed()
-
-  // No attempt is counted twice, or as anything but what the agency said of it.
-  claim every i in 0..result.size {
-    every j in 0..i {
-      result[j].id != result[i].id or result[j].attempt != result[i].attempt
-    }
-  }
-
-  claim every outcome in result {
-    books.attempt(outcome.id, outcome.attempt) is some(entry)
-      and entry.stage.as_judged()
-        == (if outcome.is_rejected { Stage.rejected } else { Stage.accepted })
-      and entry.filing.features == outcome.features
-  }
-
-  holds = HoldIndex(books.holds)
-  books.outcomes.last_items(longest_span)
-    .filter(outcome => outcome.heard_at >= since and not holds.any_explains(outcome, ignoring))
-    .reversed()
-}
-
-// The return matches an active hold, or it matches a lifted one and left before the lift.
-pub spec fn is_explained(books: Ledger, outcome: Outcome, ignoring: Int?) -> Bool {
-  any index, hold in books.holds {
-    ignoring != index
-      and (every named in hold.grounds.pattern { outcome.features.has(named) })
-      and (hold.status is :active or (hold.status is :lifted(_, last) and outcome.batch <= last))
-  }
 }
 
 // Rejections that no hold can help with, so they're a matter for a person.

@@ -1,6 +1,6 @@
 import random
-import ./ledger { Page, Verdict }
-import ./samples { filing, hear, send, send_and_hear, send_batch, start, start_hold }
+import ./ledger { Ledger, Page, Verdict }
+import ./samples { filing, hear, hear_page, send, send_and_hear, send_batch, start, start_hold }
 import ./tallies { Counts, Tally }
 
 // Makes every change that's due, and returns the patterns that are then held.
@@ -153,12 +153,6 @@ test "a hold on a pair is joined by a wider one when the fault turns out to be w
   expect reviewed(edit books) == ["a b", "a"]
 }
 
-// Hears these verdicts in one page, on returns that all have the same features.
-fn hear_page(edit books: Ledger, count: Int, features: Str, accepted: Bool, reason: Str = "") {
-  verdicts = send(edit books, count, features).map(id => Verdict { id, accepted, reason })
-  books.apply(:heard(Page { verdicts, next: books.feed_position + count }, start))
-}
-
 test "a rejection is evidence while it's among the latest 8,192 verdicts" {
   var books = Ledger.new()
   hear_page(edit books, 5, "rare", accepted: false)
@@ -169,14 +163,6 @@ test "a rejection is evidence while it's among the latest 8,192 verdicts" {
 
   hear_page(edit books, 1, "good", accepted: true)
   expect next_change(books, start, 24h) is none
-}
-
-test "verdicts that a hold explains still take their place among the 8,192" {
-  var books = Ledger.new()
-  hear_page(edit books, 10, "good", accepted: true)
-  hear_page(edit books, 8190, "bad", accepted: false)
-  start_hold(edit books, "bad")
-  expect unexplained(books, start).map(outcome => outcome.id) == ["sent-9", "sent-8"]
 }
 
 // The rejections come first, and nothing sets them apart.

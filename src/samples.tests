@@ -59,6 +59,12 @@ pub fn send_and_hear(edit books: Ledger, count: Int, features: Str, accepted: Bo
   for id in send(edit books, count, features) { hear(edit books, id, accepted) }
 }
 
+// Hears these verdicts in one page, on returns that all have the same features.
+pub fn hear_page(edit books: Ledger, count: Int, features: Str, accepted: Bool, reason: Str = "") {
+  verdicts = send(edit books, count, features).map(id => Verdict { id, accepted, reason })
+  books.apply(:heard(Page { verdicts, next: books.feed_position + count }, start))
+}
+
 // Starts a hold as if ten out of ten matching returns had been rejected.
 pub fn start_hold(edit books: Ledger, features: Str, typical: Str = "", reason: Str = "") {
   counts = Counts { matching: Tally { rejected: 10 }, others: Tally { accepted: 90 } }

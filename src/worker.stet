@@ -15,8 +15,9 @@ import ./journal { Journal }
 import ./ledger { Event, Ledger, Page }
 import ./options { BatchSize, Options }
 import ./returns { Id, Return }
-import ./review { is_warranted, next_change, surge }
+import ./review { next_change, surge }
 import ./trials { have_passed, is_fair }
+import ./warrants { is_warranted }
 import ./withdrawals { requested, ruling_on }
 import ./wording {
   casualty_warning, clock_time, held_warning, describe_hold, printable, summary, surge_warning,
