@@ -2,7 +2,7 @@
 // requires it of every event, so the code that decides on one has to show that it holds.
 import ./evidence { joint_evidence, unexplained }
 import ./ledger { Event, Ledger }
-import ./review { is_inside, may_narrow }
+import ./narrowing { is_inside, may_narrow }
 import ./trials { have_passed }
 
 pub spec fn is_warranted(books: Ledger, event: Event, window: Duration) -> Bool {
