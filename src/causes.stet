@@ -4,16 +4,28 @@
 // another. Each gets a hold, which explains its rejections, so the usual search never sees what
 // they share. This looks at them together.
 import ./evidence { joint_evidence }
-import ./holds { HoldIndex }
+import ./grounds { grounds_for }
+import ./holds { Grounds }
 import ./ledger { Ledger }
 import ./patterns { Finding, score_of }
-import ./returns { Feature }
-import ./tallies { Outcome, Pattern, Tally, count_outcomes, matches }
+import ./runs { holds_in_a_run, newest_holds, run_of }
+import ./tallies { Outcome, Pattern, count_outcomes }
 
-const holds_in_a_run = 4
+// The grounds for a hold on a common cause, if the hold that has just started shows one.
+pub fn common_grounds(books: Ledger, since: Moment) -> Grounds? {
+  claim if result is some(grounds) {
+    grounds.is_common_cause and grounds.rest_on(joint_evidence(books, since))
+  }
+
+  patterns = suspects(books)
+  if patterns.is_empty() { return none }
+  evidence = joint_evidence(books, since)
+  found = try common_cause(books, patterns, evidence)
+  Grounds { ..grounds_for(found, evidence), is_common_cause: true }
+}
 
 // The features and pairs that could be the cause of a hold that has just started, and of others.
-pub fn suspects(books: Ledger) -> List<Pattern> {
+fn suspects(books: Ledger) -> List<Pattern> {
   newest = books.holds.last() else return []
   if newest.verdicts_known != books.outcomes.size { return [] }
 
@@ -31,7 +43,7 @@ pub fn suspects(books: Ledger) -> List<Pattern> {
 }
 
 // The one of `patterns` that has a run, and stands out best from the other returns during it.
-pub fn common_cause(books: Ledger, patterns: [Pattern], evidence: [Outcome]) -> Finding? {
+fn common_cause(books: Ledger, patterns: [Pattern], evidence: [Outcome]) -> Finding? {
   claim if result is some(found) {
     found.counts.are_latest(found.pattern, evidence) and found.counts.meet_thresholds()
   }
@@ -47,41 +59,4 @@ pub fn common_cause(books: Ledger, patterns: [Pattern], evidence: [Outcome]) -> 
   }
 
   best
-}
-
-// The latest verdicts, if they're a run of holds that has no feature or pair to set it apart.
-pub fn run_of_everything(books: Ledger, since: Moment) -> Tally? {
-  if books.holds.size < holds_in_a_run { return none }
-  evidence = joint_evidence(books, since)
-  span = try run_of([], evidence, newest_holds(books, evidence))
-  count_outcomes([], evidence[..span]).matching
-}
-
-// The newest hold that explains each verdict. So once a common cause has a hold, the earlier
-// ones no longer point to another.
-fn newest_holds(books: Ledger, evidence: [Outcome]) -> List<Size?> {
-  index = HoldIndex(books.holds)
-  evidence.map(outcome => index.explaining(outcome).max())
-}
-
-// Goes back through the evidence until the matching returns have had rejections under enough
-// different holds, and returns how far that is. It's a run only if hardly any of those returns were
-// accepted outside a hold. So offices that each have their own fault don't get their region held.
-fn run_of(pattern: [Feature], evidence: [Outcome], holds: [Size?]) -> Size? {
-  claim if result is some(span) { min(64, evidence.size) <= span <= evidence.size }
-
-  var met = Set<Size>(), matching = 0, cleared = 0
-  for at, outcome in evidence {
-    if matches(pattern, outcome.features) {
-      matching += 1
-      if holds[at] is some(hold) and outcome.is_rejected { _ = met.add(hold) }
-      if holds[at] is none and not outcome.is_rejected { cleared += 1 }
-    }
-
-    if met.size >= holds_in_a_run and at + 1 >= min(64, evidence.size) {
-      return if cleared * 5 <= matching { at + 1 } else { none }
-    }
-  }
-
-  none
 }

@@ -2,8 +2,9 @@
 // leaves each minute, verdicts take 10 to 20 minutes, and 4% of all returns are rejected anyway.
 import random
 import ./ledger { Entry, Ledger, Page, Verdict }
-import ./review { next_change, surge }
+import ./review { next_change }
 import ./samples { filing, ledger_with, send, send_batch, start, usual_features }
+import ./surges { surge }
 
 data Season { books: Ledger, faulty_sent: Int }
 

@@ -15,7 +15,8 @@ import ./journal { Journal }
 import ./ledger { Event, Ledger, Page }
 import ./options { BatchSize, Options }
 import ./returns { Id, Return }
-import ./review { next_change, surge }
+import ./review { next_change }
+import ./surges { surge }
 import ./trials { have_passed, is_fair }
 import ./warrants { is_warranted }
 import ./withdrawals { requested, ruling_on }
