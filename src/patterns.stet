@@ -10,6 +10,12 @@ import ./tallies { Counts, Outcome, Pattern, Tally, count_outcomes }
 // The most verdicts that are worth passing to `best_explanation`.
 pub const longest_span = 8192
 
+// The fewest verdicts that a hold's counts are made over, if there are that many. `search` counts a
+// whole word of positions at a time, so this has to be a multiple of `word_bits`.
+pub const shortest_span = 64
+
+const word_bits = 64
+
 const min_rejections = 5
 const min_gap = 25  // percentage points between the two rejection rates
 
@@ -45,14 +51,12 @@ pub fn best_explanation(evidence: [Outcome], including: Str? = none) -> Finding?
 pub fn score_of(pattern: Pattern, counts: Counts) -> F64? {
   claim if result is not none { counts.meet_thresholds() }
 
-  if not stands_out(counts.matching, counts.others) { return none }
   whole = Tally {
     rejected: counts.matching.rejected + counts.others.rejected,
     accepted: counts.matching.accepted + counts.others.accepted,
   }
 
-  score = strength(counts.matching, whole) - if pattern.size == 2 { pair_penalty } else { 0.0 }
-  if score >= min_score { score } else { none }
+  passing_score(counts.matching, whole, is_pair: pattern.size == 2)
 }
 
 // A verdict, with its position in the evidence.
@@ -60,7 +64,7 @@ pub data Row { at: Size, outcome: read Outcome }
 
 pub data Candidate { pattern: Pattern, span: Size, score: F64 }
 
-// A set of positions in the evidence, 64 to a word.
+// A set of positions in the evidence, with a bit for each.
 type Positions = List<u64>
 
 // `rejections` has just the words that have any, each with its place.
@@ -68,6 +72,9 @@ data Column { feature: Feature, positions: Positions, rejections: List<(Size, u6
 
 // `spans` tally all the evidence, but `rows` may leave out the verdicts that lack `including`.
 pub fn search(rows: [Row], spans: [Tally], including: Str?) -> Candidate? {
+  // A span that ended inside a word would be counted with the rest of that word. The last may,
+  // since there's nothing after it.
+  proved require end_on_words(spans)
   claim if result is some(best) {
     spans.any(span => best.span == span.rejected + span.accepted)
   }
@@ -93,15 +100,15 @@ pub fn search(rows: [Row], spans: [Tally], including: Str?) -> Candidate? {
       is_pair = first.feature != second.feature
       var matching = Tally {}, word = 0
       for whole in spans {
-        while word * 64 < whole.size() {
+        while word * word_bits < whole.size() {
           both = first.positions[word] & second.positions[word]
           matching.rejected += (both & rejected[word]).count_ones()
           matching.accepted += (both & ~rejected[word]).count_ones()
           word += 1
         }
 
-        score = strength(matching, whole) - if is_pair { pair_penalty } else { 0.0 }
-        if score >= min_score and score > (best?.score else 0.0) {
+        if passing_score(matching, whole, is_pair) is some(score)
+            and score > (best?.score else 0.0) {
           pattern: Pattern = if is_pair { [first.feature, second.feature] } else { [first.feature] }
           best = Candidate { pattern, span: whole.size(), score }
         }
@@ -112,11 +119,16 @@ pub fn search(rows: [Row], spans: [Tally], including: Str?) -> Candidate? {
   best
 }
 
+pub spec fn end_on_words(spans: [Tally]) -> Bool {
+  every i in 0..spans.size - 1 { (spans[i].rejected + spans[i].accepted) % word_bits == 0 }
+}
+
 // Tallies the latest 64 of `count` verdicts, the latest 128, and so on, and lastly all of them.
 pub fn spans_of(count: Size, rejected_in_latest: fn(Size) -> Size) -> List<Tally> {
   claim every span in result { span.rejected + span.accepted >= min(64, count) }
+  claim end_on_words(result)
 
-  var spans = List<Tally>(), size = 64
+  var spans = List<Tally>(), size = shortest_span
   loop {
     latest = min(size, count)
     rejected = rejected_in_latest(latest)
@@ -152,9 +164,11 @@ fn suspect_columns(rows: [Row], rejected: [u64], size: Size) -> List<Column> {
     .sorted_by(column => column.feature[..])
 }
 
-fn no_positions(size: Size) -> Positions { List.filled(size.ceil_div(64), u64(0)) }
+fn no_positions(size: Size) -> Positions { List.filled(size.ceil_div(word_bits), u64(0)) }
 
-fn add_position(edit positions: [u64], at: Size) { positions[at / 64] |= u64(1) << (at % 64) }
+fn add_position(edit positions: [u64], at: Size) {
+  positions[at / word_bits] |= u64(1) << (at % word_bits)
+}
 
 fn in_both(a: [u64], b: [u64]) -> List<(Size, u64)> {
   var words = List<(Size, u64)>()
@@ -172,16 +186,18 @@ fn shared_rejections(first: Column, second: Column) -> Int {
   count
 }
 
-// The G statistic of the split, or 0 if the split is too slight to act on.
-fn strength(matching: Tally, whole: Tally) -> F64 {
+// The G statistic of the split, less a pair's penalty, if that's enough for a hold.
+fn passing_score(matching: Tally, whole: Tally, is_pair: Bool) -> F64? {
   others = Tally {
     rejected: whole.rejected - matching.rejected,
     accepted: whole.accepted - matching.accepted,
   }
 
-  if not stands_out(matching, others) { return 0.0 }
+  if not stands_out(matching, others) { return none }
 
-  2.0 * (log_likelihood(matching) + log_likelihood(others) - log_likelihood(whole))
+  statistic = 2.0 * (log_likelihood(matching) + log_likelihood(others) - log_likelihood(whole))
+  score = statistic - if is_pair { pair_penalty } else { 0.0 }
+  if score >= min_score { score } else { none }
 }
 
 // The rates are compared in whole numbers, since floats would round some exact gaps down.

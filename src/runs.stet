@@ -3,6 +3,7 @@
 // together have one, that's a surge.
 import ./holds { HoldIndex }
 import ./ledger { Ledger }
+import ./patterns { shortest_span }
 import ./returns { Feature }
 import ./tallies { Outcome, matches }
 
@@ -29,7 +30,7 @@ pub fn run_of(pattern: [Feature], evidence: [Outcome], holds: [Size?]) -> Size? 
       if holds[at] is none and not outcome.is_rejected { cleared += 1 }
     }
 
-    if met.size >= holds_in_a_run and at + 1 >= min(64, evidence.size) {
+    if met.size >= holds_in_a_run and at + 1 >= min(shortest_span, evidence.size) {
       return if cleared * 5 <= matching { at + 1 } else { none }
     }
   }
