@@ -1,7 +1,7 @@
 // The returns that a hold's fault has rejected, which a person has to file again.
+import ./headcounts { Headcount, headcount }
 import ./holds { Hold }
 import ./ledger { Entry, Ledger }
-import ./returns { Id }
 import ./tallies { matches }
 
 // `entry` is a return's latest attempt.
@@ -17,54 +17,24 @@ pub fn is_casualty(entry: Entry, hold: Hold) -> Bool {
   matches(hold.grounds.pattern, entry.filing.features)
 }
 
-// How many casualties a hold has, and which of them is due first.
-pub data Toll { count: Int, first: Id, deadline: Moment }
-
-pub spec fn Toll.is_true_of(self, books: Ledger, hold: Hold) -> Bool {
-  @count == books.entries.values().count(entry => is_casualty(entry, hold))
-    and books.entries.get(@first) is some(first)
+pub spec fn is_true_toll(toll: Headcount, books: Ledger, hold: Hold) -> Bool {
+  toll.count == books.entries.values().count(entry => is_casualty(entry, hold))
+    and books.entries.get(toll.first) is some(first)
     and is_casualty(first, hold)
-    and first.filing.deadline == @deadline
+    and first.filing.deadline == toll.deadline
     and every _, entry in books.entries {
-      if is_casualty(entry, hold) { @deadline <= entry.filing.deadline }
+      if is_casualty(entry, hold) { toll.deadline <= entry.filing.deadline }
     }
 }
 
-// Returns none unless a casualty is due within `margin`, or overdue. Of those that are due at the
-// same time, the first is the first to arrive.
-pub fn pressing_toll(books: Ledger, hold: Hold, now: Moment, margin: Duration) -> Toll? {
+// Counts all of a hold's casualties, but only if one of them is due within `margin`, or overdue.
+pub fn pressing_toll(books: Ledger, hold: Hold, now: Moment, margin: Duration) -> Headcount? {
   claim (result is not none) == any _, entry in books.entries {
     is_casualty(entry, hold) and entry.filing.deadline <= now + margin
   }
 
-  claim if result is some(toll) { toll.is_true_of(books, hold) }
+  claim if result is some(toll) { is_true_toll(toll, books, hold) }
 
-  toll = try toll_of(books, hold)
+  toll = try headcount(books, entry => is_casualty(entry, hold))
   if toll.deadline <= now + margin { toll } else { none }
-}
-
-fn toll_of(books: Ledger, hold: Hold) -> Toll? {
-  claim (result is not none) == any _, entry in books.entries { is_casualty(entry, hold) }
-  claim if result is some(toll) { toll.is_true_of(books, hold) }
-
-  var found: Toll? = none
-  for _, entry in books.entries {
-    invariant if found is some(so_far) {
-      books.entries.get(so_far.first) is some(first)
-        and is_casualty(first, hold)
-        and first.filing.deadline == so_far.deadline
-    }
-
-    if not is_casualty(entry, hold) { continue }
-    if edit found is some(so_far) {
-      so_far.count += 1
-      if entry.filing.deadline < so_far.deadline {
-        (so_far.first, so_far.deadline) = (entry.filing.id, entry.filing.deadline)
-      }
-    } else {
-      found = Toll { count: 1, first: entry.filing.id, deadline: entry.filing.deadline }
-    }
-  }
-
-  found
 }

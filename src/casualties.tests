@@ -48,5 +48,5 @@ test "one casualty within the margin has them all counted, and a tie goes to the
   for one in filings.reversed() { reject(edit books, one) }
   expect pressing_toll(books, books.holds[0], start - 1ms, 48h) is none
   expect pressing_toll(books, books.holds[0], start, 48h)
-    == Toll { count: 3, first: "z", deadline: start + 48h }
+    == Headcount { count: 3, first: "z", deadline: start + 48h }
 }

@@ -1,4 +1,5 @@
 // Finds the returns that a person has to know about.
+import ./headcounts { Headcount, headcount }
 import ./ledger { Entry, Ledger, Obstacle }
 import ./returns { Id }
 
@@ -49,9 +50,6 @@ pub fn at_risk(books: Ledger, now: Moment, margin: Duration) -> List<Id> {
   found.sorted_by(id => books.entries[id].filing.deadline)
 }
 
-// How many returns are urgent, and which of them is due first.
-pub data Urgent { count: Int, first: Id, deadline: Moment }
-
 // The return is overdue or due within two hours, isn't known to be with the agency, and is neither
 // withdrawn nor held.
 pub spec fn is_urgent(books: Ledger, entry: Entry, now: Moment) -> Bool {
@@ -60,8 +58,7 @@ pub spec fn is_urgent(books: Ledger, entry: Entry, now: Moment) -> Bool {
     and not books.is_held(entry)
 }
 
-// Of those that are due at the same time, the first is the first to arrive.
-pub fn urgent(books: Ledger, now: Moment) -> Urgent? {
+pub fn urgent(books: Ledger, now: Moment) -> Headcount? {
   claim (result is not none) == any _, entry in books.entries { is_urgent(books, entry, now) }
   claim if result is some(told) {
     told.count == books.entries.values().count(entry => is_urgent(books, entry, now))
@@ -73,24 +70,11 @@ pub fn urgent(books: Ledger, now: Moment) -> Urgent? {
       }
   }
 
-  var found: Urgent? = none
-  for _, entry in books.entries {
-    if entry.filing.deadline > now + urgent_margin { continue }
-    if entry.stage is not :waiting | :unconfirmed | :undeliverable(_) or books.is_held(entry) {
-      continue
-    }
-
-    if edit found is some(so_far) {
-      so_far.count += 1
-      if entry.filing.deadline < so_far.deadline {
-        (so_far.first, so_far.deadline) = (entry.filing.id, entry.filing.deadline)
-      }
-    } else {
-      found = Urgent { count: 1, first: entry.filing.id, deadline: entry.filing.deadline }
-    }
-  }
-
-  found
+  headcount(books, entry => {
+    entry.filing.deadline <= now + urgent_margin
+      and entry.stage is :waiting | :unconfirmed | :undeliverable(_)
+      and not books.is_held(entry)
+  })
 }
 
 // When a person was last told of urgent returns, if there have been some ever since.
@@ -99,7 +83,7 @@ pub type UrgentReminder { pub readonly told_at: Moment? = none }
 pub fn UrgentReminder.new() -> UrgentReminder { UrgentReminder {} }
 
 // Returns what to tell a person now: at once when there come to be urgent returns, and then hourly.
-pub fn UrgentReminder.take_due(edit self, books: Ledger, now: Moment) -> Urgent? {
+pub fn UrgentReminder.take_due(edit self, books: Ledger, now: Moment) -> Headcount? {
   claim if urgent(books, now) is none {
     result is none and @told_at is none
   } else if old @told_at is some(at) and now - 1h < at <= now {

@@ -57,5 +57,5 @@ test "an undeliverable return is urgent too, from two hours before its deadline"
   dispatch(edit books, ["a"])
   books.apply(:turned_away_alone("a", 413))
   expect urgent(books, start - 1ms) is none
-  expect urgent(books, start) == Urgent { count: 1, first: "a", deadline: start + 2h }
+  expect urgent(books, start) == Headcount { count: 1, first: "a", deadline: start + 2h }
 }

@@ -1,8 +1,8 @@
 // What the worker tells people, in its log and in the report.
 import printf
 import time
-import ./casualties { Toll }
-import ./deadlines { Urgent }
+import ./deadlines { undeliverable, urgent }
+import ./headcounts { Headcount }
 import ./holds { Hold }
 import ./ledger { Ledger, Obstacle, Stage }
 import ./tallies { Tally }
@@ -55,12 +55,12 @@ pub fn held_warning(books: Ledger, id: Str, now: Moment) -> Text {
   "ATTENTION {id} is held by {holds.join(" and ")}, and {tense} due at {clock_time(entry.filing.deadline)}"
 }
 
-pub fn casualty_warning(index: Size, toll: Toll) -> Text {
+pub fn casualty_warning(index: Size, toll: Headcount) -> Text {
   "ATTENTION hold {index + 1} has {toll.count.with_noun("rejected return", "rejected returns")} "
     + "to refile, first {toll.first} at {clock_time(toll.deadline)}"
 }
 
-pub fn urgent_warning(urgent: Urgent) -> Text {
+pub fn urgent_warning(urgent: Headcount) -> Text {
   "ATTENTION not with the agency yet, and overdue or due within 2 hours: "
     + "{urgent.count.with_noun("return", "returns")}, first {urgent.first} at {clock_time(urgent.deadline)}"
 }
