@@ -51,56 +51,70 @@ pub fn sort_lines(books: Ledger, contents: [u8], is_refiled: Bool = false) -> In
       continue
     }
 
-    if is_refiled and books.attempt(filing.id, filing.attempt) is not none { continue }
-    if books.superseded.get((filing.id, filing.attempt))?.filing == filing { continue }
+    if is_old_news(books, filing, is_refiled) { continue }
 
-    latest = books.entries.get(filing.id)
-    if latest is some(known) and known.stage is :withdrawn(_) {
-      if not is_refiled and known.filing != filing {
-        reason = "{filing.id} has been withdrawn, so it can't be changed or filed again"
-        intake.refused.push(Refusal { line_number, reason })
+    // A line counts as its file's one line for that attempt even if it's then refused. So a file
+    // that has two versions never gets the second in because the first was wrong.
+    is_repeat = not seen.add((filing.id, filing.attempt))
+    match ruling_on(books, filing, is_repeat, agency_ids) {
+      :skipped => {}
+      :refused(reason) => intake.refused.push(Refusal { line_number, reason })
+      :taken(agency_id, is_new_version) => {
+        _ = agency_ids.add(agency_id)
+        if is_new_version { intake.replaced.push(filing.id) }
+        intake.taken.push(filing)
       }
-
-      continue
     }
-
-    is_first = seen.add((filing.id, filing.attempt))
-    if latest is some(known) and known.is_undone_by(filing) {
-      reason = "{filing.id} can't go back to an earlier version"
-      intake.refused.push(Refusal { line_number, reason })
-      continue
-    }
-
-    if not is_first {
-      intake.refused.push(Refusal { line_number, reason: "{filing.id} is on an earlier line too" })
-      continue
-    }
-
-    if latest is some(known) and known.filing == filing and known.stage is not :undeliverable(_) {
-      continue
-    }
-
-    if not books.is_in_turn(filing) {
-      intake.refused.push(Refusal { line_number, reason: why_out_of_turn(books, filing) })
-      continue
-    }
-
-    agency_id = filing.agency_id()
-    if (books.owner_of(agency_id) is some(owner) and owner != filing.id)
-        or not agency_ids.add(agency_id) {
-      reason = "{filing.id} would have another return's id at the agency, so it needs a new id"
-      intake.refused.push(Refusal { line_number, reason })
-      continue
-    }
-
-    if latest is some(known) and known.stage.is_replaceable() and known.filing != filing {
-      intake.replaced.push(filing.id)
-    }
-
-    intake.taken.push(filing)
   }
 
   intake
+}
+
+// Such a line does nothing, however often its file has it.
+fn is_old_news(books: Ledger, filing: Return, is_refiled: Bool) -> Bool {
+  if is_refiled {
+    books.attempt(filing.id, filing.attempt) is not none
+      or books.stage_of(filing.id) is some(:withdrawn(_))
+  } else {
+    books.superseded.get((filing.id, filing.attempt))?.filing == filing
+  }
+}
+
+type Ruling = taken(agency_id: Text, is_new_version: Bool) | skipped | refused(reason: Text)
+
+// The first check that applies decides, and each says why it comes where it does. `is_repeat` means
+// that an earlier line of the file was for this attempt, and `agency_ids` belong to those taken.
+fn ruling_on(books: Ledger, filing: Return, is_repeat: Bool, agency_ids: Set<Text>) -> Ruling {
+  id = filing.id
+  latest = books.entries.get(id)
+  is_unchanged = latest?.filing == filing
+
+  // This is first since it's final, so mending anything else about the line wouldn't help.
+  if latest?.stage is some(:withdrawn(_)) {
+    if is_unchanged { return :skipped }
+    return :refused("{id} has been withdrawn, so it can't be changed or filed again")
+  }
+
+  // This comes before repeats, so that an old version is called that wherever it is in its file.
+  if latest is some(known) and known.is_undone_by(filing) {
+    return :refused("{id} can't go back to an earlier version")
+  }
+
+  // This comes before the skip, or a file's unchanged line could hide that it has two versions.
+  if is_repeat { return :refused("{id} is on an earlier line too") }
+
+  // This comes before the turn, since an attempt that has been sent is out of turn.
+  if is_unchanged and latest?.stage is not some(:undeliverable(_)) { return :skipped }
+
+  if not books.is_in_turn(filing) { return :refused(why_out_of_turn(books, filing)) }
+
+  // This is last, since a new id is the right advice only if the line is otherwise good.
+  agency_id = filing.agency_id()
+  if (books.owner_of(agency_id) is some(owner) and owner != id) or agency_ids.has(agency_id) {
+    return :refused("{id} would have another return's id at the agency, so it needs a new id")
+  }
+
+  :taken(agency_id, latest is some(known) and known.stage.is_replaceable() and not is_unchanged)
 }
 
 fn why_out_of_turn(books: Ledger, filing: Return) -> Text {

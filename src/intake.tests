@@ -248,3 +248,17 @@ test "a replaced version is refused as that wherever it is in its file, until th
   expect sorted_from(books, [filing("a", "first")]).refused
     == [Refusal { line_number: 1, reason: "a has already been sent, so it can't be changed" }]
 }
+
+test "a line that's refused for going back still counts as its file's line for that attempt" {
+  var books = ledger_with([filing("a", "first")])
+  books.apply(:received([filing("a", "second")]))
+  sorted = sorted_from(books, [filing("a", "first"), filing("a", each("second", "third"))])
+  expect sorted.taken.is_empty()
+  expect sorted.refused.map(one => one.reason)
+    == ["a can't go back to an earlier version", "a is on an earlier line too"]
+}
+
+test "a line that's refused leaves its id at the agency free for a later one" {
+  sorted = sorted_from(second_attempt_at(:awaiting), [attempt(3, "a"), filing("a~3")])
+  expect sorted.taken == [filing("a~3")] and sorted.refused.size == 1
+}
