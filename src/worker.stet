@@ -9,6 +9,7 @@ import ./batches { next_batch }
 import ./casualties { pressing_toll }
 import ./couriers { BatchQueue, News, NewsQueue }
 import ./deadlines { UrgentReminder, HeldReminders, undeliverable }
+import ./delivery { Delivery }
 import ./inbox { Contents, Inbox, Shelf, is_refiled }
 import ./intake { sort_lines }
 import ./journal { Journal }
@@ -26,7 +27,6 @@ import ./wording {
 }
 
 const scan_interval = 1s
-const tries_per_turn = 3  // at delivering a batch
 const catch_up_time = 5m  // the longest that sending waits for the feed's end, on starting
 
 type Worker {
@@ -37,15 +37,11 @@ type Worker {
   held_reminders: HeldReminders = HeldReminders.new(),
   urgent_reminder: UrgentReminder = UrgentReminder.new(),
   surge_told_at: MonotonicTime? = none,
-  is_delivering: Bool = false,
-  quiet_until: MonotonicTime,  // The agency has asked for no returns before this.
-  is_mid_turn: Bool = false,   // What's being sent goes again without waiting for the next turn.
-  failed_tries: Int = 0,       // in this turn
-  // The sizes of the calls that are left of a batch that was turned away. The last is the next.
-  parts: List<BatchSize> = [],
-  // Verdicts may have piled up while the worker was stopped, so it asks before it sends anything.
-  has_asked_for_verdicts: Bool = false,
-  delivery: Health = Health { job: "send returns" },
+  delivery: Delivery,
+  // Verdicts may have piled up while the worker was stopped. So the first batch waits until the
+  // feed has ended or failed, or `catch_up_time` has passed.
+  is_waiting_for_feed: Bool = true,
+  sending: Health = Health { job: "send returns" },
   feed: Health = Health { job: "get verdicts" },
 }
 
@@ -58,7 +54,7 @@ pub fn run(folder: Path, service: Agency, chosen: Options) {
     books,
     journal: opened,
     inbox: Inbox.open(folder),
-    quiet_until: Clock.monotonic(),
+    delivery: Delivery.new(Clock.monotonic()),
   }
 
   with NewsQueue = queue.Queue<News>.new(4),
@@ -105,13 +101,13 @@ fn Worker.work(edit self) {
     }
 
     // A busy feed may never end.
-    if not @has_asked_for_verdicts and Clock.monotonic() >= catch_up_by {
-      @has_asked_for_verdicts = true
+    if @is_waiting_for_feed and Clock.monotonic() >= catch_up_by {
+      @is_waiting_for_feed = false
       say(["ATTENTION verdicts are still coming after {catch_up_time}, so sending starts anyway"])
     }
 
-    if @may_send() and Clock.monotonic() >= @send_at(turn_at) {
-      if @is_mid_turn {
+    if @next_call_at(turn_at) is some(due) and Clock.monotonic() >= due {
+      if @delivery.is_mid_turn() {
         @continue_turn()
       } else {
         @mark_used_ids()
@@ -122,7 +118,7 @@ fn Worker.work(edit self) {
       }
     }
 
-    wake_at = if @may_send() { min(scan_at, @send_at(turn_at)) } else { scan_at }
+    wake_at = min(scan_at, @next_call_at(turn_at) else scan_at)
     if couriers.next_news(max(wake_at - Clock.monotonic(), 1ms)) is some(news) {
       @handle(news)
       @warn_of_urgent()
@@ -137,19 +133,16 @@ fn Worker.is_done(self) -> Bool {
     )
 }
 
-// A correction, or a more urgent return, may have been submitted while the worker was stopped.
-fn Worker.may_send(self) -> Bool {
-  @inbox.has_caught_up() and @has_asked_for_verdicts and not @is_delivering
-}
-
-fn Worker.send_at(self, turn_at: MonotonicTime) -> MonotonicTime {
-  if @is_mid_turn { @quiet_until } else { max(@quiet_until, turn_at) }
+// Returns none until the worker has caught up, since a correction, or a more urgent return, may
+// have been submitted while it was stopped.
+fn Worker.next_call_at(self, turn_at: MonotonicTime) -> MonotonicTime? {
+  if not @inbox.has_caught_up() or @is_waiting_for_feed { return none }
+  @delivery.next_call_at(turn_at)
 }
 
 // Their verdicts may have settled the returns meanwhile, and a new batch has to wait its turn.
 fn Worker.continue_turn(edit self) {
-  @is_mid_turn = false
-  if @books.count_at(:unconfirmed) > 0 { _ = @send_batch() } else { @failed_tries = 0 }
+  if @books.count_at(:unconfirmed) > 0 { _ = @send_batch() } else { @delivery.end_turn() }
 }
 
 // The journal comes first, so the worker never acts on what a crash could make it forget.
@@ -351,20 +344,14 @@ fn Worker.send_batch(edit self) -> Bool {
     if batch.ids().is_empty() { return false }
 
     @record(:dispatched(batch, now))
-    @parts.clear()
+    @delivery.begin_batch()
     proof batches.batch_goes_whole(@books, batch)
     prove @books.stage_of(batch.ids()[0]) == :unconfirmed
     say(batch.trials.map(pick => "{pick.id} goes as a trial for hold {pick.hold + 1}"))
   }
 
-  room = if @parts.last() is some(part) {
-    min(part, @options.batch_size)
-  } else {
-    @options.batch_size
-  }
-
+  room = @delivery.begin_call(@options.batch_size)
   couriers.deliver(batches.unconfirmed(@books, room))
-  @is_delivering = true
   true
 }
 
@@ -384,28 +371,24 @@ fn Worker.handle(edit self, take news: News) {
   match take news {
     :delivered(ids) => {
       @record(:confirmed(ids))
-      say(@delivery.succeed() + ["sent {ids.size.with_noun("return", "returns")}"])
-      @go_on([])
+      say(@sending.succeed() + ["sent {ids.size.with_noun("return", "returns")}"])
+      @delivery.go_on()
     }
     :turned_away([id], status) => {
       @mark_turned_away(id, status)
-      @go_on([])
+      @delivery.go_on()
     }
     :turned_away(ids, status) => {
       say(["the agency answered {status} to {ids.size} returns, so they go in smaller batches"])
-      @go_on([BatchSize(ids.size.ceil_div(2)), BatchSize(ids.size / 2)])
+      @delivery.go_on(split_into: [BatchSize(ids.size.ceil_div(2)), BatchSize(ids.size / 2)])
     }
     :not_delivered(problem, wait) => {
-      (@is_delivering, @quiet_until) = (false, Clock.monotonic() + wait)
+      @delivery.keep_quiet_until(Clock.monotonic() + wait)
       if wait > 0s { say(["the agency is busy, so no returns go for {wait}"]) }
-      @failed_tries += 1
       if @books.count_at(:unconfirmed) == 0 {
-        @failed_tries = 0  // Their verdicts show that they arrived.
-      } else if @failed_tries < tries_per_turn {
-        @is_mid_turn = true
-      } else {
-        @failed_tries = 0
-        say(@delivery.fail_with(problem))
+        @delivery.end_turn()  // Their verdicts show that they arrived.
+      } else if not @delivery.try_again() {
+        say(@sending.fail_with(problem))
       }
     }
     :verdicts(page) => {
@@ -413,24 +396,15 @@ fn Worker.handle(edit self, take news: News) {
       @hear(page)
     }
     :caught_up => {
-      @has_asked_for_verdicts = true
+      @is_waiting_for_feed = false
       say(@feed.succeed())
     }
     // Deadlines don't wait for the feed to be repaired, so sending goes on without it.
     :feed_failed(problem) => {
-      @has_asked_for_verdicts = true
+      @is_waiting_for_feed = false
       say(@feed.fail_with(problem))
     }
   }
-}
-
-// The agency has answered a call. The parts that it's split into go next, and then any earlier
-// ones.
-fn Worker.go_on(edit self, split_into: [BatchSize]) {
-  (@is_delivering, @failed_tries) = (false, 0)
-  _ = @parts.pop()
-  @parts.extend(split_into)
-  @is_mid_turn = not @parts.is_empty()
 }
 
 fn Worker.mark_turned_away(edit self, id: Id, status: u16) {
@@ -438,7 +412,7 @@ fn Worker.mark_turned_away(edit self, id: Id, status: u16) {
 
   if @books.stage_of(id) != :unconfirmed { return }  // Its verdict has come meanwhile.
   @record(:turned_away_alone(id, status))
-  say(@delivery.succeed() + [undeliverable_warning(id, :answered(status))])
+  say(@sending.succeed() + [undeliverable_warning(id, :answered(status))])
 }
 
 fn Worker.hear(edit self, take page: Page) {
