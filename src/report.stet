@@ -3,7 +3,7 @@ import ./casualties { is_casualty, pressing_toll }
 import ./deadlines { at_risk, undeliverable, urgent }
 import ./ledger { Ledger }
 import ./wording {
-  casualty_warning, held_warning, describe_hold, summary, undeliverable_warning, urgent_warning,
+  casualty_warning, describe_hold, held_warning, summary, undeliverable_warning, urgent_warning,
 }
 
 pub data Report { lines: List<Text>, needs_attention: Bool }

@@ -1,9 +1,11 @@
-// What the worker tells people, in its log and in the report.
+// Every warning that's marked ATTENTION, and the other lines that the log and the report share. The
+// worker words its own notes of progress, and the code that refuses something gives the reason.
 import printf
 import time
 import ./deadlines { undeliverable, urgent }
 import ./headcounts { Headcount }
 import ./holds { Hold }
+import ./intake { Refusal }
 import ./ledger { Ledger, Obstacle, Stage }
 import ./tallies { Tally }
 
@@ -78,6 +80,30 @@ pub fn why_undeliverable(obstacle: Obstacle) -> Text {
 
 pub fn surge_warning(latest: Tally) -> Text {
   "ATTENTION no feature or pair explains the latest verdicts: {share_rejected(latest)}"
+}
+
+pub fn refusal_warning(file: Str, refusal: Refusal) -> Text {
+  "ATTENTION {file} line {refusal.line_number} is refused: {refusal.reason}"
+}
+
+pub fn unreadable_warning(name: Str) -> Text {
+  "ATTENTION {name} is refused: it isn't a file that can be read"
+}
+
+pub fn stuck_warning(name: Str) -> Text { "ATTENTION {name} is a folder that can't be moved away" }
+
+pub fn changed_warning(path: Str) -> Text {
+  "ATTENTION {path} changed after it was read, so submit it again"
+}
+
+pub fn withdrawal_warning(why_refused: Str) -> Text { "ATTENTION {why_refused}" }
+
+pub fn failure_warning(job: Str, problem: Str) -> Text {
+  "ATTENTION can't {job}, and will keep trying: {problem}"
+}
+
+pub fn endless_feed_warning(waited: Duration) -> Text {
+  "ATTENTION verdicts are still coming after {waited}, so sending starts anyway"
 }
 
 fn share_rejected(tally: Tally) -> Text {

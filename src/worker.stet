@@ -8,7 +8,7 @@ import ./agency { Agency }
 import ./batches { next_batch }
 import ./casualties { pressing_toll }
 import ./couriers { BatchQueue, News, NewsQueue }
-import ./deadlines { UrgentReminder, HeldReminders, undeliverable }
+import ./deadlines { HeldReminders, UrgentReminder, undeliverable }
 import ./delivery { Delivery }
 import ./inbox { Contents, Inbox, Shelf, is_refiled }
 import ./intake { sort_lines }
@@ -22,8 +22,9 @@ import ./trials { have_passed, is_fair }
 import ./warrants { is_warranted }
 import ./withdrawals { requested, ruling_on }
 import ./wording {
-  casualty_warning, clock_time, held_warning, describe_hold, printable, summary, surge_warning,
-  undeliverable_warning, urgent_warning,
+  casualty_warning, changed_warning, clock_time, describe_hold, endless_feed_warning,
+  failure_warning, held_warning, printable, refusal_warning, stuck_warning, summary, surge_warning,
+  undeliverable_warning, unreadable_warning, urgent_warning, withdrawal_warning,
 }
 
 const scan_interval = 1s
@@ -91,9 +92,8 @@ fn Worker.work(edit self) {
     if Clock.monotonic() >= scan_at {
       found = @inbox.scan()
       for name in found.to_read { @take_file(name) }
-      say(found.newly_stuck.map(name => "ATTENTION {name} is a folder that can't be moved away"))
-      changed = @inbox.take_changed()
-      say(changed.map(path => "ATTENTION {path} changed after it was read, so submit it again"))
+      say(found.newly_stuck.map(name => stuck_warning(name)))
+      say(@inbox.take_changed().map(path => changed_warning(path)))
       @warn_of_held()
       @warn_of_urgent()
       if @options.until_done and @is_done() { return say([summary(@books)]) }
@@ -103,7 +103,7 @@ fn Worker.work(edit self) {
     // A busy feed may never end.
     if @is_waiting_for_feed and Clock.monotonic() >= catch_up_by {
       @is_waiting_for_feed = false
-      say(["ATTENTION verdicts are still coming after {catch_up_time}, so sending starts anyway"])
+      say([endless_feed_warning(catch_up_time)])
     }
 
     if @next_call_at(turn_at) is some(due) and Clock.monotonic() >= due {
@@ -184,7 +184,7 @@ fn Worker.take_file(edit self, name: Str) {
   }
 
   some(Contents { bytes, stat }) = @inbox.read(name) else {
-    say(["ATTENTION {name} is refused: it isn't a file that can be read"])
+    say([unreadable_warning(name)])
     return @inbox.put_away(name, :refused, none)
   }
 
@@ -198,9 +198,7 @@ fn Worker.take_file(edit self, name: Str) {
   say(
     ["took {sorted.taken.size.with_noun("return", "returns")} from {name}"]
       + sorted.replaced.map(id => "{id} is replaced by its new version")
-      + sorted.refused.map(
-        line => "ATTENTION {name} line {line.line_number} is refused: {line.reason}"
-      )
+      + sorted.refused.map(refusal => refusal_warning(name, refusal))
   )
   @inbox.put_away(name, if sorted.refused.is_empty() { :done } else { :refused }, stat)
 }
@@ -230,7 +228,7 @@ fn Worker.withdraw(edit self, id: Id) -> Shelf {
     }
     :repeated => {}
     :refused(message) => {
-      say(["ATTENTION {message}"])
+      say([withdrawal_warning(message)])
       return :refused
     }
   }
@@ -459,11 +457,7 @@ fn Worker.warn_of_surge(edit self) {
 type Health { job: Text, is_failing: Bool = false }
 
 fn Health.fail_with(edit self, problem: Str) -> List<Text> {
-  if replace(edit @is_failing, true) {
-    []
-  } else {
-    ["ATTENTION can't {@job}, and will keep trying: {problem}"]
-  }
+  if replace(edit @is_failing, true) { [] } else { [failure_warning(@job, problem)] }
 }
 
 fn Health.succeed(edit self) -> List<Text> {
