@@ -75,6 +75,9 @@ if __name__ == "__main__":
     parser.add_argument("--port", type=int, default=8400)
     port = parser.parse_args().port
     agency = Agency(port, fault=["edition:27.2", "region:north"], delay=2)
-    time.sleep(20)
+    stop_at = time.monotonic() + 600
+    while not agency.filed and time.monotonic() < stop_at:
+        time.sleep(0.1)
+    time.sleep(20)  # The fault lasts this long from the first return.
     agency.repair()
-    time.sleep(40)
+    time.sleep(max(stop_at - time.monotonic(), 0))
