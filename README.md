@@ -173,7 +173,7 @@ request, and prints `ATTENTION R-1 can't be withdrawn` and why.
 
 A withdrawn return is never held, sent, refiled or warned about, and `--until-done` doesn't wait for it.
 `list` shows it as `withdrawn`, and the totals end in a count of them if there are any. If it was rejected,
-that verdict still counts for holds and their trials.
+that verdict still counts for holds, their trials and the warning of unexplained rejections.
 
 This is final. A later inbox line for that id does nothing if it's unchanged or is in a file that `refile`
 submitted, and is otherwise refused.
